@@ -1,0 +1,44 @@
+// handover FILE
+//
+// Reads a file of predicted passes, and shows each ground station's handover chain.
+import cli
+import io
+import screen_io { ScreenIo }
+import terminal
+import extra/term_ui as ui
+import ./catalog { Catalog }
+import ./pass_file
+import ./view
+
+// Browses the handover chains of ground stations. FILE is CSV with the columns station, satellite,
+// rise and set, and its times are whole seconds from the start of the day.
+data Options { file: cli.File }
+
+Options is cli.Cli { file as "FILE" }
+
+// How long the program has to finish after a signal such as SIGTERM.
+const time_to_stop = 5s
+
+// Takes over the terminal, runs the view until it ends, and then puts the terminal back.
+fn browse(catalog: Catalog) -> ui.Ending {
+  (ending, received) = terminal.full_screen(time_to_stop, screen => with ScreenIo = screen.io() {
+    ui.run_without_undo(view: (edit provider) => with ui.View = edit provider {
+      view.show(catalog)
+    })
+  })
+
+  // If a signal stopped the program, it exits by that signal once main has returned.
+  if received is some(signal) { Signals.exit_with_signal(signal) }
+  ending
+}
+
+fn main() -> u8 {
+  options = cli.read<Options>("handover") catch e { return cli.report(e) }
+  text = io.read_text(options.file.path()) catch e { return io.report(1, "handover: {e}") }
+  catalog = pass_file.parse(text) catch e { return io.report(1, "handover: {e}") }
+  ending = browse(catalog) catch e { return io.report(1, "handover: can't use the terminal: {e}") }
+  match ending {
+    :quit => 0
+    :interrupted => 130  // as a shell reports Ctrl-C
+  }
+}

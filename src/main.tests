@@ -1,0 +1,56 @@
+// These tests run the real main on a fake terminal. Time is simulated, so waiting takes no time.
+import sockets { FakeSignals }
+import system { FakeDisk, FakeEnv, FakeLog, FakeStdin, FakeStdout }
+import unix { FakeTerminal }
+
+const ctrl_q = "\x11"
+
+fn disk_with_passes() -> FakeDisk {
+  var disk = FakeDisk.new()
+  disk.files["passes.csv"] = copy "station,satellite,rise,set\nKiruna,AQUA,60,600\n".bytes
+  disk
+}
+
+with Env = FakeEnv { vars: Map(), arguments: ["passes.csv"] },
+  Fs, Disk = disk_with_passes(),
+  Log = FakeLog.new(),
+  Signals = FakeSignals.new(),
+  Stdin = FakeStdin { input: [], stays_open: true },
+  Stdout, Console = FakeStdout.new(),
+  Terminal = FakeTerminal.new()
+
+test "it shows the file, Ctrl-Q quits, and the terminal is put back" {
+  run_as_written()  // If the key were lost, the program would rightly keep running.
+  Stdin.after(1s, ctrl_q)
+  expect main() == 0 and Terminal.mode is :normal
+  expect Stdout.out.contains("Kiruna")
+}
+
+test "Ctrl-C isn't a success" {
+  run_as_written()
+  Stdin.after(1s, "\x03")
+  expect main() == 130
+}
+
+test "the terminal is put back after SIGTERM" {
+  run_as_written()  // If the signal were lost, the program would rightly keep running.
+  Signals.after(1s, :term)
+  _ = main()
+  expect Terminal.mode is :normal and Signals.exit_signal == :term
+}
+
+test "it says so if there's no terminal" {
+  Terminal.attached = false
+  expect main() == 1 and Log.lines.any(line => line.contains("can't use the terminal"))
+}
+
+test "it says so if the file is missing" {
+  Fs.files.clear()
+  expect main() == 1 and Log.lines == [`handover: "passes.csv": no such file or folder`]
+}
+
+test "nothing is shown from a file with a bad row" {
+  Fs.files["passes.csv"] = copy "station,satellite,rise,set\nA,B,1,2\nA,B,9,8\n".bytes
+  expect main() == 1 and Stdout.out.is_empty()
+  expect Log.lines == ["handover: line 3: the satellite sets before it rises"]
+}

@@ -1,0 +1,74 @@
+const header = "station,satellite,rise,set\n"
+
+type Row = (Text, Text, Int, Int)
+
+fn rows_of(catalog: Catalog) -> List<Row> {
+  catalog.passes.ids().map(pass => {
+    station = catalog.stations.at(catalog.station_of(pass))
+    satellite = catalog.satellites.at(catalog.satellite_of(pass))
+    span = catalog.passes.at(pass).span
+    (station.name, satellite.name, Int(span.start), Int(span.end))
+  })
+}
+
+fn message_for(text: Str) -> Text {
+  _ = parse(text) catch e { return "{e}" }
+  "accepted"
+}
+
+test "each row is a pass of its own station and satellite" {
+  catalog = parse(header + "Kiruna,AQUA,10,20\nPerth,AQUA,30,40\nKiruna,TERRA,-5,90000\n")
+  expect catalog.stations.by_id.size() == 2 and catalog.satellites.by_id.size() == 2
+  expect rows_of(catalog)
+    == [("Kiruna", "AQUA", 10, 20), ("Perth", "AQUA", 30, 40), ("Kiruna", "TERRA", -5, 90000)]
+}
+
+test "a spreadsheet's export is read, whatever its columns' order" {
+  text =
+    "\u{feff}Set, Rise,Elevation,Satellite,Station\r\n20, 10,45.5, AQUA ,\"Tromsø, NO\"\r\n\r\n"
+  expect rows_of(parse(text)) == [("Tromsø, NO", "AQUA", 10, 20)]
+}
+
+test "a file may have no passes, and a pass may have no length" {
+  expect rows_of(parse(header)).is_empty()
+  expect rows_of(parse(header + "Kiruna,AQUA,7,7")) == [("Kiruna", "AQUA", 7, 7)]
+}
+
+test "one bad row refuses the file, and its line is named" {
+  (row, message) = each(
+    (" ,AQUA,1,2", "the station has no name"),
+    ("Kiruna,,1,2", "the satellite has no name"),
+    ("Kiruna,AQUA,1.5,2", "the rise time isn't a whole number of seconds"),
+    ("Kiruna,AQUA,1,", "the set time isn't a whole number of seconds"),
+    ("Kiruna,AQUA,1,00:02", "the set time isn't a whole number of seconds"),
+    ("Kiruna,AQUA,-1000000000000000001,2", "the rise time is too far from the day"),
+    ("Kiruna,AQUA,1,99999999999999999999", "the set time is too far from the day"),
+    ("Kiruna,AQUA,2,1", "the satellite sets before it rises"),
+  )
+  expect message_for(header + "Perth,AQUA,1,2\n\n{row}\nPerth,AQUA,3,4\n") == "line 4: {message}"
+}
+
+test "a row that's cut short is refused" {
+  expect parse(header + "Perth,AQUA,1,2\nPerth,AQUA,3") fails csv.ParseError {
+    line: 3,
+    kind: :wrong_cell_count,
+  }
+}
+
+test "the header has to name each column once" {
+  expect message_for("station,satellite,rise\n") == "line 1: the header has no set column"
+  expect message_for("") == "line 1: the header has no station column"
+  expect parse("station,satellite,rise,set,SET\n") fails csv.ParseError {
+    kind: :duplicate_column,
+    ..,
+  }
+}
+
+test "any passes that are written are read back" (passes: List<(u8, u8, Span)>) {
+  rows: List<Row> = passes.map(((station, satellite, span)) => {
+    ("G{station % 3}", "S{satellite % 3}", Int(span.start), Int(span.end))
+  })
+
+  lines = rows.map(row => "{row.0},{row.1},{row.2},{row.3}\n")
+  expect rows_of(parse(header + lines.join(""))) == rows
+}
