@@ -1,0 +1,93 @@
+import ./times { Second }
+
+const short_day = Span { start: 0, end: 100 }
+
+fn window(satellite: Str, start: Second, end: Second) -> Window {
+  Window { satellite, span: Span { start, end } }
+}
+
+fn chain_text(windows: [Window]) -> Text {
+  links = build(windows, short_day)
+  links.map(link => "{link.satellite else "gap"} {link.span.start}-{link.span.end}").join(", ")
+}
+
+test "a day with no passes is one gap" { expect chain_text([]) == "gap 0-100" }
+
+test "there are gaps before, between and after the passes, in whatever order they come" {
+  expect chain_text([window("B", 21, 30), window("A", 10, 20)])
+    == "gap 0-10, A 10-20, gap 20-21, B 21-30, gap 30-100"
+}
+
+test "a satellite that rises as another sets leaves no gap" {
+  expect chain_text([window("A", 0, 40), window("B", 40, 100)]) == "A 0-40, B 40-100"
+}
+
+test "a switch goes to the satellite that sets last, and not the one with the longest pass" {
+  expect chain_text([window("A", 0, 50), window("B", 1, 60), window("C", 49, 61)])
+    == "A 0-50, C 50-61, gap 61-100"
+}
+
+test "a satellite is tracked until it sets, even if a better one rises" {
+  expect chain_text([window("B", 0, 10), window("A", 1, 100)]) == "B 0-10, A 10-100"
+}
+
+test "a tie goes to the name that sorts first, by code point" {
+  (first, second) =
+    each(("A", "B"), ("A", "AA"), ("SAT-10", "SAT-2"), ("Zeta", "alpha"), ("z", "é"))
+  (first_rise, second_rise) = each((1, 2), (2, 2), (2, 1))
+  windows = [window("~", 0, 5), window(second, second_rise, 100), window(first, first_rise, 100)]
+  expect chain_text(windows) == "~ 0-5, {first} 5-100"
+}
+
+test "a satellite whose passes touch or overlap doesn't set between them" {
+  second_rise = each(5, 10)
+  expect chain_text([window("A", 0, 20), window("B", 0, 10), window("B", second_rise, 30)])
+    == "B 0-30, gap 30-100"
+}
+
+test "a pass that has no length doesn't split a gap" {
+  expect chain_text([window("A", 50, 50)]) == "gap 0-100"
+}
+
+// The model follows SPEC.md one second at a time, and shares no code with `build`.
+fn model_is_visible(windows: [Window], name: Str, second: Int) -> Bool {
+  windows.any(w => w.satellite == name and w.span.start <= second < w.span.end)
+}
+
+fn model_choice(windows: [Window], now: Int) -> Text? {
+  var choice: Text? = none, latest_set = now
+  for name in windows.map(w => w.satellite).sorted() {
+    var set = now
+    while model_is_visible(windows, name, set) { set += 1 }
+    if set > latest_set { (choice, latest_set) = (name, set) }
+  }
+
+  choice
+}
+
+fn model_chain(windows: [Window], day: Span) -> List<Link> {
+  var links = List<Link>()
+  for now in day.start..day.end {
+    is_still_visible =
+      links.last()?.satellite is some(name) and model_is_visible(windows, name, now)
+    satellite = if is_still_visible { links.last()?.satellite } else { model_choice(windows, now) }
+    if not links.is_empty() and links[links.size - 1].satellite == satellite {
+      links[links.size - 1].span.end = now + 1
+    } else {
+      links.push(Link { satellite, span: Span { start: now, end: now + 1 } })
+    }
+  }
+
+  links
+}
+
+// With so few names and seconds, ties, overlaps and duplicates are common.
+test "it matches a model that looks at every second" (passes: List<(u8, u8, u8)>) {
+  day = Span { start: -5, end: 22 }
+  windows = passes.map(((name, rise, length)) => {
+    start = Int(rise % 20) - 5
+    window("S{name % 4}", start, start + length % 9)
+  })
+
+  expect build(windows, day) == model_chain(windows, day)
+}
