@@ -1,32 +1,73 @@
 // A station's handover chain: which satellite its antenna tracks at each moment of the day.
-import ./times { Span }
-import ./visibility { Window }
+import ./times { Second, Span }
+import ./visibility {
+  Window, are_merged, are_within, covers, have_same_visibility, is_visible, stays_visible,
+}
 
 // One satellite that's tracked, or a gap if `satellite` is none.
 pub data Link { satellite: Text?, span: Span }
 
-// Returns the chain for one station's windows, which may be in any order.
+// The links run from `start` to `end`, and each begins where the one before it ends.
+pub spec fn fills(links: [Link], start: Int, end: Int) -> Bool {
+  if links.size == 0 { return start == end }
+  links[0].span.start == start
+    and links[links.size - 1].span.end == end
+    and every link in links { link.span.start < link.span.end }
+    and every i in 1..links.size { links[i - 1].span.end == links[i].span.start }
+}
+
+// The satellite is visible throughout the span, none stays visible for longer, and it wins any tie.
+pub spec fn is_right_choice(chosen: Text, span: Span, windows: [Window]) -> Bool {
+  stays_visible(windows, chosen, span.start, span.end)
+    and every other: Text { not stays_visible(windows, other, span.start, span.end + 1) }
+    and every other: Text {
+      if stays_visible(windows, other, span.start, span.end) { chosen <= other }
+    }
+}
+
+pub spec fn is_gap(span: Span, windows: [Window]) -> Bool {
+  every second in span.start..span.end {
+    every satellite: Text { not is_visible(windows, satellite, second) }
+  }
+}
+
+pub spec fn follows_rules(link: Link, windows: [Window]) -> Bool {
+  if link.satellite is some(chosen) {
+    is_right_choice(chosen, link.span, windows)
+  } else {
+    is_gap(link.span, windows)
+  }
+}
+
+// One stretch with nothing visible is one link.
+pub spec fn has_whole_gaps(links: [Link]) -> Bool {
+  every i in 1..links.size {
+    links[i - 1].satellite is not none or links[i].satellite is not none
+  }
+}
+
+// Returns the chain for one station's windows, which may overlap and be in any order.
 pub fn build(windows: [Window], day: Span) -> List<Link> {
   require windows.all(window => day.start <= window.span.start and window.span.end <= day.end)
+  claim fills(result, day.start, day.end) and has_whole_gaps(result)
+  claim every link in result { follows_rules(link, windows) }
+  claim terminates
 
   merged = visibility.merge(windows)
-  var links = List<Link>(), now = day.start, risen = 0
+  prove are_within(merged, day)
+  var links = List<Link>(), now = day.start, risen: Size = 0
   while now < day.end {
-    // A window that had risen by the previous switch has set by now, or it would have been chosen
-    // then. So only those that have risen since can be visible.
-    var best: Size? = none
-    while risen < merged.size and merged[risen].span.start <= now {
-      if best is not some(at) or is_better(merged[risen], merged[at]) { best = risen }
-      risen += 1
+    invariant now <= day.end and fills(links, day.start, now) and has_whole_gaps(links)
+    invariant if links.last() is some(last) and last.satellite is none and now < day.end {
+      rises_at(merged, risen, now)
     }
 
-    link = if best is some(at) and merged[at].span.end > now {
-      Link { satellite: merged[at].satellite, span: Span { start: now, end: merged[at].span.end } }
-    } else {
-      next_rise = if risen < merged.size { merged[risen].span.start } else { day.end }
-      Link { satellite: none, span: Span { start: now, end: next_rise } }
-    }
+    invariant every link in links { follows_rules(link, windows) }
+    invariant have_set(merged, risen, now)
+    decreases day.end - now
 
+    link = next_link(merged, edit risen, now, day)
+    proof merging_keeps_rules(link, merged, windows)
     now = link.span.end
     links.push(link)
   }
@@ -34,7 +75,72 @@ pub fn build(windows: [Window], day: Span) -> List<Link> {
   links
 }
 
+// The first `count` windows have all ended by `now`.
+spec fn have_set(windows: [Window], count: Int, now: Int) -> Bool {
+  0 <= count <= windows.size and every i in 0..count { windows[i].span.end <= now }
+}
+
+spec fn rises_at(windows: [Window], position: Int, now: Int) -> Bool {
+  0 <= position < windows.size and windows[position].span.start == now
+}
+
+// Returns the link that starts at `now`, and moves `risen` past the windows that have started by
+// then. None of those outlasts the link, so no window has to be looked at twice.
+fn next_link(merged: [Window], edit risen: Size, now: Second, day: Span) -> Link {
+  proved require are_merged(merged) and are_within(merged, day)
+  proved require have_set(merged, risen, now) and now < day.end
+  claim result.span.start == now and now < result.span.end <= day.end
+  claim follows_rules(result, merged)
+  claim have_set(merged, risen, result.span.end)
+  claim if rises_at(merged, old risen, now) { result.satellite is not none }
+  claim if result.satellite is none and result.span.end < day.end {
+    rises_at(merged, risen, result.span.end)
+  }
+
+  var best: Size? = none
+  while risen < merged.size and merged[risen].span.start <= now {
+    invariant risen <= merged.size
+    invariant if best is some(at) { at < risen and merged[at].span.start <= now }
+    invariant every i in 0..risen {
+      merged[i].span.end <= now or (best is some(at) and not is_better(merged[i], merged[at]))
+    }
+
+    if best is not some(at) or is_better(merged[risen], merged[at]) { best = risen }
+    risen += 1
+  }
+
+  if best is some(at) and merged[at].span.end > now {
+    span = Span { start: now, end: merged[at].span.end }
+    proof best_window_is_right_choice(merged[at], span, merged)
+    return Link { satellite: merged[at].satellite, span }
+  }
+
+  next_rise = if risen < merged.size { merged[risen].span.start } else { day.end }
+  Link { satellite: none, span: Span { start: now, end: next_rise } }
+}
+
 fn is_better(window: Window, other: Window) -> Bool {
   window.span.end > other.span.end
     or (window.span.end == other.span.end and window.satellite < other.satellite)
+}
+
+// It's enough to compare the merged windows that are open at the switch, since a satellite is out
+// of sight when its window ends.
+proof fn best_window_is_right_choice(best: Window, span: Span, merged: [Window]) {
+  require are_merged(merged) and merged.has(best)
+  require covers(best, span.start) and best.span.end == span.end
+  require every window in merged {
+    if covers(window, span.start) { not is_better(window, best) }
+  }
+
+  claim is_right_choice(best.satellite, span, merged)
+
+  prove every other: Text {
+    if stays_visible(merged, other, span.start, span.end) { is_visible(merged, other, span.start) }
+  }
+}
+
+proof fn merging_keeps_rules(link: Link, merged: [Window], windows: [Window]) {
+  require have_same_visibility(merged, windows) and follows_rules(link, merged)
+  claim follows_rules(link, windows)
 }
