@@ -1,6 +1,7 @@
 // The stations, the satellites, and the passes that link them.
 import idmap { Groups, Id, IdMap, NamedIdMap }
 import ./times { Span }
+import ./visibility { Window }
 
 pub data Station { name: Text }
 pub data Satellite { name: Text }
@@ -15,6 +16,14 @@ pub type Catalog {
   pub readonly by_station: Groups<Station, Pass> = Groups.new(),
   pub readonly by_satellite: Groups<Satellite, Pass> = Groups.new(),
 }
+  // No link dangles, and every pass has a station and a satellite.
+  claim @by_station.joins(@stations.by_id, @passes)
+  claim @by_satellite.joins(@satellites.by_id, @passes)
+  claim every pass: Id<Pass> {
+    if @passes.has(pass) {
+      @by_station.owner_of(pass) is not none and @by_satellite.owner_of(pass) is not none
+    }
+  }
 
 pub fn Catalog.new() -> Catalog { Catalog {} }
 
@@ -33,4 +42,11 @@ pub fn Catalog.station_of(self, pass: Id<Pass>) -> Id<Station> {
 
 pub fn Catalog.satellite_of(self, pass: Id<Pass>) -> Id<Satellite> {
   @by_satellite.owner_of(pass) else panic("every pass has a satellite")
+}
+
+// Returns a window for each of a station's passes.
+pub fn Catalog.windows_of(self, station: Id<Station>) -> List<Window> {
+  @by_station.members_of(station).map(pass => {
+    Window { satellite: @satellites.at(@satellite_of(pass)).name, span: @passes.at(pass).span }
+  })
 }

@@ -46,11 +46,16 @@ pub spec fn has_whole_gaps(links: [Link]) -> Bool {
   }
 }
 
+pub spec fn is_chain_for(links: [Link], windows: [Window], day: Span) -> Bool {
+  fills(links, day.start, day.end)
+    and has_whole_gaps(links)
+    and every link in links { follows_rules(link, windows) }
+}
+
 // Returns the chain for one station's windows, which may overlap and be in any order.
 pub fn build(windows: [Window], day: Span) -> List<Link> {
   require windows.all(window => day.start <= window.span.start and window.span.end <= day.end)
-  claim fills(result, day.start, day.end) and has_whole_gaps(result)
-  claim every link in result { follows_rules(link, windows) }
+  claim is_chain_for(result, windows, day)
   claim terminates
 
   merged = visibility.merge(windows)

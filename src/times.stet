@@ -6,3 +6,7 @@ pub type Second = Int where -1_000_000_000_000_000_000 <= it <= 1_000_000_000_00
 
 // The seconds from `start` up to, but not including, `end`.
 pub data Span { start: Second, end: Second } where start <= end
+
+pub const seconds_per_day = 86_400
+
+pub fn Span.length(self) -> Int { @end - @start }

@@ -1,0 +1,33 @@
+import ./pass_file
+
+fn plan_of(rows: Str) -> Plan {
+  Plan.new(pass_file.parse("station,satellite,rise,set\n" + rows))
+}
+
+fn Plan.chain_text(self, name: Text) -> Text {
+  station = @catalog.stations.find(name) else panic("there's no such station")
+  links = @chain_of(station)
+  links.map(link => "{link.satellite else "gap"} {link.span.start}-{link.span.end}").join(", ")
+}
+
+test "a station's chain is made of its own passes" {
+  plan = plan_of("Kiruna,AQUA,10,20\nPerth,TERRA,0,500\nKiruna,TERRA,15,30\nPerth,AQUA,20,40\n")
+  expect plan.chain_text("Kiruna") == "gap 0-10, AQUA 10-20, TERRA 20-30, gap 30-86400"
+  expect plan.chain_text("Perth") == "TERRA 0-500, gap 500-86400"
+}
+
+test "passes that cross midnight stretch every station's day" {
+  plan = plan_of("Kiruna,AQUA,-60,60\nPerth,TERRA,86000,86500\n")
+  expect plan.chain_text("Kiruna") == "AQUA -60-60, gap 60-86500"
+  expect plan.chain_text("Perth") == "gap -60-86000, TERRA 86000-86500"
+}
+
+test "a file with no passes still has a day" {
+  expect plan_of("").day == Span { start: 0, end: 86_400 }
+}
+
+test "the furthest times can be planned" {
+  plan = plan_of("Kiruna,AQUA,-1000000000000000000,1000000000000000000\n")
+  expect plan.chain_text("Kiruna") == "AQUA -1000000000000000000-1000000000000000000"
+  expect plan.day.length() == 2_000_000_000_000_000_000
+}
