@@ -6,8 +6,9 @@ import io
 import screen_io { ScreenIo }
 import terminal
 import extra/term_ui as ui
-import ./catalog { Catalog }
+import ./app { App }
 import ./pass_file
+import ./plan { Plan }
 import ./view
 
 // Browses the handover chains of ground stations. FILE is CSV with the columns station, satellite,
@@ -20,10 +21,11 @@ Options is cli.Cli { file as "FILE" }
 const time_to_stop = 5s
 
 // Takes over the terminal, runs the view until it ends, and then puts the terminal back.
-fn browse(catalog: Catalog) -> ui.Ending {
+fn browse(plan: Plan) -> ui.Ending {
+  var app = App.new(plan)
   (ending, received) = terminal.full_screen(time_to_stop, screen => with ScreenIo = screen.io() {
-    ui.run_without_undo(view: (edit provider) => with ui.View = edit provider {
-      view.show(catalog)
+    ui.run(edit app, (edit draft, edit provider) => with ui.View = edit provider {
+      view.show(edit draft, plan)
     })
   })
 
@@ -36,7 +38,8 @@ fn main() -> u8 {
   options = cli.read<Options>("handover") catch e { return cli.report(e) }
   text = io.read_text(options.file.path()) catch e { return io.report(1, "handover: {e}") }
   catalog = pass_file.parse(text) catch e { return io.report(1, "handover: {e}") }
-  ending = browse(catalog) catch e { return io.report(1, "handover: can't use the terminal: {e}") }
+  plan = Plan.new(catalog)
+  ending = browse(plan) catch e { return io.report(1, "handover: can't use the terminal: {e}") }
   match ending {
     :quit => 0
     :interrupted => 130  // as a shell reports Ctrl-C

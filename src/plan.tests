@@ -1,8 +1,4 @@
-import ./pass_file
-
-fn plan_of(rows: Str) -> Plan {
-  Plan.new(pass_file.parse("station,satellite,rise,set\n" + rows))
-}
+import ./helpers { plan_of }
 
 fn Plan.chain_text(self, name: Text) -> Text {
   station = @catalog.stations.find(name) else panic("there's no such station")

@@ -1,13 +1,12 @@
 // What the screen shows, and what each key does.
 import extra/term_ui as ui
-import ./catalog { Catalog }
+import ./app { App }
+import ./plan { Plan }
+import ./widgets { muted }
 
-pub fn show(catalog: Catalog) {
-  stations = catalog.stations.by_id.values
-  ui.panel("Stations", () => {
-    ui.scroll_list("stations", stations.size, row => ui.label(stations[row].name))
-  })
-
-  if ui.is_pressed(:char('q'), mods: :ctrl, help: "quit") { ui.quit() }
-  ui.key_help()
+// This runs again after every key, so it may only change `app` in answer to one.
+pub fn show(edit app: App, _plan: Plan) {
+  widgets.search_panel("Stations", edit app.stations, _ => {})
+  ui.label("↑↓ choose  Esc clear  Ctrl-Q quit", style: muted)
+  if ui.is_pressed(:char('q'), mods: :ctrl) { ui.quit() }
 }

@@ -1,0 +1,45 @@
+// Runs the view with no terminal.
+import extra/term_ui as ui
+import extra/tui { Frame }
+import ./app { App }
+import ./pass_file
+import ./plan { Plan }
+import ./view
+
+pub const down = "\x1b[B"
+pub const escape = "\x1b"
+
+pub const sample_rows = """
+  Svalbard,TERRA,0,3600
+  Kiruna,TERRA,600,1200
+  Kiruna,NOAA 20,900,1500
+  Kiruna,AQUA,1000,1500
+  Kiruna,TERRA,43200,64800
+  Perth,AQUA,1300,2000
+  """
+
+pub fn plan_of(rows: Str) -> Plan {
+  Plan.new(pass_file.parse("station,satellite,rise,set\n" + rows))
+}
+
+pub data Browser { plan: Plan, app: App, session: ui.Session }
+
+pub fn Browser.new(rows: Str = sample_rows, size: (Int, Int) = (80, 24)) -> Browser {
+  plan = plan_of(rows)
+  Browser { app: App.new(plan), plan, session: ui.Session.new(size) }
+}
+
+pub fn Browser.render(edit self) -> Frame {
+  @session.render((edit provider) => with ui.View = edit provider { view.show(edit @app, @plan) })
+}
+
+// Types each group of keys in turn, and returns the text on the screen.
+pub fn Browser.press(edit self, groups: [Str]) -> Text {
+  for keys in groups { @session.send_keys(keys) }
+  @render().text()
+}
+
+// Returns the selected row of the list that has the focus, with single spaces between its words.
+pub fn Browser.selection(edit self) -> Text {
+  ui.highlighted_text(@render()).words().list().join(" ")
+}

@@ -1,0 +1,70 @@
+// Chooses a station or a satellite by part of its name.
+import idmap { Id, NamedIdMap }
+import unicode
+import extra/fuzzy
+
+pub type Picker<T> {
+  // These two are in step, and sorted by name.
+  names: List<Text>,
+  ids: List<Id<T>>,
+  pub readonly typed: Text = "",
+  // Positions in `names`, with the best match first.
+  matches: List<Size>,
+  pub readonly row: Size = 0,
+}
+
+pub fn Picker.new<T>(items: NamedIdMap<Text, T>) -> Picker<T> {
+  ids = items.by_id.ids().sorted_by(id => items.name_of(id)[..])
+  names: List<Text> = ids.map(id => items.name_of(id))
+  Picker { matches: best_matches(names, ""), names, ids }
+}
+
+pub fn Picker.size(self) -> Size { @names.size }
+
+pub fn Picker.match_count(self) -> Size { @matches.size }
+
+pub fn Picker.id_at(self, row: Size) -> Id<T> { @ids[@matches[row]] }
+
+pub fn Picker.name_at(self, row: Size) -> Str { @names[@matches[row]] }
+
+// Returns the byte offsets of the characters in this row's name that match what's typed.
+pub fn Picker.matched_offsets(self, row: Size) -> List<Size> {
+  query(@typed).match_offsets(@name_at(row))
+}
+
+// Returns none if nothing matches.
+pub fn Picker.selected(self) -> Id<T>? {
+  if @matches.is_empty() { none } else { @id_at(@row) }
+}
+
+pub fn Picker.select_row(edit self, row: Size) {
+  require row < @match_count() or row == 0
+
+  @row = row
+}
+
+// Selects the best match, unless the text is what was already typed.
+pub fn Picker.search(edit self, typed: Str) {
+  if typed == @typed { return }
+  @typed = typed
+  @matches = best_matches(@names, typed)
+  @row = 0
+}
+
+// Lists every name again, and selects this one.
+pub fn Picker.jump_to(edit self, id: Id<T>) {
+  @search("")
+  @row = @matches.find_where(at => @ids[at] == id) else panic("the picker has every id")
+}
+
+// Lists every name again, and keeps the selection.
+pub fn Picker.clear_search(edit self) {
+  if @selected() is some(id) { @jump_to(id) } else { @search("") }
+}
+
+fn best_matches(names: [Text], typed: Str) -> List<Size> {
+  query(typed).best_match_indexes(names, names.size)
+}
+
+// A capital would make the search match case, and then "Aqua" wouldn't find AQUA.
+fn query(typed: Str) -> fuzzy.Query { fuzzy.query(unicode.lower(typed)) }

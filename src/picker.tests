@@ -1,0 +1,64 @@
+import ./catalog { Station }
+
+fn picker_of(names: [Text]) -> Picker<Station> {
+  var stations = NamedIdMap.new<Text, Station>()
+  for name in names { _ = stations.add(name, Station { name }) }
+  Picker.new(stations)
+}
+
+fn sample() -> Picker<Station> {
+  picker_of(["Tromsø", "Kiruna", "Kourou", "Córdoba", "PERTH 2"])
+}
+
+fn listed(picker: Picker<Station>) -> List<Text> {
+  List.filled_by(picker.match_count(), row => "{picker.name_at(row)}")
+}
+
+test "with nothing typed, every name is listed in order" {
+  expect listed(sample()) == ["Córdoba", "Kiruna", "Kourou", "PERTH 2", "Tromsø"]
+}
+
+test "part of a name finds it, whatever its case and accents" {
+  (typed, name) = each(
+    ("kir", "Kiruna"),
+    ("KRN", "Kiruna"),
+    ("Perth", "PERTH 2"),
+    ("2 per", "PERTH 2"),
+    ("cord", "Córdoba"),
+    ("tromso", "Tromsø"),
+  )
+  var picker = sample()
+  picker.search(typed)
+  expect listed(picker) == [name]
+}
+
+test "typing selects the best match" {
+  var picker = sample()
+  picker.select_row(3)
+  picker.search("ou")
+  expect picker.row == 0 and picker.name_at(0) == "Kourou" and picker.matched_offsets(0).size == 2
+}
+
+test "nothing is selected if nothing matches" {
+  var picker = sample()
+  picker.search("xyz")
+  expect picker.selected() is none and picker_of([]).selected() is none
+  picker.clear_search()
+  expect picker.match_count() == 5
+}
+
+test "clearing the search keeps the selection" {
+  var picker = sample()
+  picker.search("perth")
+  found = picker.selected()
+  picker.clear_search()
+  expect picker.typed == "" and picker.row == 3 and picker.selected() == found
+}
+
+test "among hundreds of stations, a whole name finds its own first" {
+  var picker = picker_of(List.filled_by(600, number => "Site {number}"))
+  for number in 0..600 by 7 {
+    picker.search("Site {number}")
+    expect picker.name_at(0) == "Site {number}"
+  }
+}

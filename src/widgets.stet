@@ -1,0 +1,34 @@
+// The parts that several screens share.
+import idmap { Id }
+import extra/term_ui as ui
+import extra/tui { Style, StyledRange }
+import ./picker { Picker }
+
+pub const muted = Style { dim: true }
+const matched = Style { color: :cyan, bold: true }
+
+// Draws a search box above the names that match. `note` draws what follows a name on its row.
+pub fn search_panel<T>(title: Str, edit picker: Picker<T>, note: fn(Id<T>)) {
+  ui.panel("{title} {picker.match_count()}/{picker.size()}", width: :percent(35), () => {
+    var typed = copy picker.typed
+    _ = ui.text_input("search", edit typed, placeholder: "Type part of a name")
+    picker.search(typed)
+    if ui.is_pressed(:escape) { picker.clear_search() }
+
+    ui.separator()
+    if picker.match_count() == 0 { ui.label("Nothing matches.", style: muted) }
+    selected = ui.list("matches", picker.match_count(), picker.row, takes_focus: false, row => {
+      ui.row(gap: 1, () => {
+        matched_name(picker.name_at(row), picker.matched_offsets(row))
+        note(picker.id_at(row))
+      })
+    })
+
+    picker.select_row(selected)
+  })
+}
+
+fn matched_name(name: Str, offsets: [Size]) {
+  ranges = offsets.map(start => StyledRange { start, end: start + 1, style: matched })
+  ui.styled_text(tui.styled_runs(name, ranges), wraps: false, width: :fill)
+}
