@@ -7,7 +7,9 @@ import ./plan { Plan }
 import ./view
 
 pub const down = "\x1b[B"
+pub const end = "\x1b[F"
 pub const escape = "\x1b"
+pub const tab = "\t"
 
 pub const sample_rows = """
   Svalbard,TERRA,0,3600
@@ -39,7 +41,19 @@ pub fn Browser.press(edit self, groups: [Str]) -> Text {
   @render().text()
 }
 
-// Returns the selected row of the list that has the focus, with single spaces between its words.
-pub fn Browser.selection(edit self) -> Text {
-  ui.highlighted_text(@render()).words().list().join(" ")
+// Returns whether the screen has these pieces in this order, however many spaces are in them.
+pub fn Browser.shows(edit self, pieces: [Str]) -> Bool {
+  screen = single_spaced(@render().text())
+  var rest = screen[..]
+  for piece in pieces {
+    (_, some(after)) = rest.cut_text(piece) else return false
+    rest = after
+  }
+
+  true
 }
+
+// Returns the selected row of the list that has the focus.
+pub fn Browser.selection(edit self) -> Text { single_spaced(ui.highlighted_text(@render())) }
+
+fn single_spaced(text: Str) -> Text { text.words().list().join(" ") }

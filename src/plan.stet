@@ -2,6 +2,7 @@
 import idmap { Id }
 import ./catalog { Catalog, Pass, Station }
 import ./chain { Link }
+import ./coverage { Summary }
 import ./times { Span, seconds_per_day }
 
 pub type Plan {
@@ -9,6 +10,7 @@ pub type Plan {
   // Every chain covers the same span, so that they can be compared.
   pub readonly day: Span,
   chains: Map<Id<Station>, List<Link>>,
+  summaries: Map<Id<Station>, Summary>,
 }
   claim every station, links in @chains {
     chain.is_chain_for(links, @catalog.windows_of(station), @day)
@@ -16,16 +18,22 @@ pub type Plan {
 
 pub fn Plan.new(take catalog: Catalog) -> Plan {
   day = day_of(catalog.passes.values)
-  var chains = Map<Id<Station>, List<Link>>()
+  var chains = Map<Id<Station>, List<Link>>(), summaries = Map<Id<Station>, Summary>()
   for station in catalog.stations.by_id.ids() {
-    chains[station] = chain.build(catalog.windows_of(station), day)
+    links = chain.build(catalog.windows_of(station), day)
+    summaries[station] = coverage.summarize(links)
+    chains[station] = links
   }
 
-  Plan { catalog, day, chains }
+  Plan { catalog, day, chains, summaries }
 }
 
 pub fn Plan.chain_of(self, station: Id<Station>) -> [Link] {
   @chains.get(station) else panic("every station has a chain")
+}
+
+pub fn Plan.summary_of(self, station: Id<Station>) -> Summary {
+  @summaries.get(station) else panic("every station has a summary")
 }
 
 // Returns midnight to midnight, stretched to take in any pass that crosses either.

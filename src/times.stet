@@ -10,3 +10,29 @@ pub data Span { start: Second, end: Second } where start <= end
 pub const seconds_per_day = 86_400
 
 pub fn Span.length(self) -> Int { @end - @start }
+
+// Writes a time as 07:05:00. The hours go on past 24 after the day, and are negative before it.
+pub fn clock_text(time: Second) -> Text {
+  sign = if time < 0 { "-" } else { "" }
+  (hours, minutes, seconds) = split(time.abs())
+  "{sign}{hours.zero_pad(2)}:{minutes.zero_pad(2)}:{seconds.zero_pad(2)}"
+}
+
+// Writes a number of seconds as 1h 05m 00s, without any units that would be leading zeros.
+pub fn length_text(length: Int) -> Text {
+  require length >= 0
+
+  (hours, minutes, seconds) = split(length)
+  if hours > 0 {
+    return "{hours}h {minutes.zero_pad(2)}m {seconds.zero_pad(2)}s"
+  }
+
+  if minutes > 0 { "{minutes}m {seconds.zero_pad(2)}s" } else { "{seconds}s" }
+}
+
+fn split(seconds: Int) -> (Int, Int, Int) { (seconds / 3600, seconds / 60 % 60, seconds % 60) }
+
+expect clock_text(0) == "00:00:00" and clock_text(86_399) == "23:59:59"
+expect clock_text(86_700) == "24:05:00" and clock_text(-61) == "-00:01:01"
+expect length_text(0) == "0s" and length_text(59) == "59s" and length_text(60) == "1m 00s"
+expect length_text(3599) == "59m 59s" and length_text(90_061) == "25h 01m 01s"

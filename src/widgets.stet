@@ -2,9 +2,11 @@
 import idmap { Id }
 import extra/term_ui as ui
 import extra/tui { Style, StyledRange }
+import ./chain { Link }
 import ./picker { Picker }
 
 pub const muted = Style { dim: true }
+pub const gap_style = Style { color: :yellow }
 const matched = Style { color: :cyan, bold: true }
 
 // Draws a search box above the names that match. `note` draws what follows a name on its row.
@@ -31,4 +33,27 @@ pub fn search_panel<T>(title: Str, edit picker: Picker<T>, note: fn(Id<T>)) {
 fn matched_name(name: Str, offsets: [Size]) {
   ranges = offsets.map(start => StyledRange { start, end: start + 1, style: matched })
   ui.styled_text(tui.styled_runs(name, ranges), wraps: false, width: :fill)
+}
+
+// In a panel beside the search box, Esc goes back to that box, and a letter starts a new search.
+pub fn return_to_search<T>(edit picker: Picker<T>) {
+  ui.on_event(event => {
+    match event {
+      :key(:escape, :plain) => {}
+      :key(:char(letter), :plain) => picker.search("{letter}")
+      else => return false
+    }
+
+    ui.focus("search")
+    true
+  })
+}
+
+// The last row of a screen.
+pub fn key_hints(hints: Str) { ui.label(" {hints}", style: muted) }
+
+pub fn link_name(link: Link) -> Str { link.satellite else "── gap ──" }
+
+pub fn link_style(link: Link) -> Style {
+  if link.satellite is none { gap_style } else { Style {} }
 }

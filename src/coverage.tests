@@ -1,0 +1,24 @@
+fn link(take satellite: Text?, start: Second, end: Second) -> Link {
+  Link { satellite, span: Span { start, end } }
+}
+
+fn sample() -> List<Link> {
+  [link("A", 0, 10), link(none, 10, 40), link("B", 40, 50), link("A", 50, 95), link(none, 95, 100)]
+}
+
+test "a summary counts handovers and gaps apart" {
+  summary = summarize(sample())
+  expect summary
+    == Summary { tracked_seconds: 65, gap_seconds: 35, handovers: 1, gaps: 2, longest_gap: 30 }
+  expect summary.percent_text() == "65.0%"
+}
+
+test "a day with a gap of one second isn't 100%" {
+  expect summarize([link("A", 0, 86_399), link(none, 86_399, 86_400)]).percent_text() == "99.9%"
+  expect summarize([link("A", 0, 86_400)]).percent_text() == "100.0%"
+}
+
+test "the second of a switch belongs to the later link" {
+  (time, position) = each((0, 0), (9, 0), (10, 1), (49, 2), (50, 3), (99, 4))
+  expect link_at(sample(), time) == position
+}

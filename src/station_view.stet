@@ -1,0 +1,71 @@
+// The screen that finds a station and shows its chain.
+import idmap { Id }
+import extra/term_ui as ui
+import ./app { App }
+import ./catalog { Station }
+import ./chain { Link }
+import ./coverage { Summary }
+import ./plan { Plan }
+import ./times { clock_text, length_text }
+import ./widgets { gap_style, muted }
+
+const chain_columns = [
+  ui.TableColumn { title: "Satellite" },
+  ui.TableColumn { title: "Start", width: :fit, align: :right },
+  ui.TableColumn { title: "End", width: :fit, align: :right },
+  ui.TableColumn { title: "Length", width: :fit, align: :right },
+]
+
+pub fn show(edit app: App, plan: Plan) {
+  ui.row(() => {
+    widgets.search_panel("Stations", edit app.stations, station => {
+      ui.label(plan.summary_of(station).percent_text(), style: muted)
+    })
+
+    if app.stations.selected() is some(station) {
+      chain_panel(edit app, plan, station)
+    } else {
+      ui.panel("", width: :fill, () => {})
+    }
+  })
+
+  if ui.has_focus("search") {
+    widgets.key_hints("↑↓ choose  Tab chain  Esc clear")
+  } else {
+    widgets.key_hints("↑↓ choose  Esc search")
+  }
+}
+
+fn chain_panel(edit app: App, plan: Plan, station: Id<Station>) {
+  links = plan.chain_of(station)
+  ui.panel(plan.catalog.stations.at(station).name, width: :fill, padding: (1, 0), () => {
+    summary_lines(plan.summary_of(station))
+    ui.separator()
+
+    current = coverage.link_at(links, app.time)
+    selected = ui.table_list("chain", chain_columns, links.size, current, (row, column) => {
+      link_cell(links[row], column)
+    })
+
+    if selected != current { app.time = links[selected].span.start }
+    widgets.return_to_search(edit app.stations)
+  })
+}
+
+fn summary_lines(summary: Summary) {
+  handovers = summary.handovers.with_noun("handover", "handovers")
+  ui.label("{summary.percent_text()} tracked, {handovers}")
+  if summary.gaps == 0 { return ui.label("No gaps") }
+  gaps = summary.gaps.with_noun("gap", "gaps")
+  ui.label("{gaps}, longest {length_text(summary.longest_gap)}", style: gap_style)
+}
+
+fn link_cell(link: Link, column: Size) {
+  style = widgets.link_style(link)
+  match column {
+    0 => ui.label(widgets.link_name(link), style: style)
+    1 => ui.label(clock_text(link.span.start), style: style, align: :right)
+    2 => ui.label(clock_text(link.span.end), style: style, align: :right)
+    else => ui.label(length_text(link.span.length()), style: style, align: :right)
+  }
+}

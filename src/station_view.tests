@@ -1,0 +1,52 @@
+import ./helpers { Browser, down, end, escape, tab }
+
+test "a station's chain shows each link and each gap" {
+  var browser = Browser.new()
+  expect browser.shows([
+    "26.0% tracked, 1 handover",
+    "3 gaps, longest 11h 35m 00s",
+    "── gap ── 00:00:00 00:10:00 10m 00s",
+    "TERRA 00:10:00 00:20:00 10m 00s",
+    "AQUA 00:20:00 00:25:00 5m 00s",
+    "── gap ── 00:25:00 12:00:00 11h 35m 00s",
+    "TERRA 12:00:00 18:00:00 6h 00m 00s",
+    "── gap ── 18:00:00 24:00:00 6h 00m 00s",
+  ])
+}
+
+test "the chain follows the search" {
+  var browser = Browser.new()
+  _ = browser.press(["per"])
+  expect browser.shows(["Perth 0.8%", "AQUA 00:21:40 00:33:20 11m 40s"])
+  expect not browser.press(["zz"]).contains("AQUA")
+}
+
+test "a station that always has a satellite has no gaps" {
+  var browser = Browser.new("Pole,RELAY,-60,86460")
+  expect browser.shows([
+    "100.0% tracked, 0 handovers",
+    "No gaps",
+    "RELAY -00:01:00 24:01:00 24h 02m 00s",
+  ])
+}
+
+test "another station's chain opens at the same time of day" {
+  var browser = Browser.new()
+  _ = browser.press([tab, down, down, down])
+  expect browser.selection() == "── gap ── 00:25:00 12:00:00 11h 35m 00s"
+  _ = browser.press([escape, down, tab])
+  expect browser.selection() == "AQUA 00:21:40 00:33:20 11m 40s"
+}
+
+test "typing in the chain starts a new search" {
+  var browser = Browser.new()
+  _ = browser.press(["kir", tab, "sv"])
+  expect browser.app.stations.typed == "sv" and browser.selection() == "Svalbard 4.1%"
+}
+
+test "a long chain scrolls to its end" {
+  rows = List.filled_by(144, n => "Kiruna,SAT-{n},{n * 600},{n * 600 + 600}")
+  var browser = Browser.new(rows.join("\n"))
+  _ = browser.press([tab, end])
+  expect browser.selection() == "SAT-143 23:50:00 24:00:00 10m 00s"
+}
