@@ -35,7 +35,20 @@ pub fn Summary.percent_text(self) -> Text {
   "{tenths / 10}.{tenths % 10}%"
 }
 
-// Returns the position of the link that's under way at `time`, which has to be within the chain.
+// Returns the position of the first link that ends after `time`, which is the one under way.
 pub fn link_at(links: [Link], time: Second) -> Size {
   links.partition_point(link => link.span.end <= time)
+}
+
+// Returns how many seconds of `span` are in links for which `counts` is true.
+pub fn seconds_within(links: [Link], span: Span, counts: fn(Link) -> Bool) -> Int {
+  var total = 0
+  for link in links[link_at(links, span.start)..] {
+    if link.span.start >= span.end { break }
+    if counts(link) {
+      total += min(link.span.end, span.end) - max(link.span.start, span.start)
+    }
+  }
+
+  total
 }

@@ -22,3 +22,13 @@ test "the second of a switch belongs to the later link" {
   (time, position) = each((0, 0), (9, 0), (10, 1), (49, 2), (50, 3), (99, 4))
   expect link_at(sample(), time) == position
 }
+
+test "the seconds within a span match a count of each one" (a: u8, b: u8) {
+  span = Span { start: min(a % 101, b % 101), end: max(a % 101, b % 101) }
+  var tracked = 0
+  for second in span.start..span.end {
+    if second < 10 or 40 <= second < 95 { tracked += 1 }
+  }
+
+  expect seconds_within(sample(), span, link => link.satellite is not none) == tracked
+}

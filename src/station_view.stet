@@ -6,6 +6,7 @@ import ./catalog { Station }
 import ./chain { Link }
 import ./coverage { Summary }
 import ./plan { Plan }
+import ./timeline
 import ./times { clock_text, length_text }
 import ./widgets { gap_style, muted }
 
@@ -40,7 +41,8 @@ fn chain_panel(edit app: App, plan: Plan, station: Id<Station>) {
   links = plan.chain_of(station)
   ui.panel(plan.catalog.stations.at(station).name, width: :fill, padding: (1, 0), () => {
     summary_lines(plan.summary_of(station))
-    ui.separator()
+    timeline.bars(links, plan.day)
+    timeline.axis(plan.day, app.time)
 
     current = coverage.link_at(links, app.time)
     selected = ui.table_list("chain", chain_columns, links.size, current, (row, column) => {

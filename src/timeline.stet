@@ -1,0 +1,68 @@
+// Draws a chain as one row of bars across the day, so that its gaps can be seen at a glance.
+import extra/term_ui as ui
+import extra/tui { Frame, Style }
+import ./chain { Link }
+import ./coverage
+import ./times { Second, Span }
+import ./widgets { gap_style, muted }
+
+const partial_bars = ["▁", "▂", "▃", "▄", "▅", "▆", "▇"]
+const tracked_style = Style { color: :green }
+
+pub fn bars(links: [Link], day: Span) {
+  ui.canvas(height: :fixed(1), (edit frame) => draw_bars(edit frame, links, day))
+}
+
+// Labels the hours under the bars, and points at `time`.
+pub fn axis(day: Span, time: Second) {
+  ui.canvas(height: :fixed(1), (edit frame) => draw_axis(edit frame, day, time))
+}
+
+fn draw_bars(edit frame: Frame, links: [Link], day: Span) {
+  for column in 0..frame.columns {
+    span = column_span(day, column, frame.columns)
+    tracked = coverage.seconds_within(links, span, link => link.satellite is not none)
+    style = if tracked == span.length() { tracked_style } else { gap_style }
+    frame.put(column, 0, bar(tracked, span.length()), style)
+  }
+}
+
+// A bar is full only if it has no gap, and a dot only if it's all gap, however short the rest is.
+fn bar(tracked: Int, length: Int) -> Str {
+  if tracked == length { return "█" }
+  if tracked == 0 { return "·" }
+  partial_bars[scale(tracked, length, partial_bars.size, :floor)]
+}
+
+fn draw_axis(edit frame: Frame, day: Span, time: Second) {
+  pointer = column_of(day, time, frame.columns)
+  frame.put(pointer, 0, "▲", Style { color: :cyan })
+
+  // A label is left out if it would be cut off, or run into another or the pointer.
+  var first_free = 0
+  for hour in [0, 6, 12, 18] {
+    column = column_of(day, hour * 3600, frame.columns)
+    label = "{hour.zero_pad(2)}:00"
+    end = column + label.size
+    if column < first_free or end > frame.columns or column <= pointer < end { continue }
+    frame.put(column, 0, label, muted)
+    first_free = end + 1
+  }
+}
+
+fn column_of(day: Span, time: Second, columns: Size) -> Int {
+  scale(time - day.start, day.length(), columns, :floor)
+}
+
+// Returns the seconds that `column_of` puts in this column.
+fn column_span(day: Span, column: Size, columns: Size) -> Span {
+  Span {
+    start: day.start + scale(column, columns, day.length(), :ceiling),
+    end: day.start + scale(column + 1, columns, day.length(), :ceiling),
+  }
+}
+
+// Returns the share of `size` that `part` is of `whole`.
+fn scale(part: Int, whole: Int, size: Int, rounding: Round) -> Int {
+  size.mul_div(part, whole, rounding) else panic("a part is no larger than its whole")
+}

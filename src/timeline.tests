@@ -1,0 +1,43 @@
+import ./helpers { Browser, down, plan_of, tab }
+
+const whole_day = Span { start: 0, end: 86_400 }
+
+fn bars_text(rows: Str, columns: Size) -> Text {
+  plan = plan_of(rows)
+  var frame = Frame.new((columns, 1))
+  draw_bars(edit frame, plan.chain_of(plan.catalog.stations.by_id.id_at(0)), plan.day)
+  frame.text().trim()
+}
+
+fn axis_text(day: Span, time: Second, columns: Size) -> Text {
+  var frame = Frame.new((columns, 1))
+  draw_axis(edit frame, day, time)
+  frame.text().trim_end()
+}
+
+test "a bar's height is the share of its time that's tracked" {
+  expect bars_text("G,A,0,21600\nG,B,21600,32400\nG,A,64800,86400", 4) == "█▄·█"
+}
+
+test "one second of gap, or of tracking, can be seen" {
+  expect bars_text("G,A,0,21599\nG,A,43200,43201", 4) == "▇·▁·"
+}
+
+test "the axis labels the hours that fit, and points at the time" {
+  expect axis_text(whole_day, 86_399, 28) == "00:00  06:00  12:00  18:00 ▲"
+  expect axis_text(whole_day, 86_399, 12) == "00:00 12:00▲"
+  expect axis_text(Span { start: -86_400, end: 86_400 }, -86_400, 16) == "▲       00:00"
+}
+
+test "each second is drawn in the column that points at it" (time: Second, width: u8) {
+  day = Span { start: min(time, 0), end: max(time, 86_400) }
+  if time == day.end or width == 0 { return }
+  span = column_span(day, column_of(day, time, width), width)
+  expect span.start <= time < span.end
+}
+
+test "the station's screen points at the selected link" {
+  var browser = Browser.new()
+  _ = browser.press([tab, down, down, down, down])
+  expect browser.shows(["▄·······················████████████············", "06:00 ▲ 18:00"])
+}
