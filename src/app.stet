@@ -1,16 +1,58 @@
 // Where the operator is in the plan. This module knows nothing about the terminal.
-import ./catalog { Station }
+import idmap { Id }
+import ./catalog { Pass, Satellite, Station }
+import ./chain { Link }
 import ./picker { Picker }
 import ./plan { Plan }
 import ./times { Second }
 
+pub table Screen | title: Str {
+  stations       | "Stations"
+  satellites     | "Satellites"
+}
+
 pub data App {
+  screen: Screen = :stations,
   stations: Picker<Station>,
+  satellites: Picker<Satellite>,
   // The time that's being looked at, which is always within the day. It selects a link in every
   // chain, so that moving between stations keeps to the same moment.
   time: Second,
+  // If this isn't one of the chosen satellite's passes, its first is selected.
+  pass: Id<Pass>? = none,
 }
 
 pub fn App.new(plan: Plan) -> App {
-  App { stations: Picker.new(plan.catalog.stations), time: plan.day.start }
+  App {
+    stations: Picker.new(plan.catalog.stations),
+    satellites: Picker.new(plan.catalog.satellites),
+    time: plan.day.start,
+  }
+}
+
+// Moves this many screens to the right, and round again from the left.
+pub fn App.turn_screen(edit self, steps: Int) {
+  @screen = Screen.all[(Int(@screen) + steps).floor_mod(Screen.all.size)]
+}
+
+// Goes from a link of a station's chain to the pass that it begins in. A gap has none.
+pub fn App.open_link(edit self, plan: Plan, station: Id<Station>, link: Link) {
+  name = link.satellite else return
+  satellite = plan.catalog.satellites.find(name) else panic("a link's satellite is in the catalog")
+  @screen = :satellites
+  @satellites.jump_to(satellite)
+  @pass = plan.passes_of(satellite).first_where(pass => {
+    span = plan.catalog.passes.at(pass).span
+    plan.catalog.station_of(pass) == station and span.start <= link.span.start < span.end
+  })
+}
+
+// Goes from a pass to its station's chain, at the link that tracks it, or else where it rises.
+pub fn App.open_pass(edit self, plan: Plan, pass: Id<Pass>) {
+  @screen = :stations
+  @stations.jump_to(plan.catalog.station_of(pass))
+
+  // A pass that has no length can rise just as the day ends.
+  rise = min(plan.catalog.passes.at(pass).span.start, plan.day.end - 1)
+  @time = plan.tracked_parts(pass).first()?.start else rise
 }

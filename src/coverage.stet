@@ -40,15 +40,16 @@ pub fn link_at(links: [Link], time: Second) -> Size {
   links.partition_point(link => link.span.end <= time)
 }
 
-// Returns how many seconds of `span` are in links for which `counts` is true.
-pub fn seconds_within(links: [Link], span: Span, counts: fn(Link) -> Bool) -> Int {
-  var total = 0
+// Returns the parts of `span` that are in links for which `counts` is true.
+pub fn parts_within(links: [Link], span: Span, counts: fn(Link) -> Bool) -> List<Span> {
+  var parts = List<Span>()
   for link in links[link_at(links, span.start)..] {
-    if link.span.start >= span.end { break }
+    start = max(link.span.start, span.start)
+    if start >= span.end { break }
     if counts(link) {
-      total += min(link.span.end, span.end) - max(link.span.start, span.start)
+      parts.push(Span { start, end: min(link.span.end, span.end) })
     }
   }
 
-  total
+  parts
 }

@@ -30,5 +30,6 @@ test "the seconds within a span match a count of each one" (a: u8, b: u8) {
     if second < 10 or 40 <= second < 95 { tracked += 1 }
   }
 
-  expect seconds_within(sample(), span, link => link.satellite is not none) == tracked
+  parts = parts_within(sample(), span, link => link.satellite is not none)
+  expect parts.sum(part => part.length()) == tracked
 }

@@ -8,7 +8,10 @@ import ./view
 
 pub const down = "\x1b[B"
 pub const end = "\x1b[F"
+pub const enter = "\r"
 pub const escape = "\x1b"
+pub const left = "\x1b[D"
+pub const right = "\x1b[C"
 pub const tab = "\t"
 
 pub const sample_rows = """
@@ -54,6 +57,9 @@ pub fn Browser.shows(edit self, pieces: [Str]) -> Bool {
 }
 
 // Returns the selected row of the list that has the focus.
-pub fn Browser.selection(edit self) -> Text { single_spaced(ui.highlighted_text(@render())) }
+pub fn Browser.selection(edit self) -> Text {
+  (_selected_tab, rest) = ui.highlighted_text(@render()).cut('\n')
+  single_spaced(rest else "")
+}
 
 fn single_spaced(text: Str) -> Text { text.words().list().join(" ") }

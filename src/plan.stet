@@ -1,6 +1,6 @@
 // The day's plan: a catalog, and the chain of each of its stations.
 import idmap { Id }
-import ./catalog { Catalog, Pass, Station }
+import ./catalog { Catalog, Pass, Satellite, Station }
 import ./chain { Link }
 import ./coverage { Summary }
 import ./times { Span, seconds_per_day }
@@ -11,6 +11,7 @@ pub type Plan {
   pub readonly day: Span,
   chains: Map<Id<Station>, List<Link>>,
   summaries: Map<Id<Station>, Summary>,
+  passes_by_rise: Map<Id<Satellite>, List<Id<Pass>>>,
 }
   claim every station, links in @chains {
     chain.is_chain_for(links, @catalog.windows_of(station), @day)
@@ -25,7 +26,11 @@ pub fn Plan.new(take catalog: Catalog) -> Plan {
     chains[station] = links
   }
 
-  Plan { catalog, day, chains, summaries }
+  passes_by_rise = Map.of(catalog.satellites.by_id.ids(), satellite => {
+    (satellite, sorted_passes(catalog, satellite))
+  })
+
+  Plan { catalog, day, chains, summaries, passes_by_rise }
 }
 
 pub fn Plan.chain_of(self, station: Id<Station>) -> [Link] {
@@ -34,6 +39,22 @@ pub fn Plan.chain_of(self, station: Id<Station>) -> [Link] {
 
 pub fn Plan.summary_of(self, station: Id<Station>) -> Summary {
   @summaries.get(station) else panic("every station has a summary")
+}
+
+// Returns a satellite's passes over every station, in the order in which they rise.
+pub fn Plan.passes_of(self, satellite: Id<Satellite>) -> [Id<Pass>] {
+  @passes_by_rise.get(satellite) else panic("every satellite has a list of passes")
+}
+
+// Returns the parts of a pass in which its station tracks its satellite.
+pub fn Plan.tracked_parts(self, pass: Id<Pass>) -> List<Span> {
+  name = @catalog.satellites.at(@catalog.satellite_of(pass)).name
+  links = @chain_of(@catalog.station_of(pass))
+  coverage.parts_within(links, @catalog.passes.at(pass).span, link => link.satellite == name)
+}
+
+fn sorted_passes(catalog: Catalog, satellite: Id<Satellite>) -> List<Id<Pass>> {
+  catalog.by_satellite.members_of(satellite).sorted_by(pass => catalog.passes.at(pass).span.start)
 }
 
 // Returns midnight to midnight, stretched to take in any pass that crosses either.

@@ -33,7 +33,7 @@ pub fn show(edit app: App, plan: Plan) {
   if ui.has_focus("search") {
     widgets.key_hints("↑↓ choose  Tab chain  Esc clear")
   } else {
-    widgets.key_hints("↑↓ choose  Esc search")
+    widgets.key_hints("↑↓ choose  Enter satellite's passes  Esc search")
   }
 }
 
@@ -45,11 +45,12 @@ fn chain_panel(edit app: App, plan: Plan, station: Id<Station>) {
     timeline.axis(plan.day, app.time)
 
     current = coverage.link_at(links, app.time)
-    selected = ui.table_list("chain", chain_columns, links.size, current, (row, column) => {
+    selected = ui.table_list("table", chain_columns, links.size, current, (row, column) => {
       link_cell(links[row], column)
     })
 
     if selected != current { app.time = links[selected].span.start }
+    if ui.is_pressed(:enter) { app.open_link(plan, station, links[selected]) }
     widgets.return_to_search(edit app.stations)
   })
 }

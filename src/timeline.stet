@@ -21,7 +21,8 @@ pub fn axis(day: Span, time: Second) {
 fn draw_bars(edit frame: Frame, links: [Link], day: Span) {
   for column in 0..frame.columns {
     span = column_span(day, column, frame.columns)
-    tracked = coverage.seconds_within(links, span, link => link.satellite is not none)
+    parts = coverage.parts_within(links, span, link => link.satellite is not none)
+    tracked = parts.sum(part => part.length())
     style = if tracked == span.length() { tracked_style } else { gap_style }
     frame.put(column, 0, bar(tracked, span.length()), style)
   }

@@ -1,13 +1,47 @@
 // What the screen shows, and the keys that work everywhere.
 import extra/term_ui as ui
-import ./app { App }
+import ./app { App, Screen }
 import ./plan { Plan }
+import ./satellite_view
 import ./station_view
 import ./widgets { muted }
 
 // This runs again after every key, so it may only change `app` in answer to one.
 pub fn show(edit app: App, plan: Plan) {
-  ui.label("Ctrl-Q quit ", style: muted, align: :right)
-  station_view.show(edit app, plan)
-  if ui.is_pressed(:char('q'), mods: :ctrl) { ui.quit() }
+  global_keys(edit app)
+  tab_bar(edit app)
+
+  // Each screen keeps its own scrolling and column widths, and opens with its search box focused.
+  shown = app.screen
+  ui.component(shown.name, () => match shown {
+    :stations => station_view.show(edit app, plan)
+    :satellites => satellite_view.show(edit app, plan)
+  })
+
+  // A row of a table has led to another screen, so the focus stays in a table.
+  if app.screen != shown { ui.focus("table") }
+}
+
+// These come before the search box, which would otherwise take Left and Right.
+fn global_keys(edit app: App) {
+  ui.intercept_keys(event => {
+    match event {
+      :key(:left, :plain) => app.turn_screen(-1)
+      :key(:right, :plain) => app.turn_screen(1)
+      :key(:char('q'), :ctrl) => ui.quit()
+      else => return false
+    }
+
+    true
+  })
+}
+
+fn tab_bar(edit app: App) {
+  ui.row(() => {
+    var tab: Size = Int(app.screen)
+    ui.tabs("screens", Screen.all.map(screen => screen.title), edit tab, takes_focus: false)
+    app.screen = Screen.all[tab]
+    ui.spacer()
+    ui.label("←→ screen  Ctrl-Q quit ", style: muted)
+  })
 }
