@@ -2,19 +2,18 @@
 import idmap { Id }
 import ./catalog { Pass, Satellite, Station }
 import ./chain { Link }
+import ./comparison { Comparison }
 import ./picker { Picker }
 import ./plan { Plan }
 import ./times { Second }
 
-pub table Screen | title: Str {
-  stations       | "Stations"
-  satellites     | "Satellites"
-}
+pub type Screen = stations | satellites | compare
 
 pub data App {
   screen: Screen = :stations,
   stations: Picker<Station>,
   satellites: Picker<Satellite>,
+  comparison: Comparison = Comparison.new(),
   // The time that's being looked at, which is always within the day. It selects a link in every
   // chain, so that moving between stations keeps to the same moment.
   time: Second,
@@ -35,6 +34,11 @@ pub fn App.turn_screen(edit self, steps: Int) {
   @screen = Screen.all[(Int(@screen) + steps).floor_mod(Screen.all.size)]
 }
 
+pub fn App.open_station(edit self, station: Id<Station>) {
+  @screen = :stations
+  @stations.jump_to(station)
+}
+
 // Goes from a link of a station's chain to the pass that it begins in. A gap has none.
 pub fn App.open_link(edit self, plan: Plan, station: Id<Station>, link: Link) {
   name = link.satellite else return
@@ -49,8 +53,7 @@ pub fn App.open_link(edit self, plan: Plan, station: Id<Station>, link: Link) {
 
 // Goes from a pass to its station's chain, at the link that tracks it, or else where it rises.
 pub fn App.open_pass(edit self, plan: Plan, pass: Id<Pass>) {
-  @screen = :stations
-  @stations.jump_to(plan.catalog.station_of(pass))
+  @open_station(plan.catalog.station_of(pass))
 
   // A pass that has no length can rise just as the day ends.
   rise = min(plan.catalog.passes.at(pass).span.start, plan.day.end - 1)

@@ -6,6 +6,7 @@ import ./pass_file
 import ./plan { Plan }
 import ./view
 
+pub const delete = "\x1b[3~"
 pub const down = "\x1b[B"
 pub const end = "\x1b[F"
 pub const enter = "\r"

@@ -17,9 +17,11 @@ const pass_columns = [
 
 pub fn show(edit app: App, plan: Plan) {
   ui.row(() => {
-    widgets.search_panel("Satellites", edit app.satellites, satellite => {
+    is_entered = widgets.search_panel("Satellites", edit app.satellites, satellite => {
       ui.label(plan.passes_of(satellite).size.with_noun("pass", "passes"), style: muted)
     })
+
+    if is_entered { ui.focus("table") }
 
     if app.satellites.selected() is some(satellite) {
       pass_panel(edit app, plan, satellite)
@@ -29,7 +31,7 @@ pub fn show(edit app: App, plan: Plan) {
   })
 
   if ui.has_focus("search") {
-    widgets.key_hints("↑↓ choose  Tab passes  Esc clear")
+    widgets.key_hints("↑↓ choose  Tab or Enter passes  Esc clear")
   } else {
     widgets.key_hints("↑↓ choose  Enter station's chain  Esc search")
   }

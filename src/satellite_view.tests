@@ -44,7 +44,7 @@ test "a pass opens its station at the link that tracks it, whatever was typed th
 
 test "a pass that isn't tracked opens what's tracked as it rises" {
   var browser = Browser.new()
-  _ = browser.press([right, "noaa", tab, enter])
+  _ = browser.press([right, "noaa", enter, enter])
   expect browser.selection() == "TERRA 00:10:00 00:20:00 10m 00s"
 }
 

@@ -1,6 +1,7 @@
 // The screen that finds a station and shows its chain.
 import idmap { Id }
 import extra/term_ui as ui
+import extra/tui { Style }
 import ./app { App }
 import ./catalog { Station }
 import ./chain { Link }
@@ -19,11 +20,13 @@ const chain_columns = [
 
 pub fn show(edit app: App, plan: Plan) {
   ui.row(() => {
-    widgets.search_panel("Stations", edit app.stations, station => {
+    is_entered = widgets.search_panel("Stations", edit app.stations, station => {
+      if app.comparison.stations.has(station) { ui.label("●", style: Style { color: :cyan }) }
       ui.label(plan.summary_of(station).percent_text(), style: muted)
     })
 
     if app.stations.selected() is some(station) {
+      if is_entered { app.comparison.toggle(plan, station) }
       chain_panel(edit app, plan, station)
     } else {
       ui.panel("", width: :fill, () => {})
@@ -31,7 +34,7 @@ pub fn show(edit app: App, plan: Plan) {
   })
 
   if ui.has_focus("search") {
-    widgets.key_hints("↑↓ choose  Tab chain  Esc clear")
+    widgets.key_hints("↑↓ choose  Tab chain  Enter add to or remove from Compare  Esc clear")
   } else {
     widgets.key_hints("↑↓ choose  Enter satellite's passes  Esc search")
   }

@@ -1,6 +1,7 @@
 // What the screen shows, and the keys that work everywhere.
 import extra/term_ui as ui
 import ./app { App, Screen }
+import ./compare_view
 import ./plan { Plan }
 import ./satellite_view
 import ./station_view
@@ -11,14 +12,16 @@ pub fn show(edit app: App, plan: Plan) {
   global_keys(edit app)
   tab_bar(edit app)
 
-  // Each screen keeps its own scrolling and column widths, and opens with its search box focused.
+  // Each screen keeps its own scrolling and column widths, and opens with its first control
+  // focused.
   shown = app.screen
   ui.component(shown.name, () => match shown {
     :stations => station_view.show(edit app, plan)
     :satellites => satellite_view.show(edit app, plan)
+    :compare => compare_view.show(edit app, plan)
   })
 
-  // A row of a table has led to another screen, so the focus stays in a table.
+  // A row has led to another screen, where it's the table that has the answer.
   if app.screen != shown { ui.focus("table") }
 }
 
@@ -39,7 +42,12 @@ fn global_keys(edit app: App) {
 fn tab_bar(edit app: App) {
   ui.row(() => {
     var tab: Size = Int(app.screen)
-    ui.tabs("screens", Screen.all.map(screen => screen.title), edit tab, takes_focus: false)
+    ui.tabs(
+      "screens",
+      ["Stations", "Satellites", "Compare ({app.comparison.stations.size})"],
+      edit tab,
+      takes_focus: false,
+    )
     app.screen = Screen.all[tab]
     ui.spacer()
     ui.label("←→ screen  Ctrl-Q quit ", style: muted)

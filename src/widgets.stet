@@ -10,10 +10,12 @@ pub const gap_style = Style { color: :yellow }
 const matched = Style { color: :cyan, bold: true }
 
 // Draws a search box above the names that match. `note` draws what follows a name on its row.
-pub fn search_panel<T>(title: Str, edit picker: Picker<T>, note: fn(Id<T>)) {
+// Returns true when Enter is pressed.
+pub fn search_panel<T>(title: Str, edit picker: Picker<T>, note: fn(Id<T>)) -> Bool {
+  var is_entered = false
   ui.panel("{title} {picker.match_count()}/{picker.size()}", width: :percent(35), () => {
     var typed = copy picker.typed
-    _ = ui.text_input("search", edit typed, placeholder: "Type part of a name")
+    is_entered = ui.text_input("search", edit typed, placeholder: "Type part of a name")
     picker.search(typed)
     if ui.is_pressed(:escape) { picker.clear_search() }
 
@@ -28,6 +30,8 @@ pub fn search_panel<T>(title: Str, edit picker: Picker<T>, note: fn(Id<T>)) {
 
     picker.select_row(selected)
   })
+
+  is_entered
 }
 
 fn matched_name(name: Str, offsets: [Size]) {

@@ -1,0 +1,120 @@
+// The screen that shows several stations' chains side by side.
+import idmap { Id }
+import extra/term_ui as ui
+import extra/tui { Style }
+import ./app { App }
+import ./catalog { Station }
+import ./coverage
+import ./plan { Plan }
+import ./timeline
+import ./times { Second, clock_text }
+import ./widgets { muted }
+
+const max_timelines_shown = 6
+const name_width: ui.Length = :percent(23)
+const percent_width: ui.Length = :fixed(7)
+const time_width = 10
+const min_chain_width = 16
+
+pub fn show(edit app: App, plan: Plan) {
+  if app.comparison.stations.is_empty() {
+    ui.panel("Compare", height: :fill, padding: (1, 0), () => {
+      ui.text("No stations yet. Find each one under Stations, and press Enter to add it here.")
+    })
+
+    return
+  }
+
+  timeline_panel(edit app, plan)
+  ui.with_size((columns, _) => switch_panel(edit app, plan, columns))
+  widgets.key_hints("↑↓ choose  Tab other panel  Enter station's chain  Delete remove station")
+
+  station = app.comparison.selected() else return
+  if ui.is_pressed(:enter) { app.open_station(station) }
+  if ui.is_pressed(:delete) or ui.is_pressed(:backspace) { app.comparison.toggle(plan, station) }
+}
+
+// The bars are beside the list and not in it, since its highlight would make a full bar look empty.
+fn timeline_panel(edit app: App, plan: Plan) {
+  stations = app.comparison.stations
+  height: ui.Length = :fixed(min(stations.size, max_timelines_shown))
+  ui.panel("Coverage", padding: (1, 0), () => {
+    ui.row(() => {
+      current = app.comparison.row
+      selected = ui.list(
+        "compared",
+        stations.size,
+        current,
+        width: name_width,
+        height: height,
+        row => { ui.label(plan.catalog.stations.at(stations[row]).name) },
+      )
+      app.comparison.select_row(selected)
+
+      (first, end) = ui.visible_items("compared")
+      ui.column(width: :fill, height: height, () => {
+        for row, station in stations {
+          if first <= row < end { timeline_row(plan, station) }
+        }
+      })
+    })
+
+    ui.row(() => {
+      ui.label(clock_text(app.time), style: muted, width: name_width)
+      timeline.axis(plan.day, app.time)
+      ui.label("", width: percent_width)
+    })
+  })
+}
+
+fn timeline_row(plan: Plan, station: Id<Station>) {
+  ui.row(() => {
+    timeline.bars(plan.chain_of(station), plan.day)
+    ui.label(plan.summary_of(station).percent_text(), align: :right, width: percent_width)
+  })
+}
+
+// A row for each switch, and a column for each station. If they don't all fit, it shows the page of
+// them that has the selected one.
+fn switch_panel(edit app: App, plan: Plan, width: Size) {
+  all = app.comparison.stations
+  switches = app.comparison.switches
+  if all.is_empty() { return }
+
+  per_page = max((width - time_width) / min_chain_width, 1)
+  first = app.comparison.row / per_page * per_page
+  shown = all[first..].first_items(per_page)
+  var columns: List<ui.TableColumn> = [ui.TableColumn { title: "From", width: :fit }]
+  for station in shown {
+    columns.push(ui.TableColumn { title: plan.catalog.stations.at(station).name })
+  }
+
+  title = if shown.size == all.size {
+    "Chains"
+  } else {
+    "Chains {first + 1}–{first + shown.size} of {all.size}"
+  }
+
+  ui.panel(title, padding: (1, 0), () => {
+    current = app.comparison.switch_at(app.time)
+    selected = ui.table_list("table", columns, switches.size, current, (row, column) => {
+      if column == 0 {
+        ui.label(clock_text(switches[row]))
+      } else {
+        chain_cell(plan, shown[column - 1], switches[row])
+      }
+    })
+
+    if selected != current { app.time = switches[selected] }
+  })
+}
+
+// A link that carries on from the row above is dimmed, so that the switches stand out.
+fn chain_cell(plan: Plan, station: Id<Station>, time: Second) {
+  links = plan.chain_of(station)
+  link = links[coverage.link_at(links, time)]
+  ui.label(widgets.link_name(link), style: Style {
+    ..widgets.link_style(link),
+    dim: link.span.start < time,
+  })
+}
