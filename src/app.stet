@@ -1,6 +1,6 @@
 // Where the operator is in the plan. This module knows nothing about the terminal.
 import idmap { Id }
-import ./catalog { Pass, Satellite, Station }
+import ./catalog { Pass, PassId, Satellite, Station }
 import ./chain { Link }
 import ./comparison { Comparison }
 import ./picker { Picker }
@@ -18,7 +18,7 @@ pub data App {
   // chain, so that moving between stations keeps to the same moment.
   time: Second,
   // If this isn't one of the chosen satellite's passes, its first is selected.
-  pass: Id<Pass>? = none,
+  pass: PassId? = none,
 }
 
 pub fn App.new(plan: Plan) -> App {
@@ -45,17 +45,17 @@ pub fn App.open_link(edit self, plan: Plan, station: Id<Station>, link: Link) {
   satellite = plan.catalog.satellites.find(name) else panic("a link's satellite is in the catalog")
   @screen = :satellites
   @satellites.jump_to(satellite)
-  @pass = plan.passes_of(satellite).first_where(pass => {
-    span = plan.catalog.passes.at(pass).span
-    plan.catalog.station_of(pass) == station and span.start <= link.span.start < span.end
+  @pass = plan.passes_of(satellite).first_where(id => {
+    pass = plan.catalog.passes[id]
+    pass.station == station and pass.span.start <= link.span.start < pass.span.end
   })
 }
 
 // Goes from a pass to its station's chain, at the link that tracks it, or else where it rises.
-pub fn App.open_pass(edit self, plan: Plan, pass: Id<Pass>) {
-  @open_station(plan.catalog.station_of(pass))
+pub fn App.open_pass(edit self, plan: Plan, pass: Pass) {
+  @open_station(pass.station)
 
   // A pass that has no length can rise just as the day ends.
-  rise = min(plan.catalog.passes.at(pass).span.start, plan.day.end - 1)
+  rise = min(pass.span.start, plan.day.end - 1)
   @time = plan.tracked_parts(pass).first()?.start else rise
 }

@@ -1,28 +1,24 @@
 // The stations, the satellites, and the passes that link them.
-import idmap { Groups, Id, IdMap, NamedIdMap }
+import idmap { Id, NamedIdMap }
 import ./times { Span }
-import ./visibility { Window }
 
 pub data Station { name: Text }
 pub data Satellite { name: Text }
 
 // A time for which one satellite is predicted to be visible from one station.
-pub data Pass { span: Span }
+pub data Pass { station: Id<Station>, satellite: Id<Satellite>, span: Span }
+pub type PassId = index of Catalog.passes
 
 pub type Catalog {
   pub readonly stations: NamedIdMap<Text, Station> = NamedIdMap.new(),
   pub readonly satellites: NamedIdMap<Text, Satellite> = NamedIdMap.new(),
-  pub readonly passes: IdMap<Pass> = IdMap.new(),
-  pub readonly by_station: Groups<Station, Pass> = Groups.new(),
-  pub readonly by_satellite: Groups<Satellite, Pass> = Groups.new(),
+  // Not an IdMap, because a development build checks the whole of one at each addition, and there
+  // can be millions of passes.
+  pub readonly passes: List<Pass> = [],
 }
-  // No link dangles, and every pass has a station and a satellite.
-  claim @by_station.joins(@stations.by_id, @passes)
-  claim @by_satellite.joins(@satellites.by_id, @passes)
-  claim every pass: Id<Pass> {
-    if @passes.has(pass) {
-      @by_station.owner_of(pass) is not none and @by_satellite.owner_of(pass) is not none
-    }
+  // Every pass's station and satellite can be found.
+  claim every pass in @passes {
+    @stations.has(pass.station) and @satellites.has(pass.satellite)
   }
 
 pub fn Catalog.new() -> Catalog { Catalog {} }
@@ -31,22 +27,5 @@ pub fn Catalog.new() -> Catalog { Catalog {} }
 pub fn Catalog.add_pass(edit self, station: Text, satellite: Text, span: Span) {
   station_id = @stations.find_or_add_by(station, _ => Station { name: station })
   satellite_id = @satellites.find_or_add_by(satellite, _ => Satellite { name: satellite })
-  pass = @passes.add(Pass { span })
-  @by_station.put(station_id, pass)
-  @by_satellite.put(satellite_id, pass)
-}
-
-pub fn Catalog.station_of(self, pass: Id<Pass>) -> Id<Station> {
-  @by_station.owner_of(pass) else panic("every pass has a station")
-}
-
-pub fn Catalog.satellite_of(self, pass: Id<Pass>) -> Id<Satellite> {
-  @by_satellite.owner_of(pass) else panic("every pass has a satellite")
-}
-
-// Returns a window for each of a station's passes.
-pub fn Catalog.windows_of(self, station: Id<Station>) -> List<Window> {
-  @by_station.members_of(station).map(pass => {
-    Window { satellite: @satellites.at(@satellite_of(pass)).name, span: @passes.at(pass).span }
-  })
+  @passes.push(Pass { station: station_id, satellite: satellite_id, span })
 }

@@ -3,11 +3,10 @@ const header = "station,satellite,rise,set\n"
 type Row = (Text, Text, Int, Int)
 
 fn rows_of(catalog: Catalog) -> List<Row> {
-  catalog.passes.ids().map(pass => {
-    station = catalog.stations.at(catalog.station_of(pass))
-    satellite = catalog.satellites.at(catalog.satellite_of(pass))
-    span = catalog.passes.at(pass).span
-    (station.name, satellite.name, Int(span.start), Int(span.end))
+  catalog.passes.map(pass => {
+    station = catalog.stations.at(pass.station)
+    satellite = catalog.satellites.at(pass.satellite)
+    (station.name, satellite.name, Int(pass.span.start), Int(pass.span.end))
   })
 }
 

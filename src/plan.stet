@@ -1,9 +1,10 @@
 // The day's plan: a catalog, and the chain of each of its stations.
 import idmap { Id }
-import ./catalog { Catalog, Pass, Satellite, Station }
+import ./catalog { Catalog, Pass, PassId, Satellite, Station }
 import ./chain { Link }
 import ./coverage { Summary }
 import ./times { Span, seconds_per_day }
+import ./visibility { Window }
 
 pub type Plan {
   pub readonly catalog: Catalog,
@@ -11,25 +12,35 @@ pub type Plan {
   pub readonly day: Span,
   chains: Map<Id<Station>, List<Link>>,
   summaries: Map<Id<Station>, Summary>,
-  passes_by_rise: Map<Id<Satellite>, List<Id<Pass>>>,
+  passes_by_rise: Map<Id<Satellite>, List<PassId>>,
 }
+  // Each chain is the right one for all of its station's passes, and for no others.
   claim every station, links in @chains {
-    chain.is_chain_for(links, @catalog.windows_of(station), @day)
+    chain.is_chain_for(links, windows_at(@catalog, station), @day)
   }
 
+spec fn windows_at(catalog: Catalog, station: Id<Station>) -> [Window] {
+  catalog.passes.filter(pass => pass.station == station).map(pass => {
+    Window { satellite: catalog.satellites.get(pass.satellite)?.name else "", span: pass.span }
+  })
+}
+
 pub fn Plan.new(take catalog: Catalog) -> Plan {
-  day = day_of(catalog.passes.values)
+  claim identical(result.catalog, old catalog)
+
+  day = day_of(catalog.passes)
   var chains = Map<Id<Station>, List<Link>>(), summaries = Map<Id<Station>, Summary>()
-  for station in catalog.stations.by_id.ids() {
-    links = chain.build(catalog.windows_of(station), day)
+  for station, passes in catalog.passes.group_by(pass => pass.station) {
+    windows = passes.map(pass => {
+      Window { satellite: catalog.satellites.at(pass.satellite).name, span: pass.span }
+    })
+
+    links = chain.build(windows, day)
     summaries[station] = coverage.summarize(links)
     chains[station] = links
   }
 
-  passes_by_rise = Map.of(catalog.satellites.by_id.ids(), satellite => {
-    (satellite, sorted_passes(catalog, satellite))
-  })
-
+  passes_by_rise = sort_passes(catalog)
   Plan { catalog, day, chains, summaries, passes_by_rise }
 }
 
@@ -42,19 +53,21 @@ pub fn Plan.summary_of(self, station: Id<Station>) -> Summary {
 }
 
 // Returns a satellite's passes over every station, in the order in which they rise.
-pub fn Plan.passes_of(self, satellite: Id<Satellite>) -> [Id<Pass>] {
+pub fn Plan.passes_of(self, satellite: Id<Satellite>) -> [PassId] {
   @passes_by_rise.get(satellite) else panic("every satellite has a list of passes")
 }
 
 // Returns the parts of a pass in which its station tracks its satellite.
-pub fn Plan.tracked_parts(self, pass: Id<Pass>) -> List<Span> {
-  name = @catalog.satellites.at(@catalog.satellite_of(pass)).name
-  links = @chain_of(@catalog.station_of(pass))
-  coverage.parts_within(links, @catalog.passes.at(pass).span, link => link.satellite == name)
+pub fn Plan.tracked_parts(self, pass: Pass) -> List<Span> {
+  name = @catalog.satellites.at(pass.satellite).name
+  coverage.parts_within(@chain_of(pass.station), pass.span, link => link.satellite == name)
 }
 
-fn sorted_passes(catalog: Catalog, satellite: Id<Satellite>) -> List<Id<Pass>> {
-  catalog.by_satellite.members_of(satellite).sorted_by(pass => catalog.passes.at(pass).span.start)
+fn sort_passes(catalog: Catalog) -> Map<Id<Satellite>, List<PassId>> {
+  var by_satellite = Map<Id<Satellite>, List<PassId>>()
+  for id: PassId, pass in catalog.passes { by_satellite.get_or_insert(pass.satellite, []).push(id) }
+  for _, edit ids in by_satellite { ids.sort_by_int(id => catalog.passes[id].span.start) }
+  by_satellite
 }
 
 // Returns midnight to midnight, stretched to take in any pass that crosses either.

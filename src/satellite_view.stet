@@ -42,24 +42,23 @@ fn pass_panel(edit app: App, plan: Plan, satellite: Id<Satellite>) {
   ui.panel(plan.catalog.satellites.at(satellite).name, width: :fill, padding: (1, 0), () => {
     current = passes.find_where(pass => app.pass == pass) else 0
     selected = ui.table_list("table", pass_columns, passes.size, current, (row, column) => {
-      pass_cell(plan, passes[row], column)
+      pass_cell(plan, plan.catalog.passes[passes[row]], column)
     })
 
     if selected != current { app.pass = passes[selected] }
-    if ui.is_pressed(:enter) { app.open_pass(plan, passes[selected]) }
+    if ui.is_pressed(:enter) { app.open_pass(plan, plan.catalog.passes[passes[selected]]) }
     widgets.return_to_search(edit app.satellites)
   })
 }
 
 // A pass that its station's chain doesn't use is dimmed.
-fn pass_cell(plan: Plan, pass: Id<Pass>, column: Size) {
-  span = plan.catalog.passes.at(pass).span
+fn pass_cell(plan: Plan, pass: Pass, column: Size) {
   tracked = plan.tracked_parts(pass).sum(part => part.length())
   style = Style { dim: tracked == 0 }
   match column {
-    0 => ui.label(plan.catalog.stations.at(plan.catalog.station_of(pass)).name, style: style)
-    1 => ui.label(clock_text(span.start), style: style, align: :right)
-    2 => ui.label(clock_text(span.end), style: style, align: :right)
+    0 => ui.label(plan.catalog.stations.at(pass.station).name, style: style)
+    1 => ui.label(clock_text(pass.span.start), style: style, align: :right)
+    2 => ui.label(clock_text(pass.span.end), style: style, align: :right)
     else =>
       ui.label(if tracked == 0 { "no" } else { length_text(tracked) }, style: style, align: :right)
   }

@@ -1,6 +1,4 @@
-// Types into the built program, PROGRAM, on a terminal of its own, and checks what it draws.
-//
-// Keep this to starting, a key or two and quitting. Test whole screens with a ui.Session.
+// Types into the built program, PROGRAM, on a terminal of its own, with a file of a million passes.
 import exec
 import io
 import net
@@ -8,13 +6,37 @@ import settings
 import tasks
 import extra/tui
 
+// At every station, SAT-n rises at n minutes and stays for ten. SAT-0 is tracked first, and then
+// every tenth one, until the last of the 1,400 sets at 23:29:00.
+fn large_file() -> Text {
+  var text = "station,satellite,rise,set\n"
+  for satellite in reverse 0..1400 {
+    for station in 0..800 {
+      text.add("Site {station},SAT-{satellite},{satellite * 60},{satellite * 60 + 600}\n")
+    }
+  }
+
+  text
+}
+
 // Plays the program's output on `screen`, which is a terminal emulator, until that shows `text`.
 fn wait_for(terminal: net.Conn, edit screen: tui.Pane, text: Str) {
-  while not screen.frame(0).text().contains(text) {
-    output = tasks.limit_waits(10s, () => terminal.next()) catch _ { none }
+  while not screen.frame(0).text().words().list().join(" ").contains(text) {
+    output = tasks.limit_waits(60s, () => terminal.next()) catch _ { none }
     _ = screen.push(output else panic("it didn't show {text}, but {screen.frame(0).text()}"))
   }
 }
+
+// The keys to type, and what the screen then has to show.
+const steps = [
+  ("", "Stations 800/800"),
+  ("site 799", "Stations 1/800"),
+  ("\r", "Compare (1)"),
+  ("\t\x1b[B", "SAT-10 00:10:00 00:20:00 10m 00s"),
+  ("\x1b[F", "── gap ── 23:29:00 24:00:00 31m 00s"),
+  ("\x1b[A\r", "Site 799 23:19:00 23:29:00 9m 00s"),
+  ("\x1b[C", "23:20:00 SAT-1399"),
+]
 
 fn main() {
   program = settings.program("PROGRAM") else panic("PROGRAM isn't set")
@@ -26,11 +48,15 @@ fn main() {
     input_permit: exec.any_input(),
   }
 
-  io.save("passes.csv", "station,satellite,rise,set\nKiruna,AQUA,60,600\nPerth,TERRA,0,90\n")
+  io.save("passes.csv", large_file(), durable: false)
   :started(child) = exec.start("{program} passes.csv", options) else panic("it didn't start")
   terminal = Exec.stream(child, :input) else panic("it has no terminal")
   var screen = tui.Pane.new(80, 24, 0)
-  wait_for(terminal, edit screen, "Kiruna")
+  for (keys, expected) in steps {
+    terminal.add(keys.bytes)
+    wait_for(terminal, edit screen, expected)
+  }
+
   terminal.add("\x11".bytes)  // Ctrl-Q
 
   // Read to the end, since it can't end while the terminal's buffer is full.
