@@ -80,6 +80,37 @@ pub fn build(windows: [Window], day: Span) -> List<Link> {
   links
 }
 
+// The harm, told without the rules above: at any second of the day, the antenna isn't idle while a
+// pass is under way, and isn't pointed at a satellite that has none.
+pub proof fn no_second_is_wasted(windows: [Window], day: Span, second: Int) {
+  require are_within(windows, day) and day.start <= second < day.end
+  claim any link in build(windows, day) { link.span.start <= second < link.span.end }
+  claim every link in build(windows, day) {
+    if link.span.start <= second < link.span.end {
+      if link.satellite is some(name) {
+        any window in windows {
+          window.satellite == name and window.span.start <= second < window.span.end
+        }
+      } else {
+        every window in windows { second < window.span.start or window.span.end <= second }
+      }
+    }
+  }
+
+  prove every window in windows {
+    if covers(window, second) { is_visible(windows, window.satellite, second) }
+  }
+
+  some_link_has(build(windows, day), day.start, day.end, second)
+}
+
+proof fn some_link_has(links: [Link], start: Int, end: Int, second: Int) {
+  require fills(links, start, end) and start <= second < end
+  claim any link in links { link.span.start <= second < link.span.end }
+
+  if second >= links[0].span.end { some_link_has(links[1..], links[0].span.end, end, second) }
+}
+
 // The first `count` windows have all ended by `now`.
 spec fn have_set(windows: [Window], count: Int, now: Int) -> Bool {
   0 <= count <= windows.size and every i in 0..count { windows[i].span.end <= now }
