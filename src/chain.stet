@@ -59,7 +59,6 @@ pub fn build(windows: [Window], day: Span) -> List<Link> {
   claim terminates
 
   merged = visibility.merge(windows)
-  prove are_within(merged, day)
   var links = List<Link>(), now = day.start, risen: Size = 0
   while now < day.end {
     invariant now <= day.end and fills(links, day.start, now) and has_whole_gaps(links)
@@ -68,11 +67,12 @@ pub fn build(windows: [Window], day: Span) -> List<Link> {
     }
 
     invariant every link in links { follows_rules(link, windows) }
+
+    // The sweep has only passed windows that can no longer be chosen.
     invariant have_set(merged, risen, now)
     decreases day.end - now
 
     link = next_link(merged, edit risen, now, day)
-    proof merging_keeps_rules(link, merged, windows)
     now = link.span.end
     links.push(link)
   }
@@ -100,15 +100,6 @@ pub proof fn no_second_is_wasted(windows: [Window], day: Span, second: Int) {
   prove every window in windows {
     if covers(window, second) { is_visible(windows, window.satellite, second) }
   }
-
-  some_link_has(build(windows, day), day.start, day.end, second)
-}
-
-proof fn some_link_has(links: [Link], start: Int, end: Int, second: Int) {
-  require fills(links, start, end) and start <= second < end
-  claim any link in links { link.span.start <= second < link.span.end }
-
-  if second >= links[0].span.end { some_link_has(links[1..], links[0].span.end, end, second) }
 }
 
 // The first `count` windows have all ended by `now`.
@@ -135,7 +126,6 @@ fn next_link(merged: [Window], edit risen: Size, now: Second, day: Span) -> Link
 
   var best: Size? = none
   while risen < merged.size and merged[risen].span.start <= now {
-    invariant risen <= merged.size
     invariant if best is some(at) { at < risen and merged[at].span.start <= now }
     invariant every i in 0..risen {
       merged[i].span.end <= now or (best is some(at) and not is_better(merged[i], merged[at]))
@@ -147,7 +137,6 @@ fn next_link(merged: [Window], edit risen: Size, now: Second, day: Span) -> Link
 
   if best is some(at) and merged[at].span.end > now {
     span = Span { start: now, end: merged[at].span.end }
-    proof best_window_is_right_choice(merged[at], span, merged)
     return Link { satellite: merged[at].satellite, span }
   }
 
@@ -158,25 +147,4 @@ fn next_link(merged: [Window], edit risen: Size, now: Second, day: Span) -> Link
 fn is_better(window: Window, other: Window) -> Bool {
   window.span.end > other.span.end
     or (window.span.end == other.span.end and window.satellite < other.satellite)
-}
-
-// It's enough to compare the merged windows that are open at the switch, since a satellite is out
-// of sight when its window ends.
-proof fn best_window_is_right_choice(best: Window, span: Span, merged: [Window]) {
-  require are_merged(merged) and merged.has(best)
-  require covers(best, span.start) and best.span.end == span.end
-  require every window in merged {
-    if covers(window, span.start) { not is_better(window, best) }
-  }
-
-  claim is_right_choice(best.satellite, span, merged)
-
-  prove every other: Text {
-    if stays_visible(merged, other, span.start, span.end) { is_visible(merged, other, span.start) }
-  }
-}
-
-proof fn merging_keeps_rules(link: Link, merged: [Window], windows: [Window]) {
-  require have_same_visibility(merged, windows) and follows_rules(link, merged)
-  claim follows_rules(link, windows)
 }

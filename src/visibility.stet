@@ -53,10 +53,6 @@ pub fn merge(windows: [Window]) -> List<Window> {
   var merged = List<Window>(), latest = Map<Text, Size>()
   for done, window in sorted {
     invariant have_same_visibility(merged, sorted[..done])
-    invariant every day: Span {
-      if are_within(windows, day) { are_within(merged, day) }
-    }
-
     invariant every earlier in merged { earlier.span.start < earlier.span.end }
     invariant every i in 0..merged.size, j in done..sorted.size {
       merged[i].span.start <= sorted[j].span.start
