@@ -14,6 +14,11 @@ pub type Plan {
   summaries: Map<Id<Station>, Summary>,
   passes_by_rise: Map<Id<Satellite>, List<PassId>>,
 }
+  // The day is a whole one, and every pass is within it and at a station that has a chain.
+  claim @day.start <= 0 and @day.end >= 86_400
+  claim every pass in @catalog.passes {
+    @day.start <= pass.span.start and pass.span.end <= @day.end and @chains.has(pass.station)
+  }
   // Each chain is the right one for all of its station's passes, and for no others.
   claim every station, links in @chains {
     chain.is_chain_for(links, windows_at(@catalog, station), @day)
