@@ -21,3 +21,23 @@
 5. The chain accounts for every second of the day, once and in order.
 6. A pass is only ever used and shown for its own station and its own satellite.
 7. I never plan from part of a file: one bad row refuses all of it, and I'm told which line.
+
+## Other rules
+- The day runs from 00:00:00 to 24:00:00. A pass that crosses either end stretches it for every
+  station, and those times are shown as `-00:01:00` or `24:05:00`.
+- A time has to be within 10^18 seconds of the day's start.
+- A pass that sets as it rises is accepted and listed, but is never visible. One that sets before it
+  rises is a bad row.
+- Spaces around a name are dropped. Otherwise names that differ at all, even by case, are different
+  stations or satellites. The search ignores case and accents.
+- A station with no row in the file isn't listed. A file with only a header opens with empty lists.
+- A handover is a switch straight from one satellite to another. The share of the day that's tracked
+  is rounded down, so 100.0% means that there's no gap.
+- The selected time is kept from one station or screen to the next.
+- A satellite's passes are listed as the file gives them, even if they overlap, in the order in which
+  they rise. Each says how much of it the station tracks, and is dimmed if that's none.
+- Compare has a row for each time at which any of its stations switches, and dims a link that carries
+  on. Stations that don't fit are on further pages, which follow the selected station. Nothing is
+  saved on quitting.
+- The exit code is 0 after Ctrl-Q, 130 after Ctrl-C, 1 if the file or the terminal can't be used, and
+  2 for a wrong command line.
