@@ -25,6 +25,9 @@
 ## Other rules
 - The day runs from 00:00:00 to 24:00:00. A pass that crosses either end stretches it for every
   station, and those times are shown as `-00:01:00` or `24:05:00`.
+- A line that isn't UTF-8 is bad, even in a column that's ignored. Of several bad lines, the first is
+  named. A quoted cell can have line breaks, and any other mistake in such a row is named by the line
+  on which the row starts.
 - A time has to be within 10^18 seconds of the day's start.
 - A pass that sets as it rises is accepted and listed, but is never visible. One that sets before it
   rises is a bad row.

@@ -11,7 +11,7 @@ and look up a satellite's passes.
 The example's passes are made up.
 
 ## The file
-It's CSV with these four columns, in any order. Other columns are ignored.
+It's CSV in UTF-8, with these four columns, in any order. Other columns are ignored.
 
     station,satellite,rise,set
     Kiruna,TERRA,600,1200

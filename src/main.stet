@@ -36,8 +36,8 @@ fn browse(plan: Plan) -> ui.Ending {
 
 fn main() -> u8 {
   options = cli.read<Options>("handover") catch e { return cli.report(e) }
-  text = io.read_text(options.file.path()) catch e { return io.report(1, "handover: {e}") }
-  catalog = pass_file.parse(text) catch e { return io.report(1, "handover: {e}") }
+  bytes = io.read(options.file.path()) catch e { return io.report(1, "handover: {e}") }
+  catalog = pass_file.parse(bytes) catch e { return io.report(1, "handover: {e}") }
   plan = Plan.new(catalog)
   ending = browse(plan) catch e { return io.report(1, "handover: can't use the terminal: {e}") }
   match ending {

@@ -54,3 +54,16 @@ test "nothing is shown from a file with a bad row" {
   expect main() == 1 and Stdout.out.is_empty()
   expect Log.lines == ["handover: line 3: the satellite sets before it rises"]
 }
+
+test "a row that's saved as Latin-1 is refused by its line" {
+  Fs.files["passes.csv"] =
+    concat(["station,satellite,rise,set\nA,B,1,2\nTroms", [0xf8], ",B,1,2\n"])
+  expect main() == 1 and Stdout.out.is_empty()
+  expect Log.lines == ["handover: line 3: it isn't UTF-8 text"]
+}
+
+test "a row that isn't CSV is refused by its line" {
+  Fs.files["passes.csv"] = copy "station,satellite,rise,set\nA,B,1,2\nA,B,9\n".bytes
+  expect main() == 1 and Stdout.out.is_empty()
+  expect Log.lines.size == 1 and Log.lines[0].contains("on line 3")
+}

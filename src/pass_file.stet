@@ -7,6 +7,7 @@ import ./times { Second, Span }
 const columns = ["station", "satellite", "rise", "set"]
 
 pub type Problem =
+  | not_utf8
   | missing_column(Text)
   | blank_name(Text)
   | not_seconds(Text)
@@ -18,6 +19,7 @@ pub data BadLine { line: Size, problem: Problem }
 BadLine is Shown {
   fn text(self) -> LogLine {
     match @problem {
+      :not_utf8 => "line {@line}: it isn't UTF-8 text"
       :missing_column(column) => "line {@line}: the header has no {column} column"
       :blank_name(column) => "line {@line}: the {column} has no name"
       :not_seconds(column) => "line {@line}: the {column} time isn't a whole number of seconds"
@@ -28,15 +30,37 @@ BadLine is Shown {
 }
 
 // Fails at the first bad line, since a chain that left out a pass would look right and be wrong.
-pub fn parse(text: Str) -> Catalog {
-  var reader = csv.named_reader(text, ',')
+pub fn parse(bytes: [u8]) -> Catalog {
+  if bytes.utf8() is some(text) { return parse_text(text) }
+
+  offset = bytes.find_invalid_utf8() else panic("the bytes aren't UTF-8")
+  line = bytes[..offset].count(byte => byte == '\n') + 1
+
+  // A line above that one may be bad in another way.
+  _ = parse_text(bytes.utf8_lossy()) catch e {
+    other_line = match e {
+      BadLine(bad) => bad.line
+      csv.ParseError(bad) => bad.line
+    }
+
+    if other_line < line { fail e }
+  }
+
+  fail BadLine { line, problem: :not_utf8 }
+}
+
+fn parse_text(text: Str) -> Catalog {
+  var reader = csv.named_reader(text, ',') catch e {
+    fail csv.ParseError { ..e, line: header_line(text) }
+  }
+
   reader.rename_columns(name => name.trim().lower_ascii())
   for column in columns {
     if not reader.names.has(column) { fail bad_line(reader, :missing_column(column)) }
   }
 
   var catalog = Catalog.new()
-  while reader.next() {
+  while next_row(edit reader) {
     station = read_name(reader, "station")
     satellite = read_name(reader, "satellite")
     rise = read_time(reader, "rise")
@@ -46,6 +70,18 @@ pub fn parse(text: Str) -> Catalog {
   }
 
   catalog
+}
+
+// A row that isn't CSV is named by the line on which it starts. The reader names the one where it
+// gave up, which after a stray quote is the next to have a quote, however good that line is.
+fn next_row(edit reader: csv.Reader) -> Bool {
+  reader.next() catch e { fail csv.ParseError { ..e, line: reader.line } }
+}
+
+fn header_line(text: Str) -> Size {
+  var reader = csv.reader(text, ',')
+  _ = reader.next() catch _ {}  // It finds where the row starts even if the row is bad.
+  reader.line
 }
 
 fn read_name(reader: csv.Reader, column: Str) -> Text {

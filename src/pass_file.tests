@@ -10,8 +10,8 @@ fn rows_of(catalog: Catalog) -> List<Row> {
   })
 }
 
-fn message_for(text: Str) -> Text {
-  _ = parse(text) catch e { return "{e}" }
+fn message_for(bytes: [u8]) -> Text {
+  _ = parse(bytes) catch e { return "{e}" }
   "accepted"
 }
 
@@ -70,4 +70,69 @@ test "any passes that are written are read back" (passes: List<(u8, u8, Span)>) 
 
   lines = rows.map(row => "{row.0},{row.1},{row.2},{row.3}\n")
   expect rows_of(parse(header + lines.join(""))) == rows
+}
+
+const latin1_row: List<u8> = concat(["Troms", [0xf8], ",AQUA,1,2"])
+
+test "a line that isn't UTF-8 is named, wherever in it the bad byte is" {
+  (before, after, line) = each(
+    ("", header, 1),
+    (header, "Perth,AQUA,1,2\n", 2),
+    (header + "Tromsø,AQUA,1,2\r\n\r\nPerth,AQUA,1,", "\r\n", 4),
+    (header + "\"Perth\nWest", "\",AQUA,1,2\n", 3),
+    (header + "Perth,AQUA,1,2\n", "", 3),
+    ("station,satellite,rise,set,note\nPerth,AQUA,1,2,", "\n", 2),
+  )
+
+  // A Latin-1 letter, and the first byte of a character that's cut off.
+  byte: u8 = each(0xf8, 0xc3)
+  expect message_for(concat([before, [byte], after])) == "line {line}: it isn't UTF-8 text"
+}
+
+const bad_rows: List<List<u8>> = [
+  latin1_row,
+  concat([",AQUA,1,2"]),
+  concat(["Perth,AQUA,one,2"]),
+  concat(["Perth,AQUA,2,1"]),
+  concat(["Perth,AQUA,1"]),
+  concat(["Perth,AQUA,1,2,3"]),
+  concat(["Per\"th,AQUA,1,2"]),
+  concat(["\"Perth,AQUA,1,2"]),
+  concat(["Perth,AQUA,1,2\rPerth,AQUA,3,4"]),
+]
+
+type Entry = good | blank | two_lines | bad(u8)
+
+test "a file is read whole, or refused at its first bad line" (
+  entries: List<Entry>,
+  is_crlf: Bool,
+) {
+  ending = if is_crlf { "\r\n" } else { "\n" }
+  var bytes = concat([header]), passes = 0, first_bad: Int? = none
+  for entry in entries {
+    if entry is :bad(_) and first_bad is none { first_bad = bytes.count(byte => byte == '\n') + 1 }
+    if entry is :good | :two_lines { passes += 1 }
+    match entry {
+      :good => bytes.extend("Tromsø,AQUA,1,2")
+      :blank => {}
+      :two_lines => bytes.extend("\"Perth{ending}West\",AQUA,1,2")
+      :bad(choice) => bytes.extend(bad_rows[choice % bad_rows.size])
+    }
+
+    bytes.extend(ending)
+  }
+
+  if first_bad is some(line) {
+    words = message_for(bytes).words().list()
+    at = words.find("line") else panic("it names no line")
+    expect words[at + 1].trim_suffix(":") == "{line}"
+  } else {
+    expect parse(bytes).passes.size == passes
+  }
+}
+
+test "a stray quote is blamed on its own row, and not on the next one that has a quote" {
+  good_rows = "Perth,AQUA,1,2\n\"Tromsø, NO\",AQUA,1,2\n"
+  expect parse(header + "\"Kiruna,AQUA,1,2\n" + good_rows) fails csv.ParseError { line: 2, .. }
+  expect parse("\n\"" + header + good_rows) fails csv.ParseError { line: 2, .. }
 }
