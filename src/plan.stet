@@ -14,15 +14,22 @@ pub type Plan {
   summaries: Map<Id<Station>, Summary>,
   passes_by_rise: Map<Id<Satellite>, List<PassId>>,
 }
-  // The day is a whole one, and every pass is within it and at a station that has a chain.
-  claim @day.start <= 0 and @day.end >= 86_400
-  claim every pass in @catalog.passes {
-    @day.start <= pass.span.start and pass.span.end <= @day.end and @chains.has(pass.station)
-  }
+  claim is_day_for(@day, @catalog.passes)
+  // Every pass is at a station that has a chain.
+  claim every pass in @catalog.passes { @chains.has(pass.station) }
   // Each chain is the right one for all of its station's passes, and for no others.
   claim every station, links in @chains {
     chain.is_chain_for(links, windows_at(@catalog, station), @day)
   }
+
+// The day is a whole one that has every pass within it, and is no longer than that takes.
+pub spec fn is_day_for(day: Span, passes: [Pass]) -> Bool {
+  day.start <= 0
+    and day.end >= 86_400
+    and every pass in passes { day.start <= pass.span.start and pass.span.end <= day.end }
+    and (day.start == 0 or any pass in passes { pass.span.start == day.start })
+    and (day.end == 86_400 or any pass in passes { pass.span.end == day.end })
+}
 
 spec fn windows_at(catalog: Catalog, station: Id<Station>) -> [Window] {
   catalog.passes.filter(pass => pass.station == station).map(pass => {
@@ -77,13 +84,12 @@ fn sort_passes(catalog: Catalog) -> Map<Id<Satellite>, List<PassId>> {
 
 // Returns midnight to midnight, stretched to take in any pass that crosses either.
 fn day_of(passes: [Pass]) -> Span {
-  claim result.start <= 0 and result.end >= 86_400
-  claim every pass in passes {
-    result.start <= pass.span.start and pass.span.end <= result.end
-  }
+  claim is_day_for(result, passes)
 
   var day = Span { start: 0, end: seconds_per_day }
-  for pass in passes {
+  for done, pass in passes {
+    invariant is_day_for(day, passes[..done])
+
     day = Span { start: min(day.start, pass.span.start), end: max(day.end, pass.span.end) }
   }
 
