@@ -4,7 +4,6 @@ import extra/term_ui as ui
 import extra/tui { Style }
 import ./app { App }
 import ./catalog { Station }
-import ./coverage
 import ./plan { Plan }
 import ./timeline
 import ./times { Second, clock_text }
@@ -111,8 +110,7 @@ fn switch_panel(edit app: App, plan: Plan, width: Size) {
 
 // A link that carries on from the row above is dimmed, so that the switches stand out.
 fn chain_cell(plan: Plan, station: Id<Station>, time: Second) {
-  links = plan.chain_of(station)
-  link = links[coverage.link_at(links, time)]
+  link = plan.link_at(station, time)
   ui.label(widgets.link_name(link), style: Style {
     ..widgets.link_style(link),
     dim: link.span.start < time,

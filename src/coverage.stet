@@ -1,5 +1,5 @@
 // Measures a chain, and finds what it's doing at a given time.
-import ./chain { Link }
+import ./chain { Link, fills }
 import ./times { Second, Span }
 
 pub data Summary {
@@ -37,6 +37,12 @@ pub fn Summary.percent_text(self) -> Text {
 
 // Returns the position of the first link that ends after `time`, which is the one under way.
 pub fn link_at(links: [Link], time: Second) -> Size {
+  claim every day: Span {
+    if fills(links, day.start, day.end) and day.start <= time < day.end {
+      result < links.size and links[result].span.start <= time < links[result].span.end
+    }
+  }
+
   links.partition_point(link => link.span.end <= time)
 }
 

@@ -3,8 +3,8 @@ import idmap { Id }
 import ./catalog { Catalog, Pass, PassId, Satellite, Station }
 import ./chain { Link }
 import ./coverage { Summary }
-import ./times { Span, seconds_per_day }
-import ./visibility { Window }
+import ./times { Second, Span, seconds_per_day }
+import ./visibility { Window, is_visible }
 
 pub type Plan {
   pub readonly catalog: Catalog,
@@ -33,8 +33,33 @@ pub spec fn is_day_for(day: Span, passes: [Pass]) -> Bool {
 
 spec fn windows_at(catalog: Catalog, station: Id<Station>) -> [Window] {
   catalog.passes.filter(pass => pass.station == station).map(pass => {
-    Window { satellite: catalog.satellites.get(pass.satellite)?.name else "", span: pass.span }
+    Window { satellite: name_of(catalog, pass), span: pass.span }
   })
+}
+
+spec fn name_of(catalog: Catalog, pass: Pass) -> Text {
+  catalog.satellites.get(pass.satellite)?.name else ""
+}
+
+spec fn is_under_way(pass: Pass, station: Id<Station>, second: Int) -> Bool {
+  pass.station == station and pass.span.start <= second < pass.span.end
+}
+
+// A satellite is visible in a station's windows just when it has a pass under way there.
+proof fn windows_are_passes(catalog: Catalog, station: Id<Station>, second: Int) {
+  claim every name: Text {
+    if is_visible(windows_at(catalog, station), name, second) {
+      any pass in catalog.passes {
+        is_under_way(pass, station, second) and name_of(catalog, pass) == name
+      }
+    }
+  }
+
+  claim every pass in catalog.passes {
+    if is_under_way(pass, station, second) {
+      is_visible(windows_at(catalog, station), name_of(catalog, pass), second)
+    }
+  }
 }
 
 pub fn Plan.new(take catalog: Catalog) -> Plan {
@@ -57,7 +82,33 @@ pub fn Plan.new(take catalog: Catalog) -> Plan {
 }
 
 pub fn Plan.chain_of(self, station: Id<Station>) -> [Link] {
+  require @catalog.stations.has(station)
+  claim chain.is_chain_for(result, windows_at(@catalog, station), @day)
+  claim never panics
+
   @chains.get(station) else panic("every station has a chain")
+}
+
+// Returns the link of a station's chain that's under way at `time`.
+pub fn Plan.link_at(self, station: Id<Station>, time: Second) -> read Link {
+  require @catalog.stations.has(station) and @day.start <= time < @day.end
+  claim @chain_of(station).has(result) and result.span.start <= time < result.span.end
+
+  // The harm, told from the passes alone: it never names a satellite that has no pass over this
+  // station at that second, and is never a gap while there's such a pass.
+  claim if result.satellite is some(name) {
+    any pass in @catalog.passes {
+      is_under_way(pass, station, time) and name_of(@catalog, pass) == name
+    }
+  } else {
+    every pass in @catalog.passes { not is_under_way(pass, station, time) }
+  }
+
+  claim never panics
+
+  proof windows_are_passes(@catalog, station, time)
+  links = @chain_of(station)
+  links[coverage.link_at(links, time)]
 }
 
 pub fn Plan.summary_of(self, station: Id<Station>) -> Summary {
