@@ -15,11 +15,16 @@ pub type Plan {
   passes_by_rise: Map<Id<Satellite>, List<PassId>>,
 }
   claim is_day_for(@day, @catalog.passes)
-  // Every pass is at a station that has a chain.
-  claim every pass in @catalog.passes { @chains.has(pass.station) }
+  // Every pass's station has a chain, and its satellite has a list of passes.
+  claim every pass in @catalog.passes {
+    @chains.has(pass.station) and @passes_by_rise.has(pass.satellite)
+  }
   // Each chain is the right one for all of its station's passes, and for no others.
   claim every station, links in @chains {
     chain.is_chain_for(links, windows_at(@catalog, station), @day)
+  }
+  claim every satellite, ids in @passes_by_rise {
+    are_passes_of(ids, @catalog.passes, satellite) and are_by_rise(ids, @catalog.passes)
   }
 
 // The day is a whole one that has every pass within it, and is no longer than that takes.
@@ -39,6 +44,25 @@ spec fn windows_at(catalog: Catalog, station: Id<Station>) -> [Window] {
 
 spec fn name_of(catalog: Catalog, pass: Pass) -> Text {
   catalog.satellites.get(pass.satellite)?.name else ""
+}
+
+// The list has each of the satellite's passes once, and no others.
+spec fn are_passes_of(ids: [PassId], passes: [Pass], satellite: Id<Satellite>) -> Bool {
+  every id in ids { passes.get(Int(id))?.satellite == satellite }
+    and every at, pass in passes {
+      if pass.satellite == satellite {
+        any id in ids { Int(id) == at }
+      }
+    }
+    and every i in 0..ids.size, j in i + 1..ids.size { ids[i] != ids[j] }
+}
+
+spec fn are_by_rise(ids: [PassId], passes: [Pass]) -> Bool {
+  every i in 0..ids.size, j in i..ids.size {
+    passes.get(Int(ids[i])) is some(earlier)
+      and passes.get(Int(ids[j])) is some(later)
+      and earlier.span.start <= later.span.start
+  }
 }
 
 spec fn is_under_way(pass: Pass, station: Id<Station>, second: Int) -> Bool {
@@ -117,6 +141,10 @@ pub fn Plan.summary_of(self, station: Id<Station>) -> Summary {
 
 // Returns a satellite's passes over every station, in the order in which they rise.
 pub fn Plan.passes_of(self, satellite: Id<Satellite>) -> [PassId] {
+  require @catalog.satellites.has(satellite)
+  claim are_passes_of(result, @catalog.passes, satellite) and are_by_rise(result, @catalog.passes)
+  claim never panics
+
   @passes_by_rise.get(satellite) else panic("every satellite has a list of passes")
 }
 
@@ -127,8 +155,21 @@ pub fn Plan.tracked_parts(self, pass: Pass) -> List<Span> {
 }
 
 fn sort_passes(catalog: Catalog) -> Map<Id<Satellite>, List<PassId>> {
+  claim every pass in catalog.passes { result.has(pass.satellite) }
+  claim every satellite, ids in result {
+    are_passes_of(ids, catalog.passes, satellite) and are_by_rise(ids, catalog.passes)
+  }
+
   var by_satellite = Map<Id<Satellite>, List<PassId>>()
-  for id: PassId, pass in catalog.passes { by_satellite.get_or_insert(pass.satellite, []).push(id) }
+  for id: PassId, pass in catalog.passes {
+    invariant every earlier in catalog.passes[..Int(id)] { by_satellite.has(earlier.satellite) }
+    invariant every satellite, ids in by_satellite {
+      are_passes_of(ids, catalog.passes[..Int(id)], satellite)
+    }
+
+    by_satellite.get_or_insert(pass.satellite, []).push(id)
+  }
+
   for _, edit ids in by_satellite { ids.sort_by_int(id => catalog.passes[id].span.start) }
   by_satellite
 }
