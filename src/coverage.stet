@@ -11,9 +11,40 @@ pub data Summary {
   longest_gap: Int = 0,
 }
 
+pub spec fn is_summary_of(summary: Summary, links: [Link]) -> Bool {
+  summary.tracked_seconds == links.sum(link => seconds_of(link) - gap_seconds_of(link))
+    and summary.gap_seconds == links.sum(link => gap_seconds_of(link))
+    and summary.handovers == range_list(0, links.size).count(at => is_handover(links, at))
+    and summary.gaps == links.count(link => link.satellite is none)
+    and every link in links { gap_seconds_of(link) <= summary.longest_gap }
+    and (summary.longest_gap == 0
+      or any link in links { gap_seconds_of(link) == summary.longest_gap })
+}
+
+spec fn seconds_of(link: Link) -> Int { link.span.end - link.span.start }
+
+spec fn gap_seconds_of(link: Link) -> Int {
+  if link.satellite is none { seconds_of(link) } else { 0 }
+}
+
+spec fn is_handover(links: [Link], at: Int) -> Bool {
+  0 < at < links.size and links[at - 1].satellite is not none and links[at].satellite is not none
+}
+
 pub fn summarize(links: [Link]) -> Summary {
+  claim is_summary_of(result, links)
+
   var summary = Summary {}
   for at, link in links {
+    invariant summary.tracked_seconds
+      == links[..at].sum(done => seconds_of(done) - gap_seconds_of(done))
+    invariant summary.gap_seconds == links[..at].sum(done => gap_seconds_of(done))
+    invariant summary.handovers == range_list(0, at).count(done => is_handover(links, done))
+    invariant summary.gaps == links[..at].count(done => done.satellite is none)
+    invariant every done in links[..at] { gap_seconds_of(done) <= summary.longest_gap }
+    invariant summary.longest_gap == 0
+      or any done in links[..at] { gap_seconds_of(done) == summary.longest_gap }
+
     length = link.span.length()
     if link.satellite is none {
       summary.gaps += 1
@@ -28,10 +59,33 @@ pub fn summarize(links: [Link]) -> Summary {
   summary
 }
 
-// The share of the day that's tracked. It's rounded down, so that 100.0% means there's no gap.
-pub fn Summary.percent_text(self) -> Text {
-  tenths = @tracked_seconds.mul_div(1000, @tracked_seconds + @gap_seconds, :floor)
+// Each second of the day is counted once, and a day with a gap has some seconds of gap.
+pub proof fn summary_adds_up(summary: Summary, links: [Link], start: Int, end: Int) {
+  require fills(links, start, end) and is_summary_of(summary, links)
+  claim summary.tracked_seconds >= 0 and summary.gap_seconds >= 0
+  claim summary.tracked_seconds + summary.gap_seconds == end - start
+  claim (summary.gap_seconds == 0) == every link in links { link.satellite is not none }
+
+  prove every count in 1..=links.size {
+    links[..count].sum(link => seconds_of(link)) == links[count - 1].span.end - start
+  }
+}
+
+// The share of the day that's tracked, in tenths of a percent. It's rounded down, so that 100.0%
+// means there's no gap.
+pub fn Summary.tracked_tenths(self) -> Int {
+  require @tracked_seconds >= 0 and @gap_seconds >= 0
+  require 0 < i128(@tracked_seconds) + @gap_seconds <= Int.max_value()
+  spec day = @tracked_seconds + @gap_seconds
+  claim result * day <= @tracked_seconds * 1000 < (result + 1) * day
+  claim never panics
+
+  @tracked_seconds.mul_div(1000, @tracked_seconds + @gap_seconds, :floor)
     else panic("a day is never empty")
+}
+
+pub fn Summary.percent_text(self) -> Text {
+  tenths = @tracked_tenths()
   "{tenths / 10}.{tenths % 10}%"
 }
 

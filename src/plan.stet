@@ -2,7 +2,7 @@
 import idmap { Id }
 import ./catalog { Catalog, Pass, PassId, Satellite, Station }
 import ./chain { Link }
-import ./coverage { Summary }
+import ./coverage { Summary, is_summary_of }
 import ./times { Second, Span, seconds_per_day }
 import ./visibility { Window, is_visible }
 
@@ -22,6 +22,9 @@ pub type Plan {
   // Each chain is the right one for all of its station's passes, and for no others.
   claim every station, links in @chains {
     chain.is_chain_for(links, windows_at(@catalog, station), @day)
+  }
+  claim every station, links in @chains {
+    @summaries.get(station) is some(summary) and is_summary_of(summary, links)
   }
   claim every satellite, ids in @passes_by_rise {
     are_passes_of(ids, @catalog.passes, satellite) and are_by_rise(ids, @catalog.passes)
@@ -136,6 +139,16 @@ pub fn Plan.link_at(self, station: Id<Station>, time: Second) -> read Link {
 }
 
 pub fn Plan.summary_of(self, station: Id<Station>) -> Summary {
+  require @catalog.stations.has(station)
+  claim is_summary_of(result, @chain_of(station))
+  claim result.tracked_seconds + result.gap_seconds == @day.end - @day.start
+
+  // The harm: a station is never 100.0% tracked if it has a gap, however short.
+  claim (result.tracked_tenths() < 1000)
+    == any link in @chain_of(station) { link.satellite is none }
+  claim never panics
+
+  proof coverage.summary_adds_up(@summaries[station], @chains[station], @day.start, @day.end)
   @summaries.get(station) else panic("every station has a summary")
 }
 
