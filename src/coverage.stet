@@ -1,6 +1,6 @@
 // Measures a chain, and finds what it's doing at a given time.
 import ./chain { Link, fills }
-import ./times { Second, Span }
+import ./times { Second, Span, are_in_order, is_in_any }
 
 pub data Summary {
   tracked_seconds: Int = 0,
@@ -89,6 +89,14 @@ pub fn Summary.percent_text(self) -> Text {
   "{tenths / 10}.{tenths % 10}%"
 }
 
+// No link is empty, and none starts before an earlier one has ended.
+pub spec fn is_ordered(links: [Link]) -> Bool {
+  every link in links { link.span.start < link.span.end }
+    and every i in 0..links.size, j in i + 1..links.size {
+      links[i].span.end <= links[j].span.start
+    }
+}
+
 // Returns the position of the first link that ends after `time`, which is the one under way.
 pub fn link_at(links: [Link], time: Second) -> Size {
   claim every day: Span {
@@ -102,8 +110,33 @@ pub fn link_at(links: [Link], time: Second) -> Size {
 
 // Returns the parts of `span` that are in links for which `counts` is true.
 pub fn parts_within(links: [Link], span: Span, counts: fn(Link) -> Bool) -> List<Span> {
+  claim if is_ordered(links) { are_in_order(result) }
+  claim if is_ordered(links) {
+    every second: Int {
+      is_in_any(result, second)
+        == (span.start <= second < span.end
+          and any link in links { link.span.start <= second < link.span.end and counts(link) })
+    }
+  }
+
   var parts = List<Span>()
-  for link in links[link_at(links, span.start)..] {
+  first = link_at(links, span.start)
+  for at in first..links.size {
+    invariant if is_ordered(links) { are_in_order(parts) }
+    invariant if is_ordered(links) and parts.last() is some(last) {
+      at > 0 and last.end <= links[at - 1].span.end
+    }
+
+    invariant if is_ordered(links) {
+      every second: Int {
+        is_in_any(parts, second)
+          == (span.start <= second < span.end and any i in 0..at {
+            links[i].span.start <= second < links[i].span.end and counts(links[i])
+          })
+      }
+    }
+
+    link = links[at]
     start = max(link.span.start, span.start)
     if start >= span.end { break }
     if counts(link) {

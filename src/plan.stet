@@ -3,7 +3,7 @@ import idmap { Id }
 import ./catalog { Catalog, Pass, PassId, Satellite, Station }
 import ./chain { Link }
 import ./coverage { Summary, is_summary_of }
-import ./times { Second, Span, seconds_per_day }
+import ./times { Second, Span, are_in_order, is_in_any, seconds_per_day }
 import ./visibility { Window, is_visible }
 
 pub type Plan {
@@ -163,6 +163,15 @@ pub fn Plan.passes_of(self, satellite: Id<Satellite>) -> [PassId] {
 
 // Returns the parts of a pass in which its station tracks its satellite.
 pub fn Plan.tracked_parts(self, pass: Pass) -> List<Span> {
+  require @catalog.stations.has(pass.station) and @catalog.satellites.has(pass.satellite)
+  claim are_in_order(result)
+  claim every second: Int {
+    is_in_any(result, second)
+      == (pass.span.start <= second < pass.span.end and any link in @chain_of(pass.station) {
+        link.span.start <= second < link.span.end and link.satellite == name_of(@catalog, pass)
+      })
+  }
+
   name = @catalog.satellites.at(pass.satellite).name
   coverage.parts_within(@chain_of(pass.station), pass.span, link => link.satellite == name)
 }

@@ -7,6 +7,16 @@ pub type Second = Int where -1_000_000_000_000_000_000 <= it <= 1_000_000_000_00
 // The seconds from `start` up to, but not including, `end`.
 pub data Span { start: Second, end: Second } where start <= end
 
+pub spec fn is_in_any(spans: [Span], second: Int) -> Bool {
+  any span in spans { span.start <= second < span.end }
+}
+
+// No span is empty, and each ends before the next starts, so their lengths count no second twice.
+pub spec fn are_in_order(spans: [Span]) -> Bool {
+  every span in spans { span.start < span.end }
+    and every i in 1..spans.size { spans[i - 1].end <= spans[i].start }
+}
+
 pub const seconds_per_day = 86_400
 
 pub fn Span.length(self) -> Int { @end - @start }
