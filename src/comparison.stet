@@ -12,11 +12,32 @@ pub type Comparison {
   pub readonly row: Size = 0,
 }
   claim @row < @stations.size or @row == 0
+  claim every i in 0..@stations.size, j in i + 1..@stations.size { @stations[i] != @stations[j] }
+  claim every i in 0..@switches.size, j in i + 1..@switches.size { @switches[i] < @switches[j] }
+
+// The times are just those at which a link of one of the stations' chains starts.
+spec fn are_switches_of(times: [Second], plan: Plan, stations: [Id<Station>]) -> Bool {
+  every time: Second {
+    times.has(time) == any station in stations { switches_at(plan, station, time) }
+  }
+}
+
+spec fn switches_at(plan: Plan, station: Id<Station>, time: Second) -> Bool {
+  plan.catalog.stations.has(station)
+    and any link in plan.chain_of(station) { link.span.start == time }
+}
 
 pub fn Comparison.new() -> Comparison { Comparison {} }
 
 // Adds the station, or removes it if it's already there.
 pub fn Comparison.toggle(edit self, plan: Plan, station: Id<Station>) {
+  claim @stations.has(station) != (old @stations).has(station)
+  claim every other: Id<Station> {
+    other == station or @stations.has(other) == (old @stations).has(other)
+  }
+
+  claim are_switches_of(@switches, plan, @stations)
+
   if @stations.find(station) is some(at) {
     _ = @stations.remove(at)
     if at < @row or (@row == @stations.size and @row > 0) { @row -= 1 }
@@ -24,9 +45,23 @@ pub fn Comparison.toggle(edit self, plan: Plan, station: Id<Station>) {
     @stations.push(station)
   }
 
-  @switches = @stations.flat_map(each => plan.chain_of(each).map(link => link.span.start))
-  @switches.sort()
-  @switches.dedup()
+  @switches = switches_of(plan, @stations)
+}
+
+fn switches_of(plan: Plan, stations: [Id<Station>]) -> List<Second> {
+  claim are_switches_of(result, plan, stations)
+  claim every i in 0..result.size, j in i + 1..result.size { result[i] < result[j] }
+
+  var switches = List<Second>()
+  for done, station in stations {
+    invariant are_switches_of(switches, plan, stations[..done])
+
+    switches.append(plan.chain_of(station).map(link => link.span.start))
+  }
+
+  switches.sort()
+  switches.dedup()
+  switches
 }
 
 pub fn Comparison.select_row(edit self, row: Size) {
@@ -40,5 +75,8 @@ pub fn Comparison.selected(self) -> Id<Station>? { @stations.get(@row) }
 
 // Returns the position of the last switch at or before `time`, which has to be within the day.
 pub fn Comparison.switch_at(self, time: Second) -> Size {
+  claim result < @switches.size and @switches[result] <= time
+  claim every later in @switches[result + 1..] { time < later }
+
   @switches.partition_point(switch => switch <= time) - 1
 }
