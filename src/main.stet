@@ -35,6 +35,14 @@ fn browse(plan: Plan) -> ui.Ending {
 }
 
 fn main() -> u8 {
+  // The screens only open on the plan for all that was read from the file.
+  claim before browse(shown) {
+    last io.read returned contents
+      and last pass_file.parse(given) returned parsed
+      and given == contents
+      and identical(shown.catalog, parsed)
+  }
+
   options = cli.read<Options>("handover") catch e { return cli.report(e) }
   bytes = io.read(options.file.path()) catch e { return io.report(1, "handover: {e}") }
   catalog = pass_file.parse(bytes) catch e { return io.report(1, "handover: {e}") }

@@ -31,6 +31,10 @@ BadLine is Shown {
 
 // Fails at the first bad line, since a chain that left out a pass would look right and be wrong.
 pub fn parse(bytes: [u8]) -> Catalog {
+  claim if succeeds {
+    last parse_text(text) returned parsed and text.bytes == bytes and identical(parsed, result)
+  }
+
   if bytes.utf8() is some(text) { return parse_text(text) }
 
   offset = bytes.find_invalid_utf8() else panic("the bytes aren't UTF-8")
@@ -50,6 +54,10 @@ pub fn parse(bytes: [u8]) -> Catalog {
 }
 
 fn parse_text(text: Str) -> Catalog {
+  // It reads until there are no rows left, and each one before that has become a pass.
+  claim if succeeds { last next_row returned false }
+  claim if succeeds { result.passes.size == next_row.calls.size - 1 }
+
   var reader = csv.named_reader(text, ',') catch e {
     fail csv.ParseError { ..e, line: header_line(text) }
   }
@@ -61,6 +69,8 @@ fn parse_text(text: Str) -> Catalog {
 
   var catalog = Catalog.new()
   while next_row(edit reader) {
+    invariant catalog.passes.size == next_row.calls.size
+
     station = read_name(reader, "station")
     satellite = read_name(reader, "satellite")
     rise = read_time(reader, "rise")
