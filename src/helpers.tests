@@ -63,4 +63,28 @@ pub fn Browser.selection(edit self) -> Text {
   single_spaced(rest else "")
 }
 
+// Returns each panel's title and then its lines, single spaced and without the blank ones. Dim text
+// is marked as `dimmed` marks it.
+pub fn Browser.panels(edit self) -> List<List<Text>> {
+  var panels = List<List<Text>>(), first_open = 0
+  for runs in @render().runs() {
+    line = runs.map(run => if run.style.dim { " {dimmed(run.text)} " } else { run.text }).join("")
+    if line.starts_with("╭") {
+      first_open = panels.size
+      for top in line.split_text("╭").list()[1..] {
+        panels.push([single_spaced(top.replace("─", "").replace("╮", ""))])
+      }
+    } else if line.starts_with("│") {
+      for at, inside in line.split_text("││").list() {
+        text = single_spaced(inside.replace("│", ""))
+        if not text.is_empty() { panels[first_open + at].push(text) }
+      }
+    }
+  }
+
+  panels
+}
+
+pub fn dimmed(text: Str) -> Text { text.words().map(word => "~{word}").join(" ") }
+
 fn single_spaced(text: Str) -> Text { text.words().list().join(" ") }

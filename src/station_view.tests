@@ -1,4 +1,5 @@
-import ./helpers { Browser, down, end, escape, tab }
+import ./helpers { Browser, dimmed, down, end, escape, tab }
+import ./model { Draws, Model, counted, length }
 
 test "a station's chain shows each link and each gap" {
   var browser = Browser.new()
@@ -49,4 +50,36 @@ test "a long chain scrolls to its end" {
   var browser = Browser.new(rows.join("\n"))
   _ = browser.press([tab, end])
   expect browser.selection() == "SAT-143 23:50:00 24:00:00 10m 00s"
+}
+
+fn expected_summary(model: Model, station: Str) -> List<Text> {
+  links = model.chain(station)
+  gaps = links.filter(link => link.satellite is none).map(gap => gap.end - gap.start)
+
+  // Every switch is a handover, but for those into a gap and out of one.
+  gaps_at_ends = Int(links[0].satellite is none) + Int(links[links.size - 1].satellite is none)
+  handovers = links.size - 1 - (2 * gaps.size - gaps_at_ends)
+  [
+    "{model.percent(station)} tracked, {counted(handovers, "handover", "handovers")}",
+    if gaps.max() is some(longest) {
+      "{counted(gaps.size, "gap", "gaps")}, longest {length(longest)}"
+    } else {
+      "No gaps"
+    },
+  ]
+}
+
+test "every station's screen matches the model" (draws: Draws) {
+  model = Model.new(draws)
+  var browser = Browser.new(model.file(), (80, 22))
+  listed = model.stations().map(station => "{station} {dimmed(model.percent(station))}")
+  for station in model.stations() {
+    [search, chain] = browser.panels() else panic("there are two panels")
+    expect search[3..] == listed
+    expect chain[0] == station and chain[1..3] == expected_summary(model, station)
+    expect chain[3] == model.bars(station, 48)
+    expect chain[5] == "Satellite Start End Length"
+    expect chain[6..] == model.chain(station).map(link => link.line())
+    _ = browser.press([down])
+  }
 }

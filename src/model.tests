@@ -1,0 +1,119 @@
+// What the screens should say about a file, worked out slowly from SPEC.md and NOTES.md. It shares
+// no code with the program.
+
+// With so few names and times, ties, overlaps and duplicates are common.
+const station_names = ["Tromsø", "Kiruna", "kiruna", "Perth"]
+const satellite_names = ["SAT-2", "aqua", "SAT-10", "Zeta"]
+const moments = [0, 43_200, 1, 86_400, 600, 86_399, -61, 3599, 90_061, 3600, 43_201, 64_800]
+
+// Each row picks a station, a satellite and two times.
+pub type Draws = List<(u8, u8, u8, u8)> where it.size <= 24
+
+pub data Row { station: Text, satellite: Text, rise: Int, set: Int }
+pub data Stretch { satellite: Text?, start: Int, end: Int }
+pub data Model { rows: List<Row>, start: Int, end: Int }
+
+pub fn Model.new(draws: Draws) -> Model {
+  rows = draws.map(((station, satellite, a, b)) => Row {
+    station: station_names[station % 4],
+    satellite: satellite_names[satellite % 4],
+    rise: min(moments[a % 12], moments[b % 12]),
+    set: max(moments[a % 12], moments[b % 12]),
+  })
+
+  times = (rows.flat_map(row => [row.rise, row.set]) + [0, 86_400]).sorted()
+  Model { rows, start: times[0], end: times[times.size - 1] }
+}
+
+pub fn Model.file(self) -> Text {
+  @rows.map(row => "{row.station},{row.satellite},{row.rise},{row.set}").join("\n")
+}
+
+pub fn Model.stations(self) -> List<Text> { Set.of(@rows.map(row => row.station)).keys().sorted() }
+
+pub fn Model.satellites(self) -> List<Text> {
+  Set.of(@rows.map(row => row.satellite)).keys().sorted()
+}
+
+// Returns the first moment from `now` on at which the satellite can't be seen from the station.
+fn Model.visible_until(self, station: Str, satellite: Str, now: Int) -> Int {
+  for moment in moments.sorted() {
+    is_visible = @rows.any(row => {
+      row.station == station and row.satellite == satellite and row.rise <= moment < row.set
+    })
+
+    if moment >= now and not is_visible { return moment }
+  }
+
+  panic("nothing is visible at the last moment")
+}
+
+// Nothing changes between one of `moments` and the next, so it looks at each of them in turn.
+pub fn Model.chain(self, station: Str) -> List<Stretch> {
+  var chain = List<Stretch>()
+  times = moments.sorted().filter(moment => @start <= moment <= @end)
+  for at, now in times[..times.size - 1] {
+    var choice: Text? = none, latest_set = now
+    for satellite in @satellites() {
+      set = @visible_until(station, satellite, now)
+      if set > latest_set { (choice, latest_set) = (satellite, set) }
+    }
+
+    if chain.last()?.satellite is some(tracked) and @visible_until(station, tracked, now) > now {
+      choice = tracked
+    }
+
+    if not chain.is_empty() and chain[chain.size - 1].satellite == choice {
+      chain[chain.size - 1].end = times[at + 1]
+    } else {
+      chain.push(Stretch { satellite: choice, start: now, end: times[at + 1] })
+    }
+  }
+
+  chain
+}
+
+pub fn Stretch.name(self) -> Str { @satellite else "── gap ──" }
+
+pub fn Stretch.line(self) -> Text {
+  "{@name()} {clock(@start)} {clock(@end)} {length(@end - @start)}"
+}
+
+// Returns how many of its seconds are from `start` up to `end`.
+pub fn Stretch.overlap(self, start: Int, end: Int) -> Int {
+  max(min(@end, end) - max(@start, start), 0)
+}
+
+pub fn Model.percent(self, station: Str) -> Text {
+  tracked = @chain(station).filter(link => link.satellite is not none)
+  tenths = tracked.sum(link => link.end - link.start) * 1000 / (@end - @start)
+  "{tenths / 10}.{tenths % 10}%"
+}
+
+pub fn Model.bars(self, station: Str, width: Int) -> Text {
+  tracked = @chain(station).filter(link => link.satellite is not none)
+  edges = List.filled_by(width + 1, column => @start + (column * (@end - @start)).ceil_div(width))
+  var bars = ""
+  for column in 0..width {
+    whole = edges[column + 1] - edges[column]
+    part = tracked.sum(link => link.overlap(edges[column], edges[column + 1]))
+    bars.push_char(if part == 0 { '·' } else { "▁▂▃▄▅▆▇█".char_list()[part * 7 / whole] })
+  }
+
+  bars
+}
+
+pub fn clock(time: Int) -> Text {
+  if time < 0 { return "-{clock(-time)}" }
+  "{(time / 3600).zero_pad(2)}:{(time % 3600 / 60).zero_pad(2)}:{(time % 60).zero_pad(2)}"
+}
+
+pub fn length(seconds: Int) -> Text {
+  parts = clock(seconds).split(':').list()
+  if seconds >= 3600 { return "{seconds / 3600}h {parts[1]}m {parts[2]}s" }
+  if seconds >= 60 { "{seconds / 60}m {parts[2]}s" } else { "{seconds}s" }
+}
+
+pub fn counted(count: Int, one: Str, many: Str) -> Text {
+  if count == 1 { "1 {one}" } else { "{count} {many}" }
+}
