@@ -1,4 +1,5 @@
-import ./helpers { Browser, down, end, enter, left, right, tab }
+import ./helpers { Browser, dimmed, down, end, enter, left, right, tab }
+import ./model { Draws, Model, Row, Stretch, clock, counted, length }
 
 test "a satellite's passes are listed by time, with how much of each is tracked" {
   var browser = Browser.new()
@@ -58,4 +59,62 @@ test "each screen keeps its own search" {
   var browser = Browser.new()
   _ = browser.press(["sv", right, "te", left])
   expect browser.selection() == "Svalbard 4.1%" and browser.app.satellites.typed == "te"
+}
+
+fn expected_passes(model: Model, satellite: Str) -> List<Row> {
+  model.rows.filter(row => row.satellite == satellite).sorted_by(row => row.rise)
+}
+
+fn links_that_track(model: Model, pass: Row) -> List<Stretch> {
+  model.chain(pass.station)
+    .filter(link => link.satellite == pass.satellite and link.overlap(pass.rise, pass.set) > 0)
+}
+
+fn expected_line(model: Model, pass: Row) -> Text {
+  tracked = links_that_track(model, pass).sum(link => link.overlap(pass.rise, pass.set))
+  line = "{pass.station} {clock(pass.rise)} {clock(pass.set)}"
+  if tracked == 0 { dimmed("{line} no") } else { "{line} {length(tracked)}" }
+}
+
+test "every satellite's screen matches the model" (draws: Draws) {
+  model = Model.new(draws)
+  var browser = Browser.new(model.file(), (80, 30))
+  _ = browser.press([right])
+  listed = model.satellites().map(satellite => {
+    "{satellite} {dimmed(counted(expected_passes(model, satellite).size, "pass", "passes"))}"
+  })
+
+  for satellite in model.satellites() {
+    [search, passes] = browser.panels() else panic("there are two panels")
+    expect search[3..] == listed
+    expect passes[..2] == [satellite, "Station Rise Set Tracked"]
+    expect passes[2..] == expected_passes(model, satellite).map(pass => expected_line(model, pass))
+    _ = browser.press([down])
+  }
+}
+
+test "any pass opens its own station's chain, and the link there opens a pass of its own" (
+  draws: Draws,
+  choice: u8,
+) {
+  model = Model.new(draws)
+  if model.rows.is_empty() { return }
+  satellite = model.rows[choice % model.rows.size].satellite
+  passes = expected_passes(model, satellite)
+  row = choice % passes.size
+  pass = passes[row]
+  var browser = Browser.new(model.file())
+  position = model.satellites().find(satellite) else panic("the model has every satellite")
+  _ = browser.press([right, down.repeat(position), tab, down.repeat(row), enter])
+
+  at_rise = model.chain(pass.station).last_where(link => link.start <= pass.rise)
+  link = links_that_track(model, pass).first() else at_rise else panic("the chain covers the day")
+  expect browser.panels()[1][0] == pass.station and browser.selection() == link.line()
+
+  tracked = link.satellite else return
+  opened = expected_passes(model, tracked)
+      .first_where(other => other.station == pass.station and other.rise <= link.start < other.set)
+    else panic("a link begins in a pass")
+  _ = browser.press([enter])
+  expect browser.panels()[1][0] == tracked and browser.selection() == expected_line(model, opened)
 }
