@@ -1,4 +1,5 @@
-import ./helpers { Browser, delete, down, end, enter, left, right, tab }
+import ./helpers { Browser, delete, dimmed, down, end, enter, left, right, tab, up }
+import ./model { Draws, Model, clock }
 
 test "with no stations, it says how to add one" {
   var browser = Browser.new()
@@ -76,4 +77,57 @@ test "each timeline stays beside its name as the list scrolls and shrinks" {
       expect any n in 0..9 { line.contains("Site {n}") and line.contains(" {n * 10}.0%") }
     }
   }
+}
+
+// Every compared station adds its switches, even if its column is on another page.
+fn expected_rows(model: Model, compared: [Text], shown: [Text]) -> List<Text> {
+  starts = compared.flat_map(station => model.chain(station).map(link => link.start))
+  chains = shown.map(station => model.chain(station))
+  Set.of(starts).keys().sorted().map(time => {
+    cells: List<Text> = chains.map(chain => {
+      link = chain.first_where(link => time < link.end) else panic("the chain covers the day")
+      if link.start == time { "{link.name()}" } else { dimmed(link.name()) }
+    })
+
+    "{clock(time)} {cells.join(" ")}"
+  })
+}
+
+type Choices = List<u8> where it.size <= 8
+
+test "Compare matches the model, whichever stations are added and taken out" (
+  draws: Draws,
+  toggles: Choices,
+) {
+  model = Model.new(draws)
+  stations = model.stations()
+  if stations.is_empty() { return }
+
+  // At this width, a page has three stations. They all go in, and then some go out and in again.
+  var browser = Browser.new(model.file(), (60, 26)), compared = copy stations
+  _ = browser.press([(enter + down).repeat(stations.size)])
+  for toggle in toggles {
+    position = toggle % stations.size
+    _ = browser.press([up.repeat(3), down.repeat(position), enter])
+    if compared.find(stations[position]) is some(at) {
+      _ = compared.remove(at)
+    } else {
+      compared.push(stations[position])
+    }
+  }
+
+  _ = browser.press([left])
+  timelines =
+    compared.map(station => "{station} {model.bars(station, 37)} {model.percent(station)}")
+  for row, station in compared {
+    [coverage, chains] = browser.panels() else panic("there are two panels")
+    shown = if row < 3 { compared.first_items(3) } else { compared[3..] }
+    expect browser.selection() == station
+    expect coverage[1..coverage.size - 1] == timelines
+    expect chains[1] == "From {shown.join(" ")}"
+    expect chains[2..] == expected_rows(model, compared, shown)
+    _ = browser.press([down])
+  }
+
+  expect browser.shows(["No stations yet."]) == compared.is_empty()
 }

@@ -14,6 +14,7 @@ pub const escape = "\x1b"
 pub const left = "\x1b[D"
 pub const right = "\x1b[C"
 pub const tab = "\t"
+pub const up = "\x1b[A"
 
 pub const sample_rows = """
   Svalbard,TERRA,0,3600
