@@ -131,3 +131,16 @@ test "Compare matches the model, whichever stations are added and taken out" (
 
   expect browser.shows(["No stations yet."]) == compared.is_empty()
 }
+
+test "the selected row sets the time, and the timelines point at it" {
+  var browser = Browser.new()
+  _ = browser.press([enter, down, enter, left, tab, end, up])
+  expect browser.selection() == "12:00:00 TERRA ── gap ──"
+  expect browser.shows(["12:00:00 00:00 06:00 ▲ 18:00"])
+}
+
+test "a time that isn't a switch selects the row that's under way" {
+  var browser = Browser.new()
+  _ = browser.press([enter, down, tab, down, left, tab])
+  expect browser.shows(["00:21:40 ▲"]) and browser.selection() == "00:20:00 AQUA"
+}

@@ -67,3 +67,8 @@ test "a row that isn't CSV is refused by its line" {
   expect main() == 1 and Stdout.out.is_empty()
   expect Log.lines.size == 1 and Log.lines[0].contains("on line 3")
 }
+
+test "a wrong command line has its own exit code" {
+  Env.arguments = each([], ["passes.csv", "more.csv"])
+  expect main() == 2 and Stdout.out.is_empty()
+}

@@ -28,6 +28,13 @@ test "a spreadsheet's export is read, whatever its columns' order" {
   expect rows_of(parse(text)) == [("Tromsø, NO", "AQUA", 10, 20)]
 }
 
+test "any kind of space around a name is dropped, but case tells names apart" {
+  catalog = parse(header + "Kiruna,AQUA,1,2\n\u{a0}Kiruna\t,AQUA\u{2003},+3,+4\nkiruna,Aqua,5,6\n")
+  expect catalog.stations.by_id.size() == 2 and catalog.satellites.by_id.size() == 2
+  expect rows_of(catalog)
+    == [("Kiruna", "AQUA", 1, 2), ("Kiruna", "AQUA", 3, 4), ("kiruna", "Aqua", 5, 6)]
+}
+
 test "a file may have no passes, and a pass may have no length" {
   expect rows_of(parse(header)).is_empty()
   expect rows_of(parse(header + "Kiruna,AQUA,7,7")) == [("Kiruna", "AQUA", 7, 7)]

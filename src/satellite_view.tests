@@ -1,4 +1,4 @@
-import ./helpers { Browser, dimmed, down, end, enter, left, right, tab }
+import ./helpers { Browser, dimmed, down, end, enter, left, right, tab, up }
 import ./model { Draws, Model, Row, Stretch, clock, counted, length }
 
 test "a satellite's passes are listed by time, with how much of each is tracked" {
@@ -59,6 +59,14 @@ test "each screen keeps its own search" {
   var browser = Browser.new()
   _ = browser.press(["sv", right, "te", left])
   expect browser.selection() == "Svalbard 4.1%" and browser.app.satellites.typed == "te"
+}
+
+test "a link that starts where two passes touch opens the later one" {
+  var browser = Browser.new("Kiruna,TERRA,0,60\nKiruna,AQUA,30,60\nKiruna,AQUA,60,120")
+  _ = browser.press([tab, down, enter])
+  expect browser.selection() == "Kiruna 00:01:00 00:02:00 1m 00s"
+  _ = browser.press([up])
+  expect browser.selection() == "Kiruna 00:00:30 00:01:00 no"
 }
 
 fn expected_passes(model: Model, satellite: Str) -> List<Row> {

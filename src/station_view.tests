@@ -1,4 +1,4 @@
-import ./helpers { Browser, dimmed, down, end, escape, tab }
+import ./helpers { Browser, dimmed, down, end, escape, tab, up }
 import ./model { Draws, Model, counted, length }
 
 test "a station's chain shows each link and each gap" {
@@ -50,6 +50,14 @@ test "a long chain scrolls to its end" {
   var browser = Browser.new(rows.join("\n"))
   _ = browser.press([tab, end])
   expect browser.selection() == "SAT-143 23:50:00 24:00:00 10m 00s"
+}
+
+test "a day that starts early opens at its first link, and the arrows go both ways" {
+  var browser = Browser.new("Kiruna,AQUA,-60,-30\nKiruna,TERRA,-30,60")
+  _ = browser.press([tab])
+  expect browser.selection() == "AQUA -00:01:00 -00:00:30 30s"
+  _ = browser.press([end, up])
+  expect browser.selection() == "TERRA -00:00:30 00:01:00 1m 30s"
 }
 
 fn expected_summary(model: Model, station: Str) -> List<Text> {
