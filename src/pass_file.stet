@@ -85,6 +85,10 @@ fn parse_text(text: Str) -> Catalog {
 // A row that isn't CSV is named by the line on which it starts. The reader names the one where it
 // gave up, which after a stray quote is the next to have a quote, however good that line is.
 fn next_row(edit reader: csv.Reader) -> Bool {
+  // It skips no row, and doesn't take a bad one for the end of the file.
+  claim csv.Reader.next.calls.size == 1
+  claim if succeeds { last csv.Reader.next returned has_row and has_row == result }
+
   reader.next() catch e { fail csv.ParseError { ..e, line: reader.line } }
 }
 
