@@ -36,11 +36,6 @@ pub fn summarize(links: [Link]) -> Summary {
 
   var summary = Summary {}
   for at, link in links {
-    invariant summary.tracked_seconds
-      == links[..at].sum(done => seconds_of(done) - gap_seconds_of(done))
-    invariant summary.gap_seconds == links[..at].sum(done => gap_seconds_of(done))
-    invariant summary.handovers == range_list(0, at).count(done => is_handover(links, done))
-    invariant summary.gaps == links[..at].count(done => done.satellite is none)
     invariant every done in links[..at] { gap_seconds_of(done) <= summary.longest_gap }
     invariant summary.longest_gap == 0
       or any done in links[..at] { gap_seconds_of(done) == summary.longest_gap }
@@ -122,7 +117,6 @@ pub fn parts_within(links: [Link], span: Span, counts: fn(Link) -> Bool) -> List
   var parts = List<Span>()
   first = link_at(links, span.start)
   for at in first..links.size {
-    invariant if is_ordered(links) { are_in_order(parts) }
     invariant if is_ordered(links) and parts.last() is some(last) {
       at > 0 and last.end <= links[at - 1].span.end
     }

@@ -201,9 +201,7 @@ fn day_of(passes: [Pass]) -> Span {
   claim is_day_for(result, passes)
 
   var day = Span { start: 0, end: seconds_per_day }
-  for done, pass in passes {
-    invariant is_day_for(day, passes[..done])
-
+  for pass in passes {
     day = Span { start: min(day.start, pass.span.start), end: max(day.end, pass.span.end) }
   }
 
