@@ -38,18 +38,46 @@ line number. A file of three million passes opens in about two seconds.
 In a timeline, `█` is tracked throughout, `·` is all gap, and a lower bar is partly tracked.
 
 ## What's proved
-For any passes, in any order, a chain that's built for a station is right for all of that station's
-passes, and uses no others:
+**The file.** The screens only open once the CSV reader has reached the end of the file without an
+error, and every row has become one pass. A pass keeps the names and times that it was added with,
+whatever is added later, and no two stations or satellites have the same name. Turning a row's cells
+into those names and times is only tested. So are which rows are bad, and the line that's named.
+
+**The day** is midnight to midnight, stretched just far enough to take in every pass.
+
+**A station's chain.** For any passes, in any order, the chain that a screen gets for a station is
+right for all of that station's passes, and uses no others:
 - Each link's satellite is visible from the switch to the end of the link.
 - No satellite that's visible at the switch stays visible longer, and of those that stay as long,
   the chosen one's name sorts first.
 - Nothing is visible during a gap, and one gap never follows another.
-- The links cover the day, and all of every pass, in order, with no hole or overlap.
+- The links cover the day in order, with no hole or overlap.
+- The link that's looked up for a time is the one under way. It names a satellite that has a pass
+  over that station at that second, and is a gap only if there's no such pass.
 
-It's also proved that every pass refers to a station and a satellite that exist.
+**A station's figures** are those of its own chain: the handovers, the gaps, the longest gap and the
+share that's tracked. The share is rounded down, and is 100% just when there's no gap.
 
-Reading the file and matching its names to stations and satellites are only tested. So are the
-search, the coverage figures, a satellite's list of passes, the comparison and all that's drawn.
+**A satellite's list** has each of its passes once, in the order in which they rise, and no others.
+The parts of a pass that count as tracked are just the seconds in which its station's chain has its
+satellite. Adding up those parts is only tested.
+
+**Compare** has no station twice, and adding or removing one leaves the others there. After either,
+its rows are just the times at which a link of one of its stations starts, once each and in order.
+The row that's looked up for a time is the last at or before it.
+
+## What's only tested
+The proofs end at the values that the screens ask for. These are only tested:
+- That a screen asks about the station, satellite and time that you chose, and how it draws the
+  answer. That includes the way that times and shares are written, the timelines, the dimming and
+  Compare's pages. All three screens are compared with a model that shares no code with them
+  (src/model.tests), on generated files with up to four stations and four satellites.
+- The search, the keys and the moves between screens.
+- Starting and stopping, and a file of a million passes (test/run.stet).
+
+Most of the proofs are about calls that return, so they don't rule out a crash. It's checked at run
+time that a screen asks about a station or satellite that exists, and a time within the day. Given
+that, looking up a chain, a link, a station's figures or a satellite's passes is proved not to crash.
 Overflow and indexes are checked at run time wherever the compiler can't rule out a mistake.
 
 ## The code
