@@ -62,3 +62,14 @@ test "among hundreds of stations, a whole name finds its own first" {
     expect picker.name_at(0) == "Site {number}"
   }
 }
+
+test "a name that's typed as it's written is selected ahead of one with the same words" {
+  var picker = picker_of(["KSAT 1 Antenna 2", "KSAT 2 Antenna 1", "KSAT 2 Antenna 2"])
+  (typed, name) = each(
+    ("KSAT 2 Antenna 1", "KSAT 2 Antenna 1"),
+    ("ksat 2 antenna 2", "KSAT 2 Antenna 2"),
+    ("2 antenna 2", "KSAT 2 Antenna 2"),
+  )
+  picker.search(typed)
+  expect picker.name_at(picker.row) == name
+}
