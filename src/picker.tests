@@ -73,3 +73,41 @@ test "a name that's typed as it's written is selected ahead of one with the same
   picker.search(typed)
   expect picker.name_at(picker.row) == name
 }
+
+// With so few words, names often have the same ones in another order, or differ only by case.
+const words = ["1", "2", "12", "Site", "SITE", "S", "A/1", "West"]
+
+type NameDraw = List<u8> where 1 <= it.size <= 4
+type NameDraws = List<NameDraw> where 1 <= it.size <= 12
+
+fn names_of(draws: NameDraws) -> List<Text> {
+  Set.of(draws.map(draw => draw.map(word => words[word % words.size]).join(" "))).keys()
+}
+
+test "any whole name selects its own, or in another case one that's spelled the same" (
+  draws: NameDraws,
+) {
+  names = names_of(draws)
+  var picker = picker_of(names)
+  for name in names {
+    picker.search(name + each("", " "))
+    expect picker.name_at(picker.row) == name
+    picker.search(name.lower_ascii())
+    expect picker.name_at(picker.row).equals_no_case_ascii(name)
+  }
+}
+
+test "any part of a name lists the names that have it, once each and before any others" (
+  draws: NameDraws,
+  cuts: (u8, u8),
+) {
+  names = names_of(draws)
+  var picker = picker_of(names)
+  for name in names {
+    part = name[cuts.0 % name.size..].first_bytes(Int(cuts.1) + 1).trim().lower_ascii()
+    holders = names.filter(other => other.lower_ascii().contains(part))
+    picker.search(part)
+    expect listed(picker).first_items(holders.size).sorted() == holders.sorted()
+    expect Set.of(listed(picker)).size == picker.match_count()
+  }
+}
