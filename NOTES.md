@@ -33,6 +33,8 @@
   rises is a bad row.
 - Spaces around a name are dropped. Otherwise names that differ at all, even by case, are different
   stations or satellites. The search ignores case and accents.
+- The search lists the name that was typed in full first, then those that have the typed text in one
+  piece, and then those that only have its letters, with its words in any order.
 - A station with no row in the file isn't listed. A file with only a header opens with empty lists.
 - A handover is a switch straight from one satellite to another. The share of the day that's tracked
   is rounded down, so 100.0% means that there's no gap.

@@ -1,5 +1,6 @@
 // Chooses a station or a satellite by part of its name.
 import idmap { Id, NamedIdMap }
+import text_search
 import unicode
 import extra/fuzzy
 
@@ -62,8 +63,23 @@ pub fn Picker.clear_search(edit self) {
   if @selected() is some(id) { @jump_to(id) } else { @search("") }
 }
 
+// The fuzzy score can't tell "Site 1 2" from "Site 2 1", since it matches each word on its own. So
+// it only orders the names that are equally close to the text as it was typed.
 fn best_matches(names: [Text], typed: Str) -> List<Size> {
-  query(typed).best_match_indexes(names, names.size)
+  text = unicode.trim(typed)
+  key = text_search.fold(text)
+  var matches = query(typed).best_match_indexes(names, names.size)
+  matches.sort_by_int(at => Int(closeness(names[at], text_search.fold(names[at]), text, key)))
+  matches
+}
+
+// The closest comes first.
+type Closeness = exact | whole | part | scattered
+
+fn closeness(name: Str, name_key: Str, typed: Str, typed_key: Str) -> Closeness {
+  if name == typed { return :exact }
+  if name_key == typed_key { return :whole }
+  if name_key.contains(typed_key) { :part } else { :scattered }
 }
 
 // A capital would make the search match case, and then "Aqua" wouldn't find AQUA.
