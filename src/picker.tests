@@ -32,6 +32,13 @@ test "part of a name finds it, whatever its case and accents" {
   expect listed(picker) == [name]
 }
 
+test "a name with ß is found as it's written in capitals, and the other way round" {
+  (typed, name) = each(("WESSLING", "Weßling"), ("wess", "Weßling"), ("Gießen", "GIESSEN"))
+  var picker = picker_of(["GIESSEN", "Weßling"])
+  picker.search(typed)
+  expect listed(picker) == [name]
+}
+
 test "typing selects the best match" {
   var picker = sample()
   picker.select_row(3)
