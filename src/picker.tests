@@ -118,3 +118,25 @@ test "any part of a name lists the names that have it, once each and before any 
     expect Set.of(listed(picker)).size == picker.match_count()
   }
 }
+
+// Some of these change their size, or become several letters, with their case or normal form.
+const letters = ["a", "S", "ß", "ẞ", "ﬁ", "ŉ", "İ", "ı", "Σ", "ς", "ᾳ", "é", "ø", "Й", "Ɫ", "東"]
+
+test "any name is found in any case or normal form, with all of its letters marked" (
+  draw: NameDraw,
+) {
+  name = draw.map(letter => letters[letter % letters.size]).join("")
+  spellings = [name, unicode.upper(name), unicode.lower(name), unicode.nfd(name)]
+  for stored in spellings {
+    var picker = picker_of([stored, "0"])
+    starts = unicode.char_indices(stored).filter_map(((start, letter)) => {
+      if unicode.is_letter(letter) { start } else { none }
+    })
+
+    for typed in spellings {
+      picker.search(typed)
+      expect listed(picker) == [stored]
+      expect starts.all(start => picker.matched_offsets(0).has(start))
+    }
+  }
+}
