@@ -5,8 +5,9 @@ import unicode
 import extra/fuzzy
 
 pub type Picker<T> {
-  // These two are in step, and sorted by name.
+  // These three are in step, and sorted by name.
   names: List<Text>,
+  keys: List<Text>,
   ids: List<Id<T>>,
   pub readonly typed: Text = "",
   // Positions in `names`, with the best match first.
@@ -17,7 +18,8 @@ pub type Picker<T> {
 pub fn Picker.new<T>(items: NamedIdMap<Text, T>) -> Picker<T> {
   ids = items.by_id.ids().sorted_by(id => items.name_of(id)[..])
   names: List<Text> = ids.map(id => items.name_of(id))
-  Picker { matches: best_matches(names, ""), names, ids }
+  keys = names.map(name => search_key(name))
+  Picker { matches: best_matches(names, keys, ""), names, keys, ids }
 }
 
 pub fn Picker.size(self) -> Size { @names.size }
@@ -30,7 +32,14 @@ pub fn Picker.name_at(self, row: Size) -> Str { @names[@matches[row]] }
 
 // Returns the byte offsets of the characters in this row's name that match what's typed.
 pub fn Picker.matched_offsets(self, row: Size) -> List<Size> {
-  query(@typed).match_offsets(@name_at(row))
+  // For each byte of the name's key, `origins` has the offset of the character that it came from.
+  var key = "", origins = List<Size>()
+  for (offset, letter) in unicode.char_indices(@name_at(row)) {
+    key.add(search_key("{letter}"))
+    origins.grow_to(key.size, offset)
+  }
+
+  fuzzy.query(search_key(unicode.trim(@typed))).match_offsets(key).map(at => origins[at])
 }
 
 // Returns none if nothing matches.
@@ -48,7 +57,7 @@ pub fn Picker.select_row(edit self, row: Size) {
 pub fn Picker.search(edit self, typed: Str) {
   if typed == @typed { return }
   @typed = typed
-  @matches = best_matches(@names, typed)
+  @matches = best_matches(@names, @keys, typed)
   @row = 0
 }
 
@@ -65,11 +74,11 @@ pub fn Picker.clear_search(edit self) {
 
 // The fuzzy score can't tell "Site 1 2" from "Site 2 1", since it matches each word on its own. So
 // it only orders the names that are equally close to the text as it was typed.
-fn best_matches(names: [Text], typed: Str) -> List<Size> {
+fn best_matches(names: [Text], keys: [Text], typed: Str) -> List<Size> {
   text = unicode.trim(typed)
-  key = text_search.fold(text)
-  var matches = query(typed).best_match_indexes(names, names.size)
-  matches.sort_by_int(at => Int(closeness(names[at], text_search.fold(names[at]), text, key)))
+  key = search_key(text)
+  var matches = fuzzy.query(key).best_match_indexes(keys, keys.size)
+  matches.sort_by_int(at => Int(closeness(names[at], keys[at], text, key)))
   matches
 }
 
@@ -82,5 +91,6 @@ fn closeness(name: Str, name_key: Str, typed: Str, typed_key: Str) -> Closeness 
   if name_key.contains(typed_key) { :part } else { :scattered }
 }
 
-// A capital would make the search match case, and then "Aqua" wouldn't find AQUA.
-fn query(typed: Str) -> fuzzy.Query { fuzzy.query(unicode.lower(typed)) }
+// Names and what's typed are both searched in this form, which has no case or accents, and has "ss"
+// for "ß". `fold_full` is for the rare capitals that `fold` leaves out.
+fn search_key(text: Str) -> Text { text_search.fold(unicode.fold_full(text)) }
