@@ -28,6 +28,11 @@ test "a spreadsheet's export is read, whatever its columns' order" {
   expect rows_of(parse(text)) == [("Tromsø, NO", "AQUA", 10, 20)]
 }
 
+test "columns that are ignored may have the same heading" {
+  text = "station,satellite,rise,azimuth,set,azimuth\nKiruna,AQUA,10,170,20,350\n"
+  expect rows_of(parse(text)) == [("Kiruna", "AQUA", 10, 20)]
+}
+
 test "any kind of space around a name is dropped, but case tells names apart" {
   catalog = parse(header + "Kiruna,AQUA,1,2\n\u{a0}Kiruna\t,AQUA\u{2003},+3,+4\nkiruna,Aqua,5,6\n")
   expect catalog.stations.by_id.size() == 2 and catalog.satellites.by_id.size() == 2
