@@ -148,3 +148,31 @@ test "a stray quote is blamed on its own row, and not on the next one that has a
   expect parse(header + "\"Kiruna,AQUA,1,2\n" + good_rows) fails csv.ParseError { line: 2, .. }
   expect parse("\n\"" + header + good_rows) fails csv.ParseError { line: 2, .. }
 }
+
+const other_headings = ["azimuth", "Azimuth", "", " ", "rise time", "\"a,b\""]
+const other_cells = ["", "7", "Perth", "\"1,2\""]
+const paddings = ["", " ", "\u{a0}"]
+
+// Each of `others` picks a column's position, its heading and its cell.
+test "the four columns are read in any order, whatever columns are among them" (
+  positions: [u8; 4],
+  others: List<(u8, u8, u8)>,
+  padding: u8,
+) {
+  pad = paddings[padding % paddings.size]
+  needed = [("Station", "Kiruna"), ("SATELLITE", "AQUA"), ("rise", "10"), ("set", "20")]
+  var table = List<(Text, Text)>()
+  for at, (heading, cell) in needed {
+    table.insert(positions[at] % (table.size + 1), ("{pad}{heading}{pad}", cell))
+  }
+
+  for (position, heading, cell) in others {
+    table.insert(
+      position % (table.size + 1),
+      (other_headings[heading % other_headings.size], other_cells[cell % other_cells.size]),
+    )
+  }
+
+  text = table.map(column => column.0).join(",") + "\n" + table.map(column => column.1).join(",")
+  expect rows_of(parse(text)) == [("Kiruna", "AQUA", 10, 20)]
+}
