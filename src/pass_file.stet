@@ -4,7 +4,8 @@ import unicode
 import ./catalog { Catalog }
 import ./times { Second, Span }
 
-const columns = ["station", "satellite", "rise", "set"]
+data Column { name: Text, position: Size }
+data Header { station: Column, satellite: Column, rise: Column, set: Column, width: Size }
 
 pub type Problem =
   | not_utf8
@@ -54,27 +55,25 @@ pub fn parse(bytes: [u8]) -> Catalog {
 }
 
 fn parse_text(text: Str) -> Catalog {
-  // It reads until there are no rows left, and each one before that has become a pass.
+  // It reads until there are no rows left, and each one after the header has become a pass.
   claim if succeeds { last next_row returned false }
-  claim if succeeds { result.passes.size == next_row.calls.size - 1 }
+  claim if succeeds { result.passes.size == next_row.calls.size - 2 }
 
-  var reader = csv.named_reader(text, ',') catch e {
-    fail csv.ParseError { ..e, line: header_line(text) }
-  }
-
-  reader.rename_columns(name => name.trim().lower_ascii())
-  for column in columns {
-    if not reader.names.has(column) { fail bad_line(reader, :missing_column(column)) }
-  }
-
+  var reader = csv.reader(text, ',')
+  _ = next_row(edit reader)  // An empty file has a header with no columns.
+  header = read_header(reader)
   var catalog = Catalog.new()
   while next_row(edit reader) {
-    invariant catalog.passes.size == next_row.calls.size
+    invariant catalog.passes.size == next_row.calls.size - 1
 
-    station = read_name(reader, "station")
-    satellite = read_name(reader, "satellite")
-    rise = read_time(reader, "rise")
-    set = read_time(reader, "set")
+    if reader.row.size != header.width {
+      fail csv.ParseError { line: reader.line, kind: :wrong_cell_count }
+    }
+
+    station = read_name(reader, header.station)
+    satellite = read_name(reader, header.satellite)
+    rise = read_time(reader, header.rise)
+    set = read_time(reader, header.set)
     if set < rise { fail bad_line(reader, :sets_before_rise) }
     catalog.add_pass(station, satellite, Span { start: rise, end: set })
   }
@@ -92,23 +91,38 @@ fn next_row(edit reader: csv.Reader) -> Bool {
   reader.next() catch e { fail csv.ParseError { ..e, line: reader.line } }
 }
 
-fn header_line(text: Str) -> Size {
-  var reader = csv.reader(text, ',')
-  _ = reader.next() catch _ {}  // It finds where the row starts even if the row is bad.
-  reader.line
+// csv.named_reader would refuse any heading that's repeated, even for columns that are ignored.
+fn read_header(reader: csv.Reader) -> Header {
+  Header {
+    station: find_column(reader, "station"),
+    satellite: find_column(reader, "satellite"),
+    rise: find_column(reader, "rise"),
+    set: find_column(reader, "set"),
+    width: reader.row.size,
+  }
 }
 
-fn read_name(reader: csv.Reader, column: Str) -> Text {
+fn find_column(reader: csv.Reader, name: Str) -> Column {
+  headings = reader.row.map(cell => unicode.trim(cell).lower_ascii())
+  position = headings.find(name) else fail bad_line(reader, :missing_column(name))
+  if headings[position + 1..].has(name) {
+    fail csv.ParseError { line: reader.line, kind: :duplicate_column }
+  }
+
+  Column { name, position }
+}
+
+fn read_name(reader: csv.Reader, column: Column) -> Text {
   name = read_cell(reader, column)
-  if name.is_empty() { fail bad_line(reader, :blank_name(column)) }
+  if name.is_empty() { fail bad_line(reader, :blank_name(column.name)) }
   name
 }
 
-fn read_time(reader: csv.Reader, column: Str) -> Second {
+fn read_time(reader: csv.Reader, column: Column) -> Second {
   cell = read_cell(reader, column)
-  if not is_whole_number(cell) { fail bad_line(reader, :not_seconds(column)) }
-  number = cell.to_int() else fail bad_line(reader, :out_of_range(column))
-  Second.of(number) else fail bad_line(reader, :out_of_range(column))
+  if not is_whole_number(cell) { fail bad_line(reader, :not_seconds(column.name)) }
+  number = cell.to_int() else fail bad_line(reader, :out_of_range(column.name))
+  Second.of(number) else fail bad_line(reader, :out_of_range(column.name))
 }
 
 fn is_whole_number(cell: Str) -> Bool {
@@ -116,8 +130,8 @@ fn is_whole_number(cell: Str) -> Bool {
   not digits.is_empty() and digits.bytes.all(byte => byte.is_digit())
 }
 
-fn read_cell(reader: csv.Reader, column: Str) -> Str {
-  unicode.trim(reader.get(column) else panic("the header has every column"))
+fn read_cell(reader: csv.Reader, column: Column) -> Str {
+  unicode.trim(reader.row[column.position])
 }
 
 fn bad_line(reader: csv.Reader, take problem: Problem) -> BadLine {
