@@ -65,7 +65,7 @@ test "a row that's saved as Latin-1 is refused by its line" {
 test "a row that isn't CSV is refused by its line" {
   Fs.files["passes.csv"] = copy "station,satellite,rise,set\nA,B,1,2\nA,B,9\n".bytes
   expect main() == 1 and Stdout.out.is_empty()
-  expect Log.lines.size == 1 and Log.lines[0].contains("on line 3")
+  expect Log.lines == ["handover: line 3: a row has a different number of cells than the header"]
 }
 
 test "a wrong command line has its own exit code" {

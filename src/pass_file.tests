@@ -135,9 +135,7 @@ test "a file is read whole, or refused at its first bad line" (
   }
 
   if first_bad is some(line) {
-    words = message_for(bytes).words().list()
-    at = words.find("line") else panic("it names no line")
-    expect words[at + 1].trim_suffix(":") == "{line}"
+    expect message_for(bytes).starts_with("line {line}: ")
   } else {
     expect parse(bytes).passes.size == passes
   }
