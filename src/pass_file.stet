@@ -9,7 +9,9 @@ data Header { station: Column, satellite: Column, rise: Column, set: Column, wid
 
 pub type Problem =
   | not_utf8
+  | not_csv(csv.ErrorKind)
   | missing_column(Text)
+  | repeated_column(Text)
   | blank_name(Text)
   | not_seconds(Text)
   | out_of_range(Text)
@@ -21,7 +23,9 @@ BadLine is Shown {
   fn text(self) -> LogLine {
     match @problem {
       :not_utf8 => "line {@line}: it isn't UTF-8 text"
+      :not_csv(kind) => "line {@line}: {kind.message()}"
       :missing_column(column) => "line {@line}: the header has no {column} column"
+      :repeated_column(column) => "line {@line}: the header has more than one {column} column"
       :blank_name(column) => "line {@line}: the {column} has no name"
       :not_seconds(column) => "line {@line}: the {column} time isn't a whole number of seconds"
       :out_of_range(column) => "line {@line}: the {column} time is too far from the day"
@@ -43,12 +47,7 @@ pub fn parse(bytes: [u8]) -> Catalog {
 
   // A line above that one may be bad in another way.
   _ = parse_text(bytes.utf8_lossy()) catch e {
-    other_line = match e {
-      BadLine(bad) => bad.line
-      csv.ParseError(bad) => bad.line
-    }
-
-    if other_line < line { fail e }
+    if e.line < line { fail e }
   }
 
   fail BadLine { line, problem: :not_utf8 }
@@ -66,9 +65,7 @@ fn parse_text(text: Str) -> Catalog {
   while next_row(edit reader) {
     invariant catalog.passes.size == next_row.calls.size - 1
 
-    if reader.row.size != header.width {
-      fail csv.ParseError { line: reader.line, kind: :wrong_cell_count }
-    }
+    if reader.row.size != header.width { fail bad_line(reader, :not_csv(:wrong_cell_count)) }
 
     station = read_name(reader, header.station)
     satellite = read_name(reader, header.satellite)
@@ -88,7 +85,7 @@ fn next_row(edit reader: csv.Reader) -> Bool {
   claim csv.Reader.next.calls.size == 1
   claim if succeeds { last csv.Reader.next returned has_row and has_row == result }
 
-  reader.next() catch e { fail csv.ParseError { ..e, line: reader.line } }
+  reader.next() catch e { fail bad_line(reader, :not_csv(e.kind)) }
 }
 
 // csv.named_reader would refuse any heading that's repeated, even for columns that are ignored.
@@ -105,10 +102,7 @@ fn read_header(reader: csv.Reader) -> Header {
 fn find_column(reader: csv.Reader, name: Str) -> Column {
   headings = reader.row.map(cell => unicode.trim(cell).lower_ascii())
   position = headings.find(name) else fail bad_line(reader, :missing_column(name))
-  if headings[position + 1..].has(name) {
-    fail csv.ParseError { line: reader.line, kind: :duplicate_column }
-  }
-
+  if headings[position + 1..].has(name) { fail bad_line(reader, :repeated_column(name)) }
   Column { name, position }
 }
 

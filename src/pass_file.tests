@@ -60,19 +60,17 @@ test "one bad row refuses the file, and its line is named" {
 }
 
 test "a row that's cut short is refused" {
-  expect parse(header + "Perth,AQUA,1,2\nPerth,AQUA,3") fails csv.ParseError {
+  expect parse(header + "Perth,AQUA,1,2\nPerth,AQUA,3") fails BadLine {
     line: 3,
-    kind: :wrong_cell_count,
+    problem: :not_csv(:wrong_cell_count),
   }
 }
 
 test "the header has to name each column once" {
   expect message_for("station,satellite,rise\n") == "line 1: the header has no set column"
   expect message_for("") == "line 1: the header has no station column"
-  expect parse("station,satellite,rise,set,SET\n") fails csv.ParseError {
-    kind: :duplicate_column,
-    ..,
-  }
+  expect message_for("station,satellite,rise,set,SET\n")
+    == "line 1: the header has more than one set column"
 }
 
 test "any passes that are written are read back" (passes: List<(u8, u8, Span)>) {
@@ -143,8 +141,12 @@ test "a file is read whole, or refused at its first bad line" (
 
 test "a stray quote is blamed on its own row, and not on the next one that has a quote" {
   good_rows = "Perth,AQUA,1,2\n\"Tromsø, NO\",AQUA,1,2\n"
-  expect parse(header + "\"Kiruna,AQUA,1,2\n" + good_rows) fails csv.ParseError { line: 2, .. }
-  expect parse("\n\"" + header + good_rows) fails csv.ParseError { line: 2, .. }
+  expect parse(header + "\"Kiruna,AQUA,1,2\n" + good_rows) fails BadLine {
+    line: 2,
+    problem: :not_csv(_),
+  }
+
+  expect parse("\n\"" + header + good_rows) fails BadLine { line: 2, problem: :not_csv(_) }
 }
 
 const other_headings = ["azimuth", "Azimuth", "", " ", "rise time", "\"a,b\""]
