@@ -58,6 +58,11 @@ fn parse_text(text: Str) -> Catalog {
   claim if succeeds { last next_row returned false }
   claim if succeeds { result.passes.size == next_row.calls.size - 2 }
 
+  // Those rows come from the whole text, and no other call takes any.
+  claim before csv.reader(given, _) { given == text }
+  claim if succeeds { csv.reader.calls.size == 1 }
+  claim if succeeds { csv.Reader.next.calls.size == next_row.calls.size }
+
   var reader = csv.reader(text, ',')
   _ = next_row(edit reader)  // An empty file has a header with no columns.
   header = read_header(reader)
