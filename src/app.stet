@@ -45,10 +45,12 @@ pub fn App.open_link(edit self, plan: Plan, station: Id<Station>, link: Link) {
   satellite = plan.catalog.satellites.find(name) else panic("a link's satellite is in the catalog")
   @screen = :satellites
   @satellites.jump_to(satellite)
-  @pass = plan.passes_of(satellite).first_where(id => {
+  found = plan.passes_of(satellite).first_where(id => {
     pass = plan.catalog.passes[id]
     pass.station == station and pass.span.start <= link.span.start < pass.span.end
   })
+
+  @pass = found else panic("a link begins in a pass")
 }
 
 // Goes from a pass to its station's chain, at the link that tracks it, or else where it rises.

@@ -28,7 +28,7 @@ pub fn show(edit app: App, plan: Plan) {
   ui.with_size((columns, _) => switch_panel(edit app, plan, columns))
   widgets.key_hints("↑↓ choose  Tab other panel  Enter station's chain  Delete remove station")
 
-  station = app.comparison.selected() else return
+  station = app.comparison.selected() else panic("Compare has a station")
   if ui.is_pressed(:enter) { app.open_station(station) }
   if ui.is_pressed(:delete) or ui.is_pressed(:backspace) { app.comparison.toggle(plan, station) }
 }
@@ -78,8 +78,6 @@ fn timeline_row(plan: Plan, station: Id<Station>) {
 fn switch_panel(edit app: App, plan: Plan, width: Size) {
   all = app.comparison.stations
   switches = app.comparison.switches
-  if all.is_empty() { return }
-
   per_page = max((width - time_width) / min_chain_width, 1)
   first = app.comparison.row / per_page * per_page
   shown = all[first..].first_items(per_page)
