@@ -23,6 +23,9 @@ BadLine is Shown {
   fn text(self) -> LogLine {
     match @problem {
       :not_utf8 => "line {@line}: it isn't UTF-8 text"
+      :not_csv(:bare_quote | :text_after_quote) =>
+        "line {@line}: a cell that has a quote has to be in quotes, with those inside it doubled"
+      :not_csv(:bare_cr) => "line {@line}: a line has to end in LF or CRLF, and not in CR alone"
       :not_csv(kind) => "line {@line}: {kind.message()}"
       :missing_column(column) => "line {@line}: the header has no {column} column"
       :repeated_column(column) => "line {@line}: the header has more than one {column} column"

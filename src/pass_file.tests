@@ -55,6 +55,10 @@ test "one bad row refuses the file, and its line is named" {
     ("Kiruna,AQUA,-1000000000000000001,2", "the rise time is too far from the day"),
     ("Kiruna,AQUA,1,99999999999999999999", "the set time is too far from the day"),
     ("Kiruna,AQUA,2,1", "the satellite sets before it rises"),
+    (`"Kiruna,AQUA,1,2`, "a quote isn't closed"),
+    (`K 3",AQUA,1,2`, "a cell that has a quote has to be in quotes, with those inside it doubled"),
+    (`"K" 3,AQUA,1,2`, "a cell that has a quote has to be in quotes, with those inside it doubled"),
+    ("Kiruna,AQUA,1,2\rKiruna,AQUA,3,4", "a line has to end in LF or CRLF, and not in CR alone"),
   )
   expect message_for(header + "Perth,AQUA,1,2\n\n{row}\nPerth,AQUA,3,4\n") == "line 4: {message}"
 }
