@@ -3,7 +3,25 @@
 ## Open questions
 - **What does the file look like, and where do its seconds count from?** SPEC.md doesn't say. It's
   read as CSV, with seconds from the midnight that starts the planned day. Unix times would have to
-  be converted first.
+  be converted first. A file of them isn't refused: it opens with a day that's decades long, and
+  every station 0.0% tracked.
+- **Should one pass be able to stretch every station's day?** Today it does. If a pass at Perth sets
+  at 24:05:00, a station that's tracked from midnight to midnight gets a five-minute gap and 99.6%.
+  If that time is mistyped as 1200000, it gets 7.2%. The day could instead be cut at midnight, or a
+  time that's days away could be a bad row.
+- **May a quoted cell have line breaks?** Today it may, as in any CSV. So two stray quotes in one
+  column, such as ditto marks among notes, join the rows from one to the other into a single row.
+  Their passes are lost with no warning, and show as gaps. Refusing line breaks would stop that,
+  but would also refuse a note of several lines.
+- **Should a file have to end with a line break?** Today it needn't, so a file that was cut short
+  opens if its last row still reads as a pass, as when `600,12000` is cut to `600,1200`. Asking for
+  one would catch most cuts, but would refuse what some programs export.
+- **Are two names that look the same one name?** Today they aren't if their characters differ, as
+  when one `Córdoba` has a combining accent, or an invisible character. Both are listed, each with
+  some of the passes. They could be merged, or refused.
+- **How should a long name be shown?** Today its end is cut off with `…`. With four stations in
+  Compare at 80 columns, names get about 15 characters, so `Goldstone Deep Space DSS-14` and
+  `… DSS-24` look the same. The middle could be cut instead, or a page could have fewer stations.
 - **How do names sort?** By Unicode code point, so `SAT-10` comes before `SAT-2`, and `Zeta` before
   `alpha`. The lists on the screen use the same order as the tie-break.
 - **When is there a switch?** Only when the tracked satellite sets, or a gap ends. The antenna
@@ -28,11 +46,12 @@
 - A line that isn't UTF-8 is bad, even in a column that's ignored. Of several bad lines, the first is
   named. A quoted cell can have line breaks, and any other mistake in such a row is named by the line
   on which the row starts.
+- The four headings may be in any case, and each has to be there once. Other headings may repeat.
 - A time has to be within 10^18 seconds of the day's start.
 - A pass that sets as it rises is accepted and listed, but is never visible. One that sets before it
   rises is a bad row.
 - Spaces around a name are dropped. Otherwise names that differ at all, even by case, are different
-  stations or satellites. The search ignores case and accents.
+  stations or satellites. The search ignores case and accents, and takes `ß` for `ss`.
 - The search lists the name that was typed in full first, then those that have the typed text in one
   piece, and then those that only have its letters, with its words in any order.
 - A station with no row in the file isn't listed. A file with only a header opens with empty lists.

@@ -38,10 +38,12 @@ line number. A file of three million passes opens in about two seconds.
 In a timeline, `█` is tracked throughout, `·` is all gap, and a lower bar is partly tracked.
 
 ## What's proved
-**The file.** The screens only open once the CSV reader has reached the end of the file without an
-error, and every row has become one pass. A pass keeps the names and times that it was added with,
-whatever is added later, and no two stations or satellites have the same name. Turning a row's cells
-into those names and times is only tested. So are which rows are bad, and the line that's named.
+**The file.** The screens only open once the CSV reader has read the whole file without an error,
+and every row after the header has become one pass. A pass keeps the names and times that it was
+added with, whatever is added later, and no two stations or satellites have the same name. Turning a
+row's cells into those names and times is only tested. So are which rows are bad, and the line
+that's named. A file that's been cut short, or has a pair of stray quotes, can still be good CSV,
+and then opens with passes missing (see NOTES.md).
 
 **The day** is midnight to midnight, stretched just far enough to take in every pass.
 
