@@ -25,6 +25,17 @@ pub const sample_rows = """
   Perth,AQUA,1300,2000
   """
 
+// The second and third rows have this note.
+pub fn file_with_notes(note: Str) -> Text {
+  """
+    station,satellite,rise,set,note
+    Kiruna,TERRA,0,600,ok
+    Kiruna,AQUA,600,1200,{note}
+    Kiruna,AURA,1200,1800,{note}
+    Kiruna,SMOS,1800,2400,
+    """
+}
+
 pub fn plan_of(rows: Str) -> Plan {
   Plan.new(pass_file.parse("station,satellite,rise,set\n" + rows))
 }
@@ -32,7 +43,10 @@ pub fn plan_of(rows: Str) -> Plan {
 pub data Browser { plan: Plan, app: App, session: ui.Session }
 
 pub fn Browser.new(rows: Str = sample_rows, size: (Int, Int) = (80, 24)) -> Browser {
-  plan = plan_of(rows)
+  Browser.open(plan_of(rows), size)
+}
+
+pub fn Browser.open(take plan: Plan, size: (Int, Int) = (80, 24)) -> Browser {
   Browser { app: App.new(plan), plan, session: ui.Session.new(size) }
 }
 

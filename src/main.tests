@@ -2,6 +2,7 @@
 import sockets { FakeSignals }
 import system { FakeDisk, FakeEnv, FakeLog, FakeStdin, FakeStdout }
 import unix { FakeTerminal }
+import ./helpers { file_with_notes }
 
 const ctrl_q = "\x11"
 
@@ -66,6 +67,13 @@ test "a row that isn't CSV is refused by its line" {
   Fs.files["passes.csv"] = copy "station,satellite,rise,set\nA,B,1,2\nA,B,9\n".bytes
   expect main() == 1 and Stdout.out.is_empty()
   expect Log.lines == ["handover: line 3: a row has a different number of cells than the header"]
+}
+
+test "ditto marks in two rows running are refused at the first" {
+  Fs.files["passes.csv"] = copy file_with_notes(`"`).bytes
+  Terminal.attached = false  // If the file were accepted, the program would wait for a key.
+  expect main() == 1
+  expect Log.lines == ["handover: line 3: a quote isn't closed on its own line"]
 }
 
 test "a wrong command line has its own exit code" {

@@ -1,5 +1,6 @@
-import ./helpers { Browser, dimmed, down, end, escape, tab, up }
+import ./helpers { Browser, dimmed, down, end, escape, file_with_notes, tab, up }
 import ./model { Draws, Model, counted, length }
+import ./pass_file
 
 test "a station's chain shows each link and each gap" {
   var browser = Browser.new()
@@ -58,6 +59,19 @@ test "a day that starts early opens at its first link, and the arrows go both wa
   expect browser.selection() == "AQUA -00:01:00 -00:00:30 30s"
   _ = browser.press([end, up])
   expect browser.selection() == "TERRA -00:00:30 00:01:00 1m 30s"
+}
+
+test "quoted notes that end on their own lines lose no pass" {
+  var browser = Browser.open(Plan.new(pass_file.parse(file_with_notes(`"low, ""noisy"""`))))
+  expect browser.shows([
+    "2.7% tracked, 3 handovers",
+    "1 gap,",
+    "TERRA 00:00:00 00:10:00 10m 00s",
+    "AQUA 00:10:00 00:20:00 10m 00s",
+    "AURA 00:20:00 00:30:00 10m 00s",
+    "SMOS 00:30:00 00:40:00 10m 00s",
+    "── gap ── 00:40:00 24:00:00",
+  ])
 }
 
 fn expected_summary(model: Model, station: Str) -> List<Text> {
