@@ -57,6 +57,11 @@ pub fn parse(bytes: [u8]) -> Catalog {
 }
 
 fn parse_text(text: Str) -> Catalog {
+  // There's a pass for every line that isn't empty, but for the header.
+  claim if succeeds {
+    result.passes.size == text.lines().count(line => not line.is_empty()) - 1
+  }
+
   // It reads until there are no rows left, and each one after the header has become a pass.
   claim if succeeds { last next_row returned false }
   claim if succeeds { result.passes.size == next_row.calls.size - 2 }

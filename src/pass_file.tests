@@ -153,6 +153,50 @@ test "a stray quote is blamed on its own row, and not on the next one that has a
   expect parse("\n\"" + header + good_rows) fails BadLine { line: 2, problem: :not_csv(_) }
 }
 
+type Quoting = plain | closed | opening | closing | alone | empty_line
+
+fn quoted(cell: Str, quoting: Quoting) -> Text {
+  match quoting {
+    :plain | :empty_line => "{cell}"
+    :closed => "\"{cell}\""
+    :opening => "\"{cell}"
+    :closing => "{cell}\""
+    :alone => "\""
+  }
+}
+
+// Each line has quotes in one of its cells. The first that isn't empty is the header.
+test "each line is one pass, or the first with an odd quote is named, in any column" (
+  lines: List<(Quoting, u8)>,
+  is_crlf: Bool,
+) {
+  var written = List<Text>(), rows = List<Row>(), has_header = false, first_bad: Int? = none
+  for at, (quoting, choice) in lines {
+    if quoting is :empty_line {
+      written.push("")
+      continue
+    }
+
+    var cells: List<Text> = ["note", "station", "satellite", "rise", "set", "remark"]
+    if has_header {
+      cells = ["ok", "G{at}", "S{at}", "0", "{at}", "ok"]
+      rows.push(("G{at}", "S{at}", 0, at))
+    }
+
+    has_header = true
+    cells[choice % 6] = quoted(cells[choice % 6], quoting)
+    written.push(cells.join(","))
+    if quoting is :opening | :closing | :alone and first_bad is none { first_bad = at + 1 }
+  }
+
+  text = written.join(if is_crlf { "\r\n" } else { "\n" })
+  if first_bad is some(line) {
+    expect message_for(text).starts_with("line {line}: ")
+  } else if has_header {
+    expect rows_of(parse(text)) == rows
+  }
+}
+
 const other_headings = ["azimuth", "Azimuth", "", " ", "rise time", "\"a,b\""]
 const other_cells = ["", "7", "Perth", "\"1,2\""]
 const paddings = ["", " ", "\u{a0}"]
