@@ -9,10 +9,6 @@
   at 24:05:00, a station that's tracked from midnight to midnight gets a five-minute gap and 99.6%.
   If that time is mistyped as 1200000, it gets 7.2%. The day could instead be cut at midnight, or a
   time that's days away could be a bad row.
-- **May a quoted cell have line breaks?** Today it may, as in any CSV. So two stray quotes in one
-  column, such as ditto marks among notes, join the rows from one to the other into a single row.
-  Their passes are lost with no warning, and show as gaps. Refusing line breaks would stop that,
-  but would also refuse a note of several lines.
 - **Should a file have to end with a line break?** Today it needn't, so a file that was cut short
   opens if its last row still reads as a pass, as when `600,12000` is cut to `600,1200`. Asking for
   one would catch most cuts, but would refuse what some programs export.
@@ -38,14 +34,13 @@
 4. I'm never told there's a gap while a satellite is visible, and every other moment is a gap.
 5. The chain accounts for every second of the day, once and in order.
 6. A pass is only ever used and shown for its own station and its own satellite.
-7. I never plan from part of a file: one bad row refuses all of it, and I'm told which line.
+7. I never plan from part of a file. Every line after the header, unless it's empty, becomes one
+   pass, or the file is refused and I'm told the first bad line.
 
 ## Other rules
 - The day runs from 00:00:00 to 24:00:00. A pass that crosses either end stretches it for every
   station, and those times are shown as `-00:01:00` or `24:05:00`.
-- A line that isn't UTF-8 is bad, even in a column that's ignored. Of several bad lines, the first is
-  named. A quoted cell can have line breaks, and any other mistake in such a row is named by the line
-  on which the row starts.
+- A line that isn't UTF-8 is bad, even in a column that's ignored.
 - The four headings may be in any case, and each has to be there once. Other headings may repeat.
 - A time has to be within 10^18 seconds of the day's start.
 - A pass that sets as it rises is accepted and listed, but is never visible. One that sets before it

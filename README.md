@@ -17,6 +17,9 @@ It's CSV in UTF-8, with these four columns, in any order. Other columns are igno
     Kiruna,TERRA,600,1200
     Kiruna,AQUA,1000,1500
 
+A row is one line. A quote that isn't closed on its own line makes that line bad, in any column and
+in the header, so a note of several lines is refused too.
+
 Times are whole seconds from the midnight that starts the day. A bad row stops the program, with its
 line number. A file of three million passes opens in about two seconds.
 
@@ -38,12 +41,12 @@ line number. A file of three million passes opens in about two seconds.
 In a timeline, `█` is tracked throughout, `·` is all gap, and a lower bar is partly tracked.
 
 ## What's proved
-**The file.** The screens only open once the CSV reader has read the whole file without an error,
-and every row after the header has become one pass. A pass keeps the names and times that it was
-added with, whatever is added later, and no two stations or satellites have the same name. Turning a
-row's cells into those names and times is only tested. So are which rows are bad, and the line
-that's named. A file that's been cut short, or has a pair of stray quotes, can still be good CSV,
-and then opens with passes missing (see NOTES.md).
+**The file.** The screens only open once the CSV reader has been given each line of the file in
+turn, and has found each that isn't empty to be a whole row. There are as many passes as there are
+such lines after the header. A pass keeps the names and times that it was added with, whatever is
+added later, and no two stations or satellites have the same name. Turning a row's cells into those
+names and times is only tested. So are which rows are bad, and the line that's named. A file that's
+been cut short can still be good CSV, and then opens with passes missing (see NOTES.md).
 
 **The day** is midnight to midnight, stretched just far enough to take in every pass.
 

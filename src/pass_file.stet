@@ -1,4 +1,4 @@
-// Reads a file of predicted passes, which is CSV with a header row.
+// Reads a file of predicted passes, which is CSV with a header row, and one line for each row.
 import csv
 import unicode
 import ./catalog { Catalog }
@@ -25,6 +25,7 @@ BadLine is Shown {
       :not_utf8 => "line {@line}: it isn't UTF-8 text"
       :not_csv(:bare_quote | :text_after_quote) =>
         "line {@line}: a cell that has a quote has to be in quotes, with those inside it doubled"
+      :not_csv(:unclosed_quote) => "line {@line}: a quote isn't closed on its own line"
       :not_csv(:bare_cr) => "line {@line}: a line has to end in LF or CRLF, and not in CR alone"
       :not_csv(kind) => "line {@line}: {kind.message()}"
       :missing_column(column) => "line {@line}: the header has no {column} column"
@@ -62,21 +63,23 @@ fn parse_text(text: Str) -> Catalog {
     result.passes.size == text.lines().count(line => not line.is_empty()) - 1
   }
 
-  // It reads until there are no rows left, and each one after the header has become a pass.
-  claim if succeeds { last next_row returned false }
-  claim if succeeds { result.passes.size == next_row.calls.size - 2 }
+  // The reader is given each line once and in order, and nothing else.
+  claim before read_row(_, given) { text.lines().get(read_row.calls.size) == given }
+  claim if succeeds { read_row.calls.size == text.lines().size }
+  claim if succeeds { csv.LineReader.add_line.calls.size == read_row.calls.size }
 
-  // Those rows come from the whole text, and no other call takes any.
-  claim before csv.reader(given, _) { given == text }
-  claim if succeeds { csv.reader.calls.size == 1 }
-  claim if succeeds { csv.Reader.next.calls.size == next_row.calls.size }
+  var reader = csv.line_reader(','), found_header: Header? = none, catalog = Catalog.new()
+  reader.max_row_bytes = Size.largest()  // A line may be of any length.
+  lines = text.lines()
+  for done, line in lines {
+    invariant catalog.passes.size + Int(found_header is not none)
+      == lines[..done].count(earlier => not earlier.is_empty())
 
-  var reader = csv.reader(text, ',')
-  _ = next_row(edit reader)  // An empty file has a header with no columns.
-  header = read_header(reader)
-  var catalog = Catalog.new()
-  while next_row(edit reader) {
-    invariant catalog.passes.size == next_row.calls.size - 1
+    if not read_row(edit reader, line) { continue }
+    header = found_header else {
+      found_header = read_header(reader)
+      continue
+    }
 
     if reader.row.size != header.width { fail bad_line(reader, :not_csv(:wrong_cell_count)) }
 
@@ -88,21 +91,34 @@ fn parse_text(text: Str) -> Catalog {
     catalog.add_pass(station, satellite, Span { start: rise, end: set })
   }
 
+  if found_header is none {
+    fail BadLine { line: 1, problem: :missing_column("station") }
+  }
+
   catalog
 }
 
-// A row that isn't CSV is named by the line on which it starts. The reader names the one where it
-// gave up, which after a stray quote is the next to have a quote, however good that line is.
-fn next_row(edit reader: csv.Reader) -> Bool {
-  // It skips no row, and doesn't take a bad one for the end of the file.
-  claim csv.Reader.next.calls.size == 1
-  claim if succeeds { last csv.Reader.next returned has_row and has_row == result }
+// Returns false if the line is empty. CSV would let a quoted cell go on to the next line, but then
+// two stray quotes would swallow the rows between them.
+fn read_row(edit reader: csv.LineReader, line: Str) -> Bool {
+  // Any other line is a whole row by itself, or is refused.
+  claim if succeeds { result == not line.is_empty() }
+  claim csv.LineReader.add_line.calls.size == 1
+  claim if succeeds and result {
+    last csv.LineReader.add_line(_, given) returned :row and given == line.bytes
+  }
 
-  reader.next() catch e { fail bad_line(reader, :not_csv(e.kind)) }
+  answer = reader.add_line(line)  // It's given empty lines too, since it numbers the lines.
+  if line.is_empty() { return false }
+  match answer {
+    :row => true
+    :need_input => fail bad_line(reader, :not_csv(:unclosed_quote))
+    :invalid(kind) => fail bad_line(reader, :not_csv(kind))
+  }
 }
 
 // csv.named_reader would refuse any heading that's repeated, even for columns that are ignored.
-fn read_header(reader: csv.Reader) -> Header {
+fn read_header(reader: csv.LineReader) -> Header {
   Header {
     station: find_column(reader, "station"),
     satellite: find_column(reader, "satellite"),
@@ -112,20 +128,20 @@ fn read_header(reader: csv.Reader) -> Header {
   }
 }
 
-fn find_column(reader: csv.Reader, name: Str) -> Column {
+fn find_column(reader: csv.LineReader, name: Str) -> Column {
   headings = reader.row.map(cell => unicode.trim(cell).lower_ascii())
   position = headings.find(name) else fail bad_line(reader, :missing_column(name))
   if headings[position + 1..].has(name) { fail bad_line(reader, :repeated_column(name)) }
   Column { name, position }
 }
 
-fn read_name(reader: csv.Reader, column: Column) -> Text {
+fn read_name(reader: csv.LineReader, column: Column) -> Text {
   name = read_cell(reader, column)
   if name.is_empty() { fail bad_line(reader, :blank_name(column.name)) }
   name
 }
 
-fn read_time(reader: csv.Reader, column: Column) -> Second {
+fn read_time(reader: csv.LineReader, column: Column) -> Second {
   cell = read_cell(reader, column)
   if not is_whole_number(cell) { fail bad_line(reader, :not_seconds(column.name)) }
   number = cell.to_int() else fail bad_line(reader, :out_of_range(column.name))
@@ -137,10 +153,10 @@ fn is_whole_number(cell: Str) -> Bool {
   not digits.is_empty() and digits.bytes.all(byte => byte.is_digit())
 }
 
-fn read_cell(reader: csv.Reader, column: Column) -> Str {
+fn read_cell(reader: csv.LineReader, column: Column) -> Str {
   unicode.trim(reader.row[column.position])
 }
 
-fn bad_line(reader: csv.Reader, take problem: Problem) -> BadLine {
+fn bad_line(reader: csv.LineReader, take problem: Problem) -> BadLine {
   BadLine { line: reader.line, problem }
 }

@@ -55,12 +55,23 @@ test "one bad row refuses the file, and its line is named" {
     ("Kiruna,AQUA,-1000000000000000001,2", "the rise time is too far from the day"),
     ("Kiruna,AQUA,1,99999999999999999999", "the set time is too far from the day"),
     ("Kiruna,AQUA,2,1", "the satellite sets before it rises"),
-    (`"Kiruna,AQUA,1,2`, "a quote isn't closed"),
+    (`"Kiruna,AQUA,1,2`, "a quote isn't closed on its own line"),
     (`K 3",AQUA,1,2`, "a cell that has a quote has to be in quotes, with those inside it doubled"),
     (`"K" 3,AQUA,1,2`, "a cell that has a quote has to be in quotes, with those inside it doubled"),
     ("Kiruna,AQUA,1,2\rKiruna,AQUA,3,4", "a line has to end in LF or CRLF, and not in CR alone"),
   )
   expect message_for(header + "Perth,AQUA,1,2\n\n{row}\nPerth,AQUA,3,4\n") == "line 4: {message}"
+}
+
+test "a note of several lines is refused by its first, whatever is wrong with the others" {
+  rest: List<u8> = each(concat(["noisy\""]), concat(["noisy\" and late"]), latin1_row)
+  expect message_for(concat(["station,satellite,rise,set,note\nPerth,AQUA,1,2,\"low\n", rest]))
+    == "line 2: a quote isn't closed on its own line"
+}
+
+test "a line may be of any length" {
+  name = "K".repeat(2_000_000)
+  expect rows_of(parse(header + "{name},AQUA,1,2")) == [(name, "AQUA", 1, 2)]
 }
 
 test "a row that's cut short is refused" {
@@ -93,7 +104,7 @@ test "a line that isn't UTF-8 is named, wherever in it the bad byte is" {
     ("", header, 1),
     (header, "Perth,AQUA,1,2\n", 2),
     (header + "Tromsø,AQUA,1,2\r\n\r\nPerth,AQUA,1,", "\r\n", 4),
-    (header + "\"Perth\nWest", "\",AQUA,1,2\n", 3),
+    (header + "\"Perth West", "\",AQUA,1,2\n", 2),
     (header + "Perth,AQUA,1,2\n", "", 3),
     ("station,satellite,rise,set,note\nPerth,AQUA,1,2,", "\n", 2),
   )
@@ -112,10 +123,15 @@ const bad_rows: List<List<u8>> = [
   concat(["Perth,AQUA,1,2,3"]),
   concat(["Per\"th,AQUA,1,2"]),
   concat(["\"Perth,AQUA,1,2"]),
+  concat(["\"Perth\nWest\",AQUA,1,2"]),
+  concat(["\"Perth\r\nWest\",AQUA,1,2"]),
+  concat(["\"\""]),
+  concat([" "]),
+  concat(["\u{feff}"]),
   concat(["Perth,AQUA,1,2\rPerth,AQUA,3,4"]),
 ]
 
-type Entry = good | blank | two_lines | bad(u8)
+type Entry = good | blank | bad(u8)
 
 test "a file is read whole, or refused at its first bad line" (
   entries: List<Entry>,
@@ -125,11 +141,10 @@ test "a file is read whole, or refused at its first bad line" (
   var bytes = concat([header]), passes = 0, first_bad: Int? = none
   for entry in entries {
     if entry is :bad(_) and first_bad is none { first_bad = bytes.count(byte => byte == '\n') + 1 }
-    if entry is :good | :two_lines { passes += 1 }
+    if entry is :good { passes += 1 }
     match entry {
       :good => bytes.extend("Tromsø,AQUA,1,2")
       :blank => {}
-      :two_lines => bytes.extend("\"Perth{ending}West\",AQUA,1,2")
       :bad(choice) => bytes.extend(bad_rows[choice % bad_rows.size])
     }
 

@@ -31,7 +31,7 @@ test "a file with no passes opens, on every screen" {
 }
 
 test "a name can't send the terminal a command" {
-  var browser = Browser.new("Ki\x1b[2Jruna,\"AQ\x07\nUA\",0,60")
+  var browser = Browser.new("Ki\x1b[2Jruna,\"AQ\x07\rUA\",0,60")
   for keys in [enter, right, right] {
     screen = browser.press([keys])
     expect screen.contains("Ki?[2Jruna") and not screen.has('\x1b') and not screen.has('\x07')
