@@ -1,4 +1,4 @@
-import ./helpers { Browser, delete, dimmed, down, end, enter, left, right, tab, up }
+import ./helpers { Browser, delete, dimmed, down, end, enter, left, midnight_rows, right, tab, up }
 import ./model { Draws, Model, clock }
 
 test "with no stations, it says how to add one" {
@@ -77,6 +77,26 @@ test "each timeline stays beside its name as the list scrolls and shrinks" {
       expect any n in 0..9 { line.contains("Site {n}") and line.contains(" {n * 10}.0%") }
     }
   }
+}
+
+test "a station is blank in the rows that its chain doesn't reach" {
+  var browser = Browser.new(midnight_rows)
+  _ = browser.press([enter, down, enter, left])
+  expect browser.panels()[1][1..] == [
+    "From Kiruna Perth",
+    "-00:01:00 AQUA",
+    "00:00:00 GEO ~AQUA",
+    "00:05:00 ~GEO ── gap ──",
+    "23:55:00 ~GEO TERRA",
+    "24:02:00 SMOS",
+  ]
+}
+
+test "Enter before or after a station's chain opens its first or last link" {
+  var browser = Browser.new(midnight_rows)
+  _ = browser.press([enter, down, enter, left, tab, each("", end), enter])
+  expect browser.panels()[1][0] == "Kiruna"
+  expect browser.selection() == "GEO 00:00:00 24:00:00 24h 00m 00s"
 }
 
 // Every compared station adds its switches, even if its column is on another page.

@@ -25,6 +25,14 @@ pub const sample_rows = """
   Perth,AQUA,1300,2000
   """
 
+// Perth's passes cross both midnights, and Kiruna's just fills the day.
+pub const midnight_rows = """
+  Kiruna,GEO,0,86400
+  Perth,AQUA,-60,300
+  Perth,TERRA,86100,86520
+  Perth,SMOS,86400,86700
+  """
+
 // The second and third rows have this note.
 pub fn file_with_notes(note: Str) -> Text {
   """

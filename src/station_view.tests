@@ -1,4 +1,4 @@
-import ./helpers { Browser, dimmed, down, end, escape, file_with_notes, tab, up }
+import ./helpers { Browser, dimmed, down, end, escape, file_with_notes, midnight_rows, tab, up }
 import ./model { Draws, Model, counted, length }
 import ./pass_file
 
@@ -72,6 +72,23 @@ test "quoted notes that end on their own lines lose no pass" {
     "SMOS 00:30:00 00:40:00 10m 00s",
     "── gap ── 00:40:00 24:00:00",
   ])
+}
+
+test "passes that cross midnight at one station give another no gap" {
+  var browser = Browser.new(midnight_rows)
+  kiruna = browser.panels()[1]
+  expect kiruna[..4] == ["Kiruna", "100.0% tracked, 0 handovers", "No gaps", "█".repeat(48)]
+  expect kiruna[6..] == ["GEO 00:00:00 24:00:00 24h 00m 00s"]
+
+  _ = browser.press([down])
+  perth = browser.panels()[1]
+  expect perth[..3] == ["Perth", "1.1% tracked, 1 handover", "1 gap, longest 23h 50m 00s"]
+  expect perth[6..] == [
+    "AQUA -00:01:00 00:05:00 6m 00s",
+    "── gap ── 00:05:00 23:55:00 23h 50m 00s",
+    "TERRA 23:55:00 24:02:00 7m 00s",
+    "SMOS 24:02:00 24:05:00 3m 00s",
+  ]
 }
 
 fn expected_summary(model: Model, station: Str) -> List<Text> {
