@@ -1,3 +1,4 @@
+import unicode
 import ./helpers { Browser, delete, dimmed, down, end, enter, left, midnight_rows, right, tab, up }
 import ./model { Draws, Model, clock }
 
@@ -90,6 +91,10 @@ test "a station is blank in the rows that its chain doesn't reach" {
     "23:55:00 ~GEO TERRA",
     "24:02:00 SMOS",
   ]
+
+  lines = browser.press([]).lines()
+  expect lines[7].find_bytes("Perth") == lines[8].find_bytes("AQUA")
+  expect lines[7].find_bytes("Perth") == lines[12].find_bytes("SMOS")
 }
 
 test "Enter before or after a station's chain opens its first or last link" {
@@ -99,17 +104,20 @@ test "Enter before or after a station's chain opens its first or last link" {
   expect browser.selection() == "GEO 00:00:00 24:00:00 24h 00m 00s"
 }
 
+fn switch_times(model: Model, compared: [Text]) -> List<Int> {
+  Set.of(compared.flat_map(station => model.chain(station).map(link => link.start))).keys().sorted()
+}
+
 // Every compared station adds its switches, even if its column is on another page.
 fn expected_rows(model: Model, compared: [Text], shown: [Text]) -> List<Text> {
-  starts = compared.flat_map(station => model.chain(station).map(link => link.start))
   chains = shown.map(station => model.chain(station))
-  Set.of(starts).keys().sorted().map(time => {
-    cells: List<Text> = chains.map(chain => {
-      link = chain.first_where(link => time < link.end) else panic("the chain covers the day")
+  switch_times(model, compared).map(time => {
+    cells: List<Text> = chains.filter_map(chain => {
+      link = try chain.first_where(link => link.start <= time < link.end)
       if link.start == time { "{link.name()}" } else { dimmed(link.name()) }
     })
 
-    "{clock(time)} {cells.join(" ")}"
+    ([clock(time)] + cells).join(" ")
   })
 }
 
@@ -137,19 +145,41 @@ test "Compare matches the model, whichever stations are added and taken out" (
   }
 
   _ = browser.press([left])
-  timelines =
-    compared.map(station => "{station} {model.bars(station, 37)} {model.percent(station)}")
+  timelines = compared.map(station => {
+    bars = model.bars(station, compared, 37)
+    "│ {unicode.pad_end(station, 12)}{bars}{model.percent(station).pad_start(7)} │"
+  })
+
   for row, station in compared {
     [coverage, chains] = browser.panels() else panic("there are two panels")
     shown = if row < 3 { compared.first_items(3) } else { compared[3..] }
     expect browser.selection() == station
-    expect coverage[1..coverage.size - 1] == timelines
+    expect coverage.size == timelines.size + 2
+    expect browser.press([]).contains(timelines.join("\n"))
     expect chains[1] == "From {shown.join(" ")}"
     expect chains[2..] == expected_rows(model, compared, shown)
     _ = browser.press([down])
   }
 
   expect browser.shows(["No stations yet."]) == compared.is_empty()
+}
+
+test "any row opens any station at the link that's under way, or else the nearest" (
+  draws: Draws,
+  choices: (u8, u8),
+) {
+  model = Model.new(draws)
+  stations = model.stations()
+  if stations.is_empty() { return }
+  times = switch_times(model, stations)
+  (position, row) = (choices.0 % stations.size, choices.1 % times.size)
+  var browser = Browser.new(model.file())
+  _ = browser.press([(enter + down).repeat(stations.size), left, down.repeat(position)])
+  _ = browser.press([tab, down.repeat(row), enter])
+
+  links = model.chain(stations[position])
+  link = links.last_where(link => link.start <= times[row]) else links[0]
+  expect browser.panels()[1][0] == stations[position] and browser.selection() == link.line()
 }
 
 test "the selected row sets the time, and the timelines point at it" {

@@ -11,7 +11,7 @@ pub type Draws = List<(u8, u8, u8, u8)> where it.size <= 24
 
 pub data Row { station: Text, satellite: Text, rise: Int, set: Int }
 pub data Stretch { satellite: Text?, start: Int, end: Int }
-pub data Model { rows: List<Row>, start: Int, end: Int }
+pub data Model { rows: List<Row> }
 
 pub fn Model.new(draws: Draws) -> Model {
   rows = draws.map(((station, satellite, a, b)) => Row {
@@ -21,8 +21,14 @@ pub fn Model.new(draws: Draws) -> Model {
     set: max(moments[a % 12], moments[b % 12]),
   })
 
+  Model { rows }
+}
+
+// Returns the start and end of a day that's stretched to take in these stations' passes.
+pub fn Model.day(self, stations: [Text]) -> (Int, Int) {
+  rows = @rows.filter(row => stations.has(row.station))
   times = (rows.flat_map(row => [row.rise, row.set]) + [0, 86_400]).sorted()
-  Model { rows, start: times[0], end: times[times.size - 1] }
+  (times[0], times[times.size - 1])
 }
 
 pub fn Model.file(self) -> Text {
@@ -51,7 +57,8 @@ fn Model.visible_until(self, station: Str, satellite: Str, now: Int) -> Int {
 // Nothing changes between one of `moments` and the next, so it looks at each of them in turn.
 pub fn Model.chain(self, station: Str) -> List<Stretch> {
   var chain = List<Stretch>()
-  times = moments.sorted().filter(moment => @start <= moment <= @end)
+  (start, end) = @day([station])
+  times = moments.sorted().filter(moment => start <= moment <= end)
   for at, now in times[..times.size - 1] {
     var choice: Text? = none, latest_set = now
     for satellite in @satellites() {
@@ -86,18 +93,26 @@ pub fn Stretch.overlap(self, start: Int, end: Int) -> Int {
 
 pub fn Model.percent(self, station: Str) -> Text {
   tracked = @chain(station).filter(link => link.satellite is not none)
-  tenths = tracked.sum(link => link.end - link.start) * 1000 / (@end - @start)
+  (start, end) = @day([station])
+  tenths = tracked.sum(link => link.end - link.start) * 1000 / (end - start)
   "{tenths / 10}.{tenths % 10}%"
 }
 
-pub fn Model.bars(self, station: Str, width: Int) -> Text {
-  tracked = @chain(station).filter(link => link.satellite is not none)
-  edges = List.filled_by(width + 1, column => @start + (column * (@end - @start)).ceil_div(width))
+// The scale is one that has room for the chains of all the stations that are `shown`.
+pub fn Model.bars(self, station: Str, shown: [Text], width: Int) -> Text {
+  links = @chain(station)
+  tracked = links.filter(link => link.satellite is not none)
+  (start, end) = @day(shown)
+  edges = List.filled_by(width + 1, column => start + (column * (end - start)).ceil_div(width))
   var bars = ""
   for column in 0..width {
-    whole = edges[column + 1] - edges[column]
+    whole = links.sum(link => link.overlap(edges[column], edges[column + 1]))
     part = tracked.sum(link => link.overlap(edges[column], edges[column + 1]))
-    bars.push_char(if part == 0 { '·' } else { "▁▂▃▄▅▆▇█".char_list()[part * 7 / whole] })
+    if whole == 0 {
+      bars.push(' ')
+    } else {
+      bars.push_char(if part == 0 { '·' } else { "▁▂▃▄▅▆▇█".char_list()[part * 7 / whole] })
+    }
   }
 
   bars

@@ -39,8 +39,12 @@ pub spec fn is_day_for(day: Span, passes: [Pass]) -> Bool {
     and (day.end == 86_400 or any pass in passes { pass.span.end == day.end })
 }
 
+spec fn passes_at(catalog: Catalog, station: Id<Station>) -> [Pass] {
+  catalog.passes.filter(pass => pass.station == station)
+}
+
 spec fn windows_at(catalog: Catalog, station: Id<Station>) -> [Window] {
-  catalog.passes.filter(pass => pass.station == station).map(pass => {
+  passes_at(catalog, station).map(pass => {
     Window { satellite: name_of(catalog, pass), span: pass.span }
   })
 }
@@ -111,6 +115,7 @@ pub fn Plan.new(take catalog: Catalog) -> Plan {
 pub fn Plan.chain_of(self, station: Id<Station>) -> [Link] {
   require @catalog.stations.has(station)
   claim chain.is_chain_for(result, windows_at(@catalog, station), @day)
+  claim is_day_for(@day, passes_at(@catalog, station))
   claim never panics
 
   @chains.get(station) else panic("every station has a chain")

@@ -116,9 +116,20 @@ test "every station's screen matches the model" (draws: Draws) {
     [search, chain] = browser.panels() else panic("there are two panels")
     expect search[3..] == listed
     expect chain[0] == station and chain[1..3] == expected_summary(model, station)
-    expect chain[3] == model.bars(station, 48)
+    expect chain[3] == model.bars(station, [station], 48)
     expect chain[5] == "Satellite Start End Length"
     expect chain[6..] == model.chain(station).map(link => link.line())
+    _ = browser.press([down])
+  }
+}
+
+test "a station's chain and figures are the same with no other station in the file" (draws: Draws) {
+  model = Model.new(draws)
+  var browser = Browser.new(model.file())
+  for station in model.stations() {
+    own_rows = Model { rows: model.rows.filter(row => row.station == station) }
+    var alone = Browser.new(own_rows.file())
+    expect browser.panels()[1] == alone.panels()[1]
     _ = browser.press([down])
   }
 }
