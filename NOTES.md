@@ -5,10 +5,6 @@
   read as CSV, with seconds from the midnight that starts the planned day. Unix times would have to
   be converted first. A file of them isn't refused: it opens with a day that's decades long, and
   every station 0.0% tracked.
-- **Should one pass be able to stretch every station's day?** Today it does. If a pass at Perth sets
-  at 24:05:00, a station that's tracked from midnight to midnight gets a five-minute gap and 99.6%.
-  If that time is mistyped as 1200000, it gets 7.2%. The day could instead be cut at midnight, or a
-  time that's days away could be a bad row.
 - **Should a file have to end with a line break?** Today it needn't, so a file that was cut short
   opens if its last row still reads as a pass, as when `600,12000` is cut to `600,1200`. Asking for
   one would catch most cuts, but would refuse what some programs export.
@@ -32,14 +28,17 @@
 2. At every switch I get the satellite that stays visible longest.
 3. If several set at the same second, I get the one whose name sorts first.
 4. I'm never told there's a gap while a satellite is visible, and every other moment is a gap.
-5. The chain accounts for every second of the day, once and in order.
+5. A station's chain accounts for every second of its day, once and in order, and that includes every
+   second at which it can see a satellite, also beyond midnight.
 6. A pass is only ever used and shown for its own station and its own satellite.
 7. I never plan from part of a file. Every line after the header, unless it's empty, becomes one
    pass, or the file is refused and I'm told the first bad line.
+8. Another station's passes never change my station's chain or its figures.
 
 ## Other rules
-- The day runs from 00:00:00 to 24:00:00. A pass that crosses either end stretches it for every
-  station, and those times are shown as `-00:01:00` or `24:05:00`.
+- A station's day runs from 00:00:00 to 24:00:00, stretched just far enough to take in its own
+  passes, even those with no length. Such times are shown as `-00:01:00` or `24:05:00`. Its chain,
+  its figures and its timeline under Stations are for that day.
 - A line that isn't UTF-8 is bad, even in a column that's ignored.
 - The four headings may be in any case, and each has to be there once. Other headings may repeat.
 - A time has to be within 10^18 seconds of the day's start.
@@ -52,7 +51,11 @@
 - A station with no row in the file isn't listed. A file with only a header opens with empty lists.
 - A handover is a switch straight from one satellite to another. The share of the day that's tracked
   is rounded down, so 100.0% means that there's no gap.
-- The selected time is kept from one station or screen to the next.
+- The selected time is kept from one station or screen to the next. If it's before or after a
+  station's chain, the first or last link is selected. Until a time is chosen, it's the first.
+- Compare's timelines share one scale, which just takes in the compared stations' days. If the
+  selected time is off that scale, the pointer and the time beside it show the nearest second that's
+  on it. Where a station's chain doesn't reach, its timeline and its column are blank.
 - A satellite's passes are listed as the file gives them, even if they overlap, in the order in which
   they rise. Each says how much of it the station tracks, and is dimmed if that's none.
 - Compare has a row for each time at which any of its stations switches, and dims a link that carries

@@ -38,7 +38,8 @@ line number. A file of three million passes opens in about two seconds.
 | Compare | Enter | Show the selected station's chain |
 | | Delete, Backspace | Take the selected station out |
 
-In a timeline, `█` is tracked throughout, `·` is all gap, and a lower bar is partly tracked.
+In a timeline, `█` is tracked throughout, `·` is all gap, and a lower bar is partly tracked. In
+Compare, a blank is a time that the station's chain doesn't reach.
 
 ## What's proved
 **The file.** The screens only open once the CSV reader has been given each line of the file in
@@ -48,7 +49,8 @@ added later, and no two stations or satellites have the same name. Turning a row
 names and times is only tested. So are which rows are bad, and the line that's named. A file that's
 been cut short can still be good CSV, and then opens with passes missing (see NOTES.md).
 
-**The day** is midnight to midnight, stretched just far enough to take in every pass.
+**A station's day** is midnight to midnight, stretched just far enough to take in its own passes,
+and no others.
 
 **A station's chain.** For any passes, in any order, the chain that a screen gets for a station is
 right for all of that station's passes, and uses no others:
@@ -56,9 +58,10 @@ right for all of that station's passes, and uses no others:
 - No satellite that's visible at the switch stays visible longer, and of those that stay as long,
   the chosen one's name sorts first.
 - Nothing is visible during a gap, and one gap never follows another.
-- The links cover the day in order, with no hole or overlap.
+- The links cover the station's day in order, with no hole or overlap.
 - The link that's looked up for a time is the one under way. It names a satellite that has a pass
-  over that station at that second, and is a gap only if there's no such pass.
+  over that station at that second, and is a gap only if there's no such pass. There's no link just
+  when the time is outside the station's day, and then there's no such pass either.
 
 **A station's figures** are those of its own chain: the handovers, the gaps, the longest gap and the
 share that's tracked. The share is rounded down, and is 100% just when there's no gap.
@@ -69,7 +72,8 @@ satellite. Adding up those parts is only tested.
 
 **Compare** has no station twice, and adding or removing one leaves the others there. After either,
 its rows are just the times at which a link of one of its stations starts, once each and in order.
-The row that's looked up for a time is the last at or before it.
+The row that's looked up for a time is the last at or before it. The span of its timelines takes in
+each of its stations' days.
 
 ## What's only tested
 The proofs end at the values that the screens ask for. These are only tested:
@@ -77,12 +81,13 @@ The proofs end at the values that the screens ask for. These are only tested:
   answer. That includes the way that times and shares are written, the timelines, the dimming and
   Compare's pages. All three screens are compared with a model that shares no code with them
   (src/model.tests), on generated files with up to four stations and four satellites.
+- Which link or row is selected for a time that's outside a chain.
 - The search, the keys and the moves between screens.
 - Starting and stopping, and a file of a million passes (test/run.stet).
 
 Most of the proofs are about calls that return, so they don't rule out a crash. It's checked at run
-time that a screen asks about a station or satellite that exists, and a time within the day. Given
-that, looking up a chain, a link, a station's figures or a satellite's passes is proved not to crash.
+time that a screen asks about a station or satellite that exists. Given that, looking up a day, a
+chain, a link, a station's figures or a satellite's passes is proved not to crash.
 Overflow and indexes are checked at run time wherever the compiler can't rule out a mistake.
 
 ## The code

@@ -5,7 +5,7 @@ import ./chain { Link }
 import ./comparison { Comparison }
 import ./picker { Picker }
 import ./plan { Plan }
-import ./times { Second }
+import ./times { Second, earliest_time }
 
 pub type Screen = stations | satellites | compare
 
@@ -14,9 +14,9 @@ pub data App {
   stations: Picker<Station>,
   satellites: Picker<Satellite>,
   comparison: Comparison = Comparison.new(),
-  // The time that's being looked at, which is always within the day. It selects a link in every
-  // chain, so that moving between stations keeps to the same moment.
-  time: Second,
+  // The time that's being looked at. It selects the nearest link in every chain, so that moving
+  // between stations keeps to the same moment. Until one is chosen, that's the first link.
+  time: Second = earliest_time,
   // If this isn't one of the chosen satellite's passes, its first is selected.
   pass: PassId? = none,
 }
@@ -25,7 +25,6 @@ pub fn App.new(plan: Plan) -> App {
   App {
     stations: Picker.new(plan.catalog.stations),
     satellites: Picker.new(plan.catalog.satellites),
-    time: plan.day.start,
   }
 }
 
@@ -58,6 +57,6 @@ pub fn App.open_pass(edit self, plan: Plan, pass: Pass) {
   @open_station(pass.station)
 
   // A pass that has no length can rise just as the day ends.
-  rise = min(pass.span.start, plan.day.end - 1)
+  rise = plan.day_of(pass.station).nearest(pass.span.start)
   @time = plan.tracked_parts(pass).first()?.start else rise
 }

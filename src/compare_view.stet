@@ -6,7 +6,7 @@ import ./app { App }
 import ./catalog { Station }
 import ./plan { Plan }
 import ./timeline
-import ./times { Second, clock_text }
+import ./times { Second, Span, clock_text }
 import ./widgets { muted }
 
 const max_timelines_shown = 6
@@ -36,6 +36,8 @@ pub fn show(edit app: App, plan: Plan) {
 // The bars are beside the list and not in it, since its highlight would make a full bar look empty.
 fn timeline_panel(edit app: App, plan: Plan) {
   stations = app.comparison.stations
+  span = app.comparison.span(plan)
+  time = span.nearest(app.time)
   height: ui.Length = :fixed(min(stations.size, max_timelines_shown))
   ui.panel("Coverage", padding: (1, 0), () => {
     ui.row(() => {
@@ -53,22 +55,22 @@ fn timeline_panel(edit app: App, plan: Plan) {
       (first, end) = ui.visible_items("compared")
       ui.column(width: :fill, height: height, () => {
         for row, station in stations {
-          if first <= row < end { timeline_row(plan, station) }
+          if first <= row < end { timeline_row(plan, station, span) }
         }
       })
     })
 
     ui.row(() => {
-      ui.label(clock_text(app.time), style: muted, width: name_width)
-      timeline.axis(plan.day, app.time)
+      ui.label(clock_text(time), style: muted, width: name_width)
+      timeline.axis(span, time)
       ui.label("", width: percent_width)
     })
   })
 }
 
-fn timeline_row(plan: Plan, station: Id<Station>) {
+fn timeline_row(plan: Plan, station: Id<Station>, span: Span) {
   ui.row(() => {
-    timeline.bars(plan.chain_of(station), plan.day)
+    timeline.bars(plan.chain_of(station), span)
     ui.label(plan.summary_of(station).percent_text(), align: :right, width: percent_width)
   })
 }
@@ -93,7 +95,7 @@ fn switch_panel(edit app: App, plan: Plan, width: Size) {
   }
 
   ui.panel(title, padding: (1, 0), () => {
-    current = app.comparison.switch_at(app.time)
+    current = app.comparison.switch_at(app.comparison.span(plan).nearest(app.time))
     selected = ui.table_list("table", columns, switches.size, current, (row, column) => {
       if column == 0 {
         ui.label(clock_text(switches[row]))
@@ -108,7 +110,7 @@ fn switch_panel(edit app: App, plan: Plan, width: Size) {
 
 // A link that carries on from the row above is dimmed, so that the switches stand out.
 fn chain_cell(plan: Plan, station: Id<Station>, time: Second) {
-  link = plan.link_at(station, time)
+  link = plan.link_at(station, time) else return
   ui.label(widgets.link_name(link), style: Style {
     ..widgets.link_style(link),
     dim: link.span.start < time,

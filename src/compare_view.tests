@@ -194,3 +194,15 @@ test "a time that isn't a switch selects the row that's under way" {
   _ = browser.press([enter, down, tab, down, left, tab])
   expect browser.shows(["00:21:40 ▲"]) and browser.selection() == "00:20:00 AQUA"
 }
+
+test "a station that isn't compared leaves the scale alone, and its time is kept" {
+  var browser = Browser.new(midnight_rows)
+  _ = browser.press([enter, left, tab])
+  expect browser.shows(["Kiruna {"█".repeat(52)} 100.0%", "00:00:00 ▲"])
+
+  _ = browser.press([right, down, tab, end, left, tab])
+  expect browser.shows(["23:59:59 00:00 06:00 12:00 18:00 ▲"])
+  expect browser.selection() == "00:00:00 GEO"
+  _ = browser.press([right, tab])
+  expect browser.selection() == "SMOS 24:02:00 24:05:00 3m 00s"
+}

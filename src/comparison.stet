@@ -2,7 +2,7 @@
 import idmap { Id }
 import ./catalog { Station }
 import ./plan { Plan }
-import ./times { Second }
+import ./times { Second, Span, whole_day }
 
 pub type Comparison {
   // In the order in which they were added.
@@ -73,7 +73,18 @@ pub fn Comparison.select_row(edit self, row: Size) {
 // Returns none if no station has been added.
 pub fn Comparison.selected(self) -> Id<Station>? { @stations.get(@row) }
 
-// Returns the position of the last switch at or before `time`, which has to be within the day.
+// Returns the span that the timelines share, which takes in each station's chain.
+pub fn Comparison.span(self, plan: Plan) -> Span {
+  claim every station in @stations {
+    result.start <= plan.day_of(station).start and plan.day_of(station).end <= result.end
+  }
+
+  var span = whole_day
+  for station in @stations { span = span.stretched_to(plan.day_of(station)) }
+  span
+}
+
+// Returns the position of the last switch at or before `time`, which has to be within `span`.
 pub fn Comparison.switch_at(self, time: Second) -> Size {
   claim result < @switches.size and @switches[result] <= time
   claim every later in @switches[result + 1..] { time < later }

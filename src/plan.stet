@@ -3,25 +3,25 @@ import idmap { Id }
 import ./catalog { Catalog, Pass, PassId, Satellite, Station }
 import ./chain { Link }
 import ./coverage { Summary, is_summary_of }
-import ./times { Second, Span, are_in_order, is_in_any, seconds_per_day }
+import ./times { Second, Span, are_in_order, is_in_any, whole_day }
 import ./visibility { Window, is_visible }
 
 pub type Plan {
   pub readonly catalog: Catalog,
-  // Every chain covers the same span, so that they can be compared.
-  pub readonly day: Span,
+  days: Map<Id<Station>, Span>,
   chains: Map<Id<Station>, List<Link>>,
   summaries: Map<Id<Station>, Summary>,
   passes_by_rise: Map<Id<Satellite>, List<PassId>>,
 }
-  claim is_day_for(@day, @catalog.passes)
   // Every pass's station has a chain, and its satellite has a list of passes.
   claim every pass in @catalog.passes {
     @chains.has(pass.station) and @passes_by_rise.has(pass.satellite)
   }
-  // Each chain is the right one for all of its station's passes, and for no others.
+  // Each day and chain is the right one for all of its station's passes, and for no others.
+  claim every station, day in @days { is_day_for(day, passes_at(@catalog, station)) }
   claim every station, links in @chains {
-    chain.is_chain_for(links, windows_at(@catalog, station), @day)
+    @days.get(station) is some(day)
+      and chain.is_chain_for(links, windows_at(@catalog, station), day)
   }
   claim every station, links in @chains {
     @summaries.get(station) is some(summary) and is_summary_of(summary, links)
@@ -96,39 +96,57 @@ proof fn windows_are_passes(catalog: Catalog, station: Id<Station>, second: Int)
 pub fn Plan.new(take catalog: Catalog) -> Plan {
   claim identical(result.catalog, old catalog)
 
-  day = day_of(catalog.passes)
+  var days = Map<Id<Station>, Span>()
   var chains = Map<Id<Station>, List<Link>>(), summaries = Map<Id<Station>, Summary>()
   for station, passes in catalog.passes.group_by(pass => pass.station) {
+    invariant every done, links in chains {
+      days.get(done) is some(day) and chain.is_chain_for(links, windows_at(catalog, done), day)
+    }
+
     windows = passes.map(pass => {
       Window { satellite: catalog.satellites.at(pass.satellite).name, span: pass.span }
     })
 
+    day = day_for(passes)
     links = chain.build(windows, day)
+    prove windows == windows_at(catalog, station)
+    days[station] = day
     summaries[station] = coverage.summarize(links)
     chains[station] = links
   }
 
   passes_by_rise = sort_passes(catalog)
-  Plan { catalog, day, chains, summaries, passes_by_rise }
+  Plan { catalog, days, chains, summaries, passes_by_rise }
+}
+
+// Returns the span that a station's chain covers.
+pub fn Plan.day_of(self, station: Id<Station>) -> Span {
+  require @catalog.stations.has(station)
+  claim is_day_for(result, passes_at(@catalog, station))
+  claim never panics
+
+  @days.get(station) else panic("every station has a day")
 }
 
 pub fn Plan.chain_of(self, station: Id<Station>) -> [Link] {
   require @catalog.stations.has(station)
-  claim chain.is_chain_for(result, windows_at(@catalog, station), @day)
-  claim is_day_for(@day, passes_at(@catalog, station))
+  claim chain.is_chain_for(result, windows_at(@catalog, station), @day_of(station))
   claim never panics
 
   @chains.get(station) else panic("every station has a chain")
 }
 
-// Returns the link of a station's chain that's under way at `time`.
-pub fn Plan.link_at(self, station: Id<Station>, time: Second) -> read Link {
-  require @catalog.stations.has(station) and @day.start <= time < @day.end
-  claim @chain_of(station).has(result) and result.span.start <= time < result.span.end
+// Returns the link of a station's chain that's under way at `time`, or none outside its day.
+pub fn Plan.link_at(self, station: Id<Station>, time: Second) -> read Link? {
+  require @catalog.stations.has(station)
+  claim (result is not none) == (@day_of(station).start <= time < @day_of(station).end)
+  claim if result is some(link) {
+    @chain_of(station).has(link) and link.span.start <= time < link.span.end
+  }
 
   // The harm, told from the passes alone: it never names a satellite that has no pass over this
-  // station at that second, and is never a gap while there's such a pass.
-  claim if result.satellite is some(name) {
+  // station at that second, and is never a gap or none while there's such a pass.
+  claim if result?.satellite is some(name) {
     any pass in @catalog.passes {
       is_under_way(pass, station, time) and name_of(@catalog, pass) == name
     }
@@ -139,6 +157,8 @@ pub fn Plan.link_at(self, station: Id<Station>, time: Second) -> read Link {
   claim never panics
 
   proof windows_are_passes(@catalog, station, time)
+  day = @day_of(station)
+  if time < day.start or time >= day.end { return none }
   links = @chain_of(station)
   links[coverage.link_at(links, time)]
 }
@@ -146,14 +166,15 @@ pub fn Plan.link_at(self, station: Id<Station>, time: Second) -> read Link {
 pub fn Plan.summary_of(self, station: Id<Station>) -> Summary {
   require @catalog.stations.has(station)
   claim is_summary_of(result, @chain_of(station))
-  claim result.tracked_seconds + result.gap_seconds == @day.end - @day.start
+  claim result.tracked_seconds + result.gap_seconds == @day_of(station).length()
 
   // The harm: a station is never 100.0% tracked if it has a gap, however short.
   claim (result.tracked_tenths() < 1000)
     == any link in @chain_of(station) { link.satellite is none }
   claim never panics
 
-  proof coverage.summary_adds_up(@summaries[station], @chains[station], @day.start, @day.end)
+  spec day = @days[station]
+  proof coverage.summary_adds_up(@summaries[station], @chains[station], day.start, day.end)
   @summaries.get(station) else panic("every station has a summary")
 }
 
@@ -202,13 +223,10 @@ fn sort_passes(catalog: Catalog) -> Map<Id<Satellite>, List<PassId>> {
 }
 
 // Returns midnight to midnight, stretched to take in any pass that crosses either.
-fn day_of(passes: [Pass]) -> Span {
+fn day_for(passes: [Pass]) -> Span {
   claim is_day_for(result, passes)
 
-  var day = Span { start: 0, end: seconds_per_day }
-  for pass in passes {
-    day = Span { start: min(day.start, pass.span.start), end: max(day.end, pass.span.end) }
-  }
-
+  var day = whole_day
+  for pass in passes { day = day.stretched_to(pass.span) }
   day
 }

@@ -12,18 +12,18 @@ test "a station's chain is made of its own passes" {
   expect plan.chain_text("Perth") == "TERRA 0-500, gap 500-86400"
 }
 
-test "passes that cross midnight stretch every station's day" {
+test "passes that cross midnight stretch their own station's day, and no other" {
   plan = plan_of("Kiruna,AQUA,-60,60\nPerth,TERRA,86000,86500\n")
-  expect plan.chain_text("Kiruna") == "AQUA -60-60, gap 60-86500"
-  expect plan.chain_text("Perth") == "gap -60-86000, TERRA 86000-86500"
+  expect plan.chain_text("Kiruna") == "AQUA -60-60, gap 60-86400"
+  expect plan.chain_text("Perth") == "gap 0-86000, TERRA 86000-86500"
 }
 
-test "a file with no passes still has a day" {
-  expect plan_of("").day == Span { start: 0, end: 86_400 }
+test "a station that sees nothing still has a day" {
+  expect plan_of("Kiruna,AQUA,7,7").chain_text("Kiruna") == "gap 0-86400"
 }
 
 test "the furthest times can be planned" {
   plan = plan_of("Kiruna,AQUA,-1000000000000000000,1000000000000000000\n")
   expect plan.chain_text("Kiruna") == "AQUA -1000000000000000000-1000000000000000000"
-  expect plan.day.length() == 2_000_000_000_000_000_000
+  expect plan.day_of(plan.catalog.passes[0].station).length() == 2_000_000_000_000_000_000
 }

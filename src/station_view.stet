@@ -42,12 +42,14 @@ pub fn show(edit app: App, plan: Plan) {
 
 fn chain_panel(edit app: App, plan: Plan, station: Id<Station>) {
   links = plan.chain_of(station)
+  day = plan.day_of(station)
+  time = day.nearest(app.time)
   ui.panel(plan.catalog.stations.at(station).name, width: :fill, padding: (1, 0), () => {
     summary_lines(plan.summary_of(station))
-    timeline.bars(links, plan.day)
-    timeline.axis(plan.day, app.time)
+    timeline.bars(links, day)
+    timeline.axis(day, time)
 
-    current = coverage.link_at(links, app.time)
+    current = coverage.link_at(links, time)
     selected = ui.table_list("table", chain_columns, links.size, current, (row, column) => {
       link_cell(links[row], column)
     })

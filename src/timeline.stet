@@ -9,6 +9,7 @@ import ./widgets { gap_style, muted }
 const partial_bars = ["▁", "▂", "▃", "▄", "▅", "▆", "▇"]
 const tracked_style = Style { color: :green }
 
+// `day` may be longer than the chain, and what the chain doesn't reach is left blank.
 pub fn bars(links: [Link], day: Span) {
   ui.canvas(height: :fixed(1), (edit frame) => draw_bars(edit frame, links, day))
 }
@@ -20,7 +21,12 @@ pub fn axis(day: Span, time: Second) {
 
 fn draw_bars(edit frame: Frame, links: [Link], day: Span) {
   for column in 0..frame.columns {
-    span = column_span(day, column, frame.columns)
+    whole = column_span(day, column, frame.columns)
+    start = max(whole.start, links[0].span.start)
+    end = min(whole.end, links[links.size - 1].span.end)
+    if start >= end { continue }
+
+    span = Span { start, end }
     parts = coverage.parts_within(links, span, link => link.satellite is not none)
     tracked = parts.sum(part => part.length())
     style = if tracked == span.length() { tracked_style } else { gap_style }

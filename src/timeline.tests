@@ -1,12 +1,11 @@
 import ./helpers { Browser, down, plan_of, tab }
+import ./times { whole_day }
 
-const whole_day = Span { start: 0, end: 86_400 }
-
-fn bars_text(rows: Str, columns: Size) -> Text {
+fn bars_text(rows: Str, columns: Size, day: Span = whole_day) -> Text {
   plan = plan_of(rows)
   var frame = Frame.new((columns, 1))
-  draw_bars(edit frame, plan.chain_of(plan.catalog.stations.by_id.id_at(0)), plan.day)
-  frame.text().trim()
+  draw_bars(edit frame, plan.chain_of(plan.catalog.stations.by_id.id_at(0)), day)
+  frame.text().trim_end()
 }
 
 fn axis_text(day: Span, time: Second, columns: Size) -> Text {
@@ -21,6 +20,13 @@ test "a bar's height is the share of its time that's tracked" {
 
 test "one second of gap, or of tracking, can be seen" {
   expect bars_text("G,A,0,21599\nG,A,43200,43201", 4) == "▇·▁·"
+}
+
+test "a bar only counts the time that its chain reaches, and is blank if that's none" {
+  two_days = Span { start: -43_200, end: 129_600 }
+  expect bars_text("G,A,0,86400", 8, two_days) == "  ████"
+  expect bars_text("G,A,-1,86400", 8, two_days) == " █████"
+  expect bars_text("G,A,0,21600\nG,A,86401,86401", 8, two_days) == "  █····"
 }
 
 test "the axis labels the hours that fit, and points at the time" {

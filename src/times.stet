@@ -2,7 +2,10 @@
 
 // Seconds from the midnight that starts the day. A pass can rise before that midnight or set after
 // the next, so the only limit is one that lets any two times be subtracted.
-pub type Second = Int where -1_000_000_000_000_000_000 <= it <= 1_000_000_000_000_000_000
+pub type Second = Int where earliest_time <= it <= latest_time
+
+pub const earliest_time = -1_000_000_000_000_000_000
+pub const latest_time = 1_000_000_000_000_000_000
 
 // The seconds from `start` up to, but not including, `end`.
 pub data Span { start: Second, end: Second } where start <= end
@@ -17,9 +20,21 @@ pub spec fn are_in_order(spans: [Span]) -> Bool {
     and every i in 1..spans.size { spans[i - 1].end <= spans[i].start }
 }
 
-pub const seconds_per_day = 86_400
+pub const whole_day = Span { start: 0, end: 86_400 }
 
 pub fn Span.length(self) -> Int { @end - @start }
+
+// Returns the shortest span that takes in both.
+pub fn Span.stretched_to(self, other: Span) -> Span {
+  Span { start: min(@start, other.start), end: max(@end, other.end) }
+}
+
+// Returns `time` if it's in the span, and otherwise the span's first or last second.
+pub fn Span.nearest(self, time: Second) -> Second {
+  require @start < @end
+
+  time.clamp(@start, @end - 1)
+}
 
 // Writes a time as 07:05:00. The hours go on past 24 after the day, and are negative before it.
 pub fn clock_text(time: Second) -> Text {

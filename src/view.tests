@@ -1,5 +1,5 @@
 import ./helpers { Browser, delete, down, end, enter, escape, left, right, tab }
-import ./times { Span }
+import ./times { Span, earliest_time }
 
 test "typing narrows the stations, and Esc lists them all again" {
   var browser = Browser.new()
@@ -60,7 +60,9 @@ test "no keys, clicks or sizes lose the operator's place" (
     }
 
     _ = browser.render()
-    expect browser.plan.day.start <= browser.app.time < browser.plan.day.end
+    days = browser.plan.catalog.passes.map(pass => browser.plan.day_of(pass.station))
+    time = browser.app.time
+    expect time == earliest_time or days.any(day => day.start <= time < day.end)
   }
 }
 
