@@ -102,6 +102,47 @@ pub proof fn no_second_is_wasted(windows: [Window], day: Span, second: Int) {
   }
 }
 
+// The rules leave no choice, so the windows and the day settle the whole chain.
+pub proof fn chain_is_unique(a: [Link], b: [Link], windows: [Window], day: Span) {
+  require is_chain_for(a, windows, day) and is_chain_for(b, windows, day)
+  claim a == b
+
+  starts_alike(a, b, windows, day, min(a.size, b.size))
+}
+
+proof fn starts_alike(a: [Link], b: [Link], windows: [Window], day: Span, count: Int) {
+  require is_chain_for(a, windows, day) and is_chain_for(b, windows, day)
+  require 0 <= count <= a.size and count <= b.size
+  claim every i in 0..count { a[i] == b[i] }
+  decreases count
+
+  if count == 0 { return }
+  at = count - 1
+  starts_alike(a, b, windows, day, at)
+  prove a[at].span.start == b[at].span.start
+  ends_no_sooner(a, b, windows, day, at)
+  ends_no_sooner(b, a, windows, day, at)
+  prove a[at] == b[at]
+}
+
+proof fn ends_no_sooner(a: [Link], b: [Link], windows: [Window], day: Span, at: Int) {
+  require is_chain_for(a, windows, day) and is_chain_for(b, windows, day)
+  require 0 <= at < a.size and at < b.size and a[at].span.start == b[at].span.start
+  claim a[at].span.end >= b[at].span.end
+  claim if a[at].satellite is none { b[at].satellite is none }
+
+  // If it ended sooner, its satellite would have been outlasted, or the next would be in a gap.
+  end = a[at].span.end
+  if end >= b[at].span.end { return }
+  prove b[at].span.end <= day.end
+  if b[at].satellite is some(name) {
+    prove stays_visible(windows, name, a[at].span.start, end + 1)
+  } else {
+    prove a[at].satellite is none
+    prove a[at + 1].satellite is some(next) and is_visible(windows, next, end)
+  }
+}
+
 // The first `count` windows have all ended by `now`.
 spec fn have_set(windows: [Window], count: Int, now: Int) -> Bool {
   0 <= count <= windows.size and every i in 0..count { windows[i].span.end <= now }

@@ -178,6 +178,19 @@ pub fn Plan.summary_of(self, station: Id<Station>) -> Summary {
   @summaries.get(station) else panic("every station has a summary")
 }
 
+// The harm: whatever other stations' passes two plans have, a station that sees the same in both
+// has the same chain and figures in both.
+pub proof fn other_stations_change_nothing(a: Plan, in_a: Id<Station>, b: Plan, in_b: Id<Station>) {
+  require a.catalog.stations.has(in_a) and b.catalog.stations.has(in_b)
+  require windows_at(a.catalog, in_a) == windows_at(b.catalog, in_b)
+  claim a.chain_of(in_a) == b.chain_of(in_b) and a.summary_of(in_a) == b.summary_of(in_b)
+
+  prove a.day_of(in_a) == b.day_of(in_b)
+
+  windows = windows_at(a.catalog, in_a)
+  chain.chain_is_unique(a.chain_of(in_a), b.chain_of(in_b), windows, a.day_of(in_a))
+}
+
 // Returns a satellite's passes over every station, in the order in which they rise.
 pub fn Plan.passes_of(self, satellite: Id<Satellite>) -> [PassId] {
   require @catalog.satellites.has(satellite)
