@@ -76,6 +76,22 @@ test "ditto marks in two rows running are refused at the first" {
   expect Log.lines == ["handover: line 3: a quote isn't closed on its own line"]
 }
 
+test "a time that's far from the day is refused, with its column and the limits" {
+  (row, column) = each(
+    ("Troll,GEO,-86401,0", "rise"),
+    ("Troll,GEO,0,172801", "set"),
+    ("Troll,GEO,1799280600,1799281200", "rise"),
+    ("Perth,AQUA,600,1200000", "set"),
+  )
+  Fs.files["passes.csv"] = copy "station,satellite,rise,set\n{row}\n".bytes
+  Terminal.attached = false
+  expect main() == 1
+  expect Log.lines == [
+    "handover: line 2: the {column} time has to be from -86400 to 172800, "
+      + "as times are seconds from the midnight that starts the day",
+  ]
+}
+
 test "a wrong command line has its own exit code" {
   Env.arguments = each([], ["passes.csv", "more.csv"])
   expect main() == 2 and Stdout.out.is_empty()

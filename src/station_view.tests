@@ -32,6 +32,11 @@ test "a station that always has a satellite has no gaps" {
   ])
 }
 
+test "a pass may start a day early and end a day late" {
+  var browser = Browser.new("Troll,GEO,-86400,172800")
+  expect browser.panels()[1][6..] == ["GEO -24:00:00 48:00:00 72h 00m 00s"]
+}
+
 test "another station's chain opens at the same time of day" {
   var browser = Browser.new()
   _ = browser.press([tab, down, down, down])
