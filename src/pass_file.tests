@@ -97,6 +97,23 @@ test "any passes that are written are read back" (passes: List<(u8, u8, Span)>) 
   expect rows_of(parse(header + lines.join(""))) == rows
 }
 
+// Each time is drawn as a distance from a limit, or from midnight.
+test "a pass is read just if both its times are from -86400 to 172800" (
+  offsets: [i32; 2],
+  bases: [u8; 2],
+) {
+  times = List.filled_by(2, at => [-86_400, 0, 172_800][bases[at] % 3] + Int(offsets[at])).sorted()
+  (rise, set) = (times[0], times[1])
+  text = header + "Troll,GEO,{rise},{set}"
+  if not -86_400 <= rise <= 172_800 {
+    expect parse(text) fails BadLine { line: 2, problem: :out_of_range("rise") }
+  } else if set > 172_800 {
+    expect parse(text) fails BadLine { line: 2, problem: :out_of_range("set") }
+  } else {
+    expect rows_of(parse(text)) == [("Troll", "GEO", rise, set)]
+  }
+}
+
 const latin1_row: List<u8> = concat(["Troms", [0xf8], ",AQUA,1,2"])
 
 test "a line that isn't UTF-8 is named, wherever in it the bad byte is" {
