@@ -1,10 +1,6 @@
 # Notes
 
 ## Open questions
-- **What does the file look like, and where do its seconds count from?** SPEC.md doesn't say. It's
-  read as CSV, with seconds from the midnight that starts the planned day. Unix times would have to
-  be converted first. A file of them isn't refused: it opens with a day that's decades long, and
-  every station 0.0% tracked.
 - **Should a file have to end with a line break?** Today it needn't, so a file that was cut short
   opens if its last row still reads as a pass, as when `600,12000` is cut to `600,1200`. Asking for
   one would catch most cuts, but would refuse what some programs export.
@@ -41,7 +37,8 @@
   its figures and its timeline under Stations are for that day.
 - A line that isn't UTF-8 is bad, even in a column that's ignored.
 - The four headings may be in any case, and each has to be there once. Other headings may repeat.
-- A time has to be within 10^18 seconds of the day's start.
+- A rise or set below -86400 or above 172800 makes its line bad. The message names the column, gives
+  the limits, and says that times are seconds from the midnight that starts the day.
 - A pass that sets as it rises is accepted and listed, but is never visible. One that sets before it
   rises is a bad row.
 - Spaces around a name are dropped. Otherwise names that differ at all, even by case, are different

@@ -20,8 +20,9 @@ It's CSV in UTF-8, with these four columns, in any order. Other columns are igno
 A row is one line. A quote that isn't closed on its own line makes that line bad, in any column and
 in the header, so a note of several lines is refused too.
 
-Times are whole seconds from the midnight that starts the day. A bad row stops the program, with its
-line number. A file of three million passes opens in about two seconds.
+Times are whole seconds from the midnight that starts the day, from -86400 to 172800, so Unix times
+have to be converted first. A bad row stops the program, with its line number. A file of three
+million passes opens in about two seconds.
 
 ## Keys
 | Where | Key | What it does |

@@ -2,7 +2,7 @@
 import csv
 import unicode
 import ./catalog { Catalog }
-import ./times { Second, Span }
+import ./times { Second, Span, earliest_time, latest_time }
 
 data Column { name: Text, position: Size }
 data Header { station: Column, satellite: Column, rise: Column, set: Column, width: Size }
@@ -32,7 +32,12 @@ BadLine is Shown {
       :repeated_column(column) => "line {@line}: the header has more than one {column} column"
       :blank_name(column) => "line {@line}: the {column} has no name"
       :not_seconds(column) => "line {@line}: the {column} time isn't a whole number of seconds"
-      :out_of_range(column) => "line {@line}: the {column} time is too far from the day"
+      :out_of_range(column) => {
+        var message: LogLine =
+          "line {@line}: the {column} time has to be from {earliest_time} to {latest_time}"
+        message.add(", as times are seconds from the midnight that starts the day")
+        message
+      }
       :sets_before_rise => "line {@line}: the satellite sets before it rises"
     }
   }

@@ -46,14 +46,16 @@ test "a file may have no passes, and a pass may have no length" {
 }
 
 test "one bad row refuses the file, and its line is named" {
+  limits =
+    "has to be from -86400 to 172800, as times are seconds from the midnight that starts the day"
   (row, message) = each(
     (" ,AQUA,1,2", "the station has no name"),
     ("Kiruna,,1,2", "the satellite has no name"),
     ("Kiruna,AQUA,1.5,2", "the rise time isn't a whole number of seconds"),
     ("Kiruna,AQUA,1,", "the set time isn't a whole number of seconds"),
     ("Kiruna,AQUA,1,00:02", "the set time isn't a whole number of seconds"),
-    ("Kiruna,AQUA,-1000000000000000001,2", "the rise time is too far from the day"),
-    ("Kiruna,AQUA,1,99999999999999999999", "the set time is too far from the day"),
+    ("Kiruna,AQUA,-1000000000000000001,2", "the rise time {limits}"),
+    ("Kiruna,AQUA,1,99999999999999999999", "the set time {limits}"),
     ("Kiruna,AQUA,2,1", "the satellite sets before it rises"),
     (`"Kiruna,AQUA,1,2`, "a quote isn't closed on its own line"),
     (`K 3",AQUA,1,2`, "a cell that has a quote has to be in quotes, with those inside it doubled"),

@@ -123,7 +123,6 @@ pub fn Plan.new(take catalog: Catalog) -> Plan {
 pub fn Plan.day_of(self, station: Id<Station>) -> Span {
   require @catalog.stations.has(station)
   claim is_day_for(result, passes_at(@catalog, station))
-  claim -86_400 <= result.start and result.end <= 172_800
   claim never panics
 
   @days.get(station) else panic("every station has a day")

@@ -1,11 +1,11 @@
 // Times within the planned day.
 
 // Seconds from the midnight that starts the day. A pass can rise before that midnight or set after
-// the next, so the only limit is one that lets any two times be subtracted.
+// the next, but a time that's more than a day beyond either is a mistake.
 pub type Second = Int where earliest_time <= it <= latest_time
 
-pub const earliest_time = -1_000_000_000_000_000_000
-pub const latest_time = 1_000_000_000_000_000_000
+pub const earliest_time = -86_400
+pub const latest_time = 172_800
 
 // The seconds from `start` up to, but not including, `end`.
 pub data Span { start: Second, end: Second } where start <= end
