@@ -40,6 +40,34 @@ test "any kind of space around a name is dropped, but case tells names apart" {
     == [("Kiruna", "AQUA", 1, 2), ("Kiruna", "AQUA", 3, 4), ("kiruna", "Aqua", 5, 6)]
 }
 
+// Each has a composed form, and then any other ways to write it. No two are the same name, though
+// some differ only by case, by an invisible character or by a ligature.
+const spellings: List<List<Text>> = [
+  ["\u{f3}", "o\u{301}", "o\u{341}"],
+  ["\u{d3}", "O\u{301}"],
+  ["\u{c5}", "A\u{30a}", "\u{212b}"],
+  ["\u{1ec7}", "e\u{323}\u{302}", "e\u{302}\u{323}", "\u{ea}\u{323}"],
+  ["\u{d55c}", "\u{1112}\u{1161}\u{11ab}"],
+  ["fi"],
+  ["\u{fb01}"],
+  ["f\u{200b}i"],
+  ["\u{feff}fi"],
+]
+
+test "names are one just if their composed forms are the same" (draws: List<(u8, u8)>) {
+  var text = "{header}", names = List<Text>()
+  for (name, way) in draws {
+    ways = spellings[name % spellings.size]
+    text.add("{ways[way % ways.size]},{ways[way / 4 % ways.size]},1,2\n")
+    names.push(ways[0])
+  }
+
+  catalog = parse(text)
+  expect rows_of(catalog) == names.map(name => (name, name, 1, 2))
+  expect catalog.stations.by_id.size() == Set.of(names).size
+  expect catalog.satellites.by_id.size() == Set.of(names).size
+}
+
 test "a file may have no passes, and a pass may have no length" {
   expect rows_of(parse(header)).is_empty()
   expect rows_of(parse(header + "Kiruna,AQUA,7,7")) == [("Kiruna", "AQUA", 7, 7)]

@@ -96,6 +96,31 @@ test "passes that cross midnight at one station give another no gap" {
   ]
 }
 
+test "names with combining accents are the same station and satellite as with composed letters" {
+  var browser = Browser.new("""
+    C\u{f3}rdoba,G\u{d6}KT\u{dc}RK,0,600
+    Co\u{301}rdoba,GO\u{308}KTU\u{308}RK,600,1200
+    C\u{f3}rdoba,AQUA,0,900
+    """)
+  expect browser.shows(["Stations 1/1"]) and browser.app.satellites.size() == 2
+  chain = browser.panels()[1]
+  expect chain[..2] == ["C\u{f3}rdoba", "1.3% tracked, 0 handovers"]
+  expect chain[6..]
+    == ["G\u{d6}KT\u{dc}RK 00:00:00 00:20:00 20m 00s", "── gap ── 00:20:00 24:00:00 23h 40m 00s"]
+}
+
+test "a name sorts by its composed form, in the list and in a tie" {
+  var browser = Browser.new("A\u{30a}land,Z,0,60\nZug,E\u{301}ole,0,60\nZug,Fermi,0,60")
+  expect browser.panels()[0][3..] == ["Zug ~0.0%", "\u{c5}land ~0.0%"]
+  expect browser.shows(["Fermi 00:00:00 00:01:00"])
+}
+
+test "a name that's typed in full with combining accents selects its own station" {
+  var browser = Browser.new("CO\u{301}RDOBA,A,0,60\nCo\u{301}rdoba,A,0,60\nCordoba,A,0,60")
+  _ = browser.press([each("Co\u{301}rdoba", "C\u{f3}rdoba")])
+  expect browser.selection() == "C\u{f3}rdoba 0.0%"
+}
+
 fn expected_summary(model: Model, station: Str) -> List<Text> {
   links = model.chain(station)
   gaps = links.filter(link => link.satellite is none).map(gap => gap.end - gap.start)
