@@ -20,6 +20,10 @@ It's CSV in UTF-8, with these four columns, in any order. Other columns are igno
 A row is one line. A quote that isn't closed on its own line makes that line bad, in any column and
 in the header, so a note of several lines is refused too.
 
+Names of stations, or of satellites, that are the same in Unicode's composed form (NFC) are one
+name, which is shown and sorted in that form. Any other difference, such as case or an invisible
+character, makes two names.
+
 Times are whole seconds from the midnight that starts the day, from -86400 to 172800, so Unix times
 have to be converted first. A bad row stops the program, with its line number. A file of three
 million passes opens in about two seconds.
@@ -47,8 +51,9 @@ Compare, a blank is a time that the station's chain doesn't reach.
 turn, and has found each that isn't empty to be a whole row. There are as many passes as there are
 such lines after the header. A pass keeps the names and times that it was added with, whatever is
 added later, and no two stations or satellites have the same name. Turning a row's cells into those
-names and times is only tested. So are which rows are bad, and the line that's named. A file that's
-been cut short can still be good CSV, and then opens with passes missing (see NOTES.md).
+names and times is only tested, and that includes composing the names. So are which rows are bad,
+and the line that's named. A file that's been cut short can still be good CSV, and then opens with
+passes missing (see NOTES.md).
 
 **A station's day** is midnight to midnight, stretched just far enough to take in its own passes,
 and no others.

@@ -140,8 +140,9 @@ fn find_column(reader: csv.LineReader, name: Str) -> Column {
   Column { name, position }
 }
 
+// A name is kept in its composed form, so that it's one name however its accents are written.
 fn read_name(reader: csv.LineReader, column: Column) -> Text {
-  name = read_cell(reader, column)
+  name = unicode.nfc(read_cell(reader, column))
   if name.is_empty() { fail bad_line(reader, :blank_name(column.name)) }
   name
 }

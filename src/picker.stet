@@ -75,7 +75,7 @@ pub fn Picker.clear_search(edit self) {
 // The fuzzy score can't tell "Site 1 2" from "Site 2 1", since it matches each word on its own. So
 // it only orders the names that are equally close to the text as it was typed.
 fn best_matches(names: [Text], keys: [Text], typed: Str) -> List<Size> {
-  text = unicode.trim(typed)
+  text = unicode.nfc(unicode.trim(typed))  // as the names in the file are
   key = search_key(text)
   var matches = fuzzy.query(key).best_match_indexes(keys, keys.size)
   matches.sort_by_int(at => Int(closeness(names[at], keys[at], text, key)))
