@@ -104,6 +104,21 @@ test "Enter before or after a station's chain opens its first or last link" {
   expect browser.selection() == "GEO 00:00:00 24:00:00 24h 00m 00s"
 }
 
+test "antennas whose names differ only at the end can be told apart" {
+  numbers = [14, 24, 25, 26]
+  var browser = Browser.new(numbers.map(n => "Goldstone Deep Space DSS-{n},TERRA,0,600").join("\n"))
+  _ = browser.press([(enter + down).repeat(4)])
+  expect browser.panels()[0][3..] == numbers.map(n => "Goldstone…e DSS-{n} ● ~0.6%")
+
+  _ = browser.press([left])
+  for at, n in numbers {
+    expect browser.panels()[0][at + 1].starts_with("Goldston… DSS-{n} ")
+  }
+
+  expect browser.panels()[1][1]
+    == "From Goldsto… DSS-14 Goldston… DSS-24 Goldston… DSS-25 Goldston… DSS-26"
+}
+
 fn switch_times(model: Model, compared: [Text]) -> List<Int> {
   Set.of(compared.flat_map(station => model.chain(station).map(link => link.start))).keys().sorted()
 }
