@@ -1,3 +1,5 @@
+import unicode
+import extra/tui
 import ./helpers { Browser, delete, down, end, enter, escape, left, right, tab }
 import ./times { Span, earliest_time }
 
@@ -70,5 +72,64 @@ test "every screen can be drawn in a tiny terminal" {
   var browser = Browser.new(size: (each(0, 1, 5, 12, 30), each(0, 1, 3, 8)))
   for keys in [enter, tab, down, enter, enter, left, tab, down, delete] {
     expect browser.press([keys]) succeeds
+  }
+}
+
+// Some take two columns, some are made of several characters, and the last is drawn as a ?.
+const name_letters = ["a", "b", "é", "東", "q\u{301}", "🇸🇪", "\x07"]
+
+type NameDraw = List<u8> where it.size <= 12
+type Columns = Int where 60 <= it <= 130
+
+fn letters_of(draw: NameDraw) -> Text {
+  draw.map(letter => name_letters[letter % name_letters.size]).join("")
+}
+
+fn is_whole_or_cut_in_middle(shown: Str, name: Str) -> Bool {
+  letters = unicode.graphemes(name.replace("\x07", "?")).map(letter => "{letter}")
+  (head, some(tail)) = shown.cut_text("…") else return shown == letters.join("")
+  counts = List.filled_by(letters.size, count => count)
+  counts.any(count => letters.first_items(count).join("") == head)
+    and counts.any(count => letters.last_items(count).join("") == tail)
+    and (tui.display_width(head) - tui.display_width(tail)).abs() <= 2
+}
+
+// The brackets show where each name is on the screen.
+test "on every screen, a name is whole or has lost just its middle" (
+  draws: [NameDraw; 3],
+  repeats: u8,
+  columns: Columns,
+) {
+  names = List.filled_by(3, at => "<{letters_of(draws[at]).repeat(repeats % 12 + 1)}{at}>")
+  var browser = Browser.new("{names[0]},{names[2]},0,60\n{names[1]},{names[2]},0,60", (columns, 16))
+
+  // Each screen has this many names in its lists, titles, headings and cells.
+  for (keys, count) in [(enter + down + enter, 4), ("{right}", 4), ("{right}", 6)] {
+    starts = browser.press([keys]).split('<').list().map(piece => "<{piece}")[1..]
+    expect starts.size == count
+    for start in starts {
+      shown = start.cut('>').0 + ">"
+      expect names.any(name => is_whole_or_cut_in_middle(shown, name))
+    }
+  }
+}
+
+test "a name that just fits is whole, wherever it is" {
+  // The screen, what comes before the name, and how many columns it has at 80.
+  (screen, before, room) = each(
+    (0, "│", 18),
+    (0, "╮╭ ", 48),
+    (0, "││ ", 17),
+    (1, "│", 18),
+    (1, "╮╭ ", 48),
+    (1, "││ ", 21),
+    (2, "│ ", 16),
+    (2, "From     ", 66),
+    (2, "00:00:00 ", 66),
+  )
+  for size in [room, room + 1] {
+    name = "<{"x".repeat(size - 2)}>"
+    var browser = Browser.new("{name},{name},0,1")
+    expect browser.press([enter, right.repeat(screen)]).contains(before + name) == (size == room)
   }
 }
