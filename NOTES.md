@@ -4,9 +4,6 @@
 - **Should a file have to end with a line break?** Today it needn't, so a file that was cut short
   opens if its last row still reads as a pass, as when `600,12000` is cut to `600,1200`. Asking for
   one would catch most cuts, but would refuse what some programs export.
-- **How should a long name be shown?** Today its end is cut off with `…`. With four stations in
-  Compare at 80 columns, names get about 15 characters, so `Goldstone Deep Space DSS-14` and
-  `… DSS-24` look the same. The middle could be cut instead, or a page could have fewer stations.
 - **How do names sort?** By Unicode code point, so `SAT-10` comes before `SAT-2`, and `Zeta` before
   `alpha`. The lists on the screen use the same order as the tie-break.
 - **When is there a switch?** Only when the tracked satellite sets, or a gap ends. The antenna
@@ -39,6 +36,8 @@
 - A pass that sets as it rises is accepted and listed, but is never visible. One that sets before it
   rises is a bad row.
 - Spaces around a name are dropped. The search ignores case and accents, and takes `ß` for `ss`.
+- In a name that doesn't fit, `…` takes the place of the middle, and a tab is shown as one space. The
+  search marks the matching letters that are still shown.
 - The search lists the name that was typed in full first, then those that have the typed text in one
   piece, and then those that only have its letters, with its words in any order.
 - A station with no row in the file isn't listed. A file with only a header opens with empty lists.

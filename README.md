@@ -46,6 +46,9 @@ million passes opens in about two seconds.
 In a timeline, `█` is tracked throughout, `·` is all gap, and a lower bar is partly tracked. In
 Compare, a blank is a time that the station's chain doesn't reach.
 
+A name that doesn't fit loses its middle, as in `Goldston… DSS-14`. So names that differ only in the
+middle can still look alike.
+
 ## What's proved
 **The file.** The screens only open once the CSV reader has been given each line of the file in
 turn, and has found each that isn't empty to be a whole row. There are as many passes as there are
@@ -89,6 +92,7 @@ The proofs end at the values that the screens ask for. These are only tested:
   Compare's pages. All three screens are compared with a model that shares no code with them
   (src/model.tests), on generated files with up to four stations and four satellites.
 - Which link or row is selected for a time that's outside a chain.
+- How a long name is cut, and which of its letters are marked.
 - The search, the keys and the moves between screens.
 - Starting and stopping, and a file of a million passes (test/run.stet).
 
@@ -104,4 +108,4 @@ Overflow and indexes are checked at run time wherever the compiler can't rule ou
 | visibility, chain | The handover rules and their proofs |
 | plan, coverage | Every station's chain, and its measurements |
 | app, picker, comparison | What the operator has chosen |
-| view, station_view, satellite_view, compare_view, timeline, widgets | The screens and their keys |
+| view, station_view, satellite_view, compare_view, timeline, widgets, names | The screens and their keys |

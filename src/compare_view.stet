@@ -4,6 +4,7 @@ import extra/term_ui as ui
 import extra/tui { Style }
 import ./app { App }
 import ./catalog { Station }
+import ./names
 import ./plan { Plan }
 import ./timeline
 import ./times { Second, Span, clock_text }
@@ -14,6 +15,9 @@ const name_width: ui.Length = :percent(23)
 const percent_width: ui.Length = :fixed(7)
 const time_width = 10
 const min_chain_width = 16
+
+// The table has a border and a space on each side, and room for a scrollbar.
+const table_margins = 5
 
 pub fn show(edit app: App, plan: Plan) {
   if app.comparison.stations.is_empty() {
@@ -48,7 +52,9 @@ fn timeline_panel(edit app: App, plan: Plan) {
         current,
         width: name_width,
         height: height,
-        row => { ui.label(plan.catalog.stations.at(stations[row]).name) },
+        row => {
+          widgets.name_label(plan.catalog.stations.at(stations[row]).name)
+        },
       )
       app.comparison.select_row(selected)
 
@@ -83,9 +89,18 @@ fn switch_panel(edit app: App, plan: Plan, width: Size) {
   per_page = max((width - time_width) / min_chain_width, 1)
   first = app.comparison.row / per_page * per_page
   shown = all[first..].first_items(per_page)
-  var columns: List<ui.TableColumn> = [ui.TableColumn { title: "From", width: :fit }]
-  for station in shown {
-    columns.push(ui.TableColumn { title: plan.catalog.stations.at(station).name })
+
+  // The table would cut off the end of a heading, so the widths are settled here. The first time is
+  // the widest, and each station's column has a space before it.
+  from_width = clock_text(switches[0]).size
+  widths = equal_shares(max(width - table_margins - from_width - shown.size, 0), shown.size)
+  headings = List.filled_by(
+    shown.size,
+    at => names.fit(plan.catalog.stations.at(shown[at]).name, widths[at]),
+  )
+  var columns: List<ui.TableColumn> = [ui.TableColumn { title: "From", width: :fixed(from_width) }]
+  for at, heading in headings {
+    columns.push(ui.TableColumn { title: heading, width: :fixed(widths[at]) })
   }
 
   title = if shown.size == all.size {
@@ -108,11 +123,12 @@ fn switch_panel(edit app: App, plan: Plan, width: Size) {
   })
 }
 
+fn equal_shares(total: Size, count: Size) -> List<Size> {
+  List.filled_by(count, at => total * (at + 1) / count - total * at / count)
+}
+
 // A link that carries on from the row above is dimmed, so that the switches stand out.
 fn chain_cell(plan: Plan, station: Id<Station>, time: Second) {
   link = plan.link_at(station, time) else return
-  ui.label(widgets.link_name(link), style: Style {
-    ..widgets.link_style(link),
-    dim: link.span.start < time,
-  })
+  widgets.link_label(link, Style { ..widgets.link_style(link), dim: link.span.start < time })
 }

@@ -39,7 +39,7 @@ pub fn show(edit app: App, plan: Plan) {
 
 fn pass_panel(edit app: App, plan: Plan, satellite: Id<Satellite>) {
   passes = plan.passes_of(satellite)
-  ui.panel(plan.catalog.satellites.at(satellite).name, width: :fill, padding: (1, 0), () => {
+  widgets.named_panel(plan.catalog.satellites.at(satellite).name, () => {
     current = passes.find_where(pass => app.pass == pass) else 0
     selected = ui.table_list("table", pass_columns, passes.size, current, (row, column) => {
       pass_cell(plan, plan.catalog.passes[passes[row]], column)
@@ -56,7 +56,7 @@ fn pass_cell(plan: Plan, pass: Pass, column: Size) {
   tracked = plan.tracked_parts(pass).sum(part => part.length())
   style = Style { dim: tracked == 0 }
   match column {
-    0 => ui.label(plan.catalog.stations.at(pass.station).name, style: style)
+    0 => widgets.name_label(plan.catalog.stations.at(pass.station).name, style)
     1 => ui.label(clock_text(pass.span.start), style: style, align: :right)
     2 => ui.label(clock_text(pass.span.end), style: style, align: :right)
     else =>

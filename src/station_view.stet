@@ -44,7 +44,7 @@ fn chain_panel(edit app: App, plan: Plan, station: Id<Station>) {
   links = plan.chain_of(station)
   day = plan.day_of(station)
   time = day.nearest(app.time)
-  ui.panel(plan.catalog.stations.at(station).name, width: :fill, padding: (1, 0), () => {
+  widgets.named_panel(plan.catalog.stations.at(station).name, () => {
     summary_lines(plan.summary_of(station))
     timeline.bars(links, day)
     timeline.axis(day, time)
@@ -71,7 +71,7 @@ fn summary_lines(summary: Summary) {
 fn link_cell(link: Link, column: Size) {
   style = widgets.link_style(link)
   match column {
-    0 => ui.label(widgets.link_name(link), style: style)
+    0 => widgets.link_label(link, style)
     1 => ui.label(clock_text(link.span.start), style: style, align: :right)
     2 => ui.label(clock_text(link.span.end), style: style, align: :right)
     else => ui.label(length_text(link.span.length()), style: style, align: :right)

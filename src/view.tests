@@ -114,6 +114,15 @@ test "on every screen, a name is whole or has lost just its middle" (
   }
 }
 
+test "the search marks its letters at both ends of a name that's cut" {
+  var browser = Browser.new("Goldstone Deep Space DSS-14,TERRA,0,600\nPerth,TERRA,0,600")
+  _ = browser.press(["gol deep 14"])
+  row = browser.render().runs()[4]
+  marked = row.filter(run => run.style.color is :cyan and run.style.reverse)
+  expect browser.selection() == "Goldstone …ce DSS-14 0.6%"
+  expect marked.map(run => run.text).join("") == "Gol14"
+}
+
 test "a name that just fits is whole, wherever it is" {
   // The screen, what comes before the name, and how many columns it has at 80.
   (screen, before, room) = each(

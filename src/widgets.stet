@@ -3,11 +3,15 @@ import idmap { Id }
 import extra/term_ui as ui
 import extra/tui { Style, StyledRange }
 import ./chain { Link }
+import ./names
 import ./picker { Picker }
 
 pub const muted = Style { dim: true }
 pub const gap_style = Style { color: :yellow }
 const matched = Style { color: :cyan, bold: true }
+
+// A panel's title has a corner and a space on each side.
+const title_margins = 4
 
 // Draws a search box above the names that match. `note` draws what follows a name on its row.
 // Returns true when Enter is pressed.
@@ -36,7 +40,22 @@ pub fn search_panel<T>(title: Str, edit picker: Picker<T>, note: fn(Id<T>)) -> B
 
 fn matched_name(name: Str, offsets: [Size]) {
   ranges = offsets.map(start => StyledRange { start, end: start + 1, style: matched })
-  ui.styled_text(tui.styled_runs(name, ranges), wraps: false, width: :fill)
+  ui.with_size(height: :fixed(1), (columns, _) => {
+    ui.styled_text(names.fit_styled(name, ranges, columns), wraps: false)
+  })
+}
+
+// Use this for a name, since `ui.label` would cut off its end.
+pub fn name_label(name: Str, style: Style = Style {}) {
+  ui.with_size(height: :fixed(1), (columns, _) => ui.label(names.fit(name, columns), style: style))
+}
+
+// The panel beside the search box, with the selected name as its title.
+pub fn named_panel(name: Str, children: fn()) {
+  ui.with_size((columns, _) => {
+    title = names.fit(name, max(columns - title_margins, 0))
+    ui.panel(title, width: :fill, height: :fill, padding: (1, 0), children)
+  })
 }
 
 // In a panel beside the search box, Esc goes back to that box, and a letter starts a new search.
@@ -56,7 +75,13 @@ pub fn return_to_search<T>(edit picker: Picker<T>) {
 // The last row of a screen.
 pub fn key_hints(hints: Str) { ui.label(" {hints}", style: muted) }
 
-pub fn link_name(link: Link) -> Str { link.satellite else "── gap ──" }
+pub fn link_label(link: Link, style: Style) {
+  if link.satellite is some(name) {
+    name_label(name, style)
+  } else {
+    ui.label("── gap ──", style: style)
+  }
+}
 
 pub fn link_style(link: Link) -> Style {
   if link.satellite is none { gap_style } else { Style {} }
