@@ -119,6 +119,23 @@ test "antennas whose names differ only at the end can be told apart" {
     == "From Goldsto… DSS-14 Goldston… DSS-24 Goldston… DSS-25 Goldston… DSS-26"
 }
 
+// Compares this many sites, each of which first sees TERRA at its own number of seconds.
+fn comparing_sites(count: Int, size: (Int, Int)) -> Browser {
+  rows = List.filled_by(count, at => "Site {at + 1},TERRA,{at + 1},600")
+  var browser = Browser.new(rows.join("\n"), size)
+  _ = browser.press([(enter + down).repeat(count), left])
+  browser
+}
+
+test "six stations in 14 rows leave the table three rows, and their timelines scroll" {
+  var browser = comparing_sites(6, (80, 14))
+  for site in 1..=6 {
+    expect browser.shows(["Site {site}", "0.6%", "From", "00:00:00", "00:00:01", "00:00:02"])
+    expect browser.selection() == "Site {site}"
+    _ = browser.press([down])
+  }
+}
+
 fn switch_times(model: Model, compared: [Text]) -> List<Int> {
   Set.of(compared.flat_map(station => model.chain(station).map(link => link.start))).keys().sorted()
 }
