@@ -136,6 +136,27 @@ test "six stations in 14 rows leave the table three rows, and their timelines sc
   }
 }
 
+type SiteCount = Int where 1 <= it <= 9
+type Height = Int where 12 <= it <= 20
+
+test "from 12 rows up, the table has three rows and the selected station has its timeline" (
+  count: SiteCount,
+  first_height: Height,
+  steps: [(u8, Height); 3],
+) {
+  var browser = comparing_sites(count, (80, first_height))
+  for (choice, next_height) in steps {
+    site = choice % count + 1
+    _ = browser.press([up.repeat(count), down.repeat(site - 1)])
+    for is_resized in [false, true] {
+      if is_resized { browser.session.resize((80, next_height)) }
+      [coverage, chains] = browser.panels() else panic("there are two panels")
+      expect chains[2..].size >= 3
+      expect coverage.any(line => line.contains("Site {site}") and line.ends_with(" 0.6%"))
+    }
+  }
+}
+
 fn switch_times(model: Model, compared: [Text]) -> List<Int> {
   Set.of(compared.flat_map(station => model.chain(station).map(link => link.start))).keys().sorted()
 }
