@@ -53,5 +53,7 @@
 - Compare has a row for each time at which any of its stations switches, and dims a link that carries
   on. Stations that don't fit are on further pages, which follow the selected station. Nothing is
   saved on quitting.
+- In a terminal of 12 rows or more, Compare's table has room for at least three rows. The timelines
+  give way and scroll, from six at a time down to one.
 - The exit code is 0 after Ctrl-Q, 130 after Ctrl-C, 1 if the file or the terminal can't be used, and
   2 for a wrong command line.

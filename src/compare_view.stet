@@ -11,13 +11,17 @@ import ./times { Second, Span, clock_text }
 import ./widgets { muted }
 
 const max_timelines_shown = 6
+const min_table_rows = 3
 const name_width: ui.Length = :percent(23)
 const percent_width: ui.Length = :fixed(7)
 const time_width = 10
 const min_chain_width = 16
 
 // The table has a border and a space on each side, and room for a scrollbar.
-const table_margins = 5
+const table_margin_columns = 5
+
+// Each of the two panels has two rows of border, and one for its axis or its headings.
+const panel_margin_rows = 6
 
 pub fn show(edit app: App, plan: Plan) {
   if app.comparison.stations.is_empty() {
@@ -28,8 +32,12 @@ pub fn show(edit app: App, plan: Plan) {
     return
   }
 
-  timeline_panel(edit app, plan)
-  ui.with_size((columns, _) => switch_panel(edit app, plan, columns))
+  ui.with_size((columns, rows) => {
+    room = rows - panel_margin_rows - min_table_rows
+    timeline_panel(edit app, plan, room.clamp(1, max_timelines_shown))
+    switch_panel(edit app, plan, columns)
+  })
+
   widgets.key_hints("↑↓ choose  Tab other panel  Enter station's chain  Delete remove station")
 
   station = app.comparison.selected() else panic("Compare has a station")
@@ -38,11 +46,11 @@ pub fn show(edit app: App, plan: Plan) {
 }
 
 // The bars are beside the list and not in it, since its highlight would make a full bar look empty.
-fn timeline_panel(edit app: App, plan: Plan) {
+fn timeline_panel(edit app: App, plan: Plan, max_shown: Size) {
   stations = app.comparison.stations
   span = app.comparison.span(plan)
   time = span.nearest(app.time)
-  height: ui.Length = :fixed(min(stations.size, max_timelines_shown))
+  height: ui.Length = :fixed(min(stations.size, max_shown))
   ui.panel("Coverage", padding: (1, 0), () => {
     ui.row(() => {
       current = app.comparison.row
@@ -93,7 +101,7 @@ fn switch_panel(edit app: App, plan: Plan, width: Size) {
   // The table would cut off the end of a heading, so the widths are settled here. The first time is
   // the widest, and each station's column has a space before it.
   from_width = clock_text(switches[0]).size
-  widths = equal_shares(max(width - table_margins - from_width - shown.size, 0), shown.size)
+  widths = equal_shares(max(width - table_margin_columns - from_width - shown.size, 0), shown.size)
   headings = List.filled_by(
     shown.size,
     at => names.fit(plan.catalog.stations.at(shown[at]).name, widths[at]),
