@@ -1,17 +1,7 @@
 # Notes
 
 ## Open questions
-- **Should a file have to end with a line break?** Today it needn't, so a file that was cut short
-  opens if its last row still reads as a pass, as when `600,12000` is cut to `600,1200`. Asking for
-  one would catch most cuts, but would refuse what some programs export.
-- **How do names sort?** By Unicode code point, so `SAT-10` comes before `SAT-2`, and `Zeta` before
-  `alpha`. The lists on the screen use the same order as the tie-break.
-- **When is there a switch?** Only when the tracked satellite sets, or a gap ends. The antenna
-  doesn't leave a visible satellite for one that has just risen and will set later.
-- **Is a satellite visible in the second at which it sets?** No. It's visible from its rise up to its
-  set, so one that sets at 100 hands over to one that rises at 100 with no gap.
-- **What if two passes of one satellite over one station overlap or touch?** The satellite never
-  goes out of sight between them, so it sets at the end of the later one.
+None.
 
 ## Rules that must always hold
 1. My antenna is never sent to a satellite that it can't see, at a switch or later in the link.
@@ -26,9 +16,19 @@
 8. Another station's passes never change my station's chain or its figures.
 
 ## Other rules
+- There's a switch only when the tracked satellite sets, or a gap ends. The antenna doesn't leave a
+  visible satellite for one that has just risen and will set later.
+- A satellite is visible from its rise up to its set, but not in the second at which it sets. So one
+  that sets at 100 hands over to one that rises at 100 with no gap.
+- If two passes of one satellite over one station overlap or touch, it sets at the end of the later
+  one.
+- Names sort by Unicode code point, so `SAT-10` comes before `SAT-2`, and `Zeta` before `alpha`. The
+  lists on the screen use the same order as the tie-break.
 - A station's day runs from 00:00:00 to 24:00:00, stretched just far enough to take in its own
   passes, even those with no length. Such times are shown as `-00:01:00` or `24:05:00`. Its chain,
   its figures and its timeline under Stations are for that day.
+- The last row needs no line break. So a file that was cut short opens if its last row still reads as
+  a pass, as when `600,12000` is cut to `600,1200`.
 - A line that isn't UTF-8 is bad, even in a column that's ignored.
 - The four headings may be in any case, and each has to be there once. Other headings may repeat.
 - A rise or set below -86400 or above 172800 makes its line bad. The message names the column, gives
