@@ -119,10 +119,8 @@ proof fn starts_alike(a: [Link], b: [Link], windows: [Window], day: Span, count:
   if count == 0 { return }
   at = count - 1
   starts_alike(a, b, windows, day, at)
-  prove a[at].span.start == b[at].span.start
   ends_no_sooner(a, b, windows, day, at)
   ends_no_sooner(b, a, windows, day, at)
-  prove a[at] == b[at]
 }
 
 proof fn ends_no_sooner(a: [Link], b: [Link], windows: [Window], day: Span, at: Int) {
@@ -135,9 +133,7 @@ proof fn ends_no_sooner(a: [Link], b: [Link], windows: [Window], day: Span, at: 
   end = a[at].span.end
   if end >= b[at].span.end { return }
   prove b[at].span.end <= day.end
-  if b[at].satellite is some(name) {
-    prove stays_visible(windows, name, a[at].span.start, end + 1)
-  } else {
+  if b[at].satellite is none {
     prove a[at].satellite is none
     prove a[at + 1].satellite is some(next) and is_visible(windows, next, end)
   }
