@@ -74,7 +74,8 @@ right for all of that station's passes, and uses no others:
 
 **A station's figures** are those of its own chain: the handovers, the gaps, the longest gap and the
 share that's tracked. The share is rounded down, and is 100% just when there's no gap. A station
-with the same passes in two files has the same chain and figures in both, whatever else they have.
+with the same passes, in the same order, in two files has the same chain and figures in both,
+whatever other stations they have.
 
 **A satellite's list** has each of its passes once, in the order in which they rise, and no others.
 The parts of a pass that count as tracked are just the seconds in which its station's chain has its
