@@ -5,19 +5,24 @@ None.
 
 ## Rules that must always hold
 1. My antenna is never sent to a satellite that it can't see, at a switch or later in the link.
-2. At every switch I get the satellite that stays visible longest.
-3. If several set at the same second, I get the one whose name sorts first.
-4. I'm never told there's a gap while a satellite is visible, and every other moment is a gap.
-5. A station's chain accounts for every second of its day, once and in order, and that includes every
-   second at which it can see a satellite, also beyond midnight.
+2. At every switch I get the satellite that stays visible longest, of those that no other antenna at
+   my station is tracking.
+3. If several of those set at the same second, I get the one whose name sorts first.
+4. I'm never told there's a gap while a satellite is visible, and every other moment is a gap, on
+   every antenna.
+5. Each antenna's chain accounts for every second of its station's day, once and in order, and that
+   includes every second at which it can see a satellite, also beyond midnight.
 6. A pass is only ever used and shown for its own station and its own satellite.
 7. I never plan from part of a file. Every line after the header, unless it's empty, becomes one
-   pass, or the file is refused and I'm told the first bad line.
-8. Another station's passes never change my station's chain or its figures.
+   pass or one antenna, or the file is refused and I'm told the first bad line.
+8. Another station's passes and antennas never change my station's chains or its figures.
+9. Two antennas at one station never track the same satellite at once, and none is idle while a
+   visible satellite goes untracked there.
+10. A station with one antenna has the same chain whether or not it's listed, and is never idle.
 
 ## Other rules
-- There's a switch only when the tracked satellite sets, or a gap ends. The antenna doesn't leave a
-  visible satellite for one that has just risen and will set later.
+- There's a switch only when the tracked satellite sets, or a gap or an idle stretch ends. The
+  antenna doesn't leave a visible satellite for one that has just risen and will set later.
 - A satellite is visible from its rise up to its set, but not in the second at which it sets. So one
   that sets at 100 hands over to one that rises at 100 with no gap.
 - If two passes of one satellite over one station overlap or touch, it sets at the end of the later
@@ -25,12 +30,16 @@ None.
 - Names sort by Unicode code point, so `SAT-10` comes before `SAT-2`, and `Zeta` before `alpha`. The
   lists on the screen use the same order as the tie-break.
 - A station's day runs from 00:00:00 to 24:00:00, stretched just far enough to take in its own
-  passes, even those with no length. Such times are shown as `-00:01:00` or `24:05:00`. Its chain,
-  its figures and its timeline under Stations are for that day.
+  passes, even those with no length. Such times are shown as `-00:01:00` or `24:05:00`. Its chains,
+  its figures and its timelines under Stations are for that day.
 - The last row needs no line break. So a file that was cut short opens if its last row still reads as
   a pass, as when `600,12000` is cut to `600,1200`.
 - A line that isn't UTF-8 is bad, even in a column that's ignored.
-- The four headings may be in any case, and each has to be there once. Other headings may repeat.
+- A file's own headings may be in any case, and each has to be there once. Other headings may repeat.
+- The passes are read before the list of antennas, so if both are bad, the message is about the
+  passes. Any message about the list starts with `antennas`, even if it can't be read at all.
+- A listed station names its antennas and counts its missed passes even if it has just one antenna.
+- Missed passes are counted as the file gives them, so a row that's there twice counts twice.
 - A rise or set below -86400 or above 172800 makes its line bad. The message names the column, gives
   the limits, and says that times are seconds from the midnight that starts the day.
 - A pass that sets as it rises is accepted and listed, but is never visible. One that sets before it
@@ -41,8 +50,11 @@ None.
 - The search lists the name that was typed in full first, then those that have the typed text in one
   piece, and then those that only have its letters, with its words in any order.
 - A station with no row in the file isn't listed. A file with only a header opens with empty lists.
-- A handover is a switch straight from one satellite to another. The share of the day that's tracked
-  is rounded down, so 100.0% means that there's no gap.
+- A handover is a switch straight from one satellite to another, on one antenna. The share of the day
+  that's tracked is rounded down, so 100.0% means that there's no gap, and for an antenna, no idle
+  time either.
+- Under Stations, the antenna that's shown is kept for as long as its station stays selected, even
+  while you type or look at another screen. The key hints offer Ctrl-N if there's another antenna.
 - The selected time is kept from one station or screen to the next. If it's before or after a
   station's chain, the first or last link is selected. Until a time is chosen, it's the first.
 - Compare's timelines share one scale, which just takes in the compared stations' days. If the
@@ -50,10 +62,14 @@ None.
   on it. Where a station's chain doesn't reach, its timeline and its column are blank.
 - A satellite's passes are listed as the file gives them, even if they overlap, in the order in which
   they rise. Each says how much of it the station tracks, and is dimmed if that's none.
-- Compare has a row for each time at which any of its stations switches, and dims a link that carries
-  on. Stations that don't fit are on further pages, which follow the selected station. Nothing is
-  saved on quitting.
+- Compare has a row for each time at which any of its antennas switches, and dims a link that carries
+  on. Antennas that don't fit are on further pages, which follow the selected antenna and may divide
+  a station. Nothing is saved on quitting.
+- When the selected station is taken out of Compare, the antenna after its own is selected, or else
+  the last.
+- `Kiruna/KI-2` is cut as one name. Under Stations, an antenna's name gives way to its figures, down
+  to eight columns.
 - In a terminal of 12 rows or more, Compare's table has room for at least three rows. The timelines
   give way and scroll, from six at a time down to one.
-- The exit code is 0 after Ctrl-Q, 130 after Ctrl-C, 1 if the file or the terminal can't be used, and
+- The exit code is 0 after Ctrl-Q, 130 after Ctrl-C, 1 if a file or the terminal can't be used, and
   2 for a wrong command line.
