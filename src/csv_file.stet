@@ -14,6 +14,9 @@ pub type Problem =
   | not_seconds(Text)
   | out_of_range(Text)
   | sets_before_rise
+  | unknown_station
+  | repeated_antenna
+  | too_many_antennas
 
 pub data BadLine { line: Size, problem: Problem }
 
@@ -37,6 +40,9 @@ BadLine is Shown {
         message
       }
       :sets_before_rise => "line {@line}: the satellite sets before it rises"
+      :unknown_station => "line {@line}: the station has no row among the passes"
+      :repeated_antenna => "line {@line}: the station already has that antenna"
+      :too_many_antennas => "line {@line}: the station already has eight antennas"
     }
   }
 }
@@ -51,6 +57,12 @@ pub fn first_bad_line(bytes: [u8], parse: fn(Str) fails BadLine) -> BadLine {
   }
 
   BadLine { line, problem: :not_utf8 }
+}
+
+pub fn new_reader() -> csv.LineReader {
+  var reader = csv.line_reader(',')
+  reader.max_row_bytes = Size.largest()  // A line may be of any length.
+  reader
 }
 
 // Returns false if the line is empty. CSV would let a quoted cell go on to the next line, but then

@@ -27,8 +27,7 @@ fn parse_text(text: Str) -> Catalog {
   claim if succeeds { read_row.calls.size == text.lines().size }
   claim if succeeds { csv.LineReader.add_line.calls.size == read_row.calls.size }
 
-  var reader = csv.line_reader(','), found_header: Header? = none, catalog = Catalog.new()
-  reader.max_row_bytes = Size.largest()  // A line may be of any length.
+  var reader = csv_file.new_reader(), found_header: Header? = none, catalog = Catalog.new()
   lines = text.lines()
   for done, line in lines {
     invariant catalog.passes.size + Int(found_header is not none)
