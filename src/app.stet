@@ -38,9 +38,9 @@ pub fn App.open_station(edit self, station: Id<Station>) {
   @stations.jump_to(station)
 }
 
-// Goes from a link of a station's chain to the pass that it begins in. A gap has none.
+// Goes from a link of a station's chain to the pass that it begins in, if it tracks a satellite.
 pub fn App.open_link(edit self, plan: Plan, station: Id<Station>, link: Link) {
-  name = link.satellite else return
+  :tracking(name) = link.activity else return
   satellite = plan.catalog.satellites.find(name) else panic("a link's satellite is in the catalog")
   @screen = :satellites
   @satellites.jump_to(satellite)

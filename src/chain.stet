@@ -4,8 +4,14 @@ import ./visibility {
   Window, are_merged, are_within, covers, have_same_visibility, is_visible, stays_visible,
 }
 
-// One satellite that's tracked, or a gap if `satellite` is none.
-pub data Link { satellite: Text?, span: Span }
+// An antenna is idle if other antennas have all the visible satellites. In a gap, there are none.
+pub type Activity = tracking(satellite: Text) | idle | gap
+
+pub data Link { activity: Activity, span: Span }
+
+pub fn Link.tracks(self, satellite: Text) -> Bool {
+  @activity is :tracking(name) and name == satellite
+}
 
 // The links run from `start` to `end`, and each begins where the one before it ends.
 pub spec fn fills(links: [Link], start: Int, end: Int) -> Bool {
@@ -32,17 +38,17 @@ pub spec fn is_gap(span: Span, windows: [Window]) -> Bool {
 }
 
 pub spec fn follows_rules(link: Link, windows: [Window]) -> Bool {
-  if link.satellite is some(chosen) {
-    is_right_choice(chosen, link.span, windows)
-  } else {
-    is_gap(link.span, windows)
+  match link.activity {
+    :tracking(chosen) => is_right_choice(chosen, link.span, windows)
+    :idle => false
+    :gap => is_gap(link.span, windows)
   }
 }
 
 // One stretch with nothing visible is one link.
 pub spec fn has_whole_gaps(links: [Link]) -> Bool {
   every i in 1..links.size {
-    links[i - 1].satellite is not none or links[i].satellite is not none
+    links[i - 1].activity is not :gap or links[i].activity is not :gap
   }
 }
 
@@ -62,7 +68,7 @@ pub fn build(windows: [Window], day: Span) -> List<Link> {
   var links = List<Link>(), now = day.start, risen: Size = 0
   while now < day.end {
     invariant now <= day.end and fills(links, day.start, now) and has_whole_gaps(links)
-    invariant if links.last() is some(last) and last.satellite is none and now < day.end {
+    invariant if links.last() is some(last) and last.activity is :gap and now < day.end {
       rises_at(merged, risen, now)
     }
 
@@ -87,7 +93,7 @@ pub proof fn no_second_is_wasted(windows: [Window], day: Span, second: Int) {
   claim any link in build(windows, day) { link.span.start <= second < link.span.end }
   claim every link in build(windows, day) {
     if link.span.start <= second < link.span.end {
-      if link.satellite is some(name) {
+      if link.activity is :tracking(name) {
         any window in windows {
           window.satellite == name and window.span.start <= second < window.span.end
         }
@@ -127,15 +133,15 @@ proof fn ends_no_sooner(a: [Link], b: [Link], windows: [Window], day: Span, at: 
   require is_chain_for(a, windows, day) and is_chain_for(b, windows, day)
   require 0 <= at < a.size and at < b.size and a[at].span.start == b[at].span.start
   claim a[at].span.end >= b[at].span.end
-  claim if a[at].satellite is none { b[at].satellite is none }
+  claim if a[at].activity is :gap { b[at].activity is :gap }
 
   // If it ended sooner, its satellite would have been outlasted, or the next would be in a gap.
   end = a[at].span.end
   if end >= b[at].span.end { return }
   prove b[at].span.end <= day.end
-  if b[at].satellite is none {
-    prove a[at].satellite is none
-    prove a[at + 1].satellite is some(next) and is_visible(windows, next, end)
+  if b[at].activity is :gap {
+    prove a[at].activity is :gap
+    prove a[at + 1].activity is :tracking(next) and is_visible(windows, next, end)
   }
 }
 
@@ -156,8 +162,8 @@ fn next_link(merged: [Window], edit risen: Size, now: Second, day: Span) -> Link
   claim result.span.start == now and now < result.span.end <= day.end
   claim follows_rules(result, merged)
   claim have_set(merged, risen, result.span.end)
-  claim if rises_at(merged, old risen, now) { result.satellite is not none }
-  claim if result.satellite is none and result.span.end < day.end {
+  claim if rises_at(merged, old risen, now) { result.activity is not :gap }
+  claim if result.activity is :gap and result.span.end < day.end {
     rises_at(merged, risen, result.span.end)
   }
 
@@ -174,11 +180,11 @@ fn next_link(merged: [Window], edit risen: Size, now: Second, day: Span) -> Link
 
   if best is some(at) and merged[at].span.end > now {
     span = Span { start: now, end: merged[at].span.end }
-    return Link { satellite: merged[at].satellite, span }
+    return Link { activity: :tracking(merged[at].satellite), span }
   }
 
   next_rise = if risen < merged.size { merged[risen].span.start } else { day.end }
-  Link { satellite: none, span: Span { start: now, end: next_rise } }
+  Link { activity: :gap, span: Span { start: now, end: next_rise } }
 }
 
 fn is_better(window: Window, other: Window) -> Bool {

@@ -1,3 +1,4 @@
+import ./helpers { links_text }
 import ./times { Second }
 
 const short_day = Span { start: 0, end: 100 }
@@ -6,10 +7,7 @@ fn window(satellite: Str, start: Second, end: Second) -> Window {
   Window { satellite, span: Span { start, end } }
 }
 
-fn chain_text(windows: [Window]) -> Text {
-  links = build(windows, short_day)
-  links.map(link => "{link.satellite else "gap"} {link.span.start}-{link.span.end}").join(", ")
-}
+fn chain_text(windows: [Window]) -> Text { links_text(build(windows, short_day)) }
 
 test "a day with no passes is one gap" { expect chain_text([]) == "gap 0-100" }
 
@@ -54,12 +52,12 @@ fn model_is_visible(windows: [Window], name: Str, second: Int) -> Bool {
   windows.any(w => w.satellite == name and w.span.start <= second < w.span.end)
 }
 
-fn model_choice(windows: [Window], now: Int) -> Text? {
-  var choice: Text? = none, latest_set = now
+fn model_choice(windows: [Window], now: Int) -> Activity {
+  var choice = Activity.gap, latest_set = now
   for name in windows.map(w => w.satellite).sorted() {
     var set = now
     while model_is_visible(windows, name, set) { set += 1 }
-    if set > latest_set { (choice, latest_set) = (name, set) }
+    if set > latest_set { (choice, latest_set) = (:tracking(name), set) }
   }
 
   choice
@@ -68,13 +66,15 @@ fn model_choice(windows: [Window], now: Int) -> Text? {
 fn model_chain(windows: [Window], day: Span) -> List<Link> {
   var links = List<Link>()
   for now in day.start..day.end {
-    is_still_visible =
-      links.last()?.satellite is some(name) and model_is_visible(windows, name, now)
-    satellite = if is_still_visible { links.last()?.satellite } else { model_choice(windows, now) }
-    if not links.is_empty() and links[links.size - 1].satellite == satellite {
+    var activity = links.last()?.activity else :gap
+    if not (activity is :tracking(name) and model_is_visible(windows, name, now)) {
+      activity = model_choice(windows, now)
+    }
+
+    if links.last()?.activity == activity {
       links[links.size - 1].span.end = now + 1
     } else {
-      links.push(Link { satellite, span: Span { start: now, end: now + 1 } })
+      links.push(Link { activity, span: Span { start: now, end: now + 1 } })
     }
   }
 

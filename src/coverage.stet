@@ -4,18 +4,20 @@ import ./times { Second, Span, are_in_order, is_in_any }
 
 pub data Summary {
   tracked_seconds: Int = 0,
+  idle_seconds: Int = 0,
   gap_seconds: Int = 0,
-  // Switches straight from one satellite to another, with no gap between them.
+  // Switches straight from one satellite to another, with no gap or idle time between them.
   handovers: Int = 0,
   gaps: Int = 0,
   longest_gap: Int = 0,
 }
 
 pub spec fn is_summary_of(summary: Summary, links: [Link]) -> Bool {
-  summary.tracked_seconds == links.sum(link => seconds_of(link) - gap_seconds_of(link))
+  summary.tracked_seconds == links.sum(link => tracked_seconds_of(link))
+    and summary.idle_seconds == links.sum(link => idle_seconds_of(link))
     and summary.gap_seconds == links.sum(link => gap_seconds_of(link))
     and summary.handovers == range_list(0, links.size).count(at => is_handover(links, at))
-    and summary.gaps == links.count(link => link.satellite is none)
+    and summary.gaps == links.count(link => link.activity is :gap)
     and every link in links { gap_seconds_of(link) <= summary.longest_gap }
     and (summary.longest_gap == 0
       or any link in links { gap_seconds_of(link) == summary.longest_gap })
@@ -23,12 +25,22 @@ pub spec fn is_summary_of(summary: Summary, links: [Link]) -> Bool {
 
 spec fn seconds_of(link: Link) -> Int { link.span.end - link.span.start }
 
+spec fn tracked_seconds_of(link: Link) -> Int {
+  if link.activity is :tracking(_) { seconds_of(link) } else { 0 }
+}
+
+spec fn idle_seconds_of(link: Link) -> Int {
+  if link.activity is :idle { seconds_of(link) } else { 0 }
+}
+
 spec fn gap_seconds_of(link: Link) -> Int {
-  if link.satellite is none { seconds_of(link) } else { 0 }
+  if link.activity is :gap { seconds_of(link) } else { 0 }
 }
 
 spec fn is_handover(links: [Link], at: Int) -> Bool {
-  0 < at < links.size and links[at - 1].satellite is not none and links[at].satellite is not none
+  0 < at < links.size
+    and links[at - 1].activity is :tracking(_)
+    and links[at].activity is :tracking(_)
 }
 
 pub fn summarize(links: [Link]) -> Summary {
@@ -41,13 +53,17 @@ pub fn summarize(links: [Link]) -> Summary {
       or any done in links[..at] { gap_seconds_of(done) == summary.longest_gap }
 
     length = link.span.length()
-    if link.satellite is none {
-      summary.gaps += 1
-      summary.gap_seconds += length
-      summary.longest_gap = max(summary.longest_gap, length)
-    } else {
-      summary.tracked_seconds += length
-      if at > 0 and links[at - 1].satellite is not none { summary.handovers += 1 }
+    match link.activity {
+      :tracking(_) => {
+        summary.tracked_seconds += length
+        if at > 0 and links[at - 1].activity is :tracking(_) { summary.handovers += 1 }
+      }
+      :idle => summary.idle_seconds += length
+      :gap => {
+        summary.gaps += 1
+        summary.gap_seconds += length
+        summary.longest_gap = max(summary.longest_gap, length)
+      }
     }
   }
 
@@ -57,9 +73,10 @@ pub fn summarize(links: [Link]) -> Summary {
 // Each second of the day is counted once, and a day with a gap has some seconds of gap.
 pub proof fn summary_adds_up(summary: Summary, links: [Link], start: Int, end: Int) {
   require fills(links, start, end) and is_summary_of(summary, links)
-  claim summary.tracked_seconds >= 0 and summary.gap_seconds >= 0
-  claim summary.tracked_seconds + summary.gap_seconds == end - start
-  claim (summary.gap_seconds == 0) == every link in links { link.satellite is not none }
+  claim summary.tracked_seconds >= 0 and summary.idle_seconds >= 0 and summary.gap_seconds >= 0
+  claim summary.tracked_seconds + summary.idle_seconds + summary.gap_seconds == end - start
+  claim (summary.idle_seconds == 0) == every link in links { link.activity is not :idle }
+  claim (summary.gap_seconds == 0) == every link in links { link.activity is not :gap }
 
   prove every count in 1..=links.size {
     links[..count].sum(link => seconds_of(link)) == links[count - 1].span.end - start
@@ -67,15 +84,15 @@ pub proof fn summary_adds_up(summary: Summary, links: [Link], start: Int, end: I
 }
 
 // The share of the day that's tracked, in tenths of a percent. It's rounded down, so that 100.0%
-// means there's no gap.
+// means that every second is.
 pub fn Summary.tracked_tenths(self) -> Int {
-  require @tracked_seconds >= 0 and @gap_seconds >= 0
-  require 0 < i128(@tracked_seconds) + @gap_seconds <= Int.max_value()
-  spec day = @tracked_seconds + @gap_seconds
+  require @tracked_seconds >= 0 and @idle_seconds >= 0 and @gap_seconds >= 0
+  require 0 < i128(@tracked_seconds) + @idle_seconds + @gap_seconds <= Int.max_value()
+  spec day = @tracked_seconds + @idle_seconds + @gap_seconds
   claim result * day <= @tracked_seconds * 1000 < (result + 1) * day
   claim never panics
 
-  @tracked_seconds.mul_div(1000, @tracked_seconds + @gap_seconds, :floor)
+  @tracked_seconds.mul_div(1000, @tracked_seconds + @idle_seconds + @gap_seconds, :floor)
     else panic("a day is never empty")
 }
 

@@ -1,9 +1,7 @@
-fn link(take satellite: Text?, start: Second, end: Second) -> Link {
-  Link { satellite, span: Span { start, end } }
-}
+import ./helpers { gap, idle, link }
 
 fn sample() -> List<Link> {
-  [link("A", 0, 10), link(none, 10, 40), link("B", 40, 50), link("A", 50, 95), link(none, 95, 100)]
+  [link("A", 0, 10), gap(10, 40), link("B", 40, 50), link("A", 50, 95), gap(95, 100)]
 }
 
 test "a summary counts handovers and gaps apart" {
@@ -13,8 +11,15 @@ test "a summary counts handovers and gaps apart" {
   expect summary.percent_text() == "65.0%"
 }
 
+test "idle time isn't tracked or a gap, and going into or out of it isn't a handover" {
+  summary = summarize([link("A", 0, 10), idle(10, 60), link("B", 60, 70), gap(70, 100)])
+  expect summary
+    == Summary { tracked_seconds: 20, idle_seconds: 50, gap_seconds: 30, gaps: 1, longest_gap: 30 }
+  expect summary.percent_text() == "20.0%"
+}
+
 test "a day with a gap of one second isn't 100%" {
-  expect summarize([link("A", 0, 86_399), link(none, 86_399, 86_400)]).percent_text() == "99.9%"
+  expect summarize([link("A", 0, 86_399), gap(86_399, 86_400)]).percent_text() == "99.9%"
   expect summarize([link("A", 0, 86_400)]).percent_text() == "100.0%"
 }
 
@@ -30,6 +35,6 @@ test "the seconds within a span match a count of each one" (a: u8, b: u8) {
     if second < 10 or 40 <= second < 95 { tracked += 1 }
   }
 
-  parts = parts_within(sample(), span, link => link.satellite is not none)
+  parts = parts_within(sample(), span, link => link.activity is :tracking(_))
   expect parts.sum(part => part.length()) == tracked
 }

@@ -2,8 +2,10 @@
 import extra/term_ui as ui
 import extra/tui { Frame }
 import ./app { App }
+import ./chain { Link }
 import ./pass_file
 import ./plan { Plan }
+import ./times { Second, Span }
 import ./view
 
 pub const delete = "\x1b[3~"
@@ -42,6 +44,33 @@ pub fn file_with_notes(note: Str) -> Text {
     Kiruna,AURA,1200,1800,{note}
     Kiruna,SMOS,1800,2400,
     """
+}
+
+pub fn link(satellite: Str, from: Second, to: Second) -> Link {
+  Link { activity: :tracking(satellite), span: Span { start: from, end: to } }
+}
+
+pub fn idle(from: Second, to: Second) -> Link {
+  Link { activity: :idle, span: Span { start: from, end: to } }
+}
+
+pub fn gap(from: Second, to: Second) -> Link {
+  Link { activity: :gap, span: Span { start: from, end: to } }
+}
+
+// Writes a chain as "AQUA 0-10, idle 10-20, gap 20-100".
+pub fn links_text(links: [Link]) -> Text {
+  texts = links.map(each_link => {
+    name = match each_link.activity {
+      :tracking(satellite) => satellite[..]
+      :idle => "idle"
+      :gap => "gap"
+    }
+
+    "{name} {each_link.span.start}-{each_link.span.end}"
+  })
+
+  texts.join(", ")
 }
 
 pub fn plan_of(rows: Str) -> Plan {

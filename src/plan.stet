@@ -146,7 +146,7 @@ pub fn Plan.link_at(self, station: Id<Station>, time: Second) -> read Link? {
 
   // The harm, told from the passes alone: it never names a satellite that has no pass over this
   // station at that second, and is never a gap or none while there's such a pass.
-  claim if result?.satellite is some(name) {
+  claim if result is some(link) and link.activity is :tracking(name) {
     any pass in @catalog.passes {
       is_under_way(pass, station, time) and name_of(@catalog, pass) == name
     }
@@ -169,8 +169,7 @@ pub fn Plan.summary_of(self, station: Id<Station>) -> Summary {
   claim result.tracked_seconds + result.gap_seconds == @day_of(station).length()
 
   // The harm: a station is never 100.0% tracked if it has a gap, however short.
-  claim (result.tracked_tenths() < 1000)
-    == any link in @chain_of(station) { link.satellite is none }
+  claim (result.tracked_tenths() < 1000) == any link in @chain_of(station) { link.activity is :gap }
   claim never panics
 
   spec day = @days[station]
@@ -207,12 +206,12 @@ pub fn Plan.tracked_parts(self, pass: Pass) -> List<Span> {
   claim every second: Int {
     is_in_any(result, second)
       == (pass.span.start <= second < pass.span.end and any link in @chain_of(pass.station) {
-        link.span.start <= second < link.span.end and link.satellite == name_of(@catalog, pass)
+        link.span.start <= second < link.span.end and link.tracks(name_of(@catalog, pass))
       })
   }
 
   name = @catalog.satellites.at(pass.satellite).name
-  coverage.parts_within(@chain_of(pass.station), pass.span, link => link.satellite == name)
+  coverage.parts_within(@chain_of(pass.station), pass.span, link => link.tracks(name))
 }
 
 fn sort_passes(catalog: Catalog) -> Map<Id<Satellite>, List<PassId>> {

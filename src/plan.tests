@@ -1,9 +1,8 @@
-import ./helpers { plan_of }
+import ./helpers { links_text, plan_of }
 
 fn Plan.chain_text(self, name: Text) -> Text {
   station = @catalog.stations.find(name) else panic("there's no such station")
-  links = @chain_of(station)
-  links.map(link => "{link.satellite else "gap"} {link.span.start}-{link.span.end}").join(", ")
+  links_text(@chain_of(station))
 }
 
 test "a station's chain is made of its own passes" {

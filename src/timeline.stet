@@ -4,7 +4,7 @@ import extra/tui { Frame, Style }
 import ./chain { Link }
 import ./coverage
 import ./times { Second, Span }
-import ./widgets { gap_style, muted }
+import ./widgets { gap_style, idle_style, muted }
 
 const partial_bars = ["▁", "▂", "▃", "▄", "▅", "▆", "▇"]
 const tracked_style = Style { color: :green }
@@ -27,14 +27,23 @@ fn draw_bars(edit frame: Frame, links: [Link], day: Span) {
     if start >= end { continue }
 
     span = Span { start, end }
-    parts = coverage.parts_within(links, span, link => link.satellite is not none)
+    parts = coverage.parts_within(links, span, link => link.activity is :tracking(_))
     tracked = parts.sum(part => part.length())
+    if tracked == 0 and has_idle_time(links, span) {
+      frame.put(column, 0, "-", idle_style)
+      continue
+    }
+
     style = if tracked == span.length() { tracked_style } else { gap_style }
     frame.put(column, 0, bar(tracked, span.length()), style)
   }
 }
 
-// A bar is full only if it has no gap, and a dot only if it's all gap, however short the rest is.
+fn has_idle_time(links: [Link], span: Span) -> Bool {
+  not coverage.parts_within(links, span, link => link.activity is :idle).is_empty()
+}
+
+// A bar is full only if it's all tracked, and a dot only if none is, however short the rest is.
 fn bar(tracked: Int, length: Int) -> Str {
   if tracked == length { return "█" }
   if tracked == 0 { return "·" }

@@ -1,4 +1,4 @@
-import ./helpers { Browser, down, plan_of, tab }
+import ./helpers { Browser, down, gap, idle, link, plan_of, tab }
 import ./times { whole_day }
 
 fn bars_text(rows: Str, columns: Size, day: Span = whole_day) -> Text {
@@ -27,6 +27,13 @@ test "a bar only counts the time that its chain reaches, and is blank if that's 
   expect bars_text("G,A,0,86400", 8, two_days) == "  ████"
   expect bars_text("G,A,-1,86400", 8, two_days) == " █████"
   expect bars_text("G,A,0,21600\nG,A,86401,86401", 8, two_days) == "  █····"
+}
+
+test "a column with some idle time and no tracking is a dash" {
+  links = [idle(0, 11), gap(11, 30), link("A", 30, 31), idle(31, 50), link("B", 50, 60)]
+  var frame = Frame.new((6, 1))
+  draw_bars(edit frame, links, Span { start: 0, end: 60 })
+  expect frame.text().trim_end() == "--·▁-█"
 }
 
 test "the axis labels the hours that fit, and points at the time" {

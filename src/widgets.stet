@@ -8,6 +8,7 @@ import ./picker { Picker }
 
 pub const muted = Style { dim: true }
 pub const gap_style = Style { color: :yellow }
+pub const idle_style = Style { color: :magenta }
 const matched = Style { color: :cyan, bold: true }
 
 // A panel's title has a corner and a space on each side.
@@ -76,13 +77,17 @@ pub fn return_to_search<T>(edit picker: Picker<T>) {
 pub fn key_hints(hints: Str) { ui.label(" {hints}", style: muted) }
 
 pub fn link_label(link: Link, style: Style) {
-  if link.satellite is some(name) {
-    name_label(name, style)
-  } else {
-    ui.label("── gap ──", style: style)
+  match link.activity {
+    :tracking(name) => name_label(name, style)
+    :idle => ui.label("── idle ──", style: style)
+    :gap => ui.label("── gap ──", style: style)
   }
 }
 
 pub fn link_style(link: Link) -> Style {
-  if link.satellite is none { gap_style } else { Style {} }
+  match link.activity {
+    :tracking(_) => Style {}
+    :idle => idle_style
+    :gap => gap_style
+  }
 }
