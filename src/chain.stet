@@ -1,4 +1,4 @@
-// A station's handover chain: which satellite its antenna tracks at each moment of the day.
+// A station's handover chains: which satellite each antenna tracks at each moment of the day.
 import ./times { Second, Span }
 import ./visibility {
   Window, are_merged, are_within, covers, have_same_visibility, is_visible, stays_visible,
@@ -22,13 +22,45 @@ pub spec fn fills(links: [Link], start: Int, end: Int) -> Bool {
     and every i in 1..links.size { links[i - 1].span.end == links[i].span.start }
 }
 
-// The satellite is visible throughout the span, none stays visible for longer, and it wins any tie.
-pub spec fn is_right_choice(chosen: Text, span: Span, windows: [Window]) -> Bool {
-  stays_visible(windows, chosen, span.start, span.end)
-    and every other: Text { not stays_visible(windows, other, span.start, span.end + 1) }
-    and every other: Text {
-      if stays_visible(windows, other, span.start, span.end) { chosen <= other }
+// Some antenna has the satellite when it's this one's turn to choose in that second. It has either
+// had it since an earlier second, or has just taken it and comes earlier in the list.
+pub spec fn is_taken(chains: [List<Link>], antenna: Int, satellite: Text, second: Int) -> Bool {
+  any other, links in chains {
+    any link in links {
+      link.tracks(satellite)
+        and link.span.start <= second < link.span.end
+        and (link.span.start < second or other < antenna)
     }
+  }
+}
+
+// The satellite is free, and is visible throughout the span but no longer. No other that's free
+// stays visible for longer, and it wins any tie.
+pub spec fn is_right_choice(
+  chosen: Text,
+  span: Span,
+  chains: [List<Link>],
+  antenna: Int,
+  windows: [Window],
+) -> Bool {
+  not is_taken(chains, antenna, chosen, span.start)
+    and stays_visible(windows, chosen, span.start, span.end)
+    and not is_visible(windows, chosen, span.end)
+    and every other: Text {
+      if stays_visible(windows, other, span.start, span.end)
+          and not is_taken(chains, antenna, other, span.start) {
+        chosen <= other and not is_visible(windows, other, span.end)
+      }
+    }
+}
+
+// In each second there are satellites to be seen, but they're all taken.
+pub spec fn is_idle(span: Span, chains: [List<Link>], antenna: Int, windows: [Window]) -> Bool {
+  every second in span.start..span.end {
+    any satellite: Text { is_visible(windows, satellite, second) } and every satellite: Text {
+      if is_visible(windows, satellite, second) { is_taken(chains, antenna, satellite, second) }
+    }
+  }
 }
 
 pub spec fn is_gap(span: Span, windows: [Window]) -> Bool {
@@ -37,68 +69,86 @@ pub spec fn is_gap(span: Span, windows: [Window]) -> Bool {
   }
 }
 
-pub spec fn follows_rules(link: Link, windows: [Window]) -> Bool {
+pub spec fn follows_rules(
+  link: Link,
+  chains: [List<Link>],
+  antenna: Int,
+  windows: [Window],
+) -> Bool {
   match link.activity {
-    :tracking(chosen) => is_right_choice(chosen, link.span, windows)
-    :idle => false
+    :tracking(chosen) => is_right_choice(chosen, link.span, chains, antenna, windows)
+    :idle => is_idle(link.span, chains, antenna, windows)
     :gap => is_gap(link.span, windows)
   }
 }
 
-// One stretch with nothing visible is one link.
-pub spec fn has_whole_gaps(links: [Link]) -> Bool {
-  every i in 1..links.size {
-    links[i - 1].activity is not :gap or links[i].activity is not :gap
+// One unbroken gap, or idle stretch, is one link.
+pub spec fn has_whole_links(links: [Link]) -> Bool {
+  every i in 1..links.size { links[i - 1].activity != links[i].activity }
+}
+
+pub spec fn are_chains_for(chains: [List<Link>], windows: [Window], day: Span) -> Bool {
+  every antenna, links in chains {
+    fills(links, day.start, day.end)
+      and has_whole_links(links)
+      and every link in links { follows_rules(link, chains, antenna, windows) }
   }
 }
 
-pub spec fn is_chain_for(links: [Link], windows: [Window], day: Span) -> Bool {
-  fills(links, day.start, day.end)
-    and has_whole_gaps(links)
-    and every link in links { follows_rules(link, windows) }
-}
-
-// Returns the chain for one station's windows, which may overlap and be in any order.
-pub fn build(windows: [Window], day: Span) -> List<Link> {
+// Returns a chain for each of a station's antennas. Its windows may overlap and be in any order.
+pub fn build(windows: [Window], day: Span, antennas: Size) -> List<List<Link>> {
   require windows.all(window => day.start <= window.span.start and window.span.end <= day.end)
-  claim is_chain_for(result, windows, day)
+  require antennas > 0
+  claim result.size == antennas and are_chains_for(result, windows, day)
   claim terminates
 
   merged = visibility.merge(windows)
-  var links = List<Link>(), now = day.start, risen: Size = 0
-  while now < day.end {
-    invariant now <= day.end and fills(links, day.start, now) and has_whole_gaps(links)
-    invariant if links.last() is some(last) and last.activity is :gap and now < day.end {
-      rises_at(merged, risen, now)
-    }
+  var chains = List.filled(antennas, List<Link>()), risen = List.filled(antennas, Size(0))
 
-    invariant every link in links { follows_rules(link, windows) }
+  // Each antenna is free when its latest link ends.
+  empty = Link { activity: :gap, span: Span { start: day.start, end: day.start } }
+  var latest = List.filled(antennas, empty)
+  loop {
+    decreases latest.sum(link => day.end - link.span.end)
 
-    // The sweep has only passed windows that can no longer be chosen.
-    invariant have_set(merged, risen, now)
-    decreases day.end - now
-
-    link = next_link(merged, edit risen, now, day)
-    now = link.span.end
-    links.push(link)
+    antenna = first_free(latest)
+    now = latest[antenna].span.end
+    if now == day.end { return chains }
+    link = next_link(merged, edit risen[antenna], latest, now, day)
+    add_link(edit chains[antenna], link)
+    latest[antenna] = link
   }
-
-  links
 }
 
-// The harm, told without the rules above: at any second of the day, the antenna isn't idle while a
-// pass is under way, and isn't pointed at a satellite that has none.
-pub proof fn no_second_is_wasted(windows: [Window], day: Span, second: Int) {
-  require are_within(windows, day) and day.start <= second < day.end
-  claim any link in build(windows, day) { link.span.start <= second < link.span.end }
-  claim every link in build(windows, day) {
-    if link.span.start <= second < link.span.end {
-      if link.activity is :tracking(name) {
-        any window in windows {
-          window.satellite == name and window.span.start <= second < window.span.end
-        }
-      } else {
-        every window in windows { second < window.span.start or window.span.end <= second }
+// The harm, told without the rules above: at any second of the day, an antenna isn't pointed at a
+// satellite that has no pass under way, or at one that another antenna has. It isn't idle while a
+// pass goes untracked, and it has a gap just if no pass is under way.
+pub proof fn no_second_is_wasted(windows: [Window], day: Span, antennas: Size, second: Int) {
+  require are_within(windows, day) and day.start <= second < day.end and antennas > 0
+
+  spec chains = build(windows, day, antennas)
+  claim every links in chains {
+    any link in links { link.span.start <= second < link.span.end }
+  }
+
+  claim every antenna, links in chains {
+    every link in links {
+      if link.span.start <= second < link.span.end {
+        (link.activity is :gap) == every window in windows { not covers(window, second) }
+          and match link.activity {
+            :tracking(name) => any window in windows {
+              window.satellite == name and covers(window, second)
+            }
+              and every other, others in chains {
+                other == antenna or not tracks_at(others, name, second)
+              }
+            :idle => every window in windows {
+              if covers(window, second) {
+                any others in chains { tracks_at(others, window.satellite, second) }
+              }
+            }
+            :gap => true
+          }
       }
     }
   }
@@ -108,73 +158,37 @@ pub proof fn no_second_is_wasted(windows: [Window], day: Span, second: Int) {
   }
 }
 
-// The rules leave no choice, so the windows and the day settle the whole chain.
-pub proof fn chain_is_unique(a: [Link], b: [Link], windows: [Window], day: Span) {
-  require is_chain_for(a, windows, day) and is_chain_for(b, windows, day)
-  claim a == b
-
-  starts_alike(a, b, windows, day, min(a.size, b.size))
-}
-
-proof fn starts_alike(a: [Link], b: [Link], windows: [Window], day: Span, count: Int) {
-  require is_chain_for(a, windows, day) and is_chain_for(b, windows, day)
-  require 0 <= count <= a.size and count <= b.size
-  claim every i in 0..count { a[i] == b[i] }
-  decreases count
-
-  if count == 0 { return }
-  at = count - 1
-  starts_alike(a, b, windows, day, at)
-  ends_no_sooner(a, b, windows, day, at)
-  ends_no_sooner(b, a, windows, day, at)
-}
-
-proof fn ends_no_sooner(a: [Link], b: [Link], windows: [Window], day: Span, at: Int) {
-  require is_chain_for(a, windows, day) and is_chain_for(b, windows, day)
-  require 0 <= at < a.size and at < b.size and a[at].span.start == b[at].span.start
-  claim a[at].span.end >= b[at].span.end
-  claim if a[at].activity is :gap { b[at].activity is :gap }
-
-  // If it ended sooner, its satellite would have been outlasted, or the next would be in a gap.
-  end = a[at].span.end
-  if end >= b[at].span.end { return }
-  prove b[at].span.end <= day.end
-  if b[at].activity is :gap {
-    prove a[at].activity is :gap
-    prove a[at + 1].activity is :tracking(next) and is_visible(windows, next, end)
+pub spec fn tracks_at(links: [Link], satellite: Text, second: Int) -> Bool {
+  any link in links {
+    link.tracks(satellite) and link.span.start <= second < link.span.end
   }
 }
 
-// The first `count` windows have all ended by `now`.
-spec fn have_set(windows: [Window], count: Int, now: Int) -> Bool {
-  0 <= count <= windows.size and every i in 0..count { windows[i].span.end <= now }
+// Returns the antenna that's free soonest, and of those the first in the list.
+fn first_free(latest: [Link]) -> Size {
+  latest.find_min_by(link => link.span.end) else panic("a station has an antenna")
 }
 
-spec fn rises_at(windows: [Window], position: Int, now: Int) -> Bool {
-  0 <= position < windows.size and windows[position].span.start == now
-}
-
-// Returns the link that starts at `now`, and moves `risen` past the windows that have started by
-// then. None of those outlasts the link, so no window has to be looked at twice.
-fn next_link(merged: [Window], edit risen: Size, now: Second, day: Span) -> Link {
-  proved require are_merged(merged) and are_within(merged, day)
-  proved require have_set(merged, risen, now) and now < day.end
-  claim result.span.start == now and now < result.span.end <= day.end
-  claim follows_rules(result, merged)
-  claim have_set(merged, risen, result.span.end)
-  claim if rises_at(merged, old risen, now) { result.activity is not :gap }
-  claim if result.activity is :gap and result.span.end < day.end {
-    rises_at(merged, risen, result.span.end)
+// An antenna chooses again at every rise while it's idle, and may find that it still is.
+fn add_link(edit links: List<Link>, link: Link) {
+  if links.last() is some(last) and last.activity == link.activity {
+    links[links.size - 1].span.end = link.span.end
+  } else {
+    links.push(link)
   }
+}
 
+// Returns an antenna's link that starts at `now`, and moves its `risen` past the windows that have
+// started by then. Each of those is either taken until it sets or doesn't outlast the link, so the
+// antenna never has to look at a window twice.
+fn next_link(merged: [Window], edit risen: Size, latest: [Link], now: Second, day: Span) -> Link {
   var best: Size? = none
   while risen < merged.size and merged[risen].span.start <= now {
-    invariant if best is some(at) { at < risen and merged[at].span.start <= now }
-    invariant every i in 0..risen {
-      merged[i].span.end <= now or (best is some(at) and not is_better(merged[i], merged[at]))
+    if (best is not some(at) or is_better(merged[risen], merged[at]))
+        and not is_held(latest, merged[risen].satellite, now) {
+      best = risen
     }
 
-    if best is not some(at) or is_better(merged[risen], merged[at]) { best = risen }
     risen += 1
   }
 
@@ -184,7 +198,27 @@ fn next_link(merged: [Window], edit risen: Size, now: Second, day: Span) -> Link
   }
 
   next_rise = if risen < merged.size { merged[risen].span.start } else { day.end }
+  last_set = held_until(latest, now)
+  if last_set > now {
+    return Link { activity: :idle, span: Span { start: now, end: min(next_rise, last_set) } }
+  }
+
   Link { activity: :gap, span: Span { start: now, end: next_rise } }
+}
+
+// Returns whether an antenna has the satellite, and will still have it in that second.
+fn is_held(latest: [Link], satellite: Text, second: Int) -> Bool {
+  latest.any(link => second < link.span.end and link.tracks(satellite))
+}
+
+// Returns when the last of the tracked satellites sets, or `now` if there are none.
+fn held_until(latest: [Link], now: Second) -> Second {
+  var until = now
+  for link in latest {
+    if link.activity is :tracking(_) { until = max(until, link.span.end) }
+  }
+
+  until
 }
 
 fn is_better(window: Window, other: Window) -> Bool {

@@ -7,7 +7,7 @@ fn window(satellite: Str, start: Second, end: Second) -> Window {
   Window { satellite, span: Span { start, end } }
 }
 
-fn chain_text(windows: [Window]) -> Text { links_text(build(windows, short_day)) }
+fn chain_text(windows: [Window]) -> Text { links_text(build(windows, short_day, 1)[0]) }
 
 test "a day with no passes is one gap" { expect chain_text([]) == "gap 0-100" }
 
@@ -45,6 +45,31 @@ test "a satellite whose passes touch or overlap doesn't set between them" {
 
 test "a pass that has no length doesn't split a gap" {
   expect chain_text([window("A", 50, 50)]) == "gap 0-100"
+}
+
+fn chain_texts(windows: [Window], antennas: Size) -> List<Text> {
+  build(windows, short_day, antennas).map(links => links_text(links))
+}
+
+test "antennas that are free together choose in order, each the best that's left" {
+  windows = [window("T", 0, 60), window("A", 0, 60), window("S", 0, 90), window("U", 0, 30)]
+  expect chain_texts(windows, 2) == ["S 0-90, gap 90-100", "A 0-60, idle 60-90, gap 90-100"]
+}
+
+test "an antenna that has waited longer doesn't choose sooner" {
+  expect chain_texts([window("A", 0, 50), window("B", 50, 100)], 2)
+    == ["A 0-50, B 50-100", "idle 0-100"]
+}
+
+test "a satellite that one antenna passed over is there for the next that's free" {
+  windows = [window("A", 0, 20), window("B", 0, 30), window("C", 5, 90), window("D", 5, 80)]
+  expect chain_texts(windows, 2)
+    == ["B 0-30, D 30-80, idle 80-90, gap 90-100", "A 0-20, C 20-90, gap 90-100"]
+}
+
+test "a second antenna doesn't take a satellite's other pass while the first has it" {
+  expect chain_texts([window("A", 0, 40), window("A", each(0, 20, 40), 100)], 2)
+    == ["A 0-100", "idle 0-100"]
 }
 
 // The model follows SPEC.md one second at a time, and shares no code with `build`.
@@ -89,5 +114,49 @@ test "it matches a model that looks at every second" (passes: List<(u8, u8, u8)>
     window("S{name % 4}", start, start + length % 9)
   })
 
-  expect build(windows, day) == model_chain(windows, day)
+  expect build(windows, day, 1) == [model_chain(windows, day)]
+}
+
+// This one follows the rules for several antennas, and notes what each is doing in every second.
+fn model_seconds(windows: [Window], day: Span, antennas: Size) -> List<List<Activity>> {
+  var seconds = List<List<Activity>>(), doing = List.filled(antennas, Activity.gap)
+  for now in day.start..day.end {
+    is_any_visible = windows.any(w => w.span.start <= now < w.span.end)
+    for edit activity in doing {
+      if activity is :tracking(name) and model_is_visible(windows, name, now) { continue }
+      activity = if is_any_visible { :idle } else { :gap }
+    }
+
+    for antenna in 0..antennas {
+      if doing[antenna] is not :idle { continue }
+      choice = model_choice(windows.filter(w => not doing.has(:tracking(w.satellite))), now)
+      if choice is not :gap { doing[antenna] = choice }
+    }
+
+    seconds.push(doing)
+  }
+
+  seconds
+}
+
+type Antennas = Int where 1 <= it <= 8
+
+test "several antennas match a model that looks at every second" (
+  passes: List<(u8, u8, u8)>,
+  antennas: Antennas,
+) {
+  day = Span { start: -5, end: 22 }
+  windows = passes.map(((name, rise, length)) => {
+    start = Int(rise % 20) - 5
+    window("S{name % 10}", start, start + length % 9)
+  })
+
+  seconds = model_seconds(windows, day, antennas)
+  chains = build(windows, day, antennas)
+  expect chains.size == antennas
+  for antenna, links in chains {
+    stretches = seconds.map(doing => doing[antenna]).chunks_by(activity => activity).list()
+    expect links.map(link => (link.activity, link.span.length()))
+      == stretches.map(stretch => (stretch[0], Int(stretch.size)))
+  }
 }

@@ -3,6 +3,7 @@ import idmap { Id }
 import ./catalog { Catalog, Pass, PassId, Satellite, Station }
 import ./chain { Link }
 import ./coverage { Summary, is_summary_of }
+import ./lone_antenna
 import ./times { Second, Span, are_in_order, is_in_any, whole_day }
 import ./visibility { Window, is_visible }
 
@@ -21,7 +22,7 @@ pub type Plan {
   claim every station, day in @days { is_day_for(day, passes_at(@catalog, station)) }
   claim every station, links in @chains {
     @days.get(station) is some(day)
-      and chain.is_chain_for(links, windows_at(@catalog, station), day)
+      and lone_antenna.is_chain_for(links, windows_at(@catalog, station), day)
   }
   claim every station, links in @chains {
     @summaries.get(station) is some(summary) and is_summary_of(summary, links)
@@ -100,7 +101,8 @@ pub fn Plan.new(take catalog: Catalog) -> Plan {
   var chains = Map<Id<Station>, List<Link>>(), summaries = Map<Id<Station>, Summary>()
   for station, passes in catalog.passes.group_by(pass => pass.station) {
     invariant every done, links in chains {
-      days.get(done) is some(day) and chain.is_chain_for(links, windows_at(catalog, done), day)
+      days.get(done) is some(day)
+        and lone_antenna.is_chain_for(links, windows_at(catalog, done), day)
     }
 
     windows = passes.map(pass => {
@@ -108,7 +110,7 @@ pub fn Plan.new(take catalog: Catalog) -> Plan {
     })
 
     day = day_for(passes)
-    links = chain.build(windows, day)
+    links = chain.build(windows, day, 1)[0]
     prove windows == windows_at(catalog, station)
     days[station] = day
     summaries[station] = coverage.summarize(links)
@@ -130,7 +132,7 @@ pub fn Plan.day_of(self, station: Id<Station>) -> Span {
 
 pub fn Plan.chain_of(self, station: Id<Station>) -> [Link] {
   require @catalog.stations.has(station)
-  claim chain.is_chain_for(result, windows_at(@catalog, station), @day_of(station))
+  claim lone_antenna.is_chain_for(result, windows_at(@catalog, station), @day_of(station))
   claim never panics
 
   @chains.get(station) else panic("every station has a chain")
@@ -187,7 +189,7 @@ pub proof fn other_stations_change_nothing(a: Plan, in_a: Id<Station>, b: Plan, 
   prove a.day_of(in_a) == b.day_of(in_b)
 
   windows = windows_at(a.catalog, in_a)
-  chain.chain_is_unique(a.chain_of(in_a), b.chain_of(in_b), windows, a.day_of(in_a))
+  lone_antenna.chain_is_unique(a.chain_of(in_a), b.chain_of(in_b), windows, a.day_of(in_a))
 }
 
 // Returns a satellite's passes over every station, in the order in which they rise.
