@@ -4,7 +4,7 @@ import ./catalog { Pass, PassId, Satellite, Station }
 import ./chain { Link }
 import ./comparison { Comparison }
 import ./picker { Picker }
-import ./plan { Plan }
+import ./plan { Antenna, Plan }
 import ./times { Second, earliest_time }
 
 pub type Screen = stations | satellites | compare
@@ -58,5 +58,5 @@ pub fn App.open_pass(edit self, plan: Plan, pass: Pass) {
 
   // A pass that has no length can rise just as the day ends.
   rise = plan.day_of(pass.station).nearest(pass.span.start)
-  @time = plan.tracked_parts(pass).first()?.start else rise
+  @time = plan.tracked_parts(pass, Antenna { station: pass.station }).first()?.start else rise
 }

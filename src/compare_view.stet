@@ -5,7 +5,7 @@ import extra/tui { Style }
 import ./app { App }
 import ./catalog { Station }
 import ./names
-import ./plan { Plan }
+import ./plan { Antenna, Plan }
 import ./timeline
 import ./times { Second, Span, clock_text }
 import ./widgets { muted }
@@ -84,8 +84,8 @@ fn timeline_panel(edit app: App, plan: Plan, max_shown: Size) {
 
 fn timeline_row(plan: Plan, station: Id<Station>, span: Span) {
   ui.row(() => {
-    timeline.bars(plan.chain_of(station), span)
-    ui.label(plan.summary_of(station).percent_text(), align: :right, width: percent_width)
+    timeline.bars(plan.chain_of(Antenna { station }), span)
+    ui.label(plan.station_summary(station).percent_text(), align: :right, width: percent_width)
   })
 }
 
@@ -137,6 +137,6 @@ fn equal_shares(total: Size, count: Size) -> List<Size> {
 
 // A link that carries on from the row above is dimmed, so that the switches stand out.
 fn chain_cell(plan: Plan, station: Id<Station>, time: Second) {
-  link = plan.link_at(station, time) else return
+  link = plan.link_at(Antenna { station }, time) else return
   widgets.link_label(link, Style { ..widgets.link_style(link), dim: link.span.start < time })
 }

@@ -1,7 +1,7 @@
 // The stations whose chains are shown side by side.
 import idmap { Id }
 import ./catalog { Station }
-import ./plan { Plan }
+import ./plan { Antenna, Plan }
 import ./times { Second, Span, whole_day }
 
 pub type Comparison {
@@ -24,7 +24,7 @@ spec fn are_switches_of(times: [Second], plan: Plan, stations: [Id<Station>]) ->
 
 spec fn switches_at(plan: Plan, station: Id<Station>, time: Second) -> Bool {
   plan.catalog.stations.has(station)
-    and any link in plan.chain_of(station) { link.span.start == time }
+    and any link in plan.chain_of(Antenna { station }) { link.span.start == time }
 }
 
 pub fn Comparison.new() -> Comparison { Comparison {} }
@@ -56,7 +56,7 @@ fn switches_of(plan: Plan, stations: [Id<Station>]) -> List<Second> {
   for done, station in stations {
     invariant are_switches_of(switches, plan, stations[..done])
 
-    switches.append(plan.chain_of(station).map(link => link.span.start))
+    switches.append(plan.chain_of(Antenna { station }).map(link => link.span.start))
   }
 
   switches.sort()

@@ -23,6 +23,11 @@ pub spec fn is_summary_of(summary: Summary, links: [Link]) -> Bool {
       or any link in links { gap_seconds_of(link) == summary.longest_gap })
 }
 
+pub spec fn are_summaries_of(summaries: [Summary], chains: [List<Link>]) -> Bool {
+  summaries.size == chains.size
+    and every at, links in chains { is_summary_of(summaries[at], links) }
+}
+
 spec fn seconds_of(link: Link) -> Int { link.span.end - link.span.start }
 
 spec fn tracked_seconds_of(link: Link) -> Int {

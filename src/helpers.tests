@@ -1,6 +1,7 @@
 // Runs the view with no terminal.
 import extra/term_ui as ui
 import extra/tui { Frame }
+import ./antenna_list
 import ./app { App }
 import ./chain { Link }
 import ./pass_file
@@ -34,6 +35,18 @@ pub const midnight_rows = """
   Perth,TERRA,86100,86520
   Perth,SMOS,86400,86700
   """
+
+// Kiruna sees up to four satellites at once.
+pub const busy_rows = """
+  Kiruna,TERRA,0,1200
+  Kiruna,AQUA,300,900
+  Kiruna,SMOS,420,840
+  Kiruna,AURA,600,1800
+  Kiruna,SUOMI,1080,1500
+  Perth,AQUA,0,600
+  """
+
+pub const two_antennas = "Kiruna,KI-1\nKiruna,KI-2"
 
 // The second and third rows have this note.
 pub fn file_with_notes(note: Str) -> Text {
@@ -73,8 +86,9 @@ pub fn links_text(links: [Link]) -> Text {
   texts.join(", ")
 }
 
-pub fn plan_of(rows: Str) -> Plan {
-  Plan.new(pass_file.parse("station,satellite,rise,set\n" + rows))
+pub fn plan_of(rows: Str, antennas: Str = "") -> Plan {
+  catalog = pass_file.parse("station,satellite,rise,set\n" + rows)
+  Plan.new(catalog, antenna_list.parse("station,antenna\n" + antennas, catalog))
 }
 
 pub data Browser { plan: Plan, app: App, session: ui.Session }

@@ -1,17 +1,23 @@
-// The day's plan: a catalog, and the chain of each of its stations.
+// The day's plan: a catalog, and the chain of each antenna at each of its stations.
 import idmap { Id }
+import ./antenna_list { AntennaList }
 import ./catalog { Catalog, Pass, PassId, Satellite, Station }
 import ./chain { Link }
-import ./coverage { Summary, is_summary_of }
+import ./coverage { Summary, are_summaries_of, is_summary_of }
 import ./lone_antenna
 import ./times { Second, Span, are_in_order, is_in_any, whole_day }
 import ./visibility { Window, is_visible }
 
+// One of a station's antennas, by its position in the list. A station that isn't listed has one.
+pub data Antenna { station: Id<Station>, position: Size = 0 }
+
 pub type Plan {
   pub readonly catalog: Catalog,
+  pub readonly list: AntennaList,
   days: Map<Id<Station>, Span>,
-  chains: Map<Id<Station>, List<Link>>,
-  summaries: Map<Id<Station>, Summary>,
+  // These two have an item for each of the station's antennas.
+  chains: Map<Id<Station>, List<List<Link>>>,
+  summaries: Map<Id<Station>, List<Summary>>,
   passes_by_rise: Map<Id<Satellite>, List<PassId>>,
 }
   // Every pass's station has a chain, and its satellite has a list of passes.
@@ -20,12 +26,13 @@ pub type Plan {
   }
   // Each day and chain is the right one for all of its station's passes, and for no others.
   claim every station, day in @days { is_day_for(day, passes_at(@catalog, station)) }
-  claim every station, links in @chains {
+  claim every station, chains in @chains {
     @days.get(station) is some(day)
-      and lone_antenna.is_chain_for(links, windows_at(@catalog, station), day)
+      and chains.size == @list.count_at(station)
+      and chain.are_chains_for(chains, windows_at(@catalog, station), day)
   }
-  claim every station, links in @chains {
-    @summaries.get(station) is some(summary) and is_summary_of(summary, links)
+  claim every station, chains in @chains {
+    @summaries.get(station) is some(summaries) and are_summaries_of(summaries, chains)
   }
   claim every satellite, ids in @passes_by_rise {
     are_passes_of(ids, @catalog.passes, satellite) and are_by_rise(ids, @catalog.passes)
@@ -94,15 +101,16 @@ proof fn windows_are_passes(catalog: Catalog, station: Id<Station>, second: Int)
   }
 }
 
-pub fn Plan.new(take catalog: Catalog) -> Plan {
-  claim identical(result.catalog, old catalog)
+pub fn Plan.new(take catalog: Catalog, take list: AntennaList = AntennaList.new()) -> Plan {
+  claim identical(result.catalog, old catalog) and identical(result.list, old list)
 
-  var days = Map<Id<Station>, Span>()
-  var chains = Map<Id<Station>, List<Link>>(), summaries = Map<Id<Station>, Summary>()
+  var days = Map<Id<Station>, Span>(), chains = Map<Id<Station>, List<List<Link>>>()
+  var summaries = Map<Id<Station>, List<Summary>>()
   for station, passes in catalog.passes.group_by(pass => pass.station) {
-    invariant every done, links in chains {
+    invariant every done, built in chains {
       days.get(done) is some(day)
-        and lone_antenna.is_chain_for(links, windows_at(catalog, done), day)
+        and built.size == list.count_at(done)
+        and chain.are_chains_for(built, windows_at(catalog, done), day)
     }
 
     windows = passes.map(pass => {
@@ -110,18 +118,18 @@ pub fn Plan.new(take catalog: Catalog) -> Plan {
     })
 
     day = day_for(passes)
-    links = chain.build(windows, day, 1)[0]
+    built = chain.build(windows, day, list.count_at(station))
     prove windows == windows_at(catalog, station)
     days[station] = day
-    summaries[station] = coverage.summarize(links)
-    chains[station] = links
+    summaries[station] = built.map(links => coverage.summarize(links))
+    chains[station] = built
   }
 
   passes_by_rise = sort_passes(catalog)
-  Plan { catalog, days, chains, summaries, passes_by_rise }
+  Plan { catalog, list, days, chains, summaries, passes_by_rise }
 }
 
-// Returns the span that a station's chain covers.
+// Returns the span that a station's chains cover.
 pub fn Plan.day_of(self, station: Id<Station>) -> Span {
   require @catalog.stations.has(station)
   claim is_day_for(result, passes_at(@catalog, station))
@@ -130,66 +138,122 @@ pub fn Plan.day_of(self, station: Id<Station>) -> Span {
   @days.get(station) else panic("every station has a day")
 }
 
-pub fn Plan.chain_of(self, station: Id<Station>) -> [Link] {
-  require @catalog.stations.has(station)
-  claim lone_antenna.is_chain_for(result, windows_at(@catalog, station), @day_of(station))
-  claim never panics
-
-  @chains.get(station) else panic("every station has a chain")
+pub fn Plan.has(self, antenna: Antenna) -> Bool {
+  @catalog.stations.has(antenna.station) and antenna.position < @list.count_at(antenna.station)
 }
 
-// Returns the link of a station's chain that's under way at `time`, or none outside its day.
-pub fn Plan.link_at(self, station: Id<Station>, time: Second) -> read Link? {
+// Returns a chain for each of the station's antennas.
+fn Plan.chains_at(self, station: Id<Station>) -> [List<Link>] {
   require @catalog.stations.has(station)
+  claim result.size == @list.count_at(station)
+  claim chain.are_chains_for(result, windows_at(@catalog, station), @day_of(station))
+  claim never panics
+
+  @chains.get(station) else panic("every station has its chains")
+}
+
+pub fn Plan.chain_of(self, antenna: Antenna) -> [Link] {
+  require @has(antenna)
+  spec station = antenna.station
+  claim result == @chains_at(station)[antenna.position]
+
+  // A lone antenna follows the rules for one, whether or not it's listed.
+  claim if @list.count_at(station) == 1 {
+    lone_antenna.is_chain_for(result, windows_at(@catalog, station), @day_of(station))
+  }
+
+  claim never panics
+
+  @chains_at(antenna.station)[antenna.position]
+}
+
+// Returns the link of an antenna's chain that's under way at `time`, or none outside its day.
+pub fn Plan.link_at(self, antenna: Antenna, time: Second) -> read Link? {
+  require @has(antenna)
+  spec station = antenna.station
   claim (result is not none) == (@day_of(station).start <= time < @day_of(station).end)
   claim if result is some(link) {
-    @chain_of(station).has(link) and link.span.start <= time < link.span.end
+    @chain_of(antenna).has(link) and link.span.start <= time < link.span.end
   }
 
   // The harm, told from the passes alone: it never names a satellite that has no pass over this
-  // station at that second, and is never a gap or none while there's such a pass.
+  // station at that second, and is a gap or none just if there's no such pass.
   claim if result is some(link) and link.activity is :tracking(name) {
     any pass in @catalog.passes {
       is_under_way(pass, station, time) and name_of(@catalog, pass) == name
     }
-  } else {
-    every pass in @catalog.passes { not is_under_way(pass, station, time) }
   }
 
+  claim (result is some(link) and link.activity is not :gap)
+    == any pass in @catalog.passes { is_under_way(pass, station, time) }
   claim never panics
 
   proof windows_are_passes(@catalog, station, time)
-  day = @day_of(station)
+  day = @day_of(antenna.station)
   if time < day.start or time >= day.end { return none }
-  links = @chain_of(station)
+  links = @chain_of(antenna)
   links[coverage.link_at(links, time)]
 }
 
-pub fn Plan.summary_of(self, station: Id<Station>) -> Summary {
-  require @catalog.stations.has(station)
-  claim is_summary_of(result, @chain_of(station))
-  claim result.tracked_seconds + result.gap_seconds == @day_of(station).length()
+pub fn Plan.antenna_summary(self, antenna: Antenna) -> Summary {
+  require @has(antenna)
+  claim is_summary_of(result, @chain_of(antenna))
+  claim result.tracked_seconds + result.idle_seconds + result.gap_seconds
+    == @day_of(antenna.station).length()
 
-  // The harm: a station is never 100.0% tracked if it has a gap, however short.
-  claim (result.tracked_tenths() < 1000) == any link in @chain_of(station) { link.activity is :gap }
+  // The harm: an antenna is never 100.0% tracked if it's idle or has a gap, however briefly.
+  claim (result.tracked_tenths() < 1000)
+    == any link in @chain_of(antenna) { link.activity is :idle | :gap }
   claim never panics
 
-  spec day = @days[station]
-  proof coverage.summary_adds_up(@summaries[station], @chains[station], day.start, day.end)
-  @summaries.get(station) else panic("every station has a summary")
+  summary = @summaries_at(antenna.station)[antenna.position]
+  spec day = @day_of(antenna.station)
+  proof coverage.summary_adds_up(summary, @chain_of(antenna), day.start, day.end)
+  summary
 }
 
-// The harm: whatever other stations' passes two plans have, a station that sees the same in both
-// has the same chain and figures in both.
+fn Plan.summaries_at(self, station: Id<Station>) -> [Summary] {
+  require @catalog.stations.has(station)
+  claim are_summaries_of(result, @chains_at(station))
+  claim never panics
+
+  @summaries.get(station) else panic("every station has its summaries")
+}
+
+// Every antenna has the same gaps, and in any other second at least one of them is tracking.
+pub fn Plan.station_summary(self, station: Id<Station>) -> Summary {
+  require @catalog.stations.has(station)
+  spec first = @antenna_summary(Antenna { station })
+  claim result.gap_seconds == first.gap_seconds
+  claim result.gaps == first.gaps and result.longest_gap == first.longest_gap
+  claim result.idle_seconds == 0
+    and result.tracked_seconds + result.gap_seconds == @day_of(station).length()
+  claim result.handovers == @summaries_at(station).sum(summary => summary.handovers)
+
+  // The harm: a station is never 100.0% tracked if it has a gap, however short.
+  claim (result.tracked_tenths() < 1000)
+    == any link in @chain_of(Antenna { station }) { link.activity is :gap }
+  claim never panics
+
+  own = @antenna_summary(Antenna { station })
+  Summary {
+    ..own,
+    tracked_seconds: own.tracked_seconds + own.idle_seconds,
+    idle_seconds: 0,
+    handovers: @summaries_at(station).sum(summary => summary.handovers),
+  }
+}
+
+// The harm: whatever other stations' passes and antennas two plans have, a station that sees the
+// same with as many antennas in both has the same chains and figures in both.
 pub proof fn other_stations_change_nothing(a: Plan, in_a: Id<Station>, b: Plan, in_b: Id<Station>) {
   require a.catalog.stations.has(in_a) and b.catalog.stations.has(in_b)
   require windows_at(a.catalog, in_a) == windows_at(b.catalog, in_b)
-  claim a.chain_of(in_a) == b.chain_of(in_b) and a.summary_of(in_a) == b.summary_of(in_b)
+  require a.list.count_at(in_a) == b.list.count_at(in_b)
+  claim a.chains_at(in_a) == b.chains_at(in_b) and a.summaries_at(in_a) == b.summaries_at(in_b)
+  claim a.station_summary(in_a) == b.station_summary(in_b)
 
   prove a.day_of(in_a) == b.day_of(in_b)
-
-  windows = windows_at(a.catalog, in_a)
-  lone_antenna.chain_is_unique(a.chain_of(in_a), b.chain_of(in_b), windows, a.day_of(in_a))
 }
 
 // Returns a satellite's passes over every station, in the order in which they rise.
@@ -201,19 +265,21 @@ pub fn Plan.passes_of(self, satellite: Id<Satellite>) -> [PassId] {
   @passes_by_rise.get(satellite) else panic("every satellite has a list of passes")
 }
 
-// Returns the parts of a pass in which its station tracks its satellite.
-pub fn Plan.tracked_parts(self, pass: Pass) -> List<Span> {
-  require @catalog.stations.has(pass.station) and @catalog.satellites.has(pass.satellite)
+// Returns the parts of a pass in which this antenna tracks its satellite.
+pub fn Plan.tracked_parts(self, pass: Pass, antenna: Antenna) -> List<Span> {
+  require @has(antenna)
+    and antenna.station == pass.station
+    and @catalog.satellites.has(pass.satellite)
   claim are_in_order(result)
   claim every second: Int {
     is_in_any(result, second)
-      == (pass.span.start <= second < pass.span.end and any link in @chain_of(pass.station) {
+      == (pass.span.start <= second < pass.span.end and any link in @chain_of(antenna) {
         link.span.start <= second < link.span.end and link.tracks(name_of(@catalog, pass))
       })
   }
 
   name = @catalog.satellites.at(pass.satellite).name
-  coverage.parts_within(@chain_of(pass.station), pass.span, link => link.tracks(name))
+  coverage.parts_within(@chain_of(antenna), pass.span, link => link.tracks(name))
 }
 
 fn sort_passes(catalog: Catalog) -> Map<Id<Satellite>, List<PassId>> {

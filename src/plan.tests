@@ -1,8 +1,12 @@
-import ./helpers { links_text, plan_of }
+import ./helpers { busy_rows, links_text, plan_of, two_antennas }
 
+fn Plan.station(self, name: Text) -> Id<Station> {
+  @catalog.stations.find(name) else panic("there's no such station")
+}
+
+// Has a line for each antenna.
 fn Plan.chain_text(self, name: Text) -> Text {
-  station = @catalog.stations.find(name) else panic("there's no such station")
-  links_text(@chain_of(station))
+  @chains_at(@station(name)).map(links => links_text(links)).join("\n")
 }
 
 test "a station's chain is made of its own passes" {
@@ -25,4 +29,26 @@ test "the furthest times can be planned" {
   plan = plan_of("Kiruna,AQUA,-86400,172800\n")
   expect plan.chain_text("Kiruna") == "AQUA -86400-172800"
   expect plan.day_of(plan.catalog.passes[0].station).length() == 259_200
+}
+
+test "a listed station has a chain for each antenna, and another still has one" {
+  plan = plan_of(busy_rows, two_antennas)
+  expect plan.chain_text("Kiruna").lines() == [
+    "TERRA 0-1200, SUOMI 1200-1500, idle 1500-1800, gap 1800-86400",
+    "idle 0-300, AQUA 300-900, AURA 900-1800, gap 1800-86400",
+  ]
+
+  expect plan.chain_text("Perth") == "AQUA 0-600, gap 600-86400"
+}
+
+test "antennas change a station's handovers, but not its share or its gaps" {
+  (list, handovers) = each(("", 1), (two_antennas, 2), (two_antennas + "\nKiruna,KI-3", 1))
+  plan = plan_of(busy_rows, list)
+  expect plan.station_summary(plan.station("Kiruna")) == Summary {
+    tracked_seconds: 1800,
+    gap_seconds: 84_600,
+    handovers,
+    gaps: 1,
+    longest_gap: 84_600,
+  }
 }

@@ -4,7 +4,7 @@ import extra/term_ui as ui
 import extra/tui { Style }
 import ./app { App }
 import ./catalog { Pass, Satellite }
-import ./plan { Plan }
+import ./plan { Antenna, Plan }
 import ./times { clock_text, length_text }
 import ./widgets { muted }
 
@@ -53,7 +53,7 @@ fn pass_panel(edit app: App, plan: Plan, satellite: Id<Satellite>) {
 
 // A pass that its station's chain doesn't use is dimmed.
 fn pass_cell(plan: Plan, pass: Pass, column: Size) {
-  tracked = plan.tracked_parts(pass).sum(part => part.length())
+  tracked = plan.tracked_parts(pass, Antenna { station: pass.station }).sum(part => part.length())
   style = Style { dim: tracked == 0 }
   match column {
     0 => widgets.name_label(plan.catalog.stations.at(pass.station).name, style)

@@ -6,7 +6,7 @@ import ./app { App }
 import ./catalog { Station }
 import ./chain { Link }
 import ./coverage { Summary }
-import ./plan { Plan }
+import ./plan { Antenna, Plan }
 import ./timeline
 import ./times { clock_text, length_text }
 import ./widgets { gap_style, muted }
@@ -22,7 +22,7 @@ pub fn show(edit app: App, plan: Plan) {
   ui.row(() => {
     is_entered = widgets.search_panel("Stations", edit app.stations, station => {
       if app.comparison.stations.has(station) { ui.label("●", style: Style { color: :cyan }) }
-      ui.label(plan.summary_of(station).percent_text(), style: muted)
+      ui.label(plan.station_summary(station).percent_text(), style: muted)
     })
 
     if app.stations.selected() is some(station) {
@@ -41,11 +41,11 @@ pub fn show(edit app: App, plan: Plan) {
 }
 
 fn chain_panel(edit app: App, plan: Plan, station: Id<Station>) {
-  links = plan.chain_of(station)
+  links = plan.chain_of(Antenna { station })
   day = plan.day_of(station)
   time = day.nearest(app.time)
   widgets.named_panel(plan.catalog.stations.at(station).name, () => {
-    summary_lines(plan.summary_of(station))
+    summary_lines(plan.station_summary(station))
     timeline.bars(links, day)
     timeline.axis(day, time)
 

@@ -1,10 +1,15 @@
 import ./helpers { Browser, down, gap, idle, link, plan_of, tab }
+import ./plan { Antenna }
 import ./times { whole_day }
 
 fn bars_text(rows: Str, columns: Size, day: Span = whole_day) -> Text {
   plan = plan_of(rows)
   var frame = Frame.new((columns, 1))
-  draw_bars(edit frame, plan.chain_of(plan.catalog.stations.by_id.id_at(0)), day)
+  draw_bars(
+    edit frame,
+    plan.chain_of(Antenna { station: plan.catalog.stations.by_id.id_at(0) }),
+    day,
+  )
   frame.text().trim_end()
 }
 
