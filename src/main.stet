@@ -1,21 +1,26 @@
-// handover FILE
+// handover FILE [--antennas LIST]
 //
-// Reads a file of predicted passes, and shows each ground station's handover chain.
+// Reads a file of predicted passes, and shows each ground station's handover chains.
 import cli
 import io
 import screen_io { ScreenIo }
 import terminal
 import extra/term_ui as ui
+import ./antenna_list { AntennaList }
 import ./app { App }
+import ./catalog { Catalog }
 import ./pass_file
 import ./plan { Plan }
 import ./view
 
 // Browses the handover chains of ground stations. FILE is CSV with the columns station, satellite,
 // rise and set, and its times are whole seconds from the start of the day.
-data Options { file: cli.File }
+data Options {
+  file: cli.File,
+  antennas: cli.File?,  // CSV with the columns station and antenna, and a row for each antenna
+}
 
-Options is cli.Cli { file as "FILE" }
+Options is cli.Cli { file as "FILE", antennas as "--antennas LIST" }
 
 // How long the program has to finish after a signal such as SIGTERM.
 const time_to_stop = 5s
@@ -34,19 +39,37 @@ fn browse(plan: Plan) -> ui.Ending {
   ending
 }
 
-fn main() -> u8 {
-  // The screens only open on the plan for all that was read from the file.
-  claim before browse(shown) {
+// With no file, no station is listed.
+fn read_antennas(file: cli.File?, catalog: Catalog) -> AntennaList {
+  claim if succeeds and file is not none {
     last io.read returned contents
-      and last pass_file.parse(given) returned parsed
+      and last antenna_list.parse(given, _) returned parsed
       and given == contents
+      and identical(result, parsed)
+  }
+
+  path = file?.path() else return AntennaList.new()
+  antenna_list.parse(io.read(path), catalog)
+}
+
+fn main() -> u8 {
+  // The screens only open on the plan for all that was read from the files.
+  claim before pass_file.parse(given) { last io.read returned contents and given == contents }
+  claim before browse(shown) {
+    last pass_file.parse returned parsed
       and identical(shown.catalog, parsed)
+      and last read_antennas returned listed
+      and identical(shown.list, listed)
   }
 
   options = cli.read<Options>("handover") catch e { return cli.report(e) }
   bytes = io.read(options.file.path()) catch e { return io.report(1, "handover: {e}") }
   catalog = pass_file.parse(bytes) catch e { return io.report(1, "handover: {e}") }
-  plan = Plan.new(catalog)
+  list = read_antennas(options.antennas, catalog) catch e {
+    return io.report(1, "handover: antennas: {e}")
+  }
+
+  plan = Plan.new(catalog, list)
   ending = browse(plan) catch e { return io.report(1, "handover: can't use the terminal: {e}") }
   match ending {
     :quit => 0

@@ -2,7 +2,7 @@
 import sockets { FakeSignals }
 import system { FakeDisk, FakeEnv, FakeLog, FakeStdin, FakeStdout }
 import unix { FakeTerminal }
-import ./helpers { file_with_notes }
+import ./helpers { busy_rows, file_with_notes }
 
 const ctrl_q = "\x11"
 
@@ -92,7 +92,39 @@ test "a time that's far from the day is refused, with its column and the limits"
   ]
 }
 
+fn use_antennas(rows: Str) {
+  Fs.files["passes.csv"] = copy "station,satellite,rise,set\n{busy_rows}".bytes
+  Fs.files["list.csv"] = copy "station,antenna\n{rows}".bytes
+  Env.arguments = ["passes.csv", "--antennas", "list.csv"]
+}
+
+test "the list of antennas is used in the plan" {
+  run_as_written()
+  use_antennas("Kiruna,KI-1\nKiruna,KI-2")
+  Stdin.after(1s, ctrl_q)
+  expect main() == 0 and Stdout.out.contains("SUOMI")  // One antenna would miss it.
+}
+
+test "nothing is shown if the list of antennas has a bad line" {
+  nine = List.filled_by(9, n => "Kiruna,A{n + 1}").join("\n")
+  (rows, message) = each(
+    ("Kiruna,KI-1\nKirnua,KI-2", "line 3: the station has no row among the passes"),
+    ("Kiruna,KI-1\nPerth,KI-1\nKiruna,KI-1", "line 4: the station already has that antenna"),
+    (nine[..], "line 10: the station already has eight antennas"),
+    ("Kiruna,", "line 2: the antenna has no name"),
+  )
+  use_antennas(rows)
+  Terminal.attached = false
+  expect main() == 1 and Stdout.out.is_empty()
+  expect Log.lines == ["handover: antennas: {message}"]
+}
+
+test "it says so if the list of antennas is missing" {
+  Env.arguments = ["--antennas", "list.csv", "passes.csv"]
+  expect main() == 1 and Log.lines == [`handover: antennas: "list.csv": no such file or folder`]
+}
+
 test "a wrong command line has its own exit code" {
-  Env.arguments = each([], ["passes.csv", "more.csv"])
+  Env.arguments = each([], ["passes.csv", "more.csv"], ["passes.csv", "--antennas"])
   expect main() == 2 and Stdout.out.is_empty()
 }
