@@ -26,6 +26,8 @@ pub fn AntennaList.names_at(self, station: Id<Station>) -> [Text] {
   if @by_station.get(station) is some(names) { names } else { [] }
 }
 
+pub fn AntennaList.has(self, station: Id<Station>) -> Bool { not @names_at(station).is_empty() }
+
 pub fn AntennaList.count_at(self, station: Id<Station>) -> Size { max(@names_at(station).size, 1) }
 
 fn AntennaList.add(edit self, station: Id<Station>, name: Text) {

@@ -6,6 +6,7 @@ import ./chain { Link }
 import ./coverage { Summary, are_summaries_of, is_summary_of }
 import ./lone_antenna
 import ./times { Second, Span, are_in_order, is_in_any, whole_day }
+import ./tracking { is_missed, tracks_some_of }
 import ./visibility { Window, is_visible }
 
 // One of a station's antennas, by its position in the list. A station that isn't listed has one.
@@ -18,6 +19,8 @@ pub type Plan {
   // These two have an item for each of the station's antennas.
   chains: Map<Id<Station>, List<List<Link>>>,
   summaries: Map<Id<Station>, List<Summary>>,
+  // Only listed stations show this, so the others are spared the work.
+  missed: Map<Id<Station>, Size>,
   passes_by_rise: Map<Id<Satellite>, List<PassId>>,
 }
   // Every pass's station has a chain, and its satellite has a list of passes.
@@ -33,6 +36,11 @@ pub type Plan {
   }
   claim every station, chains in @chains {
     @summaries.get(station) is some(summaries) and are_summaries_of(summaries, chains)
+  }
+  claim every station, chains in @chains {
+    if @list.has(station) {
+      @missed.get(station) == windows_at(@catalog, station).count(pass => is_missed(pass, chains))
+    }
   }
   claim every satellite, ids in @passes_by_rise {
     are_passes_of(ids, @catalog.passes, satellite) and are_by_rise(ids, @catalog.passes)
@@ -105,7 +113,7 @@ pub fn Plan.new(take catalog: Catalog, take list: AntennaList = AntennaList.new(
   claim identical(result.catalog, old catalog) and identical(result.list, old list)
 
   var days = Map<Id<Station>, Span>(), chains = Map<Id<Station>, List<List<Link>>>()
-  var summaries = Map<Id<Station>, List<Summary>>()
+  var summaries = Map<Id<Station>, List<Summary>>(), missed = Map<Id<Station>, Size>()
   for station, passes in catalog.passes.group_by(pass => pass.station) {
     invariant every done, built in chains {
       days.get(done) is some(day)
@@ -122,11 +130,12 @@ pub fn Plan.new(take catalog: Catalog, take list: AntennaList = AntennaList.new(
     prove windows == windows_at(catalog, station)
     days[station] = day
     summaries[station] = built.map(links => coverage.summarize(links))
+    if list.has(station) { missed[station] = tracking.count_missed(windows, built) }
     chains[station] = built
   }
 
   passes_by_rise = sort_passes(catalog)
-  Plan { catalog, list, days, chains, summaries, passes_by_rise }
+  Plan { catalog, list, days, chains, summaries, missed, passes_by_rise }
 }
 
 // Returns the span that a station's chains cover.
@@ -244,6 +253,15 @@ pub fn Plan.station_summary(self, station: Id<Station>) -> Summary {
   }
 }
 
+// Returns how many of a listed station's passes have a length, and no second that's tracked.
+pub fn Plan.missed_at(self, station: Id<Station>) -> Size {
+  require @catalog.stations.has(station) and @list.has(station)
+  claim result == windows_at(@catalog, station).count(pass => is_missed(pass, @chains_at(station)))
+  claim never panics
+
+  @missed.get(station) else panic("every listed station has a count")
+}
+
 // The harm: whatever other stations' passes and antennas two plans have, a station that sees the
 // same with as many antennas in both has the same chains and figures in both.
 pub proof fn other_stations_change_nothing(a: Plan, in_a: Id<Station>, b: Plan, in_b: Id<Station>) {
@@ -252,6 +270,7 @@ pub proof fn other_stations_change_nothing(a: Plan, in_a: Id<Station>, b: Plan, 
   require a.list.count_at(in_a) == b.list.count_at(in_b)
   claim a.chains_at(in_a) == b.chains_at(in_b) and a.summaries_at(in_a) == b.summaries_at(in_b)
   claim a.station_summary(in_a) == b.station_summary(in_b)
+  claim if a.list.has(in_a) and b.list.has(in_b) { a.missed_at(in_a) == b.missed_at(in_b) }
 
   prove a.day_of(in_a) == b.day_of(in_b)
 }
@@ -263,6 +282,22 @@ pub fn Plan.passes_of(self, satellite: Id<Satellite>) -> [PassId] {
   claim never panics
 
   @passes_by_rise.get(satellite) else panic("every satellite has a list of passes")
+}
+
+// Returns the antenna that tracks some of the pass, which is the only one that does.
+pub fn Plan.tracker_of(self, pass: Pass) -> Antenna? {
+  require @catalog.stations.has(pass.station) and @catalog.satellites.has(pass.satellite)
+  claim if result is some(antenna) { antenna.station == pass.station and @has(antenna) }
+  claim if @catalog.passes.has(pass) {
+    every position, links in @chains_at(pass.station) {
+      (result?.position == position)
+        == tracks_some_of(links, Window { satellite: name_of(@catalog, pass), span: pass.span })
+    }
+  }
+
+  window = Window { satellite: @catalog.satellites.at(pass.satellite).name, span: pass.span }
+  position = try tracking.tracker_of(window, @chains_at(pass.station))
+  Antenna { station: pass.station, position }
 }
 
 // Returns the parts of a pass in which this antenna tracks its satellite.

@@ -52,3 +52,28 @@ test "antennas change a station's handovers, but not its share or its gaps" {
     longest_gap: 84_600,
   }
 }
+
+// Returns the position of the antenna that tracks each pass, or a dash.
+fn Plan.trackers_text(self) -> Text {
+  trackers = @catalog.passes.map(pass => @tracker_of(pass))
+  trackers
+    .map(tracker => if tracker is some(antenna) { "{antenna.position}" } else { "-" })
+    .join("")
+}
+
+test "more antennas miss fewer passes" {
+  (list, trackers, missed) = each(
+    ("Kiruna,KI-1", "0--0-0", 3),
+    (two_antennas, "01-100", 1),
+    (two_antennas + "\nKiruna,KI-3", "012210", 0),
+  )
+  plan = plan_of(busy_rows, list)
+  expect plan.trackers_text() == trackers and plan.missed_at(plan.station("Kiruna")) == missed
+}
+
+test "each row with a length is missed unless one of its own seconds is tracked" {
+  // The antenna takes AQUA at 60, as two of its passes set and with one second of another left.
+  rows = ["TERRA,0,60", "AQUA,30,60", "AQUA,30,60", "AQUA,40,61", "AQUA,60,90", "AQUA,70,70"]
+  plan = plan_of(rows.map(row => "Troll,{row}").join("\n"), "Troll,West")
+  expect plan.trackers_text() == "0--00-" and plan.missed_at(plan.station("Troll")) == 2
+}
