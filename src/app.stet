@@ -12,6 +12,8 @@ pub type Screen = stations | satellites | compare
 pub data App {
   screen: Screen = :stations,
   stations: Picker<Station>,
+  // The antenna that's shown under Stations. `follow_station` keeps it at the selected station.
+  antenna: Antenna? = none,
   satellites: Picker<Satellite>,
   comparison: Comparison = Comparison.new(),
   // The time that's being looked at. It selects the nearest link in every chain, so that moving
@@ -36,6 +38,19 @@ pub fn App.turn_screen(edit self, steps: Int) {
 pub fn App.open_station(edit self, station: Id<Station>) {
   @screen = :stations
   @stations.jump_to(station)
+}
+
+// Goes to the first antenna if another station has been selected.
+pub fn App.follow_station(edit self) {
+  selected = @stations.selected()
+  if @antenna?.station != selected { @antenna = selected.map(station => Antenna { station }) }
+}
+
+// Goes to the station's next antenna, and round again from the first.
+pub fn App.turn_antenna(edit self, plan: Plan) {
+  if edit @antenna is some(antenna) {
+    antenna.position = (antenna.position + 1) % plan.list.count_at(antenna.station)
+  }
 }
 
 // Goes from a link of a station's chain to the pass that it begins in, if it tracks a satellite.

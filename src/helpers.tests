@@ -9,6 +9,7 @@ import ./plan { Plan }
 import ./times { Second, Span }
 import ./view
 
+pub const ctrl_n = "\x0e"
 pub const delete = "\x1b[3~"
 pub const down = "\x1b[B"
 pub const end = "\x1b[F"

@@ -102,7 +102,7 @@ test "the list of antennas is used in the plan" {
   run_as_written()
   use_antennas("Kiruna,KI-1\nKiruna,KI-2")
   Stdin.after(1s, ctrl_q)
-  expect main() == 0 and Stdout.out.contains("SUOMI")  // One antenna would miss it.
+  expect main() == 0 and Stdout.out.contains("KI-1") and Stdout.out.contains("SUOMI")
 }
 
 test "nothing is shown if the list of antennas has a bad line" {

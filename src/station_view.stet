@@ -1,11 +1,10 @@
-// The screen that finds a station and shows its chain.
-import idmap { Id }
+// The screen that finds a station and shows the chain of one of its antennas.
 import extra/term_ui as ui
 import extra/tui { Style }
 import ./app { App }
-import ./catalog { Station }
 import ./chain { Link }
 import ./coverage { Summary }
+import ./names
 import ./plan { Antenna, Plan }
 import ./timeline
 import ./times { clock_text, length_text }
@@ -18,6 +17,9 @@ const chain_columns = [
   ui.TableColumn { title: "Length", width: :fit, align: :right },
 ]
 
+// An antenna's name gives way to its figures, but only this far.
+const min_antenna_width = 8
+
 pub fn show(edit app: App, plan: Plan) {
   ui.row(() => {
     is_entered = widgets.search_panel("Stations", edit app.stations, station => {
@@ -25,27 +27,40 @@ pub fn show(edit app: App, plan: Plan) {
       ui.label(plan.station_summary(station).percent_text(), style: muted)
     })
 
-    if app.stations.selected() is some(station) {
-      if is_entered { app.comparison.toggle(plan, station) }
-      chain_panel(edit app, plan, station)
+    app.follow_station()
+    if ui.is_pressed(:char('n'), mods: :ctrl) { app.turn_antenna(plan) }
+    if app.antenna is some(antenna) {
+      if is_entered { app.comparison.toggle(plan, antenna.station) }
+      chain_panel(edit app, plan, antenna)
     } else {
       ui.panel("", width: :fill, () => {})
     }
   })
 
-  if ui.has_focus("search") {
-    widgets.key_hints("↑↓ choose  Tab chain  Enter add to or remove from Compare  Esc clear")
-  } else {
-    widgets.key_hints("↑↓ choose  Enter satellite's passes  Esc search")
-  }
+  has_others = app.antenna is some(antenna) and plan.list.count_at(antenna.station) > 1
+  widgets.key_hints(hints(ui.has_focus("search"), has_others))
 }
 
-fn chain_panel(edit app: App, plan: Plan, station: Id<Station>) {
-  links = plan.chain_of(Antenna { station })
+// Each has to fit in 80 columns.
+table hints(is_in_search: Bool, has_other_antennas: Bool) -> Str {
+  true  | false => "↑↓ choose  Tab chain  Enter add to or remove from Compare  Esc clear"
+  true  | true  => "↑↓ choose  Tab chain  Ctrl-N next antenna  Enter Compare on or off  Esc clear"
+  false | false => "↑↓ choose  Enter satellite's passes  Esc search"
+  false | true  => "↑↓ choose  Ctrl-N next antenna  Enter satellite's passes  Esc search"
+}
+
+fn chain_panel(edit app: App, plan: Plan, antenna: Antenna) {
+  station = antenna.station
+  links = plan.chain_of(antenna)
   day = plan.day_of(station)
   time = day.nearest(app.time)
   widgets.named_panel(plan.catalog.stations.at(station).name, () => {
     summary_lines(plan.station_summary(station))
+    if plan.list.has(station) {
+      ui.label("{plan.missed_at(station).with_noun("pass", "passes")} missed")
+      ui.component("antenna", () => antenna_line(plan, antenna))
+    }
+
     timeline.bars(links, day)
     timeline.axis(day, time)
 
@@ -61,11 +76,24 @@ fn chain_panel(edit app: App, plan: Plan, station: Id<Station>) {
 }
 
 fn summary_lines(summary: Summary) {
-  handovers = summary.handovers.with_noun("handover", "handovers")
-  ui.label("{summary.percent_text()} tracked, {handovers}")
+  ui.label(tracking_text(summary))
   if summary.gaps == 0 { return ui.label("No gaps") }
   gaps = summary.gaps.with_noun("gap", "gaps")
   ui.label("{gaps}, longest {length_text(summary.longest_gap)}", style: gap_style)
+}
+
+fn antenna_line(plan: Plan, antenna: Antenna) {
+  all = plan.list.names_at(antenna.station)
+  figures = tracking_text(plan.antenna_summary(antenna))
+  rest = " ({antenna.position + 1} of {all.size}): {figures}"
+  ui.with_size(height: :fixed(1), (columns, _) => {
+    name = names.fit(all[antenna.position], max(columns - rest.size, min_antenna_width))
+    ui.label(name + rest, style: Style { bold: true })
+  })
+}
+
+fn tracking_text(summary: Summary) -> Text {
+  "{summary.percent_text()} tracked, {summary.handovers.with_noun("handover", "handovers")}"
 }
 
 fn link_cell(link: Link, column: Size) {

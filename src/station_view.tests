@@ -1,4 +1,7 @@
-import ./helpers { Browser, dimmed, down, end, escape, file_with_notes, midnight_rows, tab, up }
+import ./helpers {
+  Browser, busy_rows, ctrl_n, dimmed, down, end, enter, escape, file_with_notes, left,
+  midnight_rows, plan_of, right, tab, two_antennas, up,
+}
 import ./model { Draws, Model, counted, length }
 import ./pass_file
 
@@ -119,6 +122,154 @@ test "a name that's typed in full with combining accents selects its own station
   var browser = Browser.new("CO\u{301}RDOBA,A,0,60\nCo\u{301}rdoba,A,0,60\nCordoba,A,0,60")
   _ = browser.press([each("Co\u{301}rdoba", "C\u{f3}rdoba")])
   expect browser.selection() == "C\u{f3}rdoba 0.0%"
+}
+
+const troll_antennas = "Troll,West\nTroll,East"
+
+// Returns the antenna's line and then its chain, without the links' lengths.
+fn Browser.antenna(edit self) -> List<Text> {
+  panel = @panels()[1]
+  [panel[4]] + panel[8..].map(row => row[..(row.find_last(':') else panic("it has no time")) + 3])
+}
+
+test "a listed station has its own figures, and then one antenna's at a time" {
+  var browser = Browser.open(plan_of(busy_rows, two_antennas))
+  _ = browser.press([each("", tab)])
+  for _round in 0..2 {
+    expect browser.antenna() == [
+      "KI-1 (1 of 2): 1.7% tracked, 1 handover",
+      "TERRA 00:00:00 00:20:00",
+      "SUOMI 00:20:00 00:25:00",
+      "── idle ── 00:25:00 00:30:00",
+      "── gap ── 00:30:00 24:00:00",
+    ]
+
+    _ = browser.press([ctrl_n])
+    expect browser.panels()[1][..4]
+      == ["Kiruna", "2.0% tracked, 2 handovers", "1 gap, longest 23h 30m 00s", "1 pass missed"]
+    expect browser.antenna() == [
+      "KI-2 (2 of 2): 1.7% tracked, 1 handover",
+      "── idle ── 00:00:00 00:05:00",
+      "AQUA 00:05:00 00:15:00",
+      "AURA 00:15:00 00:30:00",
+      "── gap ── 00:30:00 24:00:00",
+    ]
+
+    _ = browser.press([ctrl_n])
+  }
+}
+
+test "a station that isn't listed is shown as it is without the list" {
+  var listed = Browser.open(plan_of(busy_rows, two_antennas)), plain = Browser.new(busy_rows)
+  for keys in [down, ctrl_n, tab, ctrl_n, down] {
+    expect listed.press([keys]) == plain.press([keys])
+  }
+}
+
+test "one listed antenna has the chain of a station that isn't listed" {
+  var browser = Browser.open(plan_of(busy_rows, "Kiruna,KI-1"))
+  expect not browser.press([ctrl_n]).contains("Ctrl-N") and browser.shows(["3 passes missed"])
+  expect browser.antenna() == [
+    "KI-1 (1 of 1): 2.0% tracked, 1 handover",
+    "TERRA 00:00:00 00:20:00",
+    "AURA 00:20:00 00:30:00",
+    "── gap ── 00:30:00 24:00:00",
+  ]
+}
+
+// Returns each antenna's name and links on one line, with the times in hours and minutes.
+fn Browser.each_antenna(edit self, count: Int) -> List<Text> {
+  var lines = List<Text>()
+  for _ in 0..count {
+    shown = @antenna()
+    links = shown[1..].map(link => link[..link.size - 3].replace("── ", "").replace(":00 ", "-"))
+    lines.push("{shown[0].cut(' ').0}: {links.join(", ")}")
+    _ = @press([ctrl_n])
+  }
+
+  lines
+}
+
+test "three antennas miss no pass" {
+  var browser = Browser.open(plan_of(busy_rows, two_antennas + "\nKiruna,KI-3"))
+  expect browser.shows(["2.0% tracked, 1 handover", "0 passes missed"])
+  expect browser.each_antenna(3) == [
+    "KI-1: TERRA 00:00-00:20, idle 00:20-00:30, gap 00:30-24:00",
+    "KI-2: idle 00:00-00:05, AQUA 00:05-00:15, idle 00:15-00:18, SUOMI 00:18-00:25, "
+      + "idle 00:25-00:30, gap 00:30-24:00",
+    "KI-3: idle 00:00-00:07, SMOS 00:07-00:14, AURA 00:14-00:30, gap 00:30-24:00",
+  ]
+}
+
+test "antennas choose in the list's order, and not by name" {
+  rows = "Troll,TERRA,0,600\nTroll,AQUA,0,600\nTroll,SMOS,0,900\nTroll,AURA,0,300"
+  var browser = Browser.open(plan_of(rows, troll_antennas))
+  expect browser.shows(["2 passes missed"])
+  expect browser.each_antenna(2) == [
+    "West: SMOS 00:00-00:15, gap 00:15-24:00",
+    "East: AQUA 00:00-00:10, idle 00:10-00:15, gap 00:15-24:00",
+  ]
+}
+
+test "going into or out of idle time isn't a handover" {
+  rows = "Troll,TERRA,0,600\nTroll,AQUA,300,1200\nTroll,SMOS,1200,1800"
+  var browser = Browser.open(plan_of(rows, troll_antennas))
+  expect browser.panels()[1][1] == "2.0% tracked, 0 handovers"
+  expect browser.each_antenna(2) == [
+    "West: TERRA 00:00-00:10, idle 00:10-00:20, SMOS 00:20-00:30, gap 00:30-24:00",
+    "East: idle 00:00-00:05, AQUA 00:05-00:20, idle 00:20-00:30, gap 00:30-24:00",
+  ]
+}
+
+test "an antenna is idle beyond midnight, and its timeline has dashes and no dots" {
+  var browser = Browser.open(plan_of("Troll,GEO,-60,86700\nTroll,AQUA,43200,64800", troll_antennas))
+  expect browser.panels()[1][1..4] == ["100.0% tracked, 0 handovers", "No gaps", "0 passes missed"]
+  expect browser.each_antenna(2)
+    == ["West: GEO -00:01-24:05", "East: idle -00:01-12:00, AQUA 12:00-18:00, idle 18:00-24:05"]
+
+  _ = browser.press([ctrl_n])
+  expect browser.antenna()[0] == "East (2 of 2): 24.8% tracked, 0 handovers"
+  expect browser.panels()[1][5] == "{"-".repeat(23)}▁{"█".repeat(11)}▇{"-".repeat(12)}"
+}
+
+test "Ctrl-N keeps the selected time, and Enter on an idle link does nothing" {
+  var browser = Browser.open(plan_of(busy_rows, two_antennas))
+  _ = browser.press([tab, down, down, ctrl_n])
+  expect browser.selection() == "AURA 00:15:00 00:30:00 15m 00s"
+  screen = browser.press([ctrl_n])
+  expect browser.selection() == "── idle ── 00:25:00 00:30:00 5m 00s"
+  expect browser.press([enter]) == screen
+}
+
+test "choosing a station shows its first antenna, and nothing else loses the one that's shown" {
+  (keys, expected) = each(
+    ("{down}", "PE-1"),
+    (down + up, "KI-1"),
+    (tab + "p", "PE-1"),
+    ("z\x7f", "KI-1"),
+    ("kir" + escape, "KI-2"),
+    (enter + tab, "KI-2"),
+    (right + ctrl_n + left, "KI-2"),
+  )
+  var browser = Browser.open(plan_of(busy_rows, two_antennas + "\nPerth,PE-1\nPerth,PE-2"))
+  _ = browser.press([ctrl_n, keys])
+  expect browser.antenna()[0].starts_with(expected)
+}
+
+test "the hints offer Ctrl-N in both panels, and fit" {
+  var browser = Browser.open(plan_of(busy_rows, two_antennas))
+  expect browser.shows(["Ctrl-N next antenna", "Esc clear"])
+  _ = browser.press([tab])
+  expect browser.shows(["Ctrl-N next antenna", "Esc search"])
+}
+
+test "an antenna's long name loses its middle, and keeps some room on a narrow screen" {
+  (columns, line) = each(
+    (80, "Deep S…DSS-14 (1 of 1): 2.0% tracked, 1 handover"),
+    (60, "Deep…-14 (1 of 1): 2.0% tracked, 1…"),
+  )
+  var browser = Browser.open(plan_of(busy_rows, "Kiruna,Deep Space Station DSS-14"), (columns, 24))
+  expect browser.antenna()[0] == line
 }
 
 fn expected_summary(model: Model, station: Str) -> List<Text> {
