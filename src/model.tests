@@ -4,16 +4,21 @@
 // With so few names and times, ties, overlaps and duplicates are common.
 const station_names = ["Tromsø", "Kiruna", "kiruna", "Perth"]
 const satellite_names = ["SAT-2", "aqua", "SAT-10", "Zeta"]
+const antenna_names = ["West", "East", "A-3"]
 const moments = [0, 43_200, 1, 86_400, 600, 86_399, -61, 3599, 90_061, 3600, 43_201, 64_800]
 
 // Each row picks a station, a satellite and two times.
 pub type Draws = List<(u8, u8, u8, u8)> where it.size <= 24
 
-pub data Row { station: Text, satellite: Text, rise: Int, set: Int }
-pub data Stretch { satellite: Text?, start: Int, end: Int }
-pub data Model { rows: List<Row> }
+// How many of each station's antennas are listed.
+pub type Counts = [Count; 4]
+pub type Count = Int where 0 <= it <= 3
 
-pub fn Model.new(draws: Draws) -> Model {
+pub data Row { station: Text, satellite: Text, rise: Int, set: Int }
+pub data Stretch { satellite: Text?, is_idle: Bool, start: Int, end: Int }
+pub data Model { rows: List<Row>, counts: Counts = [0; 4] }
+
+pub fn Model.new(draws: Draws, counts: Counts = [0; 4]) -> Model {
   rows = draws.map(((station, satellite, a, b)) => Row {
     station: station_names[station % 4],
     satellite: satellite_names[satellite % 4],
@@ -21,7 +26,7 @@ pub fn Model.new(draws: Draws) -> Model {
     set: max(moments[a % 12], moments[b % 12]),
   })
 
-  Model { rows }
+  Model { rows, counts }
 }
 
 // Returns the start and end of a day that's stretched to take in these stations' passes.
@@ -33,6 +38,22 @@ pub fn Model.day(self, stations: [Text]) -> (Int, Int) {
 
 pub fn Model.file(self) -> Text {
   @rows.map(row => "{row.station},{row.satellite},{row.rise},{row.set}").join("\n")
+}
+
+// A station that isn't listed has no names.
+pub fn Model.listed(self, station: Str) -> List<Text> {
+  at = station_names.find(station) else panic("there's no such station")
+  antenna_names[..@counts[at]].map(name => "{name}")
+}
+
+// Returns what each of the station's antennas is called under Satellites and Compare.
+pub fn Model.labels(self, station: Str) -> List<Text> {
+  names = @listed(station)
+  if names.is_empty() { ["{station}"] } else { names.map(name => "{station}/{name}") }
+}
+
+pub fn Model.list_file(self) -> Text {
+  @stations().flat_map(station => @listed(station).map(name => "{station},{name}")).join("\n")
 }
 
 pub fn Model.stations(self) -> List<Text> { Set.of(@rows.map(row => row.station)).keys().sorted() }
@@ -55,32 +76,42 @@ fn Model.visible_until(self, station: Str, satellite: Str, now: Int) -> Int {
 }
 
 // Nothing changes between one of `moments` and the next, so it looks at each of them in turn.
-pub fn Model.chain(self, station: Str) -> List<Stretch> {
-  var chain = List<Stretch>()
+pub fn Model.chains(self, station: Str) -> List<List<Stretch>> {
+  var chains = List.filled(@labels(station).size, List<Stretch>())
   (start, end) = @day([station])
   times = moments.sorted().filter(moment => start <= moment <= end)
   for at, now in times[..times.size - 1] {
-    var choice: Text? = none, latest_set = now
-    for satellite in @satellites() {
-      set = @visible_until(station, satellite, now)
-      if set > latest_set { (choice, latest_set) = (satellite, set) }
-    }
+    visible = @satellites().filter(satellite => @visible_until(station, satellite, now) > now)
+    var tracked: List<Text?> = chains.map(chain => {
+      name = try chain.last()?.satellite
+      if visible.has(name) { name } else { none }
+    })
 
-    if chain.last()?.satellite is some(tracked) and @visible_until(station, tracked, now) > now {
-      choice = tracked
-    }
+    for antenna, edit chain in chains {
+      if tracked[antenna] is none {
+        free = visible.filter(satellite => not tracked.has(satellite))
+        tracked[antenna] = free.min_by(name => (-@visible_until(station, name, now), name[..]))
+      }
 
-    if not chain.is_empty() and chain[chain.size - 1].satellite == choice {
-      chain[chain.size - 1].end = times[at + 1]
-    } else {
-      chain.push(Stretch { satellite: choice, start: now, end: times[at + 1] })
+      satellite = tracked[antenna]
+      is_idle = satellite is none and not visible.is_empty()
+      stretch = Stretch { satellite, is_idle, start: now, end: times[at + 1] }
+      if chain.last()?.name() == stretch.name() {
+        chain[chain.size - 1].end = stretch.end
+      } else {
+        chain.push(stretch)
+      }
     }
   }
 
-  chain
+  chains
 }
 
-pub fn Stretch.name(self) -> Str { @satellite else "── gap ──" }
+pub fn Model.chain(self, station: Str) -> List<Stretch> { @chains(station)[0] }
+
+pub fn Stretch.name(self) -> Str {
+  @satellite else if @is_idle { "── idle ──" } else { "── gap ──" }
+}
 
 pub fn Stretch.line(self) -> Text {
   "{@name()} {clock(@start)} {clock(@end)} {length(@end - @start)}"
@@ -91,16 +122,35 @@ pub fn Stretch.overlap(self, start: Int, end: Int) -> Int {
   max(min(@end, end) - max(@start, start), 0)
 }
 
+// Antennas don't change a station's share, so it's that of a lone one.
 pub fn Model.percent(self, station: Str) -> Text {
-  tracked = @chain(station).filter(link => link.satellite is not none)
+  Model { rows: @rows }.antenna_percent(station, 0)
+}
+
+pub fn Model.antenna_percent(self, station: Str, antenna: Size) -> Text {
+  tracked = @chains(station)[antenna].filter(link => link.satellite is not none)
   (start, end) = @day([station])
   tenths = tracked.sum(link => link.end - link.start) * 1000 / (end - start)
   "{tenths / 10}.{tenths % 10}%"
 }
 
+// Returns each link that tracks some of the pass, with its antenna.
+pub fn Model.links_that_track(self, pass: Row) -> List<(Size, Stretch)> {
+  var found = List<(Size, Stretch)>()
+  for antenna, chain in @chains(pass.station) {
+    for link in chain {
+      if link.satellite == pass.satellite and link.overlap(pass.rise, pass.set) > 0 {
+        found.push((antenna, link))
+      }
+    }
+  }
+
+  found
+}
+
 // The scale is one that has room for the chains of all the stations that are `shown`.
-pub fn Model.bars(self, station: Str, shown: [Text], width: Int) -> Text {
-  links = @chain(station)
+pub fn Model.bars(self, station: Str, shown: [Text], width: Int, antenna: Size = 0) -> Text {
+  links = @chains(station)[antenna]
   tracked = links.filter(link => link.satellite is not none)
   (start, end) = @day(shown)
   edges = List.filled_by(width + 1, column => start + (column * (end - start)).ceil_div(width))
@@ -110,6 +160,9 @@ pub fn Model.bars(self, station: Str, shown: [Text], width: Int) -> Text {
     part = tracked.sum(link => link.overlap(edges[column], edges[column + 1]))
     if whole == 0 {
       bars.push(' ')
+    } else if part == 0
+        and links.any(link => link.is_idle and link.overlap(edges[column], edges[column + 1]) > 0) {
+      bars.push('-')
     } else {
       bars.push_char(if part == 0 { '·' } else { "▁▂▃▄▅▆▇█".char_list()[part * 7 / whole] })
     }

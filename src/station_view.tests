@@ -2,7 +2,7 @@ import ./helpers {
   Browser, busy_rows, ctrl_n, dimmed, down, end, enter, escape, file_with_notes, left,
   midnight_rows, plan_of, right, tab, two_antennas, up,
 }
-import ./model { Draws, Model, counted, length }
+import ./model { Counts, Draws, Model, Stretch, counted, length }
 import ./pass_file
 
 test "a station's chain shows each link and each gap" {
@@ -304,13 +304,60 @@ test "every station's screen matches the model" (draws: Draws) {
   }
 }
 
-test "a station's chain and figures are the same with no other station in the file" (draws: Draws) {
-  model = Model.new(draws)
-  var browser = Browser.new(model.file())
+fn expected_handovers(chains: [List<Stretch>]) -> Text {
+  var count = 0
+  for links in chains {
+    for at in 1..links.size {
+      if links[at - 1].satellite is not none and links[at].satellite is not none { count += 1 }
+    }
+  }
+
+  counted(count, "handover", "handovers")
+}
+
+test "every listed antenna's screen matches the model" (draws: Draws, counts: Counts) {
+  model = Model.new(draws, counts)
+  var browser = Browser.open(plan_of(model.file(), model.list_file()))
+  listed = model.stations().map(station => "{station} {dimmed(model.percent(station))}")
   for station in model.stations() {
-    own_rows = Model { rows: model.rows.filter(row => row.station == station) }
-    var alone = Browser.new(own_rows.file())
-    expect browser.panels()[1] == alone.panels()[1]
+    chains = model.chains(station)
+    rows = model.rows.filter(row => row.station == station and row.rise < row.set)
+    missed = rows.count(row => model.links_that_track(row).is_empty())
+    for at, name in model.listed(station) {
+      [search, chain] = browser.panels() else panic("there are two panels")
+      expect search[3..] == listed
+      expect chain[..6] == [
+        station,
+        "{model.percent(station)} tracked, {expected_handovers(chains)}",
+        expected_summary(Model.new(draws), station)[1],
+        "{counted(missed, "pass", "passes")} missed",
+        "{name} ({at + 1} of {chains.size}): {model.antenna_percent(station, at)} tracked, "
+          + expected_handovers(chains[at..=at]),
+        model.bars(station, [station], 48, at),
+      ]
+
+      expect chain[8..] == chains[at].map(link => link.line())
+      _ = browser.press([ctrl_n])
+    }
+
+    _ = browser.press([ctrl_n, down])
+  }
+}
+
+test "a station's chain and figures are the same with no other station in the file" (
+  draws: Draws,
+  counts: Counts,
+) {
+  model = Model.new(draws, counts)
+  var browser = Browser.open(plan_of(model.file(), model.list_file()))
+  for station in model.stations() {
+    own_rows = Model { rows: model.rows.filter(row => row.station == station), counts }
+    var alone = Browser.open(plan_of(own_rows.file(), own_rows.list_file()))
+    for _ in model.labels(station) {
+      expect browser.panels()[1] == alone.panels()[1]
+      _ = (browser.press([ctrl_n]), alone.press([ctrl_n]))
+    }
+
     _ = browser.press([down])
   }
 }
