@@ -35,9 +35,10 @@ pub fn App.turn_screen(edit self, steps: Int) {
   @screen = Screen.all[(Int(@screen) + steps).floor_mod(Screen.all.size)]
 }
 
-pub fn App.open_station(edit self, station: Id<Station>) {
+pub fn App.open_antenna(edit self, antenna: Antenna) {
   @screen = :stations
-  @stations.jump_to(station)
+  @stations.jump_to(antenna.station)
+  @antenna = antenna
 }
 
 // Goes to the first antenna if another station has been selected.
@@ -67,11 +68,13 @@ pub fn App.open_link(edit self, plan: Plan, station: Id<Station>, link: Link) {
   @pass = found else panic("a link begins in a pass")
 }
 
-// Goes from a pass to its station's chain, at the link that tracks it, or else where it rises.
+// Goes from a pass to the link that tracks it, or else to where it rises in the first antenna's
+// chain.
 pub fn App.open_pass(edit self, plan: Plan, pass: Pass) {
-  @open_station(pass.station)
+  antenna = plan.tracker_of(pass) else Antenna { station: pass.station }
+  @open_antenna(antenna)
 
   // A pass that has no length can rise just as the day ends.
   rise = plan.day_of(pass.station).nearest(pass.span.start)
-  @time = plan.tracked_parts(pass, Antenna { station: pass.station }).first()?.start else rise
+  @time = plan.tracked_parts(pass, antenna).first()?.start else rise
 }

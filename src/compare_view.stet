@@ -41,7 +41,7 @@ pub fn show(edit app: App, plan: Plan) {
   widgets.key_hints("↑↓ choose  Tab other panel  Enter station's chain  Delete remove station")
 
   station = app.comparison.selected() else panic("Compare has a station")
-  if ui.is_pressed(:enter) { app.open_station(station) }
+  if ui.is_pressed(:enter) { app.open_antenna(Antenna { station }) }
   if ui.is_pressed(:delete) or ui.is_pressed(:backspace) { app.comparison.toggle(plan, station) }
 }
 

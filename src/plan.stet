@@ -151,6 +151,15 @@ pub fn Plan.has(self, antenna: Antenna) -> Bool {
   @catalog.stations.has(antenna.station) and antenna.position < @list.count_at(antenna.station)
 }
 
+// Returns a name such as Kiruna/KI-2, or just the station's if that isn't listed.
+pub fn Plan.full_name(self, antenna: Antenna) -> Text {
+  require @has(antenna)
+
+  station = @catalog.stations.at(antenna.station).name
+  names = @list.names_at(antenna.station)
+  if names.is_empty() { station } else { "{station}/{names[antenna.position]}" }
+}
+
 // Returns a chain for each of the station's antennas.
 fn Plan.chains_at(self, station: Id<Station>) -> [List<Link>] {
   require @catalog.stations.has(station)

@@ -4,7 +4,7 @@ import extra/term_ui as ui
 import extra/tui { Style }
 import ./app { App }
 import ./catalog { Pass, Satellite }
-import ./plan { Antenna, Plan }
+import ./plan { Plan }
 import ./times { clock_text, length_text }
 import ./widgets { muted }
 
@@ -51,12 +51,17 @@ fn pass_panel(edit app: App, plan: Plan, satellite: Id<Satellite>) {
   })
 }
 
-// A pass that its station's chain doesn't use is dimmed.
+// A pass that no antenna tracks is dimmed.
 fn pass_cell(plan: Plan, pass: Pass, column: Size) {
-  tracked = plan.tracked_parts(pass, Antenna { station: pass.station }).sum(part => part.length())
+  var name = copy plan.catalog.stations.at(pass.station).name, tracked = 0
+  if plan.tracker_of(pass) is some(antenna) {
+    name = plan.full_name(antenna)
+    tracked = plan.tracked_parts(pass, antenna).sum(part => part.length())
+  }
+
   style = Style { dim: tracked == 0 }
   match column {
-    0 => widgets.name_label(plan.catalog.stations.at(pass.station).name, style)
+    0 => widgets.name_label(name, style)
     1 => ui.label(clock_text(pass.span.start), style: style, align: :right)
     2 => ui.label(clock_text(pass.span.end), style: style, align: :right)
     else =>

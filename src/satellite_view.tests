@@ -1,5 +1,7 @@
-import ./helpers { Browser, dimmed, down, end, enter, left, right, tab, up }
-import ./model { Draws, Model, Row, Stretch, clock, counted, length }
+import ./helpers {
+  Browser, busy_rows, ctrl_n, dimmed, down, end, enter, left, plan_of, right, tab, two_antennas, up,
+}
+import ./model { Counts, Draws, Model, Row, clock, counted, length }
 
 test "a satellite's passes are listed by time, with how much of each is tracked" {
   var browser = Browser.new()
@@ -69,24 +71,49 @@ test "a link that starts where two passes touch opens the later one" {
   expect browser.selection() == "Kiruna 00:00:30 00:01:00 no"
 }
 
+test "a pass that's tracked at a listed station names its antenna" {
+  var browser = Browser.open(plan_of(busy_rows, two_antennas))
+  _ = browser.press([right, "aqua"])
+  expect browser.panels()[1][2..]
+    == ["Perth 00:00:00 00:10:00 10m 00s", "Kiruna/KI-2 00:05:00 00:15:00 10m 00s"]
+}
+
+test "a missed pass names just its station, and opens the first antenna where it rises" {
+  var browser = Browser.open(plan_of(busy_rows, two_antennas))
+  _ = browser.press([each("", ctrl_n), right, "smos", tab])
+  expect browser.selection() == "Kiruna 00:07:00 00:14:00 no"
+  _ = browser.press([enter])
+  expect browser.shows(["KI-1 (1 of 2)"])
+  expect browser.selection() == "TERRA 00:00:00 00:20:00 20m 00s"
+}
+
+test "a tracked pass opens its antenna at its link, and Ctrl-N keeps that time" {
+  var browser = Browser.open(plan_of(busy_rows, two_antennas))
+  _ = browser.press([each("", down), right, "aura", tab])
+  expect browser.selection() == "Kiruna/KI-2 00:10:00 00:30:00 15m 00s"
+  _ = browser.press([enter])
+  expect browser.shows(["KI-2 (2 of 2)"])
+  expect browser.selection() == "AURA 00:15:00 00:30:00 15m 00s"
+  _ = browser.press([ctrl_n])
+  expect browser.shows(["KI-1 (1 of 2)"])
+  expect browser.selection() == "TERRA 00:00:00 00:20:00 20m 00s"
+}
+
 fn expected_passes(model: Model, satellite: Str) -> List<Row> {
   model.rows.filter(row => row.satellite == satellite).sorted_by(row => row.rise)
 }
 
-fn links_that_track(model: Model, pass: Row) -> List<Stretch> {
-  model.chain(pass.station)
-    .filter(link => link.satellite == pass.satellite and link.overlap(pass.rise, pass.set) > 0)
-}
-
 fn expected_line(model: Model, pass: Row) -> Text {
-  tracked = links_that_track(model, pass).sum(link => link.overlap(pass.rise, pass.set))
-  line = "{pass.station} {clock(pass.rise)} {clock(pass.set)}"
-  if tracked == 0 { dimmed("{line} no") } else { "{line} {length(tracked)}" }
+  links = model.links_that_track(pass)
+  times = "{clock(pass.rise)} {clock(pass.set)}"
+  (antenna, _) = links.first() else return dimmed("{pass.station} {times} no")
+  tracked = links.sum(((_, link)) => link.overlap(pass.rise, pass.set))
+  "{model.labels(pass.station)[antenna]} {times} {length(tracked)}"
 }
 
-test "every satellite's screen matches the model" (draws: Draws) {
-  model = Model.new(draws)
-  var browser = Browser.new(model.file(), (80, 30))
+test "every satellite's screen matches the model" (draws: Draws, counts: Counts) {
+  model = Model.new(draws, counts)
+  var browser = Browser.open(plan_of(model.file(), model.list_file()), (80, 30))
   _ = browser.press([right])
   listed = model.satellites().map(satellite => {
     "{satellite} {dimmed(counted(expected_passes(model, satellite).size, "pass", "passes"))}"
@@ -103,21 +130,26 @@ test "every satellite's screen matches the model" (draws: Draws) {
 
 test "any pass opens its own station's chain, and the link there opens a pass of its own" (
   draws: Draws,
+  counts: Counts,
   choice: u8,
 ) {
-  model = Model.new(draws)
+  model = Model.new(draws, counts)
   if model.rows.is_empty() { return }
   satellite = model.rows[choice % model.rows.size].satellite
   passes = expected_passes(model, satellite)
   row = choice % passes.size
   pass = passes[row]
-  var browser = Browser.new(model.file())
+  var browser = Browser.open(plan_of(model.file(), model.list_file()))
   position = model.satellites().find(satellite) else panic("the model has every satellite")
   _ = browser.press([right, down.repeat(position), tab, down.repeat(row), enter])
 
   at_rise = model.chain(pass.station).last_where(link => link.start <= pass.rise)
-  link = links_that_track(model, pass).first() else at_rise else panic("the chain covers the day")
+  (antenna, link) =
+    model.links_that_track(pass).first() else (0, at_rise else panic("the chain covers the day"))
   expect browser.panels()[1][0] == pass.station and browser.selection() == link.line()
+  if model.listed(pass.station).get(antenna) is some(name) {
+    expect browser.panels()[1][4].starts_with("{name} (")
+  }
 
   tracked = link.satellite else return
   opened = expected_passes(model, tracked)
