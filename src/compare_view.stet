@@ -1,9 +1,7 @@
-// The screen that shows several stations' chains side by side.
-import idmap { Id }
+// The screen that shows the chains of several stations' antennas side by side.
 import extra/term_ui as ui
 import extra/tui { Style }
 import ./app { App }
-import ./catalog { Station }
 import ./names
 import ./plan { Antenna, Plan }
 import ./timeline
@@ -38,38 +36,44 @@ pub fn show(edit app: App, plan: Plan) {
     switch_panel(edit app, plan, columns)
   })
 
-  widgets.key_hints("↑↓ choose  Tab other panel  Enter station's chain  Delete remove station")
+  antenna = app.comparison.selected() else panic("Compare has a station")
+  if plan.list.has(antenna.station) {
+    widgets.key_hints(
+      "↑↓ choose  Tab other panel  Enter antenna's chain  Delete remove its station"
+    )
+  } else {
+    widgets.key_hints("↑↓ choose  Tab other panel  Enter station's chain  Delete remove station")
+  }
 
-  station = app.comparison.selected() else panic("Compare has a station")
-  if ui.is_pressed(:enter) { app.open_antenna(Antenna { station }) }
-  if ui.is_pressed(:delete) or ui.is_pressed(:backspace) { app.comparison.toggle(plan, station) }
+  if ui.is_pressed(:enter) { app.open_antenna(antenna) }
+  if ui.is_pressed(:delete) or ui.is_pressed(:backspace) {
+    app.comparison.toggle(plan, antenna.station)
+  }
 }
 
 // The bars are beside the list and not in it, since its highlight would make a full bar look empty.
 fn timeline_panel(edit app: App, plan: Plan, max_shown: Size) {
-  stations = app.comparison.stations
+  antennas = app.comparison.antennas
   span = app.comparison.span(plan)
   time = span.nearest(app.time)
-  height: ui.Length = :fixed(min(stations.size, max_shown))
+  height: ui.Length = :fixed(min(antennas.size, max_shown))
   ui.panel("Coverage", padding: (1, 0), () => {
     ui.row(() => {
       current = app.comparison.row
       selected = ui.list(
         "compared",
-        stations.size,
+        antennas.size,
         current,
         width: name_width,
         height: height,
-        row => {
-          widgets.name_label(plan.catalog.stations.at(stations[row]).name)
-        },
+        row => widgets.name_label(plan.full_name(antennas[row])),
       )
       app.comparison.select_row(selected)
 
       (first, end) = ui.visible_items("compared")
       ui.column(width: :fill, height: height, () => {
-        for row, station in stations {
-          if first <= row < end { timeline_row(plan, station, span) }
+        for row, antenna in antennas {
+          if first <= row < end { timeline_row(plan, antenna, span) }
         }
       })
     })
@@ -82,30 +86,27 @@ fn timeline_panel(edit app: App, plan: Plan, max_shown: Size) {
   })
 }
 
-fn timeline_row(plan: Plan, station: Id<Station>, span: Span) {
+fn timeline_row(plan: Plan, antenna: Antenna, span: Span) {
   ui.row(() => {
-    timeline.bars(plan.chain_of(Antenna { station }), span)
-    ui.label(plan.station_summary(station).percent_text(), align: :right, width: percent_width)
+    timeline.bars(plan.chain_of(antenna), span)
+    ui.label(plan.antenna_summary(antenna).percent_text(), align: :right, width: percent_width)
   })
 }
 
-// A row for each switch, and a column for each station. If they don't all fit, it shows the page of
+// A row for each switch, and a column for each antenna. If they don't all fit, it shows the page of
 // them that has the selected one.
 fn switch_panel(edit app: App, plan: Plan, width: Size) {
-  all = app.comparison.stations
+  all = app.comparison.antennas
   switches = app.comparison.switches
   per_page = max((width - time_width) / min_chain_width, 1)
   first = app.comparison.row / per_page * per_page
   shown = all[first..].first_items(per_page)
 
   // The table would cut off the end of a heading, so the widths are settled here. The first time is
-  // the widest, and each station's column has a space before it.
+  // the widest, and each antenna's column has a space before it.
   from_width = clock_text(switches[0]).size
   widths = equal_shares(max(width - table_margin_columns - from_width - shown.size, 0), shown.size)
-  headings = List.filled_by(
-    shown.size,
-    at => names.fit(plan.catalog.stations.at(shown[at]).name, widths[at]),
-  )
+  headings = List.filled_by(shown.size, at => names.fit(plan.full_name(shown[at]), widths[at]))
   var columns: List<ui.TableColumn> = [ui.TableColumn { title: "From", width: :fixed(from_width) }]
   for at, heading in headings {
     columns.push(ui.TableColumn { title: heading, width: :fixed(widths[at]) })
@@ -136,7 +137,7 @@ fn equal_shares(total: Size, count: Size) -> List<Size> {
 }
 
 // A link that carries on from the row above is dimmed, so that the switches stand out.
-fn chain_cell(plan: Plan, station: Id<Station>, time: Second) {
-  link = plan.link_at(Antenna { station }, time) else return
+fn chain_cell(plan: Plan, antenna: Antenna, time: Second) {
+  link = plan.link_at(antenna, time) else return
   widgets.link_label(link, Style { ..widgets.link_style(link), dim: link.span.start < time })
 }

@@ -1,6 +1,9 @@
 import unicode
-import ./helpers { Browser, delete, dimmed, down, end, enter, left, midnight_rows, right, tab, up }
-import ./model { Draws, Model, clock }
+import ./helpers {
+  Browser, busy_rows, delete, dimmed, down, end, enter, left, midnight_rows, plan_of, right, tab,
+  two_antennas, up,
+}
+import ./model { Counts, Draws, Model, Stretch, clock }
 
 test "with no stations, it says how to add one" {
   var browser = Browser.new()
@@ -158,12 +161,12 @@ test "from 12 rows up, the table has three rows and the selected station has its
 }
 
 fn switch_times(model: Model, compared: [Text]) -> List<Int> {
-  Set.of(compared.flat_map(station => model.chain(station).map(link => link.start))).keys().sorted()
+  chains = compared.flat_map(station => model.chains(station))
+  Set.of(chains.flat_map(chain => chain.map(link => link.start))).keys().sorted()
 }
 
 // Every compared station adds its switches, even if its column is on another page.
-fn expected_rows(model: Model, compared: [Text], shown: [Text]) -> List<Text> {
-  chains = shown.map(station => model.chain(station))
+fn expected_rows(model: Model, compared: [Text], chains: [List<Stretch>]) -> List<Text> {
   switch_times(model, compared).map(time => {
     cells: List<Text> = chains.filter_map(chain => {
       link = try chain.first_where(link => link.start <= time < link.end)
@@ -210,7 +213,7 @@ test "Compare matches the model, whichever stations are added and taken out" (
     expect coverage.size == timelines.size + 2
     expect browser.press([]).contains(timelines.join("\n"))
     expect chains[1] == "From {shown.join(" ")}"
-    expect chains[2..] == expected_rows(model, compared, shown)
+    expect chains[2..] == expected_rows(model, compared, shown.map(name => model.chain(name)))
     _ = browser.press([down])
   }
 
@@ -233,6 +236,88 @@ test "any row opens any station at the link that's under way, or else the neares
   links = model.chain(stations[position])
   link = links.last_where(link => link.start <= times[row]) else links[0]
   expect browser.panels()[1][0] == stations[position] and browser.selection() == link.line()
+}
+
+test "a listed station has a timeline, a share and a column for each antenna" {
+  var browser = Browser.open(plan_of(busy_rows, two_antennas))
+  _ = browser.press([enter, down, enter, left])
+  expect browser.shows([
+    "Compare (2)",
+    "Kiruna/KI-1 ▇-·",
+    "1.7%",
+    "Kiruna/KI-2 ▆▁·",
+    "1.7%",
+    "Perth ▃·",
+    "0.6%",
+    "Enter antenna's chain Delete remove its station",
+  ])
+
+  expect browser.panels()[1][1..].map(row => row.replace("~", "").replace(" ──", "")) == [
+    "From Kiruna/KI-1 Kiruna/KI-2 Perth",
+    "00:00:00 TERRA idle AQUA",
+    "00:05:00 TERRA AQUA AQUA",
+    "00:10:00 TERRA AQUA gap",
+    "00:15:00 TERRA AURA gap",
+    "00:20:00 SUOMI AURA gap",
+    "00:25:00 idle AURA gap",
+    "00:30:00 gap gap gap",
+  ]
+
+  _ = browser.press([down])
+  expect browser.selection() == "Kiruna/KI-2"
+  _ = browser.press([delete])
+  expect browser.shows(["Compare (1)"]) and browser.panels()[1][1] == "From Perth"
+  expect browser.selection() == "Perth"
+}
+
+test "taking out a station keeps the selection, or else selects the next antenna or the last" {
+  (keys, expected) = each(
+    (down.repeat(3) + right + "kir" + enter + left, "Perth/PE-2"),
+    (down + right + "per" + enter + left, "Kiruna/KI-2"),
+    (down + delete, "Perth/PE-1"),
+    (down.repeat(3) + delete, "Kiruna/KI-2"),
+  )
+  var browser = Browser.open(plan_of(busy_rows, two_antennas + "\nPerth,PE-1\nPerth,PE-2"))
+  _ = browser.press([enter, down, enter, left, keys])
+  expect browser.selection() == expected
+}
+
+test "each antenna in Compare matches the model, and Enter opens its chain" (
+  draws: Draws,
+  counts: Counts,
+  choices: (u8, u8),
+) {
+  model = Model.new(draws, counts)
+  stations = model.stations()
+  if stations.is_empty() { return }
+  antennas =
+    stations.flat_map(station => List.filled_by(model.labels(station).size, at => (station, at)))
+  (position, times) = (choices.0 % antennas.size, switch_times(model, stations))
+  row = choices.1 % times.size
+
+  // At this width, a page has three antennas.
+  var browser = Browser.open(plan_of(model.file(), model.list_file()), (70, 28))
+  _ = browser.press([(enter + down).repeat(stations.size), left, down.repeat(position)])
+  (station, at) = antennas[position]
+  label = model.labels(station)[at]
+  bars = model.bars(station, stations, 44, at)
+  timeline =
+    "│ {unicode.pad_end(label, 15)}{bars}{model.antenna_percent(station, at).pad_start(7)} │"
+  screen = browser.press([]).replace("┃", " ")  // More than six timelines have a scrollbar.
+  expect screen.contains(timeline) and browser.selection() == label
+  expect browser.shows(["Compare ({stations.size})"])
+
+  page = antennas[position / 3 * 3..].first_items(3)
+  table = browser.panels()[1]
+  expect table[1] == "From {page.map(((name, n)) => model.labels(name)[n]).join(" ")}"
+  expect table[2..]
+    == expected_rows(model, stations, page.map(((name, n)) => model.chains(name)[n]))
+
+  _ = browser.press([tab, down.repeat(row), enter])
+  links = model.chains(station)[at]
+  link = links.last_where(link => link.start <= times[row]) else links[0]
+  expect browser.panels()[1][0] == station and browser.selection() == link.line()
+  if model.listed(station).get(at) is some(name) { expect browser.shows(["{name} ({at + 1} of"]) }
 }
 
 test "the selected row sets the time, and the timelines point at it" {

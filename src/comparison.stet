@@ -1,4 +1,4 @@
-// The stations whose chains are shown side by side.
+// The stations whose antennas' chains are shown side by side.
 import idmap { Id }
 import ./catalog { Station }
 import ./plan { Antenna, Plan }
@@ -7,56 +7,83 @@ import ./times { Second, Span, whole_day }
 pub type Comparison {
   // In the order in which they were added.
   pub readonly stations: List<Id<Station>> = [],
+  // Each station's antennas in turn.
+  pub readonly antennas: List<Antenna> = [],
   // Each time at which a link of any of their chains starts, in order.
   pub readonly switches: List<Second> = [],
+  // A position in `antennas`.
   pub readonly row: Size = 0,
 }
-  claim @row < @stations.size or @row == 0
+  claim @row < @antennas.size or @row == 0
   claim every i in 0..@stations.size, j in i + 1..@stations.size { @stations[i] != @stations[j] }
   claim every i in 0..@switches.size, j in i + 1..@switches.size { @switches[i] < @switches[j] }
 
-// The times are just those at which a link of one of the stations' chains starts.
-spec fn are_switches_of(times: [Second], plan: Plan, stations: [Id<Station>]) -> Bool {
-  every time: Second {
-    times.has(time) == any station in stations { switches_at(plan, station, time) }
+// The list has every antenna at these stations, and no others.
+spec fn are_antennas_of(antennas: [Antenna], plan: Plan, stations: [Id<Station>]) -> Bool {
+  every antenna: Antenna {
+    antennas.has(antenna)
+      == (stations.has(antenna.station) and antenna.position < plan.list.count_at(antenna.station))
   }
 }
 
-spec fn switches_at(plan: Plan, station: Id<Station>, time: Second) -> Bool {
-  plan.catalog.stations.has(station)
-    and any link in plan.chain_of(Antenna { station }) { link.span.start == time }
+// The times are just those at which a link of one of the antennas' chains starts.
+spec fn are_switches_of(times: [Second], plan: Plan, antennas: [Antenna]) -> Bool {
+  every time: Second {
+    times.has(time) == any antenna in antennas { switches_at(plan, antenna, time) }
+  }
+}
+
+spec fn switches_at(plan: Plan, antenna: Antenna, time: Second) -> Bool {
+  plan.has(antenna) and any link in plan.chain_of(antenna) { link.span.start == time }
 }
 
 pub fn Comparison.new() -> Comparison { Comparison {} }
 
-// Adds the station, or removes it if it's already there.
+// Adds the station with all its antennas, or removes it if it's already there.
 pub fn Comparison.toggle(edit self, plan: Plan, station: Id<Station>) {
   claim @stations.has(station) != (old @stations).has(station)
   claim every other: Id<Station> {
     other == station or @stations.has(other) == (old @stations).has(other)
   }
 
-  claim are_switches_of(@switches, plan, @stations)
+  claim are_antennas_of(@antennas, plan, @stations)
+  claim are_switches_of(@switches, plan, @antennas)
 
   if @stations.find(station) is some(at) {
     _ = @stations.remove(at)
-    if at < @row or (@row == @stations.size and @row > 0) { @row -= 1 }
+    @row -= @antennas[..@row].count(antenna => antenna.station == station)
   } else {
     @stations.push(station)
   }
 
-  @switches = switches_of(plan, @stations)
+  @antennas = antennas_of(plan, @stations)
+  @row = min(@row, max(@antennas.size - 1, 0))
+  @switches = switches_of(plan, @antennas)
 }
 
-fn switches_of(plan: Plan, stations: [Id<Station>]) -> List<Second> {
-  claim are_switches_of(result, plan, stations)
+fn antennas_of(plan: Plan, stations: [Id<Station>]) -> List<Antenna> {
+  claim are_antennas_of(result, plan, stations)
+
+  var antennas = List<Antenna>()
+  for station in stations {
+    antennas.append(List.filled_by(plan.list.count_at(station), position => Antenna {
+      station,
+      position,
+    }))
+  }
+
+  antennas
+}
+
+fn switches_of(plan: Plan, antennas: [Antenna]) -> List<Second> {
+  claim are_switches_of(result, plan, antennas)
   claim every i in 0..result.size, j in i + 1..result.size { result[i] < result[j] }
 
   var switches = List<Second>()
-  for done, station in stations {
-    invariant are_switches_of(switches, plan, stations[..done])
+  for done, antenna in antennas {
+    invariant are_switches_of(switches, plan, antennas[..done])
 
-    switches.append(plan.chain_of(Antenna { station }).map(link => link.span.start))
+    switches.append(plan.chain_of(antenna).map(link => link.span.start))
   }
 
   switches.sort()
@@ -65,13 +92,13 @@ fn switches_of(plan: Plan, stations: [Id<Station>]) -> List<Second> {
 }
 
 pub fn Comparison.select_row(edit self, row: Size) {
-  require row < @stations.size or row == 0
+  require row < @antennas.size or row == 0
 
   @row = row
 }
 
 // Returns none if no station has been added.
-pub fn Comparison.selected(self) -> Id<Station>? { @stations.get(@row) }
+pub fn Comparison.selected(self) -> Antenna? { @antennas.get(@row) }
 
 // Returns the span that the timelines share, which takes in each station's chain.
 pub fn Comparison.span(self, plan: Plan) -> Span {
