@@ -1,4 +1,6 @@
 // A station's handover chains: which satellite each antenna tracks at each moment of the day.
+part chain_steps
+
 import ./times { Second, Span }
 import ./visibility {
   Window, are_merged, are_within, covers, have_same_visibility, is_visible, stays_visible,
@@ -84,7 +86,9 @@ pub spec fn follows_rules(
 
 // One unbroken gap, or idle stretch, is one link.
 pub spec fn has_whole_links(links: [Link]) -> Bool {
-  every i in 1..links.size { links[i - 1].activity != links[i].activity }
+  every i in 1..links.size {
+    links[i].activity is :tracking(_) or links[i - 1].activity != links[i].activity
+  }
 }
 
 pub spec fn are_chains_for(chains: [List<Link>], windows: [Window], day: Span) -> Bool {
@@ -109,13 +113,38 @@ pub fn build(windows: [Window], day: Span, antennas: Size) -> List<List<Link>> {
   empty = Link { activity: :gap, span: Span { start: day.start, end: day.start } }
   var latest = List.filled(antennas, empty)
   loop {
+    invariant chains.size == antennas and risen.size == antennas and latest.size == antennas
+    invariant every each, own in latest {
+      own.span.end <= day.end
+        and fills(chains[each], day.start, own.span.end)
+        and has_whole_links(chains[each])
+    }
+
+    invariant every each, own in latest { are_spent(merged, risen[each], latest, own.span.end) }
+    invariant are_in_turn(chains, latest) and all_follow_rules(chains, merged)
     decreases latest.sum(link => day.end - link.span.end)
 
     antenna = first_free(latest)
     now = latest[antenna].span.end
-    if now == day.end { return chains }
+    if now == day.end {
+      proof rules_ignore_merging(chains, merged, windows)
+      return chains
+    }
+
+    proof held_are_visible(chains, latest, antenna, merged)
     link = next_link(merged, edit risen[antenna], latest, now, day)
+    proof next_follows_rules(link, chains, latest, antenna, merged)
+
+    spec before = chains
     add_link(edit chains[antenna], link)
+    proof turn_keeps_rules(chains, before, latest, antenna, link, merged)
+    proof turn_keeps_order(chains, before, latest, antenna, link)
+    prove every each, own in latest.with_item_at(antenna, link) {
+      are_spent(merged, risen[each], latest.with_item_at(antenna, link), own.span.end)
+    } by {
+      turn_keeps_spent(merged, risen[each], latest, antenna, link, own.span.end)
+    }
+
     latest[antenna] = link
   }
 }
@@ -166,12 +195,22 @@ pub spec fn tracks_at(links: [Link], satellite: Text, second: Int) -> Bool {
 
 // Returns the antenna that's free soonest, and of those the first in the list.
 fn first_free(latest: [Link]) -> Size {
+  claim has_turn(latest, result)
+
   latest.find_min_by(link => link.span.end) else panic("a station has an antenna")
 }
 
 // An antenna chooses again at every rise while it's idle, and may find that it still is.
 fn add_link(edit links: List<Link>, link: Link) {
-  if links.last() is some(last) and last.activity == link.activity {
+  proved require links.last() is not some(last) or last.span.end == link.span.start
+  proved require link.span.start < link.span.end
+  claim has_gained(links, old links, link)
+  claim if has_whole_links(old links) { has_whole_links(links) }
+  claim every start: Int {
+    if fills(old links, start, link.span.start) { fills(links, start, link.span.end) }
+  }
+
+  if link.activity is not :tracking(_) and links.last()?.activity == link.activity {
     links[links.size - 1].span.end = link.span.end
   } else {
     links.push(link)
@@ -182,8 +221,24 @@ fn add_link(edit links: List<Link>, link: Link) {
 // started by then. Each of those is either taken until it sets or doesn't outlast the link, so the
 // antenna never has to look at a window twice.
 fn next_link(merged: [Window], edit risen: Size, latest: [Link], now: Second, day: Span) -> Link {
+  proved require are_merged(merged) and are_within(merged, day) and now < day.end
+  proved require are_spent(merged, risen, latest, now) and hold_until_set(latest, merged, now)
+  claim result.span.start == now and now < result.span.end <= day.end
+  claim is_next(result, latest, merged)
+  claim are_spent(merged, risen, latest, result.span.end)
+
   var best: Size? = none
   while risen < merged.size and merged[risen].span.start <= now {
+    invariant if best is some(at) {
+      at < risen and merged[at].span.start <= now and not holds(latest, merged[at].satellite, now)
+    }
+
+    invariant every i in 0..risen {
+      merged[i].span.end <= now
+        or holds(latest, merged[i].satellite, merged[i].span.end - 1)
+        or (best is some(at) and not is_better(merged[i], merged[at]))
+    }
+
     if (best is not some(at) or is_better(merged[risen], merged[at]))
         and not is_held(latest, merged[risen].satellite, now) {
       best = risen
@@ -208,11 +263,18 @@ fn next_link(merged: [Window], edit risen: Size, latest: [Link], now: Second, da
 
 // Returns whether an antenna has the satellite, and will still have it in that second.
 fn is_held(latest: [Link], satellite: Text, second: Int) -> Bool {
+  claim result == holds(latest, satellite, second)
+
   latest.any(link => second < link.span.end and link.tracks(satellite))
 }
 
 // Returns when the last of the tracked satellites sets, or `now` if there are none.
 fn held_until(latest: [Link], now: Second) -> Second {
+  claim every link in latest { link.activity is not :tracking(_) or link.span.end <= result }
+  claim result == now
+    or (result > now
+      and any link in latest { link.activity is :tracking(_) and link.span.end == result })
+
   var until = now
   for link in latest {
     if link.activity is :tracking(_) { until = max(until, link.span.end) }

@@ -83,9 +83,36 @@ pub proof fn summary_adds_up(summary: Summary, links: [Link], start: Int, end: I
   claim (summary.idle_seconds == 0) == every link in links { link.activity is not :idle }
   claim (summary.gap_seconds == 0) == every link in links { link.activity is not :gap }
 
+  seconds_add_up(links, start, end)
+  idle_links_count(links)
+  gap_links_count(links)
+}
+
+proof fn seconds_add_up(links: [Link], start: Int, end: Int) {
+  require fills(links, start, end)
+  claim links.sum(link => tracked_seconds_of(link)) >= 0
+  claim links.sum(link => tracked_seconds_of(link))
+      + links.sum(link => idle_seconds_of(link))
+      + links.sum(link => gap_seconds_of(link))
+    == end - start
+
   prove every count in 1..=links.size {
     links[..count].sum(link => seconds_of(link)) == links[count - 1].span.end - start
   }
+}
+
+proof fn idle_links_count(links: [Link]) {
+  require every link in links { link.span.start < link.span.end }
+
+  spec total = links.sum(link => idle_seconds_of(link))
+  claim total >= 0 and (total == 0) == every link in links { link.activity is not :idle }
+}
+
+proof fn gap_links_count(links: [Link]) {
+  require every link in links { link.span.start < link.span.end }
+
+  spec total = links.sum(link => gap_seconds_of(link))
+  claim total >= 0 and (total == 0) == every link in links { link.activity is not :gap }
 }
 
 // The share of the day that's tracked, in tenths of a percent. It's rounded down, so that 100.0%
@@ -112,6 +139,11 @@ pub spec fn is_ordered(links: [Link]) -> Bool {
     and every i in 0..links.size, j in i + 1..links.size {
       links[i].span.end <= links[j].span.start
     }
+}
+
+pub proof fn filled_is_ordered(links: [Link], day: Span) {
+  require fills(links, day.start, day.end)
+  claim is_ordered(links)
 }
 
 // Returns the position of the first link that ends after `time`, which is the one under way.

@@ -1,6 +1,7 @@
 // The rules for a station with one antenna, as SPEC.md gives them. They make no mention of other
 // antennas or of idle time, so they're a check on the rules in chain.stet.
 import ./chain { Link, fills, is_gap }
+import ./coverage
 import ./times { Span }
 import ./visibility { Window, is_visible, stays_visible }
 
@@ -38,6 +39,24 @@ pub spec fn is_chain_for(links: [Link], windows: [Window], day: Span) -> Bool {
 pub proof fn follows_from_shared_rules(chains: [List<Link>], windows: [Window], day: Span) {
   require chains.size == 1 and chain.are_chains_for(chains, windows, day)
   claim is_chain_for(chains[0], windows, day)
+
+  prove every link in chains[0] { follows_rules(link, windows) } by {
+    nothing_is_taken(chains, link, day)
+    link_follows(link, chains, windows)
+  }
+}
+
+proof fn nothing_is_taken(chains: [List<Link>], link: Link, day: Span) {
+  require chains.size == 1 and fills(chains[0], day.start, day.end) and chains[0].has(link)
+  claim every satellite: Text { not chain.is_taken(chains, 0, satellite, link.span.start) }
+
+  coverage.filled_is_ordered(chains[0], day)
+}
+
+proof fn link_follows(link: Link, chains: [List<Link>], windows: [Window]) {
+  require link.span.start < link.span.end and chain.follows_rules(link, chains, 0, windows)
+  require every satellite: Text { not chain.is_taken(chains, 0, satellite, link.span.start) }
+  claim follows_rules(link, windows)
 }
 
 // The rules leave no choice, so the windows and the day settle the whole chain.

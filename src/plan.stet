@@ -6,7 +6,7 @@ import ./chain { Link }
 import ./coverage { Summary, are_summaries_of, is_summary_of }
 import ./lone_antenna
 import ./times { Second, Span, are_in_order, is_in_any, whole_day }
-import ./tracking { is_missed, tracks_some_of }
+import ./tracking { missed_in, tracks_some_of }
 import ./visibility { Window, is_visible }
 
 // One of a station's antennas, by its position in the list. A station that isn't listed has one.
@@ -33,13 +33,14 @@ pub type Plan {
     @days.get(station) is some(day)
       and chains.size == @list.count_at(station)
       and chain.are_chains_for(chains, windows_at(@catalog, station), day)
+      and chains == chain.build(windows_at(@catalog, station), day, chains.size)
   }
   claim every station, chains in @chains {
     @summaries.get(station) is some(summaries) and are_summaries_of(summaries, chains)
   }
   claim every station, chains in @chains {
     if @list.has(station) {
-      @missed.get(station) == windows_at(@catalog, station).count(pass => is_missed(pass, chains))
+      @missed.get(station) == missed_in(windows_at(@catalog, station), chains)
     }
   }
   claim every satellite, ids in @passes_by_rise {
@@ -119,6 +120,7 @@ pub fn Plan.new(take catalog: Catalog, take list: AntennaList = AntennaList.new(
       days.get(done) is some(day)
         and built.size == list.count_at(done)
         and chain.are_chains_for(built, windows_at(catalog, done), day)
+        and built == chain.build(windows_at(catalog, done), day, built.size)
     }
 
     windows = passes.map(pass => {
@@ -173,7 +175,7 @@ fn Plan.chains_at(self, station: Id<Station>) -> [List<Link>] {
 pub fn Plan.chain_of(self, antenna: Antenna) -> [Link] {
   require @has(antenna)
   spec station = antenna.station
-  claim result == @chains_at(station)[antenna.position]
+  claim result == @chains_at(station)[antenna.position] and coverage.is_ordered(result)
 
   // A lone antenna follows the rules for one, whether or not it's listed.
   claim if @list.count_at(station) == 1 {
@@ -182,7 +184,16 @@ pub fn Plan.chain_of(self, antenna: Antenna) -> [Link] {
 
   claim never panics
 
-  @chains_at(antenna.station)[antenna.position]
+  chains = @chains_at(antenna.station)
+  spec day = @day_of(station)
+  proof coverage.filled_is_ordered(chains[antenna.position], day)
+  prove if chains.size == 1 {
+    lone_antenna.is_chain_for(chains[0], windows_at(@catalog, station), day)
+  } by {
+    lone_antenna.follows_from_shared_rules(chains, windows_at(@catalog, station), day)
+  }
+
+  chains[antenna.position]
 }
 
 // Returns the link of an antenna's chain that's under way at `time`, or none outside its day.
@@ -254,18 +265,21 @@ pub fn Plan.station_summary(self, station: Id<Station>) -> Summary {
   claim never panics
 
   own = @antenna_summary(Antenna { station })
+  summaries = @summaries_at(station)
+  prove every at, summary in summaries { 0 <= summary.handovers <= @chains_at(station)[at].size }
+  prove summaries.size <= 8 and every summary in summaries { 0 <= summary.handovers <= 1 << 56 }
   Summary {
     ..own,
     tracked_seconds: own.tracked_seconds + own.idle_seconds,
     idle_seconds: 0,
-    handovers: @summaries_at(station).sum(summary => summary.handovers),
+    handovers: summaries.sum(summary => summary.handovers),
   }
 }
 
 // Returns how many of a listed station's passes have a length, and no second that's tracked.
 pub fn Plan.missed_at(self, station: Id<Station>) -> Size {
   require @catalog.stations.has(station) and @list.has(station)
-  claim result == windows_at(@catalog, station).count(pass => is_missed(pass, @chains_at(station)))
+  claim result == missed_in(windows_at(@catalog, station), @chains_at(station))
   claim never panics
 
   @missed.get(station) else panic("every listed station has a count")

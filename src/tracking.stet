@@ -1,41 +1,88 @@
 // Which of a station's antennas tracks a pass, if any does.
 import ./chain { Link, are_chains_for, tracks_at }
 import ./coverage
-import ./times { Span }
+import ./times { Second, Span }
 import ./visibility { Window, covers }
 
+// A link has the pass's satellite in at least one of the pass's seconds.
 pub spec fn tracks_some_of(links: [Link], pass: Window) -> Bool {
-  any second: Int {
-    covers(pass, second) and tracks_at(links, pass.satellite, second)
+  any link in links {
+    link.tracks(pass.satellite)
+      and max(link.span.start, pass.span.start) < min(link.span.end, pass.span.end)
   }
 }
 
-pub spec fn is_missed(pass: Window, chains: [List<Link>]) -> Bool {
+spec fn is_missed(pass: Window, chains: [List<Link>]) -> Bool {
   pass.span.start < pass.span.end and every links in chains { not tracks_some_of(links, pass) }
 }
 
-// Returns the antenna's position. It keeps a satellite until that sets, so if it tracks any of a
-// pass, it has the last second, and no other antenna has any.
+pub spec fn missed_in(passes: [Window], chains: [List<Link>]) -> Int {
+  passes.count(pass => is_missed(pass, chains))
+}
+
+spec fn is_planned(pass: Window, chains: [List<Link>], passes: [Window], day: Span) -> Bool {
+  are_chains_for(chains, passes, day)
+    and passes.has(pass)
+    and day.start <= pass.span.start
+    and pass.span.end <= day.end
+}
+
+// Returns the position of the only antenna that tracks any of the pass.
 pub fn tracker_of(pass: Window, chains: [List<Link>]) -> Size? {
   claim if result is some(antenna) { antenna < chains.size }
   claim every passes: List<Window>, day: Span {
-    if are_chains_for(chains, passes, day)
-        and visibility.are_within(passes, day)
-        and passes.has(pass) {
+    if is_planned(pass, chains, passes, day) {
       every antenna, links in chains { (result == antenna) == tracks_some_of(links, pass) }
     }
+  } by {
+    last_second_tells(pass, chains, passes, day)
   }
 
   if pass.span.length() == 0 { return none }
-  chains.find_where(
-    links => links[coverage.link_at(links, pass.span.end - 1)].tracks(pass.satellite)
-  )
+  chains.find_where(links => is_tracking(links, pass.satellite, pass.span.end - 1))
+}
+
+fn is_tracking(links: [Link], satellite: Text, second: Second) -> Bool {
+  claim every day: Span {
+    if chain.fills(links, day.start, day.end) and day.start <= second < day.end {
+      result == tracks_at(links, satellite, second)
+    }
+  } by {
+    coverage.filled_is_ordered(links, day)
+  }
+
+  links[coverage.link_at(links, second)].tracks(satellite)
+}
+
+// An antenna keeps a satellite until that sets. So if it tracks any of a pass, it has the last
+// second, which no other antenna does.
+proof fn last_second_tells(pass: Window, chains: [List<Link>], passes: [Window], day: Span) {
+  require is_planned(pass, chains, passes, day)
+
+  spec last = pass.span.end - 1
+  claim every links in chains {
+    tracks_some_of(links, pass)
+      == (pass.span.start <= last and tracks_at(links, pass.satellite, last))
+  }
+
+  claim every a in 0..chains.size, b in a + 1..chains.size {
+    not (tracks_at(chains[a], pass.satellite, last) and tracks_at(chains[b], pass.satellite, last))
+  }
+
+  prove every antenna, links in chains {
+    every link in links {
+      if link.tracks(pass.satellite) { not covers(pass, link.span.end) }
+    }
+  } by {
+    prove chain.follows_rules(link, chains, antenna, passes)
+    prove not visibility.is_visible(passes, pass.satellite, link.span.end)
+  }
 }
 
 pub fn count_missed(passes: [Window], chains: [List<Link>]) -> Size {
   claim every day: Span {
     if are_chains_for(chains, passes, day) and visibility.are_within(passes, day) {
-      result == passes.count(pass => is_missed(pass, chains))
+      result == missed_in(passes, chains)
     }
   }
 
