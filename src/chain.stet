@@ -113,7 +113,6 @@ pub fn build(windows: [Window], day: Span, antennas: Size) -> List<List<Link>> {
   empty = Link { activity: :gap, span: Span { start: day.start, end: day.start } }
   var latest = List.filled(antennas, empty)
   loop {
-    invariant chains.size == antennas and risen.size == antennas and latest.size == antennas
     invariant every each, own in latest {
       own.span.end <= day.end
         and fills(chains[each], day.start, own.span.end)
@@ -121,6 +120,8 @@ pub fn build(windows: [Window], day: Span, antennas: Size) -> List<List<Link>> {
     }
 
     invariant every each, own in latest { are_spent(merged, risen[each], latest, own.span.end) }
+
+    // The links so far are right, and no later turn can make one of them wrong.
     invariant are_in_turn(chains, latest) and all_follow_rules(chains, merged)
     decreases latest.sum(link => day.end - link.span.end)
 

@@ -113,15 +113,6 @@ proof fn held_are_visible(chains: [List<Link>], latest: [Link], antenna: Int, me
   claim hold_until_set(latest, merged, latest[antenna].span.end)
 }
 
-proof fn taken_are_held(chains: [List<Link>], latest: [Link], antenna: Int) {
-  require are_in_turn(chains, latest) and has_turn(latest, antenna)
-  claim every satellite: Text, second: Int {
-    if second >= latest[antenna].span.end {
-      is_taken(chains, antenna, satellite, second) == holds(latest, satellite, second)
-    }
-  }
-}
-
 proof fn next_follows_rules(
   link: Link,
   chains: [List<Link>],
@@ -132,54 +123,6 @@ proof fn next_follows_rules(
   require are_in_turn(chains, latest) and has_turn(latest, antenna)
   require link.span.start == latest[antenna].span.end and is_next(link, latest, merged)
   claim follows_rules(link, chains, antenna, merged)
-
-  taken_are_held(chains, latest, antenna)
-}
-
-// A new link takes nothing from a turn that came before it, and frees nothing.
-proof fn turn_keeps_taken(after: [List<Link>], before: [List<Link>], antenna: Int, link: Link) {
-  require is_turn_taken(after, before, antenna, link)
-  claim every other: Int, satellite: Text, second: Int {
-    if is_taken(before, other, satellite, second) { is_taken(after, other, satellite, second) }
-  }
-
-  claim every other: Int, satellite: Text, second: Int {
-    if is_taken(after, other, satellite, second)
-        and comes_by(second, other, link.span.start, antenna) {
-      is_taken(before, other, satellite, second)
-    }
-  }
-}
-
-proof fn turn_keeps_link(
-  kept: Link,
-  owner: Int,
-  after: [List<Link>],
-  before: [List<Link>],
-  antenna: Int,
-  link: Link,
-  merged: [Window],
-) {
-  require is_turn_taken(after, before, antenna, link) and 0 <= owner < before.size
-  require comes_by(kept.span.start, owner, link.span.start, antenna)
-  require follows_rules(kept, before, owner, merged)
-  claim follows_rules(kept, after, owner, merged)
-
-  turn_keeps_taken(after, before, antenna, link)
-}
-
-proof fn joined_follows_rules(
-  joined: Link,
-  first: Link,
-  second: Link,
-  chains: [List<Link>],
-  antenna: Int,
-  merged: [Window],
-) {
-  require joins(joined, first, second)
-  require follows_rules(first, chains, antenna, merged)
-    and follows_rules(second, chains, antenna, merged)
-  claim follows_rules(joined, chains, antenna, merged)
 }
 
 proof fn turn_keeps_rules(
@@ -196,17 +139,8 @@ proof fn turn_keeps_rules(
     and follows_rules(link, before, antenna, merged)
   claim all_follow_rules(after, merged)
 
-  turn_keeps_link(link, antenna, after, before, antenna, link, merged)
   prove every owner, links in before {
     every kept in links { follows_rules(kept, after, owner, merged) }
-  } by {
-    turn_keeps_link(kept, owner, after, before, antenna, link, merged)
-  }
-
-  prove every each in after[antenna] { follows_rules(each, after, antenna, merged) } by {
-    if before[antenna].first_where(last => joins(each, last, link)) is some(last) {
-      joined_follows_rules(each, last, link, after, antenna, merged)
-    }
   }
 }
 
@@ -240,21 +174,4 @@ proof fn turn_keeps_spent(
 proof fn rules_ignore_merging(chains: [List<Link>], merged: [Window], windows: [Window]) {
   require all_follow_rules(chains, merged) and have_same_visibility(merged, windows)
   claim all_follow_rules(chains, windows)
-
-  prove every antenna, links in chains {
-    every link in links { follows_rules(link, chains, antenna, windows) }
-  } by {
-    link_ignores_merging(link, chains, antenna, merged, windows)
-  }
-}
-
-proof fn link_ignores_merging(
-  link: Link,
-  chains: [List<Link>],
-  antenna: Int,
-  merged: [Window],
-  windows: [Window],
-) {
-  require follows_rules(link, chains, antenna, merged) and have_same_visibility(merged, windows)
-  claim follows_rules(link, chains, antenna, windows)
 }

@@ -42,21 +42,12 @@ pub proof fn follows_from_shared_rules(chains: [List<Link>], windows: [Window], 
 
   prove every link in chains[0] { follows_rules(link, windows) } by {
     nothing_is_taken(chains, link, day)
-    link_follows(link, chains, windows)
   }
 }
 
 proof fn nothing_is_taken(chains: [List<Link>], link: Link, day: Span) {
   require chains.size == 1 and fills(chains[0], day.start, day.end) and chains[0].has(link)
   claim every satellite: Text { not chain.is_taken(chains, 0, satellite, link.span.start) }
-
-  coverage.filled_is_ordered(chains[0], day)
-}
-
-proof fn link_follows(link: Link, chains: [List<Link>], windows: [Window]) {
-  require link.span.start < link.span.end and chain.follows_rules(link, chains, 0, windows)
-  require every satellite: Text { not chain.is_taken(chains, 0, satellite, link.span.start) }
-  claim follows_rules(link, windows)
 }
 
 // The rules leave no choice, so the windows and the day settle the whole chain.
@@ -91,7 +82,6 @@ proof fn ends_no_sooner(a: [Link], b: [Link], windows: [Window], day: Span, at: 
   if end >= b[at].span.end { return }
   prove b[at].span.end <= day.end
   if b[at].activity is :gap {
-    prove a[at].activity is :gap
     prove a[at + 1].activity is :tracking(next) and is_visible(windows, next, end)
   }
 }

@@ -7,7 +7,7 @@ import ./coverage { Summary, are_summaries_of, is_summary_of }
 import ./lone_antenna
 import ./times { Second, Span, are_in_order, is_in_any, whole_day }
 import ./tracking { missed_in, tracks_some_of }
-import ./visibility { Window, is_visible }
+import ./visibility { Window, are_within, is_visible }
 
 // One of a station's antennas, by its position in the list. A station that isn't listed has one.
 pub data Antenna { station: Id<Station>, position: Size = 0 }
@@ -33,6 +33,7 @@ pub type Plan {
     @days.get(station) is some(day)
       and chains.size == @list.count_at(station)
       and chain.are_chains_for(chains, windows_at(@catalog, station), day)
+      and are_within(windows_at(@catalog, station), day)
       and chains == chain.build(windows_at(@catalog, station), day, chains.size)
   }
   claim every station, chains in @chains {
@@ -120,6 +121,7 @@ pub fn Plan.new(take catalog: Catalog, take list: AntennaList = AntennaList.new(
       days.get(done) is some(day)
         and built.size == list.count_at(done)
         and chain.are_chains_for(built, windows_at(catalog, done), day)
+        and are_within(windows_at(catalog, done), day)
         and built == chain.build(windows_at(catalog, done), day, built.size)
     }
 
@@ -186,7 +188,6 @@ pub fn Plan.chain_of(self, antenna: Antenna) -> [Link] {
 
   chains = @chains_at(antenna.station)
   spec day = @day_of(station)
-  proof coverage.filled_is_ordered(chains[antenna.position], day)
   prove if chains.size == 1 {
     lone_antenna.is_chain_for(chains[0], windows_at(@catalog, station), day)
   } by {
