@@ -1,6 +1,8 @@
 import unicode
 import extra/tui
-import ./helpers { Browser, delete, down, end, enter, escape, left, right, tab }
+import ./helpers {
+  Browser, ctrl_n, delete, down, end, enter, escape, left, plan_of, right, tab, two_antennas,
+}
 import ./times { Span, earliest_time }
 
 test "typing narrows the stations, and Esc lists them all again" {
@@ -42,14 +44,33 @@ test "a name can't send the terminal a command" {
 
 type Step = press(u8) | listed_event(u8) | resize(u8, u8)
 
-const some_keys = [enter, enter, tab, down, end, left, right, delete, escape, "1", "É", "\x7f"]
+const some_keys = [
+  enter,
+  enter,
+  tab,
+  down,
+  end,
+  left,
+  right,
+  delete,
+  escape,
+  "1",
+  "É",
+  "\x7f",
+  ctrl_n,
+]
 
 test "no keys, clicks or sizes lose the operator's place" (
   passes: List<(u8, Span)>,
+  counts: [u8; 3],
   steps: List<Step>,
 ) {
   rows = passes.map(((n, span)) => "Gé{n % 3},S{n % 4},{span.start},{span.end}")
-  var browser = Browser.new(rows.join("\n"))
+  antennas = Set.of(passes.map(((n, _)) => n % 3))
+    .keys()
+    .flat_map(n => { List.filled_by(counts[n] % 9, at => "Gé{n},A{at}") })
+
+  var browser = Browser.open(plan_of(rows.join("\n"), antennas.join("\n")))
   _ = browser.render()
   for step in steps.first_items(40) {
     match step {
@@ -65,12 +86,14 @@ test "no keys, clicks or sizes lose the operator's place" (
     days = browser.plan.catalog.passes.map(pass => browser.plan.day_of(pass.station))
     time = browser.app.time
     expect time == earliest_time or days.any(day => day.start <= time < day.end)
+    if browser.app.antenna is some(antenna) { expect browser.plan.has(antenna) }
   }
 }
 
 test "every screen can be drawn in a tiny terminal" {
-  var browser = Browser.new(size: (each(0, 1, 5, 12, 30), each(0, 1, 3, 8)))
-  for keys in [enter, tab, down, enter, enter, left, tab, down, delete] {
+  plan = plan_of(helpers.sample_rows, each("", two_antennas))
+  var browser = Browser.open(plan, (each(0, 1, 5, 12, 30), each(0, 1, 3, 8)))
+  for keys in [enter, tab, ctrl_n, down, enter, enter, left, tab, down, delete] {
     expect browser.press([keys]) succeeds
   }
 }
@@ -112,6 +135,19 @@ test "on every screen, a name is whole or has lost just its middle" (
       expect names.any(name => is_whole_or_cut_in_middle(shown, name))
     }
   }
+}
+
+test "a station and its antenna lose their middle as one name" {
+  station = "Goldstone Deep Space Complex"
+  var browser = Browser.open(plan_of("{station},TERRA,0,600", "{station},DSS-14\n{station},DSS-24"))
+  _ = browser.press([enter, right])
+  expect browser.shows(["Goldstone …lex/DSS-14 00:00:00"])
+  _ = browser.press([right])
+  expect browser.shows([
+    "Goldston…/DSS-14",
+    "Goldston…/DSS-24",
+    "From Goldstone Deep S… Complex/DSS-14 Goldstone Deep S…e Complex/DSS-24",
+  ])
 }
 
 test "the search marks its letters at both ends of a name that's cut" {

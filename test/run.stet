@@ -1,4 +1,5 @@
-// Types into the built program, PROGRAM, on a terminal of its own, with a file of a million passes.
+// Types into the built program, PROGRAM, on a terminal of its own, with a file of a million passes,
+// and then again with eight antennas at every station.
 import exec
 import io
 import net
@@ -17,6 +18,10 @@ fn large_file() -> Text {
   }
 
   text
+}
+
+fn large_list() -> Text {
+  "station,antenna\n" + List.filled_by(800 * 8, n => "Site {n / 8},A{n % 8 + 1}\n").join("")
 }
 
 // Plays the program's output on `screen`, which is a terminal emulator, until that shows `text`.
@@ -38,8 +43,30 @@ const steps = [
   ("\x1b[C", "23:20:00 SAT-1399"),
 ]
 
+// The antennas take the first eight satellites as they rise, and then every tenth one each.
+const antenna_steps = [
+  ("", "Stations 800/800"),
+  ("site 799", "Stations 1/800"),
+  ("\r", "Compare (1)"),
+  ("\x0e", "A2 (2 of 8)"),
+  ("\t", "── idle ── 00:00:00 00:01:00 1m 00s"),
+  ("\x1b[B\x1b[B", "SAT-11 00:11:00 00:21:00 10m 00s"),
+  ("\r", "Site 799/A2 00:11:00 00:21:00 10m 00s"),
+  ("\x1b[C", "Chains 1–4 of 8"),
+]
+
 fn main() {
+  io.save("passes.csv", large_file(), durable: false)
+  io.save("antennas.csv", large_list(), durable: false)
   program = settings.program("PROGRAM") else panic("PROGRAM isn't set")
+  browse("{program} passes.csv", steps)
+
+  // An option can't follow an interpolated command, so this one is written out for the shell.
+  io.save("with_list.sh", `exec "$PROGRAM" --antennas antennas.csv passes.csv`, durable: false)
+  browse("sh with_list.sh", antenna_steps)
+}
+
+fn browse(command: exec.Command, script: [(Str, Str)]) {
   options = exec.Start {
     input: :terminal,
     output: :terminal,
@@ -48,11 +75,10 @@ fn main() {
     input_permit: exec.any_input(),
   }
 
-  io.save("passes.csv", large_file(), durable: false)
-  :started(child) = exec.start("{program} passes.csv", options) else panic("it didn't start")
+  :started(child) = exec.start(command, options) else panic("it didn't start")
   terminal = Exec.stream(child, :input) else panic("it has no terminal")
   var screen = tui.Pane.new(80, 24, 0)
-  for (keys, expected) in steps {
+  for (keys, expected) in script {
     terminal.add(keys.bytes)
     wait_for(terminal, edit screen, expected)
   }
