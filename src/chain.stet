@@ -162,23 +162,32 @@ pub proof fn no_second_is_wasted(windows: [Window], day: Span, antennas: Size, s
   }
 
   claim every antenna, links in chains {
+    every name: Text {
+      if tracks_at(links, name, second) {
+        any window in windows { window.satellite == name and covers(window, second) }
+          and every other, others in chains {
+            other == antenna or not tracks_at(others, name, second)
+          }
+      }
+    }
+  }
+
+  claim every links in chains {
+    every link in links {
+      if link.span.start <= second < link.span.end and link.activity is :idle {
+        every window in windows {
+          if covers(window, second) {
+            any others in chains { tracks_at(others, window.satellite, second) }
+          }
+        }
+      }
+    }
+  }
+
+  claim every links in chains {
     every link in links {
       if link.span.start <= second < link.span.end {
         (link.activity is :gap) == every window in windows { not covers(window, second) }
-          and match link.activity {
-            :tracking(name) => any window in windows {
-              window.satellite == name and covers(window, second)
-            }
-              and every other, others in chains {
-                other == antenna or not tracks_at(others, name, second)
-              }
-            :idle => every window in windows {
-              if covers(window, second) {
-                any others in chains { tracks_at(others, window.satellite, second) }
-              }
-            }
-            :gap => true
-          }
       }
     }
   }

@@ -34,6 +34,14 @@ test "a file with no passes opens, on every screen" {
   expect browser.press([right, enter, delete]).contains("No stations yet.")
 }
 
+test "with a list that has only its header, every screen is as it is with no list" {
+  plan = plan_of(helpers.busy_rows, "")
+  var plain = Browser.open(Plan.new(plan.catalog)), listed = Browser.open(plan)
+  for keys in [enter, ctrl_n, down, enter, tab, enter, right, down, tab, down, enter] {
+    expect listed.press([keys]) == plain.press([keys])
+  }
+}
+
 test "a name can't send the terminal a command" {
   var browser = Browser.new("Ki\x1b[2Jruna,\"AQ\x07\rUA\",0,60")
   for keys in [enter, right, right] {
