@@ -35,7 +35,7 @@ None.
 - The last row needs no line break. So a file that was cut short opens if its last row still reads as
   a pass, as when `600,12000` is cut to `600,1200`.
 - A line that isn't UTF-8 is bad, even in a column that's ignored.
-- A file's own headings may be in any case, and each has to be there once. Other headings may repeat.
+- A file's own headings may be in any case, and each has to be there once. Others may repeat.
 - The passes are read before the list of antennas, so if both are bad, the message is about the
   passes. Any message about the list starts with `antennas`, even if it can't be read at all.
 - A listed station names its antennas and counts its missed passes even if it has just one antenna.

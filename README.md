@@ -3,14 +3,15 @@
 Type part of a ground station's name to see its handover chain: which satellite its antenna tracks
 through the day, and the gaps when none is visible. Each switch goes to the satellite that stays
 visible longest, and a tie to the name that sorts first. You can also compare stations side by side,
-and look up a satellite's passes.
+and look up a satellite's passes. With a list of antennas, each gets a chain of its own.
 
     stet build
     tmp/main examples/passes.csv
+    tmp/main examples/passes.csv --antennas examples/antennas.csv
 
-The example's passes are made up.
+The examples' passes and antennas are made up.
 
-## The file
+## The file of passes
 It's CSV in UTF-8, with these four columns, in any order. Other columns are ignored.
 
     station,satellite,rise,set
@@ -28,6 +29,38 @@ Times are whole seconds from the midnight that starts the day, from -86400 to 17
 have to be converted first. A bad row stops the program, with its line number. A file of three
 million passes opens in about two seconds.
 
+## Several antennas
+`--antennas LIST` names a CSV file that has a row for each antenna. Its headings, lines and names
+follow the same rules as the passes'.
+
+    station,antenna
+    Kiruna,KI-1
+    Kiruna,KI-2
+
+A station's antennas are in the list's order, and two stations may use the same antenna name. A line
+is also bad if its station has no row among the passes, already has that antenna, or already has
+eight. A station that isn't in the list has one antenna. With eight at each of 800 stations, three
+million passes open in about four seconds.
+
+Each antenna has its own chain, over its station's whole day.
+- An antenna stays with its satellite until that sets.
+- A free antenna at once takes a visible satellite that no other antenna at its station is tracking.
+  Of those, it takes the one that stays visible longest, and a tie goes to the name that sorts first.
+- Antennas that are free in the same second choose in the list's order, however long they've waited.
+- If satellites are visible but all are taken, the antenna is `── idle ──`. That isn't a gap, which
+  means that nothing is visible. Idle time isn't tracked time, and going into or out of it isn't a
+  handover.
+
+**Stations.** A listed station's share and gaps are for the station as a whole, so antennas don't
+change them. Its handovers are the sum of its antennas'. A pass is missed if it has a length, and no
+second that any of the station's antennas tracks. Below those figures is one antenna, with its own
+figures, timeline and chain. Choosing a station shows its first, and Ctrl-N goes to the next.
+
+**Satellites.** A pass that's tracked at a listed station names its antenna, as in `Kiruna/KI-2`.
+
+**Compare.** Adding a station adds all its antennas, each with its own timeline, share and column.
+Pages follow the selected antenna, and the tab counts stations.
+
 ## Keys
 | Where | Key | What it does |
 |-|-|-|
@@ -37,20 +70,21 @@ million passes opens in about two seconds.
 | | Ctrl-Q | Quit |
 | Stations, Satellites | Letters | Search by name |
 | | Esc | Go back to the search, or clear it |
+| Stations | Ctrl-N | Show the station's next antenna, at the same time of day |
 | The list of stations | Enter | Add the station to Compare, or take it out |
-| A chain | Enter | Show that satellite's passes |
-| A satellite's passes | Enter | Show that station's chain |
-| Compare | Enter | Show the selected station's chain |
-| | Delete, Backspace | Take the selected station out |
+| A chain | Enter | Show that satellite's passes. It does nothing on a gap or an idle link |
+| A satellite's passes | Enter | Show the link that tracks it, or else the first antenna's chain where it rises |
+| Compare | Enter | Show the selected antenna's chain |
+| | Delete, Backspace | Take the selected station out, with all its antennas |
 
-In a timeline, `█` is tracked throughout, `·` is all gap, and a lower bar is partly tracked. In
-Compare, a blank is a time that the station's chain doesn't reach.
+In a timeline, `█` is tracked throughout, `·` is all gap, and a lower bar is partly tracked. `-`
+has some idle time and no tracking. In Compare, a blank is a time that the chain doesn't reach.
 
 A name that doesn't fit loses its middle, as in `Goldston… DSS-14`. So names that differ only in the
 middle can still look alike.
 
 ## What's proved
-**The file.** The screens only open once the CSV reader has been given each line of the file in
+**The passes.** The screens only open once the CSV reader has been given each line of the file in
 turn, and has found each that isn't empty to be a whole row. There are as many passes as there are
 such lines after the header. A pass keeps the names and times that it was added with, whatever is
 added later, and no two stations or satellites have the same name. Turning a row's cells into those
@@ -58,55 +92,75 @@ names and times is only tested, and that includes composing the names. So are wh
 and the line that's named. A file that's been cut short can still be good CSV, and then opens with
 passes missing (see NOTES.md).
 
+**The list of antennas,** if it opens, has as many antennas as it has lines after the header that
+aren't empty. No station has more than eight, or two with the same name. Which station and name a
+line gives, and which line is named as bad, are only tested.
+
 **A station's day** is midnight to midnight, stretched just far enough to take in its own passes,
 and no others.
 
-**A station's chain.** For any passes, in any order, the chain that a screen gets for a station is
-right for all of that station's passes, and uses no others:
-- Each link's satellite is visible from the switch to the end of the link.
-- No satellite that's visible at the switch stays visible longer, and of those that stay as long,
-  the chosen one's name sorts first.
-- Nothing is visible during a gap, and one gap never follows another.
+**An antenna's chain.** For any passes, in any order, the chain that a screen gets for an antenna is
+right for all of its station's passes, and uses no others:
+- Each link's satellite is visible from the switch to the end of the link, and sets then.
+- Two antennas at one station never track the same satellite at once.
+- No satellite that's visible and free at the switch stays visible longer, and of those that stay as
+  long, the chosen one's name sorts first. A satellite is free unless another antenna took it in an
+  earlier second, or takes it in that second and comes earlier in the list.
+- An antenna is only idle while satellites are visible and none is free, so never while one goes
+  untracked.
+- It has a gap just when nothing is visible. An unbroken gap, or idle stretch, is one link.
 - The links cover the station's day in order, with no hole or overlap.
-- The link that's looked up for a time is the one under way. It names a satellite that has a pass
-  over that station at that second, and is a gap only if there's no such pass. There's no link just
+- The link that's looked up for a time is the one under way. Any satellite that it names has a pass
+  over that station at that second, and it's a gap just if no satellite has. There's no link just
   when the time is outside the station's day, and then there's no such pass either.
+- A station with one antenna, listed or not, is never idle. Its chain is the only one that follows
+  SPEC.md's rules, as it was before there were lists.
 
-**A station's figures** are those of its own chain: the handovers, the gaps, the longest gap and the
-share that's tracked. The share is rounded down, and is 100% just when there's no gap. A station
-with the same passes, in the same order, in two files has the same chain and figures in both,
-whatever other stations they have.
+**An antenna's figures** are those of its own chain: the handovers and the share that's tracked. The
+share is rounded down, and is 100% just when there's no gap or idle time.
+
+**A station's figures.** Its gaps and longest gap are those of its first antenna's chain, and its
+share is the rest of the day. That's rounded down, and is 100% just when there's no gap. That these
+come out the same for any number of antennas is only tested. Its handovers are the sum of its
+antennas'. Its missed passes are just those with a length, and no second that any of them tracks. A
+station with the same passes, in the same order, and as many antennas in two plans has the same
+chains and figures in both, whatever other stations they have.
 
 **A satellite's list** has each of its passes once, in the order in which they rise, and no others.
-The parts of a pass that count as tracked are just the seconds in which its station's chain has its
-satellite. Adding up those parts is only tested.
+The antenna that's found for a pass tracks some of it, and no other tracks any. If none is found,
+none tracks any. The parts that count as tracked are just the seconds in which that antenna's chain
+has the satellite. Adding up those parts is only tested.
 
 **Compare** has no station twice, and adding or removing one leaves the others there. After either,
-its rows are just the times at which a link of one of its stations starts, once each and in order.
-The row that's looked up for a time is the last at or before it. The span of its timelines takes in
-each of its stations' days.
+it has all their antennas and no others, and its rows are just the times at which a link of one of
+those starts, once each and in order. The row that's looked up for a time is the last at or before
+it. The span of its timelines takes in each of its stations' days. That each antenna is shown once,
+and in order, is only tested.
 
 ## What's only tested
 The proofs end at the values that the screens ask for. These are only tested:
-- That a screen asks about the station, satellite and time that you chose, and how it draws the
-  answer. That includes the way that times and shares are written, the timelines, the dimming and
+- That a screen asks about the station, antenna, satellite and time that you chose, and how it draws
+  the answer. That includes the way that times and shares are written, the timelines, the dimming and
   Compare's pages. All three screens are compared with a model that shares no code with them
-  (src/model.tests), on generated files with up to four stations and four satellites.
+  (src/model.tests), on generated files with up to four stations, four satellites and three antennas
+  at a station.
 - Which link or row is selected for a time that's outside a chain.
 - How a long name is cut, and which of its letters are marked.
 - The search, the keys and the moves between screens.
-- Starting and stopping, and a file of a million passes (test/run.stet).
+- Starting and stopping, and a file of a million passes, with and without a list (test/run.stet).
 
 Most of the proofs are about calls that return, so they don't rule out a crash. It's checked at run
-time that a screen asks about a station or satellite that exists. Given that, looking up a day, a
-chain, a link, a station's figures or a satellite's passes is proved not to crash.
+time that a screen asks about a station, antenna or satellite that exists. Given that, looking up a
+day, a chain, a link, the figures or a satellite's passes is proved not to crash.
 Overflow and indexes are checked at run time wherever the compiler can't rule out a mistake.
 
 ## The code
 | In src/ | What it has |
 |-|-|
-| pass_file, catalog, times | Reading the file into stations, satellites and passes |
-| visibility, chain | The handover rules and their proofs |
-| plan, coverage | Every station's chain, and its measurements |
+| csv_file, pass_file, catalog, times | Reading the file into stations, satellites and passes |
+| antenna_list | Reading the list of each station's antennas |
+| visibility, chain | The handover rules |
+| chain_steps, lone_antenna | Their proof, and what they come to with one antenna |
+| plan, coverage, tracking | Every antenna's chain, its measurements, and which passes it tracks |
 | app, picker, comparison | What the operator has chosen |
 | view, station_view, satellite_view, compare_view, timeline, widgets, names | The screens and their keys |
