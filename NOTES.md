@@ -11,7 +11,8 @@ None.
 4. I'm never told there's a gap while a satellite is visible, and every other moment is a gap, on
    every antenna.
 5. Each antenna's chain accounts for every second of its station's day, once and in order, and that
-   includes every second at which it can see a satellite, also beyond midnight.
+   includes every second at which it can see a satellite, also beyond midnight. With a shift, I'm
+   shown each of the shift's seconds of that chain, once and in order.
 6. A pass is only ever used and shown for its own station and its own satellite.
 7. I never plan from part of a file. Every line after the header, unless it's empty, becomes one
    pass or one antenna, or the file is refused and I'm told the first bad line.
@@ -19,6 +20,8 @@ None.
 9. Two antennas at one station never track the same satellite at once, and none is idle while a
    visible satellite goes untracked there.
 10. A station with one antenna has the same chain whether or not it's listed, and is never idle.
+11. No share, gap or tracked time counts a second outside my shift.
+12. Without `--shift`, I'm shown each station's whole day, and every pass.
 
 ## Other rules
 - There's a switch only when the tracked satellite sets, or a gap or an idle stretch ends. The
@@ -31,7 +34,13 @@ None.
   lists on the screen use the same order as the tie-break.
 - A station's day runs from 00:00:00 to 24:00:00, stretched just far enough to take in its own
   passes, even those with no length. Such times are shown as `-00:01:00` or `24:05:00`. Its chains,
-  its figures and its timelines under Stations are for that day.
+  its figures and its timelines under Stations are for that day, unless there's a shift.
+- A shift changes what's shown, and not what's planned. So a link that's under way as the shift
+  starts keeps its satellite, even if another that's visible then stays longer.
+- Each of a shift's times has two digits, a colon and two digits, so `6:00-14:00` is refused.
+- `--shift 00:00-24:00` is a shift like any other, so it leaves out what's beyond either midnight.
+- The timelines of a shift are marked at round times, at most a quarter of the shift apart. If there
+  are more columns than seconds, a second fills several.
 - The last row needs no line break. So a file that was cut short opens if its last row still reads as
   a pass, as when `600,12000` is cut to `600,1200`.
 - A line that isn't UTF-8 is bad, even in a column that's ignored.
@@ -42,8 +51,8 @@ None.
 - Missed passes are counted as the file gives them, so a row that's there twice counts twice.
 - A rise or set below -86400 or above 172800 makes its line bad. The message names the column, gives
   the limits, and says that times are seconds from the midnight that starts the day.
-- A pass that sets as it rises is accepted and listed, but is never visible. One that sets before it
-  rises is a bad row.
+- A pass that sets as it rises is accepted and listed, but is never visible. It has no second in any
+  shift, so it isn't listed with one. One that sets before it rises is a bad row.
 - Spaces around a name are dropped. The search ignores case and accents, and takes `ß` for `ss`.
 - In a name that doesn't fit, `…` takes the place of the middle, and a tab is shown as one space. The
   search marks the matching letters that are still shown.
@@ -57,11 +66,14 @@ None.
   while you type or look at another screen. The key hints offer Ctrl-N if there's another antenna.
 - The selected time is kept from one station or screen to the next. If it's before or after a
   station's chain, the first or last link is selected. Until a time is chosen, it's the first.
-- Compare's timelines share one scale, which just takes in the compared stations' days. If the
-  selected time is off that scale, the pointer and the time beside it show the nearest second that's
-  on it. Where a station's chain doesn't reach, its timeline and its column are blank.
+- Compare's timelines share one scale, which is the shift, or else just takes in the compared
+  stations' days. If the selected time is off that scale, the pointer and the time beside it show the
+  nearest second that's on it. Where a station's chain doesn't reach, its timeline and its column are
+  blank.
 - A satellite's passes are listed as the file gives them, even if they overlap, in the order in which
   they rise. Each says how much of it the station tracks, and is dimmed if that's none.
+- A pass that's only tracked after the shift names no antenna, and Enter on it opens the first
+  antenna's chain, like any that isn't tracked. It isn't missed, in that shift or any other.
 - Compare has a row for each time at which any of its antennas switches, and dims a link that carries
   on. Antennas that don't fit are on further pages, which follow the selected antenna and may divide
   a station. Nothing is saved on quitting.
