@@ -43,6 +43,14 @@ pub fn clock_text(time: Second) -> Text {
   "{sign}{hours.zero_pad(2)}:{minutes.zero_pad(2)}:{seconds.zero_pad(2)}"
 }
 
+// Writes a whole minute as 07:05.
+pub fn minute_text(time: Second) -> Text {
+  require time >= 0 and time % 60 == 0
+
+  (hours, minutes, _) = split(time)
+  "{hours.zero_pad(2)}:{minutes.zero_pad(2)}"
+}
+
 // Writes a number of seconds as 1h 05m 00s, without any units that would be leading zeros.
 pub fn length_text(length: Int) -> Text {
   require length >= 0
@@ -59,5 +67,6 @@ fn split(seconds: Int) -> (Int, Int, Int) { (seconds / 3600, seconds / 60 % 60, 
 
 expect clock_text(0) == "00:00:00" and clock_text(86_399) == "23:59:59"
 expect clock_text(86_700) == "24:05:00" and clock_text(-61) == "-00:01:01"
+expect minute_text(25_500) == "07:05" and minute_text(86_400) == "24:00"
 expect length_text(0) == "0s" and length_text(59) == "59s" and length_text(60) == "1m 00s"
 expect length_text(3599) == "59m 59s" and length_text(90_061) == "25h 01m 01s"
