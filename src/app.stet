@@ -74,7 +74,7 @@ pub fn App.open_pass(edit self, plan: Plan, pass: Pass) {
   antenna = plan.tracker_of(pass) else Antenna { station: pass.station }
   @open_antenna(antenna)
 
-  // A pass that has no length can rise just as the day ends.
-  rise = plan.day_of(pass.station).nearest(pass.span.start)
+  // A pass can rise before the shift, or just as the day ends if it has no length.
+  rise = plan.span_of(pass.station).nearest(pass.span.start)
   @time = plan.tracked_parts(pass, antenna).first()?.start else rise
 }

@@ -1,7 +1,7 @@
 import unicode
 import ./helpers {
-  Browser, busy_rows, delete, dimmed, down, end, enter, left, midnight_rows, plan_of, right, tab,
-  two_antennas, up,
+  Browser, busy_rows, delete, dimmed, down, early_shift, end, enter, left, midnight_rows, plan_of,
+  right, shift_rows, tab, two_antennas, up,
 }
 import ./model { Counts, Draws, Model, Stretch, clock }
 
@@ -343,4 +343,17 @@ test "a station that isn't compared leaves the scale alone, and its time is kept
   expect browser.selection() == "00:00:00 GEO"
   _ = browser.press([right, tab])
   expect browser.selection() == "SMOS 24:02:00 24:05:00 3m 00s"
+}
+
+test "a shift has its own shares and rows" {
+  var browser = Browser.open(plan_of(shift_rows, shift: early_shift))
+  _ = browser.press([enter, down, enter, left])
+  expect browser.shows(["Kiruna ███▂·", "·▁█ 8.3%", "Perth {"·".repeat(52)} 0.0%", "06:00:00 ▲"])
+  expect browser.panels()[1][1..] == [
+    "From Kiruna Perth",
+    "06:00:00 TERRA ── gap ──",
+    "06:10:00 AQUA {dimmed("── gap ──")}",
+    "06:30:00 ── gap ── {dimmed("── gap ──")}",
+    "13:50:00 AURA {dimmed("── gap ──")}",
+  ]
 }

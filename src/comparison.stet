@@ -103,11 +103,13 @@ pub fn Comparison.selected(self) -> Antenna? { @antennas.get(@row) }
 // Returns the span that the timelines share, which takes in each station's chain.
 pub fn Comparison.span(self, plan: Plan) -> Span {
   claim every station in @stations {
-    result.start <= plan.day_of(station).start and plan.day_of(station).end <= result.end
+    result.start <= plan.span_of(station).start and plan.span_of(station).end <= result.end
   }
 
-  var span = whole_day
-  for station in @stations { span = span.stretched_to(plan.day_of(station)) }
+  claim if plan.shift is some(shift) { result == shift.span }
+
+  var span = plan.shift?.span else whole_day
+  for station in @stations { span = span.stretched_to(plan.span_of(station)) }
   span
 }
 

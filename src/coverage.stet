@@ -115,7 +115,7 @@ proof fn gap_links_count(links: [Link]) {
   claim total >= 0 and (total == 0) == every link in links { link.activity is not :gap }
 }
 
-// The share of the day that's tracked, in tenths of a percent. It's rounded down, so that 100.0%
+// The share of the chain that's tracked, in tenths of a percent. It's rounded down, so that 100.0%
 // means that every second is.
 pub fn Summary.tracked_tenths(self) -> Int {
   require @tracked_seconds >= 0 and @idle_seconds >= 0 and @gap_seconds >= 0
@@ -125,7 +125,7 @@ pub fn Summary.tracked_tenths(self) -> Int {
   claim never panics
 
   @tracked_seconds.mul_div(1000, @tracked_seconds + @idle_seconds + @gap_seconds, :floor)
-    else panic("a day is never empty")
+    else panic("a chain is never empty")
 }
 
 pub fn Summary.percent_text(self) -> Text {

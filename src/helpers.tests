@@ -6,6 +6,7 @@ import ./app { App }
 import ./chain { Link }
 import ./pass_file
 import ./plan { Plan }
+import ./shift { Shift }
 import ./times { Second, Span }
 import ./view
 
@@ -47,6 +48,18 @@ pub const busy_rows = """
   Perth,AQUA,0,600
   """
 
+// Some of these passes cross 06:00 or 14:00, and Perth's second rises just at 14:00.
+pub const shift_rows = """
+  Kiruna,TERRA,21000,22200
+  Kiruna,AQUA,21900,23400
+  Kiruna,SMOS,22500,23100
+  Kiruna,AURA,49800,51000
+  Kiruna,TERRA,72000,72600
+  Perth,AQUA,0,600
+  Perth,SUOMI,50400,51000
+  """
+
+pub const early_shift = "06:00-14:00"
 pub const two_antennas = "Kiruna,KI-1\nKiruna,KI-2"
 
 // The second and third rows have this note.
@@ -87,9 +100,11 @@ pub fn links_text(links: [Link]) -> Text {
   texts.join(", ")
 }
 
-pub fn plan_of(rows: Str, antennas: Str = "") -> Plan {
+pub fn plan_of(rows: Str, antennas: Str = "", shift: Str = "") -> Plan {
   catalog = pass_file.parse("station,satellite,rise,set\n" + rows)
-  Plan.new(catalog, antenna_list.parse("station,antenna\n" + antennas, catalog))
+  list = antenna_list.parse("station,antenna\n" + antennas, catalog)
+  if shift.is_empty() { return Plan.new(catalog, list) }
+  Plan.new(catalog, list, Shift.read(shift) else panic("that isn't a shift"))
 }
 
 pub data Browser { plan: Plan, app: App, session: ui.Session }

@@ -1,10 +1,13 @@
-// The day's plan: a catalog, and the chain of each antenna at each of its stations.
+// The day's plan: a catalog, and the chain of each antenna at each of its stations. With a
+// shift, the whole day is still planned, but only the shift's part of it is kept.
 import idmap { Id }
 import ./antenna_list { AntennaList }
 import ./catalog { Catalog, Pass, PassId, Satellite, Station }
 import ./chain { Link }
 import ./coverage { Summary, are_summaries_of, is_summary_of }
+import ./cutting { are_cuts_of }
 import ./lone_antenna
+import ./shift { Shift }
 import ./times { Second, Span, are_in_order, is_in_any, whole_day }
 import ./tracking { missed_in, tracks_some_of }
 import ./visibility { Window, are_within, is_visible }
@@ -15,8 +18,10 @@ pub data Antenna { station: Id<Station>, position: Size = 0 }
 pub type Plan {
   pub readonly catalog: Catalog,
   pub readonly list: AntennaList,
+  pub readonly shift: Shift?,
   days: Map<Id<Station>, Span>,
-  // These two have an item for each of the station's antennas.
+  // These three have an item for each of the station's antennas. The chains are cut to the shift.
+  whole_chains: ProofOnly<SpecMap<Id<Station>, List<List<Link>>>>,
   chains: Map<Id<Station>, List<List<Link>>>,
   summaries: Map<Id<Station>, List<Summary>>,
   // Only listed stations show this, so the others are spared the work.
@@ -31,17 +36,22 @@ pub type Plan {
   claim every station, day in @days { is_day_for(day, passes_at(@catalog, station)) }
   claim every station, chains in @chains {
     @days.get(station) is some(day)
-      and chains.size == @list.count_at(station)
-      and chain.are_chains_for(chains, windows_at(@catalog, station), day)
+      and @whole_chains.get(station) is some(whole)
+      and whole.size == @list.count_at(station)
+      and chain.are_chains_for(whole, windows_at(@catalog, station), day)
       and are_within(windows_at(@catalog, station), day)
-      and chains == chain.build(windows_at(@catalog, station), day, chains.size)
+      and whole == chain.build(windows_at(@catalog, station), day, whole.size)
+      and are_cuts_of(chains, whole, shown_span(day, @shift))
   }
   claim every station, chains in @chains {
     @summaries.get(station) is some(summaries) and are_summaries_of(summaries, chains)
   }
-  claim every station, chains in @chains {
-    if @list.has(station) {
-      @missed.get(station) == missed_in(windows_at(@catalog, station), chains)
+  claim every station, _ in @chains {
+    if @list.has(station)
+        and @days.get(station) is some(day)
+        and @whole_chains.get(station) is some(whole) {
+      @missed.get(station)
+        == missed_in(windows_at(@catalog, station), whole, shown_span(day, @shift))
     }
   }
   claim every satellite, ids in @passes_by_rise {
@@ -111,18 +121,26 @@ proof fn windows_are_passes(catalog: Catalog, station: Id<Station>, second: Int)
   }
 }
 
-pub fn Plan.new(take catalog: Catalog, take list: AntennaList = AntennaList.new()) -> Plan {
+pub fn Plan.new(
+  take catalog: Catalog,
+  take list: AntennaList = AntennaList.new(),
+  shift: Shift? = none,
+) -> Plan {
   claim identical(result.catalog, old catalog) and identical(result.list, old list)
+  claim result.shift == shift
 
   var days = Map<Id<Station>, Span>(), chains = Map<Id<Station>, List<List<Link>>>()
   var summaries = Map<Id<Station>, List<Summary>>(), missed = Map<Id<Station>, Size>()
+  spec var whole_chains = SpecMap<Id<Station>, List<List<Link>>>()
   for station, passes in catalog.passes.group_by(pass => pass.station) {
-    invariant every done, built in chains {
+    invariant every done, shown in chains {
       days.get(done) is some(day)
-        and built.size == list.count_at(done)
-        and chain.are_chains_for(built, windows_at(catalog, done), day)
+        and whole_chains.get(done) is some(whole)
+        and whole.size == list.count_at(done)
+        and chain.are_chains_for(whole, windows_at(catalog, done), day)
         and are_within(windows_at(catalog, done), day)
-        and built == chain.build(windows_at(catalog, done), day, built.size)
+        and whole == chain.build(windows_at(catalog, done), day, whole.size)
+        and are_cuts_of(shown, whole, shown_span(day, shift))
     }
 
     windows = passes.map(pass => {
@@ -133,16 +151,32 @@ pub fn Plan.new(take catalog: Catalog, take list: AntennaList = AntennaList.new(
     built = chain.build(windows, day, list.count_at(station))
     prove windows == windows_at(catalog, station)
     days[station] = day
-    summaries[station] = built.map(links => coverage.summarize(links))
-    if list.has(station) { missed[station] = tracking.count_missed(windows, built) }
-    chains[station] = built
+    spec whole_chains = whole_chains.with_entry(station, built)
+
+    span = shown_span(day, shift)
+    if list.has(station) {
+      missed[station] = tracking.count_missed(windows, built, span)
+    }
+
+    shown = cutting.cut_all(built, span)
+    summaries[station] = shown.map(links => coverage.summarize(links))
+    chains[station] = shown
   }
 
   passes_by_rise = sort_passes(catalog)
-  Plan { catalog, list, days, chains, summaries, missed, passes_by_rise }
+  Plan {
+    catalog,
+    list,
+    shift,
+    days,
+    whole_chains: proof_only(whole_chains),
+    chains,
+    summaries,
+    missed,
+    passes_by_rise,
+  }
 }
 
-// Returns the span that a station's chains cover.
 pub fn Plan.day_of(self, station: Id<Station>) -> Span {
   require @catalog.stations.has(station)
   claim is_day_for(result, passes_at(@catalog, station))
@@ -150,6 +184,17 @@ pub fn Plan.day_of(self, station: Id<Station>) -> Span {
 
   @days.get(station) else panic("every station has a day")
 }
+
+// Returns the span that a station's chains and figures cover.
+pub fn Plan.span_of(self, station: Id<Station>) -> Span {
+  require @catalog.stations.has(station)
+  claim result == if @shift is some(shift) { shift.span } else { @day_of(station) }
+  claim never panics
+
+  shown_span(@day_of(station), @shift)
+}
+
+fn shown_span(day: Span, shift: Shift?) -> Span { shift?.span else day }
 
 pub fn Plan.has(self, antenna: Antenna) -> Bool {
   @catalog.stations.has(antenna.station) and antenna.position < @list.count_at(antenna.station)
@@ -164,11 +209,18 @@ pub fn Plan.full_name(self, antenna: Antenna) -> Text {
   if names.is_empty() { station } else { "{station}/{names[antenna.position]}" }
 }
 
+spec fn Plan.whole_chains_at(self, station: Id<Station>) -> [List<Link>] {
+  @whole_chains.get(station) else []
+}
+
 // Returns a chain for each of the station's antennas.
 fn Plan.chains_at(self, station: Id<Station>) -> [List<Link>] {
   require @catalog.stations.has(station)
   claim result.size == @list.count_at(station)
-  claim chain.are_chains_for(result, windows_at(@catalog, station), @day_of(station))
+  spec whole = @whole_chains_at(station)
+  claim chain.are_chains_for(whole, windows_at(@catalog, station), @day_of(station))
+  claim are_cuts_of(result, whole, @span_of(station))
+  claim if @shift is none { result == whole }
   claim never panics
 
   @chains.get(station) else panic("every station has its chains")
@@ -180,47 +232,53 @@ pub fn Plan.chain_of(self, antenna: Antenna) -> [Link] {
   claim result == @chains_at(station)[antenna.position] and coverage.is_ordered(result)
 
   // A lone antenna follows the rules for one, whether or not it's listed.
+  spec whole = @whole_chains_at(station)
   claim if @list.count_at(station) == 1 {
-    lone_antenna.is_chain_for(result, windows_at(@catalog, station), @day_of(station))
+    lone_antenna.is_chain_for(whole[0], windows_at(@catalog, station), @day_of(station))
   }
 
   claim never panics
 
   chains = @chains_at(antenna.station)
   spec day = @day_of(station)
-  prove if chains.size == 1 {
-    lone_antenna.is_chain_for(chains[0], windows_at(@catalog, station), day)
+  prove if whole.size == 1 {
+    lone_antenna.is_chain_for(whole[0], windows_at(@catalog, station), day)
   } by {
-    lone_antenna.follows_from_shared_rules(chains, windows_at(@catalog, station), day)
+    lone_antenna.follows_from_shared_rules(whole, windows_at(@catalog, station), day)
   }
 
   chains[antenna.position]
 }
 
-// Returns the link of an antenna's chain that's under way at `time`, or none outside its day.
+// Returns the link of an antenna's chain that's under way at `time`, or none outside its span.
 pub fn Plan.link_at(self, antenna: Antenna, time: Second) -> read Link? {
   require @has(antenna)
   spec station = antenna.station
-  claim (result is not none) == (@day_of(station).start <= time < @day_of(station).end)
+  spec is_shown = @span_of(station).start <= time < @span_of(station).end
+  claim (result is not none) == is_shown
   claim if result is some(link) {
     @chain_of(antenna).has(link) and link.span.start <= time < link.span.end
   }
 
   // The harm, told from the passes alone: it never names a satellite that has no pass over this
-  // station at that second, and is a gap or none just if there's no such pass.
+  // station at that second, and is a gap just if there's no such pass. With no shift, it leaves out
+  // no second of a pass.
   claim if result is some(link) and link.activity is :tracking(name) {
     any pass in @catalog.passes {
       is_under_way(pass, station, time) and name_of(@catalog, pass) == name
     }
   }
 
-  claim (result is some(link) and link.activity is not :gap)
-    == any pass in @catalog.passes { is_under_way(pass, station, time) }
+  claim if is_shown or @shift is none {
+    (result is some(link) and link.activity is not :gap)
+      == any pass in @catalog.passes { is_under_way(pass, station, time) }
+  }
+
   claim never panics
 
   proof windows_are_passes(@catalog, station, time)
-  day = @day_of(antenna.station)
-  if time < day.start or time >= day.end { return none }
+  span = @span_of(antenna.station)
+  if time < span.start or time >= span.end { return none }
   links = @chain_of(antenna)
   links[coverage.link_at(links, time)]
 }
@@ -229,7 +287,7 @@ pub fn Plan.antenna_summary(self, antenna: Antenna) -> Summary {
   require @has(antenna)
   claim is_summary_of(result, @chain_of(antenna))
   claim result.tracked_seconds + result.idle_seconds + result.gap_seconds
-    == @day_of(antenna.station).length()
+    == @span_of(antenna.station).length()
 
   // The harm: an antenna is never 100.0% tracked if it's idle or has a gap, however briefly.
   claim (result.tracked_tenths() < 1000)
@@ -237,8 +295,8 @@ pub fn Plan.antenna_summary(self, antenna: Antenna) -> Summary {
   claim never panics
 
   summary = @summaries_at(antenna.station)[antenna.position]
-  spec day = @day_of(antenna.station)
-  proof coverage.summary_adds_up(summary, @chain_of(antenna), day.start, day.end)
+  spec span = @span_of(antenna.station)
+  proof coverage.summary_adds_up(summary, @chain_of(antenna), span.start, span.end)
   summary
 }
 
@@ -257,7 +315,7 @@ pub fn Plan.station_summary(self, station: Id<Station>) -> Summary {
   claim result.gap_seconds == first.gap_seconds
   claim result.gaps == first.gaps and result.longest_gap == first.longest_gap
   claim result.idle_seconds == 0
-    and result.tracked_seconds + result.gap_seconds == @day_of(station).length()
+    and result.tracked_seconds + result.gap_seconds == @span_of(station).length()
   claim result.handovers == @summaries_at(station).sum(summary => summary.handovers)
 
   // The harm: a station is never 100.0% tracked if it has a gap, however short.
@@ -277,21 +335,23 @@ pub fn Plan.station_summary(self, station: Id<Station>) -> Summary {
   }
 }
 
-// Returns how many of a listed station's passes have a length, and no second that's tracked.
+// Returns how many of a listed station's passes have a length, and no second that's tracked. With
+// a shift, it counts those whose last second is in it.
 pub fn Plan.missed_at(self, station: Id<Station>) -> Size {
   require @catalog.stations.has(station) and @list.has(station)
-  claim result == missed_in(windows_at(@catalog, station), @chains_at(station))
+  claim result
+    == missed_in(windows_at(@catalog, station), @whole_chains_at(station), @span_of(station))
   claim never panics
 
   @missed.get(station) else panic("every listed station has a count")
 }
 
 // The harm: whatever other stations' passes and antennas two plans have, a station that sees the
-// same with as many antennas in both has the same chains and figures in both.
+// same with as many antennas and the same shift in both has the same chains and figures in both.
 pub proof fn other_stations_change_nothing(a: Plan, in_a: Id<Station>, b: Plan, in_b: Id<Station>) {
   require a.catalog.stations.has(in_a) and b.catalog.stations.has(in_b)
   require windows_at(a.catalog, in_a) == windows_at(b.catalog, in_b)
-  require a.list.count_at(in_a) == b.list.count_at(in_b)
+  require a.list.count_at(in_a) == b.list.count_at(in_b) and a.shift == b.shift
   claim a.chains_at(in_a) == b.chains_at(in_b) and a.summaries_at(in_a) == b.summaries_at(in_b)
   claim a.station_summary(in_a) == b.station_summary(in_b)
   claim if a.list.has(in_a) and b.list.has(in_b) { a.missed_at(in_a) == b.missed_at(in_b) }
@@ -308,7 +368,7 @@ pub fn Plan.passes_of(self, satellite: Id<Satellite>) -> [PassId] {
   @passes_by_rise.get(satellite) else panic("every satellite has a list of passes")
 }
 
-// Returns the antenna that tracks some of the pass, which is the only one that does.
+// Returns the antenna whose chain tracks some of the pass, which is the only one that does.
 pub fn Plan.tracker_of(self, pass: Pass) -> Antenna? {
   require @catalog.stations.has(pass.station) and @catalog.satellites.has(pass.satellite)
   claim if result is some(antenna) { antenna.station == pass.station and @has(antenna) }
@@ -319,12 +379,13 @@ pub fn Plan.tracker_of(self, pass: Pass) -> Antenna? {
     }
   }
 
-  window = Window { satellite: @catalog.satellites.at(pass.satellite).name, span: pass.span }
+  span = try pass.span.overlap(@span_of(pass.station))
+  window = Window { satellite: @catalog.satellites.at(pass.satellite).name, span }
   position = try tracking.tracker_of(window, @chains_at(pass.station))
   Antenna { station: pass.station, position }
 }
 
-// Returns the parts of a pass in which this antenna tracks its satellite.
+// Returns the parts of a pass in which this antenna's chain tracks its satellite.
 pub fn Plan.tracked_parts(self, pass: Pass, antenna: Antenna) -> List<Span> {
   require @has(antenna)
     and antenna.station == pass.station

@@ -52,8 +52,8 @@ table hints(is_in_search: Bool, has_other_antennas: Bool) -> Str {
 fn chain_panel(edit app: App, plan: Plan, antenna: Antenna) {
   station = antenna.station
   links = plan.chain_of(antenna)
-  day = plan.day_of(station)
-  time = day.nearest(app.time)
+  span = plan.span_of(station)
+  time = span.nearest(app.time)
   widgets.named_panel(plan.catalog.stations.at(station).name, () => {
     summary_lines(plan.station_summary(station))
     if plan.list.has(station) {
@@ -61,8 +61,8 @@ fn chain_panel(edit app: App, plan: Plan, antenna: Antenna) {
       ui.component("antenna", () => antenna_line(plan, antenna))
     }
 
-    timeline.bars(links, day)
-    timeline.axis(day, time)
+    timeline.bars(links, span)
+    timeline.axis(span, time)
 
     current = coverage.link_at(links, time)
     selected = ui.table_list("table", chain_columns, links.size, current, (row, column) => {

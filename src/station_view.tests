@@ -1,6 +1,6 @@
 import ./helpers {
-  Browser, busy_rows, ctrl_n, dimmed, down, end, enter, escape, file_with_notes, left,
-  midnight_rows, plan_of, right, tab, two_antennas, up,
+  Browser, busy_rows, ctrl_n, dimmed, down, early_shift, end, enter, escape, file_with_notes, left,
+  midnight_rows, plan_of, right, shift_rows, tab, two_antennas, up,
 }
 import ./model { Counts, Draws, Model, Stretch, counted, length }
 import ./pass_file
@@ -270,6 +270,79 @@ test "an antenna's long name loses its middle, and keeps some room on a narrow s
   )
   var browser = Browser.open(plan_of(busy_rows, "Kiruna,Deep Space Station DSS-14"), (columns, 24))
   expect browser.antenna()[0] == line
+}
+
+test "a shift has its own part of each station's chain, and its own figures" {
+  var browser = Browser.open(plan_of(shift_rows, shift: early_shift))
+  [search, kiruna] = browser.panels() else panic("there are two panels")
+  expect search[3..] == ["Kiruna ~8.3%", "Perth ~0.0%"]
+  expect kiruna[1..3] == ["8.3% tracked, 1 handover", "1 gap, longest 7h 20m 00s"]
+  expect kiruna[6..] == [
+    "TERRA 06:00:00 06:10:00 10m 00s",
+    "AQUA 06:10:00 06:30:00 20m 00s",
+    "── gap ── 06:30:00 13:50:00 7h 20m 00s",
+    "AURA 13:50:00 14:00:00 10m 00s",
+  ]
+
+  _ = browser.press([down])
+  perth = browser.panels()[1]
+  expect perth[1..3] == ["0.0% tracked, 0 handovers", "1 gap, longest 8h 00m 00s"]
+  expect perth[6..] == ["── gap ── 06:00:00 14:00:00 8h 00m 00s"]
+}
+
+test "a shift starts with the satellite that's being tracked, even if another stays longer" {
+  var browser = Browser.open(plan_of(shift_rows, shift: "06:06-06:20"))
+  expect browser.panels()[1][6..]
+    == ["TERRA 06:06:00 06:10:00 4m 00s", "AQUA 06:10:00 06:20:00 10m 00s"]
+}
+
+test "a handover just as a shift starts or ends isn't counted" {
+  var browser = Browser.open(plan_of(shift_rows, shift: each("06:00-06:10", "06:10-06:30")))
+  expect browser.panels()[1][1..3] == ["100.0% tracked, 0 handovers", "No gaps"]
+}
+
+test "a shift cuts each antenna's chain" {
+  var browser = Browser.open(plan_of(shift_rows, two_antennas, early_shift))
+  expect browser.shows(["8.3% tracked, 0 handovers", "0 passes missed", "KI-1 (1 of 2): 6.2%"])
+  expect browser.each_antenna(2) == [
+    "KI-1: TERRA 06:00-06:10, idle 06:10-06:15, SMOS 06:15-06:25, idle 06:25-06:30, "
+      + "gap 06:30-13:50, AURA 13:50-14:00",
+    "KI-2: idle 06:00-06:05, AQUA 06:05-06:30, gap 06:30-13:50, idle 13:50-14:00",
+  ]
+
+  expect browser.press([ctrl_n]).contains("KI-2 (2 of 2): 5.2% tracked")
+}
+
+test "a missed pass counts only in the shift that has its last second" {
+  // SMOS is missed, from 06:15 up to 06:25. AQUA is visible from 06:05, but not tracked until
+  // 06:10.
+  (shift, missed) = each(
+    (early_shift[..], "1 pass missed"),
+    ("06:24-06:25", "1 pass missed"),
+    ("06:00-06:24", "0 passes missed"),
+    ("06:25-14:00", "0 passes missed"),
+    ("06:00-06:10", "0 passes missed"),
+  )
+  var browser = Browser.open(plan_of(shift_rows, "Kiruna,KI-1", shift))
+  expect browser.panels()[1][3] == missed
+}
+
+test "the next shift starts with the rest of the link that's under way" {
+  var browser = Browser.open(plan_of(shift_rows, "Kiruna,KI-1", "14:00-22:00"))
+  expect browser.panels()[1][1..4]
+    == ["4.1% tracked, 0 handovers", "2 gaps, longest 5h 50m 00s", "0 passes missed"]
+  expect browser.each_antenna(1)
+    == ["KI-1: AURA 14:00-14:10, gap 14:10-20:00, TERRA 20:00-20:10, gap 20:10-22:00"]
+}
+
+test "a shift leaves out what's beyond midnight, and may be one minute" {
+  (shift, line) = each(
+    ("00:00-24:00", "GEO 00:00:00 24:00:00 24h 00m 00s"),
+    ("09:30-09:31", "GEO 09:30:00 09:31:00 1m 00s"),
+  )
+  var browser = Browser.open(plan_of("Troll,GEO,-60,86700", shift: shift))
+  troll = browser.panels()[1]
+  expect troll[1..3] == ["100.0% tracked, 0 handovers", "No gaps"] and troll[6..] == [line]
 }
 
 fn expected_summary(model: Model, station: Str) -> List<Text> {

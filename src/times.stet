@@ -29,6 +29,12 @@ pub fn Span.stretched_to(self, other: Span) -> Span {
   Span { start: min(@start, other.start), end: max(@end, other.end) }
 }
 
+// Returns the seconds that are in both, or none if there are no such seconds.
+pub fn Span.overlap(self, other: Span) -> Span? {
+  (start, end) = (max(@start, other.start), min(@end, other.end))
+  if start < end { Span { start, end } } else { none }
+}
+
 // Returns `time` if it's in the span, and otherwise the span's first or last second.
 pub fn Span.nearest(self, time: Second) -> Second {
   require @start < @end

@@ -16,8 +16,9 @@ spec fn is_missed(pass: Window, chains: [List<Link>]) -> Bool {
   pass.span.start < pass.span.end and every links in chains { not tracks_some_of(links, pass) }
 }
 
-pub spec fn missed_in(passes: [Window], chains: [List<Link>]) -> Int {
-  passes.count(pass => is_missed(pass, chains))
+// A missed pass only counts in a span that has its last second.
+pub spec fn missed_in(passes: [Window], chains: [List<Link>], span: Span) -> Int {
+  passes.count(pass => is_missed(pass, chains) and span.start <= pass.span.end - 1 < span.end)
 }
 
 spec fn is_planned(pass: Window, chains: [List<Link>], passes: [Window], day: Span) -> Bool {
@@ -79,12 +80,16 @@ proof fn last_second_tells(pass: Window, chains: [List<Link>], passes: [Window],
   }
 }
 
-pub fn count_missed(passes: [Window], chains: [List<Link>]) -> Size {
+pub fn count_missed(passes: [Window], chains: [List<Link>], span: Span) -> Size {
   claim every day: Span {
     if are_chains_for(chains, passes, day) and visibility.are_within(passes, day) {
-      result == missed_in(passes, chains)
+      result == missed_in(passes, chains, span)
     }
   }
 
-  passes.count(pass => pass.span.length() > 0 and tracker_of(pass, chains) is none)
+  passes.count(pass => {
+    span.start < pass.span.end <= span.end
+      and pass.span.length() > 0
+      and tracker_of(pass, chains) is none
+  })
 }
