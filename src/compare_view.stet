@@ -80,7 +80,7 @@ fn timeline_panel(edit app: App, plan: Plan, max_shown: Size) {
 
     ui.row(() => {
       ui.label(clock_text(time), style: muted, width: name_width)
-      timeline.axis(span, time)
+      timeline.axis(span, plan.hours(), time)
       ui.label("", width: percent_width)
     })
   })

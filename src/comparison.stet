@@ -2,7 +2,7 @@
 import idmap { Id }
 import ./catalog { Station }
 import ./plan { Antenna, Plan }
-import ./times { Second, Span, whole_day }
+import ./times { Second, Span }
 
 pub type Comparison {
   // In the order in which they were added.
@@ -108,7 +108,7 @@ pub fn Comparison.span(self, plan: Plan) -> Span {
 
   claim if plan.shift is some(shift) { result == shift.span }
 
-  var span = plan.shift?.span else whole_day
+  var span = plan.hours()
   for station in @stations { span = span.stretched_to(plan.span_of(station)) }
   span
 }

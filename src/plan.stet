@@ -185,6 +185,9 @@ pub fn Plan.day_of(self, station: Id<Station>) -> Span {
   @days.get(station) else panic("every station has a day")
 }
 
+// Returns the shift, or else midnight to midnight. Every station's chains cover at least this.
+pub fn Plan.hours(self) -> Span { shown_span(whole_day, @shift) }
+
 // Returns the span that a station's chains and figures cover.
 pub fn Plan.span_of(self, station: Id<Station>) -> Span {
   require @catalog.stations.has(station)

@@ -62,7 +62,7 @@ fn chain_panel(edit app: App, plan: Plan, antenna: Antenna) {
     }
 
     timeline.bars(links, span)
-    timeline.axis(span, time)
+    timeline.axis(span, plan.hours(), time)
 
     current = coverage.link_at(links, time)
     selected = ui.table_list("table", chain_columns, links.size, current, (row, column) => {

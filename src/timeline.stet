@@ -1,22 +1,26 @@
-// Draws a chain as one row of bars across the day, so that its gaps can be seen at a glance.
+// Draws a chain as one row of bars across the day or the shift, so that its gaps can be seen at a
+// glance.
 import extra/term_ui as ui
 import extra/tui { Frame, Style }
 import ./chain { Link }
 import ./coverage
-import ./times { Second, Span }
+import ./times { Second, Span, clock_text, minute_text }
 import ./widgets { gap_style, idle_style, muted }
 
 const partial_bars = ["▁", "▂", "▃", "▄", "▅", "▆", "▇"]
 const tracked_style = Style { color: :green }
+
+// The seconds between an axis's labels. None is more than twice the one before it.
+const label_steps = [15, 30, 60, 120, 180, 300, 600, 900, 1800, 3600, 7200, 10_800, 21_600]
 
 // `day` may be longer than the chain, and what the chain doesn't reach is left blank.
 pub fn bars(links: [Link], day: Span) {
   ui.canvas(height: :fixed(1), (edit frame) => draw_bars(edit frame, links, day))
 }
 
-// Labels the hours under the bars, and points at `time`.
-pub fn axis(day: Span, time: Second) {
-  ui.canvas(height: :fixed(1), (edit frame) => draw_axis(edit frame, day, time))
+// Labels some round times within `hours` under the bars, and points at `time`.
+pub fn axis(day: Span, hours: Span, time: Second) {
+  ui.canvas(height: :fixed(1), (edit frame) => draw_axis(edit frame, day, hours, time))
 }
 
 fn draw_bars(edit frame: Frame, links: [Link], day: Span) {
@@ -50,15 +54,14 @@ fn bar(tracked: Int, length: Int) -> Str {
   partial_bars[scale(tracked, length, partial_bars.size, :floor)]
 }
 
-fn draw_axis(edit frame: Frame, day: Span, time: Second) {
+fn draw_axis(edit frame: Frame, day: Span, hours: Span, time: Second) {
   pointer = column_of(day, time, frame.columns)
   frame.put(pointer, 0, "▲", Style { color: :cyan })
 
   // A label is left out if it would be cut off, or run into another or the pointer.
   var first_free = 0
-  for hour in [0, 6, 12, 18] {
-    column = column_of(day, hour * 3600, frame.columns)
-    label = "{hour.zero_pad(2)}:00"
+  for (mark, label) in labels(hours) {
+    column = column_of(day, mark, frame.columns)
     end = column + label.size
     if column < first_free or end > frame.columns or column <= pointer < end { continue }
     frame.put(column, 0, label, muted)
@@ -66,16 +69,28 @@ fn draw_axis(edit frame: Frame, day: Span, time: Second) {
   }
 }
 
+// Returns from four to eight times, each with its text.
+fn labels(hours: Span) -> List<(Second, Text)> {
+  step = label_steps.last_where(step => step * 4 <= hours.length())
+    else panic("a shift is at least a minute")
+  var found = List<(Second, Text)>()
+  for mark in hours.start.round_up(step)..hours.end by step {
+    found.push((mark, if step < 60 { clock_text(mark) } else { minute_text(mark) }))
+  }
+
+  found
+}
+
 fn column_of(day: Span, time: Second, columns: Size) -> Int {
   scale(time - day.start, day.length(), columns, :floor)
 }
 
-// Returns the seconds that `column_of` puts in this column.
+// Returns the seconds that `column_of` puts in this column. A short shift has more columns than
+// seconds, and one that gets none carries on with the second before it.
 fn column_span(day: Span, column: Size, columns: Size) -> Span {
-  Span {
-    start: day.start + scale(column, columns, day.length(), :ceiling),
-    end: day.start + scale(column + 1, columns, day.length(), :ceiling),
-  }
+  start = day.start + scale(column, columns, day.length(), :ceiling)
+  end = day.start + scale(column + 1, columns, day.length(), :ceiling)
+  Span { start: min(start, end - 1), end }
 }
 
 // Returns the share of `size` that `part` is of `whole`.

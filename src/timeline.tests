@@ -1,4 +1,6 @@
-import ./helpers { Browser, down, gap, idle, link, plan_of, tab }
+import ./helpers {
+  Browser, down, early_shift, end, enter, gap, idle, left, link, plan_of, shift_rows, tab,
+}
 import ./plan { Antenna }
 import ./times { whole_day }
 
@@ -13,9 +15,9 @@ fn bars_text(rows: Str, columns: Size, day: Span = whole_day) -> Text {
   frame.text().trim_end()
 }
 
-fn axis_text(day: Span, time: Second, columns: Size) -> Text {
+fn axis_text(day: Span, time: Second, columns: Size, hours: Span = whole_day) -> Text {
   var frame = Frame.new((columns, 1))
-  draw_axis(edit frame, day, time)
+  draw_axis(edit frame, day, hours, time)
   frame.text().trim_end()
 }
 
@@ -58,4 +60,48 @@ test "the station's screen points at the selected link" {
   var browser = Browser.new()
   _ = browser.press([tab, down, down, down, down])
   expect browser.shows(["▄·······················████████████············", "06:00 ▲ 18:00"])
+}
+
+test "a shift is spread over the whole timeline, with its own times beneath" {
+  var browser = Browser.open(plan_of(shift_rows, shift: early_shift))
+  expect browser.panels()[1][3] == "███{"·".repeat(44)}█"
+  expect browser.shows(["▲ 08:00 10:00 12:00 │"])
+  _ = browser.press([enter, tab, end])
+  expect browser.shows(["06:00 08:00 10:00 12:00 ▲"])
+  _ = browser.press([left])
+  expect browser.shows(["13:50:00 06:00 08:00 10:00 12:00 ▲"])
+}
+
+test "a shift with fewer seconds than there are columns leaves none blank" {
+  var browser = Browser.open(plan_of("Troll,GEO,-60,86700", shift: "09:30-09:31"), (130, 24))
+  expect browser.press([]).contains("│ {"█".repeat(81)} │")
+  expect browser.press([enter, left]).contains(" {"█".repeat(91)} 100.0%")
+}
+
+test "a second that has several columns fills them all" {
+  var frame = Frame.new((8, 1))
+  draw_bars(edit frame, [link("A", 0, 1), gap(1, 2), idle(2, 3)], Span { start: 0, end: 3 })
+  expect frame.text().trim_end() == "██···---"
+}
+
+test "a shift's labels are round times, with seconds if it's very short" {
+  (start, stop, expected) = each(
+    (34_200, 34_260, "09:30:00    09:30:15    09:30:30    09:30:45   ▲"),
+    (34_200, 34_440, "09:30       09:31       09:32       09:33      ▲"),
+    (22_200, 43_800, "      07:00   08:00   09:00   10:00   11:00    ▲"),
+  )
+  shift = Span { start, end: stop }
+  expect axis_text(shift, stop - 1, 48, shift) == expected
+}
+
+test "at 80 columns, a shift of any length has at least two labels, wherever the pointer is" (
+  start_draw: u16,
+  time_draw: u32,
+) {
+  for minutes in 1..=1440 {
+    start = start_draw % (1441 - minutes) * 60
+    shift = Span { start, end: start + minutes * 60 }
+    axis = axis_text(shift, start + time_draw % shift.length(), 48, shift)
+    expect axis.words().filter(word => word.has(':')).size >= 2
+  }
 }
