@@ -55,7 +55,7 @@ pub type Plan {
     }
   }
   claim every satellite, ids in @passes_by_rise {
-    are_passes_of(ids, @catalog.passes, satellite) and are_by_rise(ids, @catalog.passes)
+    are_passes_of(ids, @catalog.passes, satellite, @shift) and are_by_rise(ids, @catalog.passes)
   }
 
 // The day is a whole one that has every pass within it, and is no longer than that takes.
@@ -81,11 +81,28 @@ spec fn name_of(catalog: Catalog, pass: Pass) -> Text {
   catalog.satellites.get(pass.satellite)?.name else ""
 }
 
-// The list has each of the satellite's passes once, and no others.
-spec fn are_passes_of(ids: [PassId], passes: [Pass], satellite: Id<Satellite>) -> Bool {
-  every id in ids { passes.get(Int(id))?.satellite == satellite }
+// It's the satellite's pass, and if there's a shift, it has a length and a second in that.
+spec fn is_listed(pass: Pass, satellite: Id<Satellite>, shift: Shift?) -> Bool {
+  pass.satellite == satellite
+    and if shift is some(hours) {
+      pass.span.start < pass.span.end
+        and pass.span.start < hours.span.end
+        and hours.span.start < pass.span.end
+    }
+}
+
+// The list has each of those passes once, and no others.
+spec fn are_passes_of(
+  ids: [PassId],
+  passes: [Pass],
+  satellite: Id<Satellite>,
+  shift: Shift?,
+) -> Bool {
+  every id in ids {
+    passes.get(Int(id)) is some(pass) and is_listed(pass, satellite, shift)
+  }
     and every at, pass in passes {
-      if pass.satellite == satellite {
+      if is_listed(pass, satellite, shift) {
         any id in ids { Int(id) == at }
       }
     }
@@ -163,7 +180,7 @@ pub fn Plan.new(
     chains[station] = shown
   }
 
-  passes_by_rise = sort_passes(catalog)
+  passes_by_rise = sort_passes(catalog, shift)
   Plan {
     catalog,
     list,
@@ -362,10 +379,12 @@ pub proof fn other_stations_change_nothing(a: Plan, in_a: Id<Station>, b: Plan, 
   prove a.day_of(in_a) == b.day_of(in_b)
 }
 
-// Returns a satellite's passes over every station, in the order in which they rise.
+// Returns a satellite's passes over every station, in the order in which they rise. With a shift,
+// it returns those that have a second in it.
 pub fn Plan.passes_of(self, satellite: Id<Satellite>) -> [PassId] {
   require @catalog.satellites.has(satellite)
-  claim are_passes_of(result, @catalog.passes, satellite) and are_by_rise(result, @catalog.passes)
+  claim are_passes_of(result, @catalog.passes, satellite, @shift)
+    and are_by_rise(result, @catalog.passes)
   claim never panics
 
   @passes_by_rise.get(satellite) else panic("every satellite has a list of passes")
@@ -405,20 +424,21 @@ pub fn Plan.tracked_parts(self, pass: Pass, antenna: Antenna) -> List<Span> {
   coverage.parts_within(@chain_of(antenna), pass.span, link => link.tracks(name))
 }
 
-fn sort_passes(catalog: Catalog) -> Map<Id<Satellite>, List<PassId>> {
+fn sort_passes(catalog: Catalog, shift: Shift?) -> Map<Id<Satellite>, List<PassId>> {
   claim every pass in catalog.passes { result.has(pass.satellite) }
   claim every satellite, ids in result {
-    are_passes_of(ids, catalog.passes, satellite) and are_by_rise(ids, catalog.passes)
+    are_passes_of(ids, catalog.passes, satellite, shift) and are_by_rise(ids, catalog.passes)
   }
 
   var by_satellite = Map<Id<Satellite>, List<PassId>>()
   for id: PassId, pass in catalog.passes {
     invariant every earlier in catalog.passes[..Int(id)] { by_satellite.has(earlier.satellite) }
     invariant every satellite, ids in by_satellite {
-      are_passes_of(ids, catalog.passes[..Int(id)], satellite)
+      are_passes_of(ids, catalog.passes[..Int(id)], satellite, shift)
     }
 
-    by_satellite.get_or_insert(pass.satellite, []).push(id)
+    edit listed = by_satellite.get_or_insert(pass.satellite, [])
+    if shift is not some(hours) or pass.span.overlap(hours.span) is not none { listed.push(id) }
   }
 
   for _, edit ids in by_satellite { ids.sort_by_int(id => catalog.passes[id].span.start) }

@@ -46,12 +46,17 @@ fn pass_panel(edit app: App, plan: Plan, satellite: Id<Satellite>) {
     })
 
     if selected != current { app.pass = passes[selected] }
-    if ui.is_pressed(:enter) { app.open_pass(plan, plan.catalog.passes[passes[selected]]) }
+
+    // A satellite may have no pass in the shift.
+    if ui.is_pressed(:enter) and not passes.is_empty() {
+      app.open_pass(plan, plan.catalog.passes[passes[selected]])
+    }
+
     widgets.return_to_search(edit app.satellites)
   })
 }
 
-// A pass that no antenna tracks is dimmed.
+// A pass that no antenna tracks, or none in the shift, is dimmed.
 fn pass_cell(plan: Plan, pass: Pass, column: Size) {
   var name = copy plan.catalog.stations.at(pass.station).name, tracked = 0
   if plan.tracker_of(pass) is some(antenna) {

@@ -1,5 +1,6 @@
 import ./helpers {
-  Browser, busy_rows, ctrl_n, dimmed, down, end, enter, left, plan_of, right, tab, two_antennas, up,
+  Browser, busy_rows, ctrl_n, dimmed, down, early_shift, end, enter, escape, left, plan_of, right,
+  shift_rows, tab, two_antennas, up,
 }
 import ./model { Counts, Draws, Model, Row, clock, counted, length }
 
@@ -97,6 +98,56 @@ test "a tracked pass opens its antenna at its link, and Ctrl-N keeps that time" 
   _ = browser.press([ctrl_n])
   expect browser.shows(["KI-1 (1 of 2)"])
   expect browser.selection() == "TERRA 00:00:00 00:20:00 20m 00s"
+}
+
+test "a shift lists the passes that have a second in it, and counts what's tracked in it" {
+  (name, line) = each(
+    ("terra", "Kiruna 05:50:00 06:10:00 10m 00s"),
+    ("aura", "Kiruna 13:50:00 14:10:00 10m 00s"),
+    ("aqua", "Kiruna 06:05:00 06:30:00 20m 00s"),
+    ("smos", dimmed("Kiruna 06:15:00 06:25:00 no")[..]),
+  )
+  var browser = Browser.open(plan_of(shift_rows, shift: early_shift))
+  _ = browser.press([right])
+  expect browser.shows([
+    "AQUA 1 pass", "AURA 1 pass", "SMOS 1 pass", "SUOMI 0 passes", "TERRA 1 pass",
+  ])
+  _ = browser.press([name])
+  expect browser.panels()[1][2..] == [line]
+}
+
+test "a pass that rises before the shift opens the first link, and that opens the pass" {
+  var browser = Browser.open(plan_of(shift_rows, shift: early_shift))
+  _ = browser.press([tab, end, right, "terra", tab, enter])
+  expect browser.panels()[1][0] == "Kiruna"
+  expect browser.selection() == "TERRA 06:00:00 06:10:00 10m 00s"
+  _ = browser.press([enter])
+  expect browser.selection() == "Kiruna 05:50:00 06:10:00 10m 00s"
+}
+
+test "a satellite with no pass in the shift has an empty list, where Enter does nothing" {
+  var browser = Browser.open(plan_of(shift_rows, shift: early_shift))
+  _ = browser.press([right, "suomi", each(tab, enter), down, end, enter])
+  expect browser.panels()[1] == ["SUOMI", "Station Rise Set Tracked"]
+  _ = browser.press([escape])
+  expect browser.selection() == "SUOMI 0 passes"
+}
+
+test "a pass that only touches the shift, or has no length, isn't listed" {
+  times = ["0,21600", "0,21601", "30000,30000", "50399,60000", "50400,60000"]
+  rows = times.map(span => "Troll,AQUA,{span}").join("\n")
+  var browser = Browser.open(plan_of(rows, shift: early_shift))
+  _ = browser.press([right])
+  expect browser.panels()[1][2..] == ["Troll 00:00:00 06:00:01 1s", "Troll 13:59:59 16:40:00 1s"]
+}
+
+test "a pass that's only tracked after the shift names no antenna, and opens the first" {
+  var browser = Browser.open(plan_of(busy_rows, two_antennas, "00:12-00:15"))
+  _ = browser.press([right, "aura", tab])
+  expect browser.panels()[1][2..] == [dimmed("Kiruna 00:10:00 00:30:00 no")]
+  _ = browser.press([enter])
+  expect browser.shows(["KI-1 (1 of 2)"])
+  expect browser.selection() == "TERRA 00:12:00 00:15:00 3m 00s"
 }
 
 fn expected_passes(model: Model, satellite: Str) -> List<Row> {
