@@ -1,4 +1,4 @@
-// handover FILE [--antennas LIST]
+// handover FILE [--antennas LIST] [--shift FROM-TO]
 //
 // Reads a file of predicted passes, and shows each ground station's handover chains.
 import cli
@@ -11,6 +11,7 @@ import ./app { App }
 import ./catalog { Catalog }
 import ./pass_file
 import ./plan { Plan }
+import ./shift { Shift }
 import ./view
 
 // Browses the handover chains of ground stations. FILE is CSV with the columns station, satellite,
@@ -18,9 +19,13 @@ import ./view
 data Options {
   file: cli.File,
   antennas: cli.File?,  // CSV with the columns station and antenna, and a row for each antenna
+  // show and count only FROM up to TO, each HH:MM within one day, as in 06:00-14:00
+  shift: Shift?,
 }
 
-Options is cli.Cli { file as "FILE", antennas as "--antennas LIST" }
+Options is cli.Cli {
+  file as "FILE", antennas as "--antennas LIST", shift as "--shift FROM-TO"
+}
 
 // How long the program has to finish after a signal such as SIGTERM.
 const time_to_stop = 5s
@@ -52,6 +57,19 @@ fn read_antennas(file: cli.File?, catalog: Catalog) -> AntennaList {
   antenna_list.parse(io.read(path), catalog)
 }
 
+// With `--shift 06:00 14:00`, it's the count of files that's found to be wrong first.
+fn blame_shift(error: cli.Error) -> cli.Error {
+  if error.reason is not (:too_few | :too_many) { return error }
+  arguments = Env.args()
+  for at in 1..arguments.size {
+    if arguments[at - 1] == "--shift" and Shift.read(arguments[at]) is none {
+      return cli.invalid("handover", "--shift {shift.format_rule}")
+    }
+  }
+
+  error
+}
+
 fn main() -> u8 {
   // The screens only open on the plan for all that was read from the files.
   claim before pass_file.parse(given) { last io.read returned contents and given == contents }
@@ -62,14 +80,14 @@ fn main() -> u8 {
       and identical(shown.list, listed)
   }
 
-  options = cli.read<Options>("handover") catch e { return cli.report(e) }
+  options = cli.read<Options>("handover") catch e { return cli.report(blame_shift(e)) }
   bytes = io.read(options.file.path()) catch e { return io.report(1, "handover: {e}") }
   catalog = pass_file.parse(bytes) catch e { return io.report(1, "handover: {e}") }
   list = read_antennas(options.antennas, catalog) catch e {
     return io.report(1, "handover: antennas: {e}")
   }
 
-  plan = Plan.new(catalog, list)
+  plan = Plan.new(catalog, list, options.shift)
   ending = browse(plan) catch e { return io.report(1, "handover: can't use the terminal: {e}") }
   match ending {
     :quit => 0

@@ -124,6 +124,49 @@ test "it says so if the list of antennas is missing" {
   expect main() == 1 and Log.lines == [`handover: antennas: "list.csv": no such file or folder`]
 }
 
+test "the shift is used in the plan, with or without a list of antennas" {
+  run_as_written()
+  use_antennas("Kiruna,KI-1\nKiruna,KI-2")
+  Env.arguments = ["--shift", "00:07-00:19"] + each(Env.arguments, ["passes.csv"])
+  Stdin.after(1s, ctrl_q)
+  expect main() == 0 and Stdout.out.contains("00:07-00:19") and Stdout.out.contains("00:19:00")
+  expect Stdout.out.contains("KI-1") == Env.arguments.has("--antennas")
+}
+
+test "a bad shift is a wrong command line" {
+  shift = each(
+    "14:00-06:00",
+    "06:00-06:00",
+    "6-14",
+    "06:00",
+    "06:60-14:00",
+    "22:00-24:01",
+    "",
+    "-01:00-06:00",
+  )
+  Env.arguments = ["passes.csv", "--shift", shift]
+  Terminal.attached = false
+  expect main() == 2 and Stdout.out.is_empty()
+  expect Log.lines[0]
+    == "handover: --shift has to be HH:MM-HH:MM, from 00:00 to 24:00, with the earlier time first "
+      + "(see --help)"
+}
+
+test "a shift that's left out, or typed with spaces, is named in the message" {
+  Env.arguments = each(
+    ["passes.csv", "--shift"],
+    ["--shift", "passes.csv"],
+    ["passes.csv", "--shift", "06:00", "14:00"],
+    ["--shift", "06:00", "-", "14:00", "passes.csv"],
+  )
+  expect main() == 2 and Log.lines[0].starts_with("handover: --shift ")
+}
+
+test "a good shift isn't blamed for another mistake" {
+  Env.arguments = ["passes.csv", "more.csv", "--shift", "06:00-14:00"]
+  expect main() == 2 and Log.lines[0].contains("too many arguments")
+}
+
 test "a wrong command line has its own exit code" {
   Env.arguments = each([], ["passes.csv", "more.csv"], ["passes.csv", "--antennas"])
   expect main() == 2 and Stdout.out.is_empty()

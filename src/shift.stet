@@ -5,12 +5,15 @@ import ./times { Second, Span, minute_text }
 pub data Shift { span: Span }
   where 0 <= span.start < span.end <= 86_400 and span.start % 60 == 0 and span.end % 60 == 0
 
+pub const format_rule: Literal =
+  "has to be HH:MM-HH:MM, from 00:00 to 24:00, with the earlier time first"
+
 pub Shift is Shown {
   fn text(self) -> Text { "{minute_text(@span.start)}-{minute_text(@span.end)}" }
 }
 
 pub Shift is FromText {
-  misfit = "has to be HH:MM-HH:MM, from 00:00 to 24:00, with the earlier time first"
+  misfit = format_rule
 
   fn read(text: Str) -> Shift? {
     (from, some(to)) = text.cut('-') else return none

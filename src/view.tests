@@ -1,7 +1,8 @@
 import unicode
 import extra/tui
 import ./helpers {
-  Browser, ctrl_n, delete, down, end, enter, escape, left, plan_of, right, tab, two_antennas,
+  Browser, ctrl_n, delete, down, early_shift, end, enter, escape, left, plan_of, right, shift_rows,
+  tab, two_antennas,
 }
 import ./times { Span, earliest_time }
 
@@ -39,6 +40,14 @@ test "with a list that has only its header, every screen is as it is with no lis
   var plain = Browser.open(Plan.new(plan.catalog)), listed = Browser.open(plan)
   for keys in [enter, ctrl_n, down, enter, tab, enter, right, down, tab, down, enter] {
     expect listed.press([keys]) == plain.press([keys])
+  }
+}
+
+test "the top line has the shift on every screen, even if there's no room for its hints" {
+  plan = plan_of(each(shift_rows, ""), shift: early_shift)
+  var browser = Browser.open(plan, (each(80, 50), 24))
+  for keys in ["", right, right, right + enter + left] {
+    expect browser.press([keys]).lines()[0].contains(" 06:00-14:00 ")
   }
 }
 
