@@ -3,7 +3,7 @@ import ./helpers {
   Browser, busy_rows, delete, dimmed, down, early_shift, end, enter, left, midnight_rows, plan_of,
   right, shift_rows, tab, two_antennas, up,
 }
-import ./model { Counts, Draws, Model, Stretch, clock }
+import ./model { Counts, Draws, Model, ShiftDraw, Stretch, clock }
 
 test "with no stations, it says how to add one" {
   var browser = Browser.new()
@@ -182,13 +182,15 @@ type Choices = List<u8> where it.size <= 8
 test "Compare matches the model, whichever stations are added and taken out" (
   draws: Draws,
   toggles: Choices,
+  shift: ShiftDraw,
 ) {
-  model = Model.new(draws)
+  model = Model.new(draws, shift: each(none, shift))
   stations = model.stations()
   if stations.is_empty() { return }
 
   // At this width, a page has three stations. They all go in, and then some go out and in again.
-  var browser = Browser.new(model.file(), (60, 26)), compared = copy stations
+  var browser = Browser.open(plan_of(model.file(), shift: model.shift_text()), (60, 26))
+  var compared = copy stations
   _ = browser.press([(enter + down).repeat(stations.size)])
   for toggle in toggles {
     position = toggle % stations.size
@@ -223,13 +225,14 @@ test "Compare matches the model, whichever stations are added and taken out" (
 test "any row opens any station at the link that's under way, or else the nearest" (
   draws: Draws,
   choices: (u8, u8),
+  shift: ShiftDraw,
 ) {
-  model = Model.new(draws)
+  model = Model.new(draws, shift: each(none, shift))
   stations = model.stations()
   if stations.is_empty() { return }
   times = switch_times(model, stations)
   (position, row) = (choices.0 % stations.size, choices.1 % times.size)
-  var browser = Browser.new(model.file())
+  var browser = Browser.open(plan_of(model.file(), shift: model.shift_text()))
   _ = browser.press([(enter + down).repeat(stations.size), left, down.repeat(position)])
   _ = browser.press([tab, down.repeat(row), enter])
 
@@ -286,8 +289,9 @@ test "each antenna in Compare matches the model, and Enter opens its chain" (
   draws: Draws,
   counts: Counts,
   choices: (u8, u8),
+  shift: ShiftDraw,
 ) {
-  model = Model.new(draws, counts)
+  model = Model.new(draws, counts, each(none, shift))
   stations = model.stations()
   if stations.is_empty() { return }
   antennas =
@@ -296,7 +300,7 @@ test "each antenna in Compare matches the model, and Enter opens its chain" (
   row = choices.1 % times.size
 
   // At this width, a page has three antennas.
-  var browser = Browser.open(plan_of(model.file(), model.list_file()), (70, 28))
+  var browser = Browser.open(plan_of(model.file(), model.list_file(), model.shift_text()), (70, 28))
   _ = browser.press([(enter + down).repeat(stations.size), left, down.repeat(position)])
   (station, at) = antennas[position]
   label = model.labels(station)[at]

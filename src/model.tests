@@ -1,11 +1,14 @@
-// What the screens should say about a file, worked out slowly from SPEC.md and NOTES.md. It shares
-// no code with the program.
+// What the screens should say about a file, worked out slowly from SPEC.md, README.md and NOTES.md.
+// It shares no code with the program.
 
 // With so few names and times, ties, overlaps and duplicates are common.
 const station_names = ["Tromsø", "Kiruna", "kiruna", "Perth"]
 const satellite_names = ["SAT-2", "aqua", "SAT-10", "Zeta"]
 const antenna_names = ["West", "East", "A-3"]
 const moments = [0, 43_200, 1, 86_400, 600, 86_399, -61, 3599, 90_061, 3600, 43_201, 64_800]
+
+// A shift runs between two of these minutes, which are at or near those moments, or far from any.
+const shift_minutes = [0, 720, 1440, 10, 60, 1, 59, 721, 1080, 1439, 11, 360]
 
 // Each row picks a station, a satellite and two times.
 pub type Draws = List<(u8, u8, u8, u8)> where it.size <= 24
@@ -14,11 +17,15 @@ pub type Draws = List<(u8, u8, u8, u8)> where it.size <= 24
 pub type Counts = [Count; 4]
 pub type Count = Int where 0 <= it <= 3
 
+// The seconds at which a shift starts and ends.
+pub type Hours = (Int, Int)
+pub type ShiftDraw = (u8, u8)
+
 pub data Row { station: Text, satellite: Text, rise: Int, set: Int }
 pub data Stretch { satellite: Text?, is_idle: Bool, start: Int, end: Int }
-pub data Model { rows: List<Row>, counts: Counts = [0; 4] }
+pub data Model { rows: List<Row>, counts: Counts = [0; 4], shift: Hours? = none }
 
-pub fn Model.new(draws: Draws, counts: Counts = [0; 4]) -> Model {
+pub fn Model.new(draws: Draws, counts: Counts = [0; 4], shift: ShiftDraw? = none) -> Model {
   rows = draws.map(((station, satellite, a, b)) => Row {
     station: station_names[station % 4],
     satellite: satellite_names[satellite % 4],
@@ -26,7 +33,37 @@ pub fn Model.new(draws: Draws, counts: Counts = [0; 4]) -> Model {
     set: max(moments[a % 12], moments[b % 12]),
   })
 
-  Model { rows, counts }
+  Model { rows, counts, shift: shift.map(draw => hours_of(draw)) }
+}
+
+fn hours_of(draw: ShiftDraw) -> Hours {
+  a = shift_minutes[draw.0 % 12]
+  b = shift_minutes.filter(minute => minute != a)[draw.1 % 11]
+  (min(a, b) * 60, max(a, b) * 60)
+}
+
+pub fn Model.shift_text(self) -> Text {
+  (start, end) = @shift else return ""
+  "{clock(start)[..5]}-{clock(end)[..5]}"
+}
+
+// Returns the start and end of what's shown of these stations.
+pub fn Model.span(self, stations: [Text]) -> (Int, Int) { @shift else @day(stations) }
+
+// Returns whether the pass is listed under Satellites.
+pub fn Model.lists(self, pass: Row) -> Bool {
+  (start, end) = @shift else return true
+  [start, pass.rise].any(second => start <= second < end and pass.rise <= second < pass.set)
+}
+
+pub fn Model.missed(self, station: Str) -> Int {
+  (start, end) = @span([station])
+  @rows.count(row => {
+    row.station == station
+      and row.rise < row.set
+      and start <= row.set - 1 < end
+      and Model { ..self, shift: none }.links_that_track(row).is_empty()
+  })
 }
 
 // Returns the start and end of a day that's stretched to take in these stations' passes.
@@ -75,8 +112,16 @@ fn Model.visible_until(self, station: Str, satellite: Str, now: Int) -> Int {
   panic("nothing is visible at the last moment")
 }
 
-// Nothing changes between one of `moments` and the next, so it looks at each of them in turn.
 pub fn Model.chains(self, station: Str) -> List<List<Stretch>> {
+  (start, end) = @shift else return @whole_chains(station)
+  @whole_chains(station).map(chain => {
+    shown = chain.filter(link => link.overlap(start, end) > 0)
+    shown.map(link => Stretch { ..link, start: max(link.start, start), end: min(link.end, end) })
+  })
+}
+
+// Nothing changes between one of `moments` and the next, so it looks at each of them in turn.
+fn Model.whole_chains(self, station: Str) -> List<List<Stretch>> {
   var chains = List.filled(@labels(station).size, List<Stretch>())
   (start, end) = @day([station])
   times = moments.sorted().filter(moment => start <= moment <= end)
@@ -124,12 +169,12 @@ pub fn Stretch.overlap(self, start: Int, end: Int) -> Int {
 
 // Antennas don't change a station's share, so it's that of a lone one.
 pub fn Model.percent(self, station: Str) -> Text {
-  Model { rows: @rows }.antenna_percent(station, 0)
+  Model { rows: @rows, shift: @shift }.antenna_percent(station, 0)
 }
 
 pub fn Model.antenna_percent(self, station: Str, antenna: Size) -> Text {
   tracked = @chains(station)[antenna].filter(link => link.satellite is not none)
-  (start, end) = @day([station])
+  (start, end) = @span([station])
   tenths = tracked.sum(link => link.end - link.start) * 1000 / (end - start)
   "{tenths / 10}.{tenths % 10}%"
 }
@@ -152,7 +197,7 @@ pub fn Model.links_that_track(self, pass: Row) -> List<(Size, Stretch)> {
 pub fn Model.bars(self, station: Str, shown: [Text], width: Int, antenna: Size = 0) -> Text {
   links = @chains(station)[antenna]
   tracked = links.filter(link => link.satellite is not none)
-  (start, end) = @day(shown)
+  (start, end) = @span(shown)
   edges = List.filled_by(width + 1, column => start + (column * (end - start)).ceil_div(width))
   var bars = ""
   for column in 0..width {

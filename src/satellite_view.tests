@@ -2,7 +2,7 @@ import ./helpers {
   Browser, busy_rows, ctrl_n, dimmed, down, early_shift, end, enter, escape, left, plan_of, right,
   shift_rows, tab, two_antennas, up,
 }
-import ./model { Counts, Draws, Model, Row, clock, counted, length }
+import ./model { Counts, Draws, Model, Row, ShiftDraw, clock, counted, length }
 
 test "a satellite's passes are listed by time, with how much of each is tracked" {
   var browser = Browser.new()
@@ -151,7 +151,9 @@ test "a pass that's only tracked after the shift names no antenna, and opens the
 }
 
 fn expected_passes(model: Model, satellite: Str) -> List<Row> {
-  model.rows.filter(row => row.satellite == satellite).sorted_by(row => row.rise)
+  model.rows
+    .filter(row => row.satellite == satellite and model.lists(row))
+    .sorted_by(row => row.rise)
 }
 
 fn expected_line(model: Model, pass: Row) -> Text {
@@ -162,9 +164,9 @@ fn expected_line(model: Model, pass: Row) -> Text {
   "{model.labels(pass.station)[antenna]} {times} {length(tracked)}"
 }
 
-test "every satellite's screen matches the model" (draws: Draws, counts: Counts) {
-  model = Model.new(draws, counts)
-  var browser = Browser.open(plan_of(model.file(), model.list_file()), (80, 30))
+test "every satellite's screen matches the model" (draws: Draws, counts: Counts, shift: ShiftDraw) {
+  model = Model.new(draws, counts, each(none, shift))
+  var browser = Browser.open(plan_of(model.file(), model.list_file(), model.shift_text()), (80, 30))
   _ = browser.press([right])
   listed = model.satellites().map(satellite => {
     "{satellite} {dimmed(counted(expected_passes(model, satellite).size, "pass", "passes"))}"
@@ -183,20 +185,22 @@ test "any pass opens its own station's chain, and the link there opens a pass of
   draws: Draws,
   counts: Counts,
   choice: u8,
+  shift: ShiftDraw,
 ) {
-  model = Model.new(draws, counts)
-  if model.rows.is_empty() { return }
-  satellite = model.rows[choice % model.rows.size].satellite
+  model = Model.new(draws, counts, each(none, shift))
+  listed = model.rows.filter(row => model.lists(row))
+  if listed.is_empty() { return }
+  satellite = listed[choice % listed.size].satellite
   passes = expected_passes(model, satellite)
   row = choice % passes.size
   pass = passes[row]
-  var browser = Browser.open(plan_of(model.file(), model.list_file()))
+  var browser = Browser.open(plan_of(model.file(), model.list_file(), model.shift_text()))
   position = model.satellites().find(satellite) else panic("the model has every satellite")
   _ = browser.press([right, down.repeat(position), tab, down.repeat(row), enter])
 
-  at_rise = model.chain(pass.station).last_where(link => link.start <= pass.rise)
-  (antenna, link) =
-    model.links_that_track(pass).first() else (0, at_rise else panic("the chain covers the day"))
+  first_chain = model.chain(pass.station)
+  at_rise = first_chain.last_where(link => link.start <= pass.rise) else first_chain[0]
+  (antenna, link) = model.links_that_track(pass).first() else (0, at_rise)
   expect browser.panels()[1][0] == pass.station and browser.selection() == link.line()
   if model.listed(pass.station).get(antenna) is some(name) {
     expect browser.panels()[1][4].starts_with("{name} (")

@@ -2,7 +2,7 @@ import ./helpers {
   Browser, busy_rows, ctrl_n, dimmed, down, early_shift, end, enter, escape, file_with_notes, left,
   midnight_rows, plan_of, right, shift_rows, tab, two_antennas, up,
 }
-import ./model { Counts, Draws, Model, Stretch, counted, length }
+import ./model { Counts, Draws, Model, ShiftDraw, Stretch, counted, length }
 import ./pass_file
 
 test "a station's chain shows each link and each gap" {
@@ -362,9 +362,9 @@ fn expected_summary(model: Model, station: Str) -> List<Text> {
   ]
 }
 
-test "every station's screen matches the model" (draws: Draws) {
-  model = Model.new(draws)
-  var browser = Browser.new(model.file(), (80, 22))
+test "every station's screen matches the model" (draws: Draws, shift: ShiftDraw) {
+  model = Model.new(draws, shift: each(none, shift))
+  var browser = Browser.open(plan_of(model.file(), shift: model.shift_text()), (80, 22))
   listed = model.stations().map(station => "{station} {dimmed(model.percent(station))}")
   for station in model.stations() {
     [search, chain] = browser.panels() else panic("there are two panels")
@@ -388,21 +388,24 @@ fn expected_handovers(chains: [List<Stretch>]) -> Text {
   counted(count, "handover", "handovers")
 }
 
-test "every listed antenna's screen matches the model" (draws: Draws, counts: Counts) {
-  model = Model.new(draws, counts)
-  var browser = Browser.open(plan_of(model.file(), model.list_file()))
+test "every listed antenna's screen matches the model" (
+  draws: Draws,
+  counts: Counts,
+  shift: ShiftDraw,
+) {
+  model = Model.new(draws, counts, each(none, shift))
+  var browser = Browser.open(plan_of(model.file(), model.list_file(), model.shift_text()))
   listed = model.stations().map(station => "{station} {dimmed(model.percent(station))}")
   for station in model.stations() {
     chains = model.chains(station)
-    rows = model.rows.filter(row => row.station == station and row.rise < row.set)
-    missed = rows.count(row => model.links_that_track(row).is_empty())
+    missed = model.missed(station)
     for at, name in model.listed(station) {
       [search, chain] = browser.panels() else panic("there are two panels")
       expect search[3..] == listed
       expect chain[..6] == [
         station,
         "{model.percent(station)} tracked, {expected_handovers(chains)}",
-        expected_summary(Model.new(draws), station)[1],
+        expected_summary(Model { ..model, counts: [0; 4] }, station)[1],
         "{counted(missed, "pass", "passes")} missed",
         "{name} ({at + 1} of {chains.size}): {model.antenna_percent(station, at)} tracked, "
           + expected_handovers(chains[at..=at]),
@@ -420,12 +423,13 @@ test "every listed antenna's screen matches the model" (draws: Draws, counts: Co
 test "a station's chain and figures are the same with no other station in the file" (
   draws: Draws,
   counts: Counts,
+  shift: ShiftDraw,
 ) {
-  model = Model.new(draws, counts)
-  var browser = Browser.open(plan_of(model.file(), model.list_file()))
+  model = Model.new(draws, counts, each(none, shift))
+  var browser = Browser.open(plan_of(model.file(), model.list_file(), model.shift_text()))
   for station in model.stations() {
-    own_rows = Model { rows: model.rows.filter(row => row.station == station), counts }
-    var alone = Browser.open(plan_of(own_rows.file(), own_rows.list_file()))
+    own_rows = Model { ..model, rows: model.rows.filter(row => row.station == station) }
+    var alone = Browser.open(plan_of(own_rows.file(), own_rows.list_file(), model.shift_text()))
     for _ in model.labels(station) {
       expect browser.panels()[1] == alone.panels()[1]
       _ = (browser.press([ctrl_n]), alone.press([ctrl_n]))

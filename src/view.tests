@@ -4,6 +4,7 @@ import ./helpers {
   Browser, ctrl_n, delete, down, early_shift, end, enter, escape, left, plan_of, right, shift_rows,
   tab, two_antennas,
 }
+import ./model { Model, ShiftDraw }
 import ./times { Span, earliest_time }
 
 test "typing narrows the stations, and Esc lists them all again" {
@@ -81,13 +82,15 @@ test "no keys, clicks or sizes lose the operator's place" (
   passes: List<(u8, Span)>,
   counts: [u8; 3],
   steps: List<Step>,
+  hours: ShiftDraw,
 ) {
   rows = passes.map(((n, span)) => "Gé{n % 3},S{n % 4},{span.start},{span.end}")
   antennas = Set.of(passes.map(((n, _)) => n % 3))
     .keys()
     .flat_map(n => { List.filled_by(counts[n] % 9, at => "Gé{n},A{at}") })
 
-  var browser = Browser.open(plan_of(rows.join("\n"), antennas.join("\n")))
+  shift = each("", Model.new([], shift: hours).shift_text())
+  var browser = Browser.open(plan_of(rows.join("\n"), antennas.join("\n"), shift))
   _ = browser.render()
   for step in steps.first_items(40) {
     match step {
@@ -100,15 +103,15 @@ test "no keys, clicks or sizes lose the operator's place" (
     }
 
     _ = browser.render()
-    days = browser.plan.catalog.passes.map(pass => browser.plan.day_of(pass.station))
+    spans = browser.plan.catalog.passes.map(pass => browser.plan.span_of(pass.station))
     time = browser.app.time
-    expect time == earliest_time or days.any(day => day.start <= time < day.end)
+    expect time == earliest_time or spans.any(span => span.start <= time < span.end)
     if browser.app.antenna is some(antenna) { expect browser.plan.has(antenna) }
   }
 }
 
 test "every screen can be drawn in a tiny terminal" {
-  plan = plan_of(helpers.sample_rows, each("", two_antennas))
+  plan = plan_of(helpers.sample_rows, each("", two_antennas), each("", "00:10-00:11"))
   var browser = Browser.open(plan, (each(0, 1, 5, 12, 30), each(0, 1, 3, 8)))
   for keys in [enter, tab, ctrl_n, down, enter, enter, left, tab, down, delete] {
     expect browser.press([keys]) succeeds
