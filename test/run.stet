@@ -1,5 +1,5 @@
 // Types into the built program, PROGRAM, on a terminal of its own, with a file of a million passes,
-// and then again with eight antennas at every station.
+// then again with eight antennas at every station, and then with a shift as well.
 import exec
 import io
 import net
@@ -55,6 +55,17 @@ const antenna_steps = [
   ("\x1b[C", "Chains 1–4 of 8"),
 ]
 
+// SAT-351 to SAT-839 have a second in the shift.
+const shift_steps = [
+  ("", "06:00-14:00"),
+  ("site 799", "Stations 1/800"),
+  ("\r\x0e", "A2 (2 of 8)"),
+  ("\t", "SAT-351 06:00:00 06:01:00 1m 00s"),
+  ("\x1b[F", "SAT-831 13:51:00 14:00:00 9m 00s"),
+  ("\r", "Site 799/A2 13:51:00 14:01:00 9m 00s"),
+  ("sat-840", "SAT-840 0 passes"),
+]
+
 fn main() {
   io.save("passes.csv", large_file(), durable: false)
   io.save("antennas.csv", large_list(), durable: false)
@@ -62,8 +73,9 @@ fn main() {
   browse("{program} passes.csv", steps)
 
   // An option can't follow an interpolated command, so this one is written out for the shell.
-  io.save("with_list.sh", `exec "$PROGRAM" --antennas antennas.csv passes.csv`, durable: false)
+  io.save("with_list.sh", `exec "$PROGRAM" --antennas antennas.csv passes.csv "$@"`, durable: false)
   browse("sh with_list.sh", antenna_steps)
+  browse("sh with_list.sh --shift 06:00-14:00", shift_steps)
 }
 
 fn browse(command: exec.Command, script: [(Str, Str)]) {
