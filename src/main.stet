@@ -80,6 +80,11 @@ fn main() -> u8 {
       and identical(shown.list, listed)
   }
 
+  // They have the shift that was asked for, and none if none was.
+  claim before browse(shown) {
+    last cli.read<Options> returned asked and shown.shift == asked.shift
+  }
+
   options = cli.read<Options>("handover") catch e { return cli.report(blame_shift(e)) }
   bytes = io.read(options.file.path()) catch e { return io.report(1, "handover: {e}") }
   catalog = pass_file.parse(bytes) catch e { return io.report(1, "handover: {e}") }

@@ -42,6 +42,8 @@ pub type Plan {
       and are_within(windows_at(@catalog, station), day)
       and whole == chain.build(windows_at(@catalog, station), day, whole.size)
       and are_cuts_of(chains, whole, shown_span(day, @shift))
+      and chains == cutting.cut_all(whole, shown_span(day, @shift))
+      and (@shift is not none or chains == whole)
   }
   claim every station, chains in @chains {
     @summaries.get(station) is some(summaries) and are_summaries_of(summaries, chains)
@@ -158,6 +160,8 @@ pub fn Plan.new(
         and are_within(windows_at(catalog, done), day)
         and whole == chain.build(windows_at(catalog, done), day, whole.size)
         and are_cuts_of(shown, whole, shown_span(day, shift))
+        and shown == cutting.cut_all(whole, shown_span(day, shift))
+        and (shift is not none or shown == whole)
     }
 
     windows = passes.map(pass => {
@@ -251,6 +255,13 @@ pub fn Plan.chain_of(self, antenna: Antenna) -> [Link] {
   spec station = antenna.station
   claim result == @chains_at(station)[antenna.position] and coverage.is_ordered(result)
 
+  // The harm: a chain has no second outside the shift for a share or a gap to count.
+  claim if @shift is some(shift) {
+    every link in result {
+      shift.span.start <= link.span.start and link.span.end <= shift.span.end
+    }
+  }
+
   // A lone antenna follows the rules for one, whether or not it's listed.
   spec whole = @whole_chains_at(station)
   claim if @list.count_at(station) == 1 {
@@ -300,7 +311,35 @@ pub fn Plan.link_at(self, antenna: Antenna, time: Second) -> read Link? {
   span = @span_of(antenna.station)
   if time < span.start or time >= span.end { return none }
   links = @chain_of(antenna)
-  links[coverage.link_at(links, time)]
+  link = links[coverage.link_at(links, time)]
+  spec whole = @whole_chains_at(station)
+  proof part_is_true(
+    link,
+    whole,
+    antenna.position,
+    windows_at(@catalog, station),
+    @day_of(station),
+    span,
+    time,
+  )
+  link
+}
+
+// What's left of a link says the truth about each of its seconds.
+proof fn part_is_true(
+  part: Link,
+  chains: [List<Link>],
+  position: Int,
+  windows: [Window],
+  day: Span,
+  span: Span,
+  time: Int,
+) {
+  require chain.are_chains_for(chains, windows, day) and 0 <= position < chains.size
+  require any link in chains[position] { cutting.is_part_of(part, link, span) }
+  require part.span.start <= time < part.span.end
+  claim if part.activity is :tracking(name) { is_visible(windows, name, time) }
+  claim (part.activity is not :gap) == any name: Text { is_visible(windows, name, time) }
 }
 
 pub fn Plan.antenna_summary(self, antenna: Antenna) -> Summary {
@@ -403,6 +442,25 @@ pub fn Plan.tracker_of(self, pass: Pass) -> Antenna? {
 
   span = try pass.span.overlap(@span_of(pass.station))
   window = Window { satellite: @catalog.satellites.at(pass.satellite).name, span }
+  prove if @catalog.passes.has(pass) {
+    tracking.goes_by_last_second(window, @chains_at(pass.station))
+  } by {
+    prove every second in span.start..span.end {
+      is_visible(windows_at(@catalog, pass.station), window.satellite, second)
+    } by {
+      windows_are_passes(@catalog, pass.station, second)
+    }
+
+    tracking.last_second_tells_when_cut(
+      window,
+      @chains_at(pass.station),
+      @span_of(pass.station),
+      @whole_chains_at(pass.station),
+      windows_at(@catalog, pass.station),
+      @day_of(pass.station),
+    )
+  }
+
   position = try tracking.tracker_of(window, @chains_at(pass.station))
   Antenna { station: pass.station, position }
 }
@@ -418,6 +476,13 @@ pub fn Plan.tracked_parts(self, pass: Pass, antenna: Antenna) -> List<Span> {
       == (pass.span.start <= second < pass.span.end and any link in @chain_of(antenna) {
         link.span.start <= second < link.span.end and link.tracks(name_of(@catalog, pass))
       })
+  }
+
+  // The harm: no second outside the shift counts as tracked.
+  claim if @shift is some(shift) {
+    every second: Int {
+      if is_in_any(result, second) { shift.span.start <= second < shift.span.end }
+    }
   }
 
   name = @catalog.satellites.at(pass.satellite).name

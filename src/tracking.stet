@@ -1,6 +1,7 @@
 // Which of a station's antennas tracks a pass, if any does.
 import ./chain { Link, are_chains_for, tracks_at }
 import ./coverage
+import ./cutting { are_cuts_of }
 import ./times { Second, Span }
 import ./visibility { Window, covers }
 
@@ -21,11 +22,25 @@ pub spec fn missed_in(passes: [Window], chains: [List<Link>], span: Span) -> Int
   passes.count(pass => is_missed(pass, chains) and span.start <= pass.span.end - 1 < span.end)
 }
 
+// The pass may be a part of one of the passes.
 spec fn is_planned(pass: Window, chains: [List<Link>], passes: [Window], day: Span) -> Bool {
   are_chains_for(chains, passes, day)
-    and passes.has(pass)
+    and visibility.stays_visible(passes, pass.satellite, pass.span.start, pass.span.end)
     and day.start <= pass.span.start
     and pass.span.end <= day.end
+}
+
+// An antenna tracks some of the pass just if it has the last second, which at most one does.
+pub spec fn goes_by_last_second(pass: Window, chains: [List<Link>]) -> Bool {
+  last = pass.span.end - 1
+  every links in chains {
+    tracks_some_of(links, pass)
+      == (pass.span.start <= last and tracks_at(links, pass.satellite, last))
+  }
+    and every a in 0..chains.size, b in a + 1..chains.size {
+      not (tracks_at(chains[a], pass.satellite, last)
+        and tracks_at(chains[b], pass.satellite, last))
+    }
 }
 
 // Returns the position of the only antenna that tracks any of the pass.
@@ -37,6 +52,16 @@ pub fn tracker_of(pass: Window, chains: [List<Link>]) -> Size? {
     }
   } by {
     last_second_tells(pass, chains, passes, day)
+  }
+
+  // It's also right for chains that have been cut, if the pass has been cut with them.
+  claim every span: Span {
+    if goes_by_last_second(pass, chains)
+        and span.start <= pass.span.start
+        and pass.span.end <= span.end
+        and every links in chains { chain.fills(links, span.start, span.end) } {
+      every antenna, links in chains { (result == antenna) == tracks_some_of(links, pass) }
+    }
   }
 
   if pass.span.length() == 0 { return none }
@@ -59,16 +84,7 @@ fn is_tracking(links: [Link], satellite: Text, second: Second) -> Bool {
 // second, which no other antenna does.
 proof fn last_second_tells(pass: Window, chains: [List<Link>], passes: [Window], day: Span) {
   require is_planned(pass, chains, passes, day)
-
-  spec last = pass.span.end - 1
-  claim every links in chains {
-    tracks_some_of(links, pass)
-      == (pass.span.start <= last and tracks_at(links, pass.satellite, last))
-  }
-
-  claim every a in 0..chains.size, b in a + 1..chains.size {
-    not (tracks_at(chains[a], pass.satellite, last) and tracks_at(chains[b], pass.satellite, last))
-  }
+  claim goes_by_last_second(pass, chains)
 
   prove every antenna, links in chains {
     every link in links {
@@ -77,6 +93,31 @@ proof fn last_second_tells(pass: Window, chains: [List<Link>], passes: [Window],
   } by {
     prove chain.follows_rules(link, chains, antenna, passes)
     prove not visibility.is_visible(passes, pass.satellite, link.span.end)
+  }
+}
+
+pub proof fn last_second_tells_when_cut(
+  pass: Window,
+  cuts: [List<Link>],
+  span: Span,
+  chains: [List<Link>],
+  passes: [Window],
+  day: Span,
+) {
+  require is_planned(pass, chains, passes, day) and are_cuts_of(cuts, chains, span)
+  require day.start <= span.start <= pass.span.start < pass.span.end <= span.end <= day.end
+  claim goes_by_last_second(pass, cuts)
+
+  last = pass.span.end - 1
+  last_second_tells(pass, chains, passes, day)
+  prove every at, parts in cuts {
+    tracks_at(parts, pass.satellite, last) == tracks_at(chains[at], pass.satellite, last)
+  } by {
+    cutting.cut_keeps_tracking(parts, chains[at], day, span, last)
+  }
+
+  prove every at, parts in cuts {
+    if tracks_some_of(parts, pass) { tracks_some_of(chains[at], pass) }
   }
 }
 
