@@ -49,10 +49,6 @@ fn cut(edit links: List<Link>, span: Span) {
     coverage.filled_is_ordered(old links, day)
     prove links.size == to + 1 - from
     prove every at, part in links { is_part_of(part, (old links)[from + at], span) }
-    prove if span == day { from == 0 and to == (old links).size - 1 }
-    prove if span == day {
-      every at, part in links { part == (old links)[at] }
-    }
   }
 
   (first, last) = (coverage.link_at(links, span.start), coverage.link_at(links, span.end - 1))

@@ -447,8 +447,6 @@ pub fn Plan.tracker_of(self, pass: Pass) -> Antenna? {
   } by {
     prove every second in span.start..span.end {
       is_visible(windows_at(@catalog, pass.station), window.satellite, second)
-    } by {
-      windows_are_passes(@catalog, pass.station, second)
     }
 
     tracking.last_second_tells_when_cut(

@@ -92,7 +92,6 @@ proof fn last_second_tells(pass: Window, chains: [List<Link>], passes: [Window],
     }
   } by {
     prove chain.follows_rules(link, chains, antenna, passes)
-    prove not visibility.is_visible(passes, pass.satellite, link.span.end)
   }
 }
 
