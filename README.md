@@ -3,11 +3,13 @@
 Type part of a ground station's name to see its handover chain: which satellite its antenna tracks
 through the day, and the gaps when none is visible. Each switch goes to the satellite that stays
 visible longest, and a tie to the name that sorts first. You can also compare stations side by side,
-and look up a satellite's passes. With a list of antennas, each gets a chain of its own.
+and look up a satellite's passes. With a list of antennas, each gets a chain of its own. With a
+shift, you see just those hours.
 
     stet build
     tmp/main examples/passes.csv
     tmp/main examples/passes.csv --antennas examples/antennas.csv
+    tmp/main examples/passes.csv --shift 06:00-14:00
 
 The examples' passes and antennas are made up.
 
@@ -61,6 +63,22 @@ figures, timeline and chain. Choosing a station shows its first, and Ctrl-N goes
 **Compare.** Adding a station adds all its antennas, each with its own timeline, share and column.
 Pages follow the selected antenna, and the tab counts stations.
 
+## One shift
+`--shift FROM-TO` shows only those hours, as in `--shift 06:00-14:00`, and names them on the top line
+of every screen. Each time is `HH:MM`, from `00:00` to `24:00`. FROM has to be before TO, so a shift
+can't cross midnight, and anything else exits with 2. The shift takes in the second FROM, but not TO.
+It works with `--antennas` too. The whole day is still planned, so a shift never changes what an
+antenna tracks.
+
+**Stations and Compare.** Every station is listed, with its chains from FROM to TO. A link that
+crosses either is cut there, and its length is what's left. Timelines spread the shift over their
+whole width. Shares, gaps and the longest gap are for the shift, and handovers are those between the
+links that are shown. A missed pass counts only in the shift that has its last second.
+
+**Satellites.** Only passes that have a second in the shift are listed and counted, each with its own
+rise and set. Its tracked time counts only the shift's seconds, and if there are none it's shown as
+not tracked. A satellite with no such pass is still listed, with `0 passes`.
+
 ## Keys
 | Where | Key | What it does |
 |-|-|-|
@@ -99,8 +117,8 @@ line gives, and which line is named as bad, are only tested.
 **A station's day** is midnight to midnight, stretched just far enough to take in its own passes,
 and no others.
 
-**An antenna's chain.** For any passes, in any order, the chain that a screen gets for an antenna is
-right for all of its station's passes, and uses no others:
+**An antenna's chain.** For any passes, in any order, the chain that's planned for an antenna is right
+for all of its station's passes, and uses no others. With no shift, it's the one that a screen gets.
 - Each link's satellite is visible from the switch to the end of the link, and sets then.
 - Two antennas at one station never track the same satellite at once.
 - No satellite that's visible and free at the switch stays visible longer, and of those that stay as
@@ -112,30 +130,39 @@ right for all of its station's passes, and uses no others:
 - The links cover the station's day in order, with no hole or overlap.
 - The link that's looked up for a time is the one under way. Any satellite that it names has a pass
   over that station at that second, and it's a gap just if no satellite has. There's no link just
-  when the time is outside the station's day, and then there's no such pass either.
+  when the time is outside the shift or, if there's none, outside the station's day, where there's no
+  such pass either.
 - A station with one antenna, listed or not, is never idle. Its chain is the only one that follows
   SPEC.md's rules, as it was before there were lists.
 
-**An antenna's figures** are those of its own chain: the handovers and the share that's tracked. The
-share is rounded down, and is 100% just when there's no gap or idle time.
+**A shift.** The screens open with the shift that was read from the command line, or with none if
+there was none. The chain that a screen gets covers the shift's seconds once and in order, and no
+others, and each of its links is all that's in the shift of a planned link. No share, gap or tracked
+part of a pass has a second outside the shift. Reading `FROM-TO` as those seconds, and which texts are
+refused, are only tested.
+
+**An antenna's figures** are those of its own chain, cut to any shift: the handovers and the share
+that's tracked. The share is rounded down, and is 100% just when there's no gap or idle time.
 
 **A station's figures.** Its gaps and longest gap are those of its first antenna's chain, and its
-share is the rest of the day. That's rounded down, and is 100% just when there's no gap. That these
-come out the same for any number of antennas is only tested. Its handovers are the sum of its
-antennas'. Its missed passes are just those with a length, and no second that any of them tracks. A
-station with the same passes, in the same order, and as many antennas in two plans has the same
-chains and figures in both, whatever other stations they have.
+share is the rest of the day or the shift. That's rounded down, and is 100% just when there's no gap.
+That these come out the same for any number of antennas is only tested. Its handovers are the sum of
+its antennas'. Its missed passes are just those with a length, no second that any of them tracks all
+day, and their last second in the shift, if there is one. A station with the same passes, in the same
+order, as many antennas and the same shift in two plans has the same chains and figures in both,
+whatever other stations they have.
 
 **A satellite's list** has each of its passes once, in the order in which they rise, and no others.
-The antenna that's found for a pass tracks some of it, and no other tracks any. If none is found,
-none tracks any. The parts that count as tracked are just the seconds in which that antenna's chain
-has the satellite. Adding up those parts is only tested.
+With a shift, it has just those with a second in it, and only the shift's seconds count in what
+follows. The antenna that's found for a pass tracks some of it, and no other tracks any. If none is
+found, none tracks any. The parts that count as tracked are just the seconds in which that antenna's
+chain has the satellite. Adding up those parts is only tested.
 
 **Compare** has no station twice, and adding or removing one leaves the others there. After either,
 it has all their antennas and no others, and its rows are just the times at which a link of one of
 those starts, once each and in order. The row that's looked up for a time is the last at or before
-it. The span of its timelines takes in each of its stations' days. That each antenna is shown once,
-and in order, is only tested.
+it. The span of its timelines is the shift, or else takes in each of its stations' days. That each
+antenna is shown once, and in order, is only tested.
 
 ## What's only tested
 The proofs end at the values that the screens ask for. These are only tested:
@@ -143,11 +170,13 @@ The proofs end at the values that the screens ask for. These are only tested:
   the answer. That includes the way that times and shares are written, the timelines, the dimming and
   Compare's pages. All three screens are compared with a model that shares no code with them
   (src/model.tests), on generated files with up to four stations, four satellites and three antennas
-  at a station.
+  at a station, each with and without a shift.
+- The shift on the top line, and the times that are marked under a timeline.
 - Which link or row is selected for a time that's outside a chain.
 - How a long name is cut, and which of its letters are marked.
 - The search, the keys and the moves between screens.
-- Starting and stopping, and a file of a million passes, with and without a list (test/run.stet).
+- Starting and stopping, and a file of a million passes, with and without a list and a shift
+  (test/run.stet).
 
 Most of the proofs are about calls that return, so they don't rule out a crash. It's checked at run
 time that a screen asks about a station, antenna or satellite that exists. Given that, looking up a
@@ -159,6 +188,7 @@ Overflow and indexes are checked at run time wherever the compiler can't rule ou
 |-|-|
 | csv_file, pass_file, catalog, times | Reading the file into stations, satellites and passes |
 | antenna_list | Reading the list of each station's antennas |
+| shift, cutting | Reading a shift, and cutting a chain down to it |
 | visibility, chain | The handover rules |
 | chain_steps, lone_antenna | Their proof, and what they come to with one antenna |
 | plan, coverage, tracking | Every antenna's chain, its measurements, and which passes it tracks |
