@@ -102,23 +102,23 @@ A name that doesn't fit loses its middle, as in `Goldston… DSS-14`. So names t
 middle can still look alike.
 
 ## What's proved
-**The passes.** The screens only open once the CSV reader has been given each line of the file in
-turn, and has found each that isn't empty to be a whole row. There are as many passes as there are
-such lines after the header. A pass keeps the names and times that it was added with, whatever is
-added later, and no two stations or satellites have the same name. Turning a row's cells into those
-names and times is only tested, and that includes composing the names. So are which rows are bad,
-and the line that's named. A file that's been cut short can still be good CSV, and then opens with
-passes missing (see NOTES.md).
+**The passes.** The screens only open if every line of the file that isn't empty has been read as a
+whole row of CSV, and there's one pass for each such line after the header. A pass keeps the names
+and times that it was given, and no two stations or satellites have the same name.
 
-**The list of antennas,** if it opens, has as many antennas as it has lines after the header that
-aren't empty. No station has more than eight, or two with the same name. Which station and name a
-line gives, and which line is named as bad, are only tested.
+**The list of antennas,** if it opens, has one antenna for each line after the header that isn't
+empty. No station has more than eight, or two with the same name. That a station is then planned
+with as many antennas as it has in the list is only tested.
+
+For both files, it's only tested that a row gives the right names and times, that accents are
+composed, which rows are bad, and which line a message names. A file that's been cut short can still
+be good CSV, and then opens with rows missing (see NOTES.md).
 
 **A station's day** is midnight to midnight, stretched just far enough to take in its own passes,
 and no others.
 
-**An antenna's chain.** For any passes, in any order, the chain that's planned for an antenna is right
-for all of its station's passes, and uses no others. With no shift, it's the one that a screen gets.
+**An antenna's chain** is planned from all of its station's passes, in whatever order they come, and
+from no others. With no shift, a screen gets the whole of it.
 - Each link's satellite is visible from the switch to the end of the link, and sets then.
 - Two antennas at one station never track the same satellite at once.
 - No satellite that's visible and free at the switch stays visible longer, and of those that stay as
@@ -128,41 +128,39 @@ for all of its station's passes, and uses no others. With no shift, it's the one
   untracked.
 - It has a gap just when nothing is visible. An unbroken gap, or idle stretch, is one link.
 - The links cover the station's day in order, with no hole or overlap.
-- The link that's looked up for a time is the one under way. Any satellite that it names has a pass
-  over that station at that second, and it's a gap just if no satellite has. There's no link just
-  when the time is outside the shift or, if there's none, outside the station's day, where there's no
-  such pass either.
-- A station with one antenna, listed or not, is never idle. Its chain is the only one that follows
-  SPEC.md's rules, as it was before there were lists.
+- The link that's looked up for a time is the one under way, and there is one for every second of
+  the shift, or of the station's day if there's no shift.
+- A station with one antenna, listed or not, is never idle, and just one chain fits these rules.
 
-**A shift.** The screens open with the shift that was read from the command line, or with none if
-there was none. The chain that a screen gets covers the shift's seconds once and in order, and no
-others, and each of its links is all that's in the shift of a planned link. No share, gap or tracked
-part of a pass has a second outside the shift. Reading `FROM-TO` as those seconds, and which texts are
-refused, are only tested.
+**A shift.** The screens open with the shift that was read from the command line, if any. A screen
+gets the planned chain, cut at FROM and TO, so it has each of the shift's seconds once and in order.
+No share, gap or tracked part of a pass has a second outside the shift. Reading `FROM-TO` as those
+seconds, and which texts are refused, are only tested.
 
 **An antenna's figures** are those of its own chain, cut to any shift: the handovers and the share
 that's tracked. The share is rounded down, and is 100% just when there's no gap or idle time.
 
-**A station's figures.** Its gaps and longest gap are those of its first antenna's chain, and its
-share is the rest of the day or the shift. That's rounded down, and is 100% just when there's no gap.
-That these come out the same for any number of antennas is only tested. Its handovers are the sum of
-its antennas'. Its missed passes are just those with a length, no second that any of them tracks all
-day, and their last second in the shift, if there is one. A station with the same passes, in the same
-order, as many antennas and the same shift in two plans has the same chains and figures in both,
-whatever other stations they have.
+**A station's figures.**
+- Its gaps and longest gap are those of its first antenna's chain, and its share is the rest of the
+  day or the shift. That these are the same for any number of antennas is only tested.
+- Its share is rounded down, and is 100% just when there's no gap.
+- Its handovers are the sum of its antennas'.
+- A pass counts as missed just if it has a length, and none of the station's antennas tracks any of
+  it. With a shift, it counts only if its last second is in the shift.
+- Other stations never change its chains or its figures, as long as its own rows keep their order.
 
 **A satellite's list** has each of its passes once, in the order in which they rise, and no others.
-With a shift, it has just those with a second in it, and only the shift's seconds count in what
-follows. The antenna that's found for a pass tracks some of it, and no other tracks any. If none is
-found, none tracks any. The parts that count as tracked are just the seconds in which that antenna's
-chain has the satellite. Adding up those parts is only tested.
+The antenna that's found for a pass is the only one that tracks any of it, and if none is found, none
+does. The pass counts as tracked in just the seconds in which that antenna has the satellite. Adding
+those up is only tested. With a shift, the list has just the passes with a second in it, and only
+the shift's seconds count.
 
-**Compare** has no station twice, and adding or removing one leaves the others there. After either,
-it has all their antennas and no others, and its rows are just the times at which a link of one of
-those starts, once each and in order. The row that's looked up for a time is the last at or before
-it. The span of its timelines is the shift, or else takes in each of its stations' days. That each
-antenna is shown once, and in order, is only tested.
+**Compare** has no station twice, and adding or removing one leaves the others there.
+- It has all its stations' antennas, and no others. That each is shown once, and in order, is only
+  tested.
+- It has one row for each time at which a link of those antennas starts, in order, and no others. The
+  row that's looked up for a time is the last at or before it.
+- Its timelines span the shift, or else take in each of its stations' days.
 
 ## What's only tested
 The proofs end at the values that the screens ask for. These are only tested:
