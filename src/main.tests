@@ -167,6 +167,45 @@ test "a good shift isn't blamed for another mistake" {
   expect main() == 2 and Log.lines[0].contains("too many arguments")
 }
 
+// The file of passes, a list that gives Kiruna two antennas, and another that gives Troll one.
+fn use_two_lists() {
+  passes = "station,satellite,rise,set\nKiruna,TERRA,0,1200\nKiruna,AQUA,0,600\nTroll,TERRA,0,600\n"
+  Fs.files["passes.csv"] = copy passes.bytes
+  Fs.files["K"] = copy "station,antenna\nKiruna,KI-1\nKiruna,KI-2\n".bytes
+  Fs.files["T"] = copy "station,antenna\nTroll,TR-1\n".bytes
+}
+
+fn set_arguments(line: Str) { Env.arguments = line.words().map(word => "{word}") }
+
+test "an option that's given twice is refused, before any file is read" {
+  (first, second, option) = each(
+    ("--antennas K", "--antennas T", "--antennas"),
+    ("--antennas=K", "--antennas K", "--antennas"),
+    ("--shift 22:00-24:00", "--shift 00:00-06:00", "--shift"),
+    ("--shift=06:00-14:00", "--shift 06:00-14:00", "--shift"),
+  )
+  use_two_lists()
+  file = each("passes.csv", "missing.csv")
+  set_arguments(each("{file} {first} {second}", "{first} {file} {second}"))
+  Terminal.attached = false
+  expect main() == 2 and Stdout.out.is_empty()
+  expect Log.lines[0] == "handover: {option} can be given only once (see --help)"
+}
+
+test "a good shift doesn't hide a bad one before it" {
+  set_arguments("passes.csv --shift 6-14 --shift 06:00-14:00")
+  Terminal.attached = false
+  expect main() == 2 and Log.lines[0].starts_with("handover: --shift ")
+}
+
+test "each option may be given once, with a space or = before its value" {
+  run_as_written()
+  use_two_lists()
+  set_arguments("passes.csv --antennas{each(" ", "=")}K --shift{each(" ", "=")}00:00-06:00")
+  Stdin.after(1s, ctrl_q)
+  expect main() == 0 and Stdout.out.contains("KI-1 (1 of 2)") and Stdout.out.contains("00:00-06:00")
+}
+
 test "a wrong command line has its own exit code" {
   Env.arguments = each([], ["passes.csv", "more.csv"], ["passes.csv", "--antennas"])
   expect main() == 2 and Stdout.out.is_empty()
