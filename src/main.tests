@@ -206,6 +206,43 @@ test "each option may be given once, with a space or = before its value" {
   expect main() == 0 and Stdout.out.contains("KI-1 (1 of 2)") and Stdout.out.contains("00:00-06:00")
 }
 
+type Argument = file | antennas(is_kirunas: Bool) | shift(is_early: Bool)
+
+// Each has whether its value is joined to it by =.
+type Arguments = List<(Argument, Bool)> where it.size <= 4
+
+// Returns how it's typed, and something that the first screen only shows if it's used.
+fn text_and_sign(argument: Argument) -> (Str, Str) {
+  match argument {
+    :file => ("passes.csv", "TERRA")
+    :antennas(true) => ("--antennas K", "KI-1")
+    :antennas(false) => ("--antennas O", "OTHER-1")
+    :shift(true) => ("--shift 00:00-06:00", "00:00-06:00")
+    :shift(false) => ("--shift 00:05-24:00", "00:05-24:00")
+  }
+}
+
+test "the screens open with every argument in use, or not at all" (arguments: Arguments) {
+  run_as_written()
+  use_two_lists()
+  Fs.files["O"] = copy "station,antenna\nKiruna,OTHER-1\n".bytes
+  texts = arguments.map(((argument, is_joined)) => {
+    text_and_sign(argument).0.replace(" ", if is_joined { "=" } else { " " })
+  })
+
+  set_arguments(texts.join(" "))
+  Stdin.after(1s, ctrl_q)
+  code = main()
+  if code == 0 {
+    expect arguments.all(((argument, _)) => Stdout.out.contains(text_and_sign(argument).1))
+  }
+
+  is_right = arguments.count(((argument, _)) => argument is :file) == 1
+    and arguments.count(((argument, _)) => argument is :antennas(_)) <= 1
+    and arguments.count(((argument, _)) => argument is :shift(_)) <= 1
+  expect code == if is_right { 0 } else { 2 }
+}
+
 test "a wrong command line has its own exit code" {
   Env.arguments = each([], ["passes.csv", "more.csv"], ["passes.csv", "--antennas"])
   expect main() == 2 and Stdout.out.is_empty()
