@@ -22,6 +22,7 @@ None.
 10. A station with one antenna has the same chain whether or not it's listed, and is never idle.
 11. No share, gap or tracked time counts a second outside my shift.
 12. Without `--shift`, I'm shown each station's whole day, and every pass.
+13. The screens never open with an option that I gave left unused.
 
 ## Other rules
 - There's a switch only when the tracked satellite sets, or a gap or an idle stretch ends. The

@@ -13,6 +13,9 @@ shift, you see just those hours.
 
 The examples' passes and antennas are made up.
 
+`--antennas` and `--shift` can each be given only once. A repeat exits with 2 before any file is
+read, even if it has the same value.
+
 ## The file of passes
 It's CSV in UTF-8, with these four columns, in any order. Other columns are ignored.
 
@@ -173,6 +176,7 @@ The proofs end at the values that the screens ask for. These are only tested:
 - Which link or row is selected for a time that's outside a chain.
 - How a long name is cut, and which of its letters are marked.
 - The search, the keys and the moves between screens.
+- That an option that's given twice is refused, and what's said about a wrong command line.
 - Starting and stopping, and a file of a million passes, with and without a list and a shift
   (test/run.stet).
 

@@ -57,9 +57,17 @@ fn read_antennas(file: cli.File?, catalog: Catalog) -> AntennaList {
   antenna_list.parse(io.read(path), catalog)
 }
 
+// Returns what to tell the operator about a wrong command line.
+fn explain(error: cli.Error) -> cli.Error {
+  match error.reason {
+    :repeated => cli.invalid("handover", "{error.name} can be given only once")
+    :too_few | :too_many => blame_shift(error)
+    else => error
+  }
+}
+
 // With `--shift 06:00 14:00`, it's the count of files that's found to be wrong first.
 fn blame_shift(error: cli.Error) -> cli.Error {
-  if error.reason is not (:too_few | :too_many) { return error }
   arguments = Env.args()
   for at in 1..arguments.size {
     if arguments[at - 1] == "--shift" and Shift.read(arguments[at]) is none {
@@ -85,7 +93,10 @@ fn main() -> u8 {
     last cli.read<Options> returned asked and shown.shift == asked.shift
   }
 
-  options = cli.read<Options>("handover") catch e { return cli.report(blame_shift(e)) }
+  options = cli.read<Options>("handover", reject_repeats: true) catch e {
+    return cli.report(explain(e))
+  }
+
   bytes = io.read(options.file.path()) catch e { return io.report(1, "handover: {e}") }
   catalog = pass_file.parse(bytes) catch e { return io.report(1, "handover: {e}") }
   list = read_antennas(options.antennas, catalog) catch e {
