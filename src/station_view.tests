@@ -327,6 +327,40 @@ test "a missed pass counts only in the shift that has its last second" {
   expect browser.panels()[1][3] == missed
 }
 
+test "a pass that's missed across 24:00 counts in a shift that ends then" {
+  rows = "Kiruna,TERRA,85800,87000\nKiruna,AQUA,86100,86700\nKiruna,SMOS,86400,86900"
+  (shift, missed) = each(
+    ("", "2 passes missed"),
+    ("00:00-24:00", "1 pass missed"),
+    ("16:00-24:00", "1 pass missed"),
+    ("23:58-24:00", "1 pass missed"),
+    ("16:00-23:58", "0 passes missed"),
+  )
+  var browser = Browser.open(plan_of(rows, "Kiruna,KI-1", shift))
+  expect browser.panels()[1][3] == missed
+}
+
+test "no shift counts a pass that sets by 00:00, or one that's only tracked after 24:00" {
+  rows = """
+    Kiruna,TERRA,-600,600
+    Kiruna,AQUA,-300,0
+    Kiruna,SMOS,-300,300
+    Kiruna,AURA,85800,86700
+    Kiruna,SUOMI,86100,87300
+    """
+  (shift, missed) = each(
+    ("", "2 passes missed"),
+    ("00:00-08:00", "1 pass missed"),
+    ("16:00-24:00", "0 passes missed"),
+  )
+  var browser = Browser.open(plan_of(rows, "Kiruna,KI-1", shift))
+  expect browser.panels()[1][3] == missed
+  if shift == "16:00-24:00" {
+    _ = browser.press([right, "suomi", tab])
+    expect browser.selection() == "Kiruna 23:55:00 24:15:00 no"
+  }
+}
+
 test "the next shift starts with the rest of the link that's under way" {
   var browser = Browser.open(plan_of(shift_rows, "Kiruna,KI-1", "14:00-22:00"))
   expect browser.panels()[1][1..4]
