@@ -56,12 +56,18 @@ pub fn Model.lists(self, pass: Row) -> Bool {
   [start, pass.rise].any(second => start <= second < end and pass.rise <= second < pass.set)
 }
 
+// Returns whether the shift, if there is one, has the last of the pass's seconds before 24:00.
+fn Model.has_last_second(self, pass: Row) -> Bool {
+  (start, end) = @shift else return true
+  [pass.set - 1, 86_399].filter(second => pass.rise <= second < pass.set).min() is some(last)
+    and start <= last < end
+}
+
 pub fn Model.missed(self, station: Str) -> Int {
-  (start, end) = @span([station])
   @rows.count(row => {
     row.station == station
       and row.rise < row.set
-      and start <= row.set - 1 < end
+      and @has_last_second(row)
       and Model { ..self, shift: none }.links_that_track(row).is_empty()
   })
 }

@@ -9,7 +9,7 @@ import ./cutting { are_cuts_of }
 import ./lone_antenna
 import ./shift { Shift }
 import ./times { Second, Span, are_in_order, is_in_any, whole_day }
-import ./tracking { missed_in, tracks_some_of }
+import ./tracking { is_missed, missed_in, tracks_some_of }
 import ./visibility { Window, are_within, is_visible }
 
 // One of a station's antennas, by its position in the list. A station that isn't listed has one.
@@ -400,9 +400,37 @@ pub fn Plan.missed_at(self, station: Id<Station>) -> Size {
   require @catalog.stations.has(station) and @list.has(station)
   claim result
     == missed_in(windows_at(@catalog, station), @whole_chains_at(station), @span_of(station))
+
+  // The harm: a missed pass that has a second in 00:00-24:00 isn't left out of that shift's count.
+  // So by `shifts_add_up`, it's in just one count however those hours are divided.
+  claim if @shift?.span == whole_day {
+    result == windows_at(@catalog, station).count(pass => {
+      is_missed(pass, @whole_chains_at(station)) and pass.span.start < 86_400 and pass.span.end > 0
+    })
+  }
+
   claim never panics
 
   @missed.get(station) else panic("every listed station has a count")
+}
+
+// The harm: nothing is lost or counted twice when a shift is divided in two, or so in any number.
+pub proof fn shifts_add_up(both: Plan, early: Plan, late: Plan, station: Id<Station>) {
+  require both.catalog.stations.has(station)
+  require identical(early.catalog, both.catalog) and identical(early.list, both.list)
+  require identical(late.catalog, both.catalog) and identical(late.list, both.list)
+  require both.shift is not none and early.shift is not none and late.shift is not none
+  require early.hours().start == both.hours().start and late.hours().end == both.hours().end
+  require early.hours().end == late.hours().start
+  claim if both.list.has(station) {
+    early.missed_at(station) + late.missed_at(station) == both.missed_at(station)
+  }
+
+  prove early.day_of(station) == both.day_of(station)
+  prove late.day_of(station) == both.day_of(station)
+  spec whole = both.whole_chains_at(station)
+  prove early.whole_chains_at(station) == whole and late.whole_chains_at(station) == whole
+  tracking.missed_add_up(windows_at(both.catalog, station), whole, early.hours(), late.hours())
 }
 
 // The harm: whatever other stations' passes and antennas two plans have, a station that sees the

@@ -13,13 +13,19 @@ pub spec fn tracks_some_of(links: [Link], pass: Window) -> Bool {
   }
 }
 
-spec fn is_missed(pass: Window, chains: [List<Link>]) -> Bool {
+pub spec fn is_missed(pass: Window, chains: [List<Link>]) -> Bool {
   pass.span.start < pass.span.end and every links in chains { not tracks_some_of(links, pass) }
 }
 
 // A missed pass only counts in a span that has its last second.
 pub spec fn missed_in(passes: [Window], chains: [List<Link>], span: Span) -> Int {
   passes.count(pass => is_missed(pass, chains) and span.start <= pass.span.end - 1 < span.end)
+}
+
+pub proof fn missed_add_up(passes: [Window], chains: [List<Link>], early: Span, late: Span) {
+  require early.end == late.start
+  claim missed_in(passes, chains, early) + missed_in(passes, chains, late)
+    == missed_in(passes, chains, early.stretched_to(late))
 }
 
 // The pass may be a part of one of the passes.
