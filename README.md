@@ -76,7 +76,11 @@ antenna tracks.
 **Stations and Compare.** Every station is listed, with its chains from FROM to TO. A link that
 crosses either is cut there, and its length is what's left. Timelines spread the shift over their
 whole width. Shares, gaps and the longest gap are for the shift, and handovers are those between the
-links that are shown. A missed pass counts only in the shift that has its last second.
+links that are shown.
+
+A missed pass counts only in the shift that has the last of its seconds from 00:00:00 up to 24:00:00.
+So one that runs across 24:00 counts in any shift that ends then, and one that's wholly before 00:00,
+or that rises at 24:00 or later, counts in none.
 
 **Satellites.** Only passes that have a second in the shift are listed and counted, each with its own
 rise and set. Its tracked time counts only the shift's seconds, and if there are none it's shown as
@@ -149,7 +153,9 @@ that's tracked. The share is rounded down, and is 100% just when there's no gap 
 - Its share is rounded down, and is 100% just when there's no gap.
 - Its handovers are the sum of its antennas'.
 - A pass counts as missed just if it has a length, and none of the station's antennas tracks any of
-  it. With a shift, it counts only if its last second is in the shift.
+  it. With a shift, it counts just if its last second before 24:00 is in the shift. So 00:00-24:00
+  counts every missed pass that has a second in it.
+- When a shift is divided in two, the parts' missed passes add up to its own.
 - Other stations never change its chains or its figures, as long as its own rows keep their order.
 
 **A satellite's list** has each of its passes once, in the order in which they rise, and no others.

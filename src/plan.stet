@@ -49,11 +49,8 @@ pub type Plan {
     @summaries.get(station) is some(summaries) and are_summaries_of(summaries, chains)
   }
   claim every station, _ in @chains {
-    if @list.has(station)
-        and @days.get(station) is some(day)
-        and @whole_chains.get(station) is some(whole) {
-      @missed.get(station)
-        == missed_in(windows_at(@catalog, station), whole, shown_span(day, @shift))
+    if @list.has(station) and @whole_chains.get(station) is some(whole) {
+      @missed.get(station) == missed_in(windows_at(@catalog, station), whole, @shift)
     }
   }
   claim every satellite, ids in @passes_by_rise {
@@ -174,11 +171,11 @@ pub fn Plan.new(
     days[station] = day
     spec whole_chains = whole_chains.with_entry(station, built)
 
-    span = shown_span(day, shift)
     if list.has(station) {
-      missed[station] = tracking.count_missed(windows, built, span)
+      missed[station] = tracking.count_missed(windows, built, shift)
     }
 
+    span = shown_span(day, shift)
     shown = cutting.cut_all(built, span)
     summaries[station] = shown.map(links => coverage.summarize(links))
     chains[station] = shown
@@ -395,11 +392,10 @@ pub fn Plan.station_summary(self, station: Id<Station>) -> Summary {
 }
 
 // Returns how many of a listed station's passes have a length, and no second that's tracked. With
-// a shift, it counts those whose last second is in it.
+// a shift, it counts those whose last second before 24:00 is in it.
 pub fn Plan.missed_at(self, station: Id<Station>) -> Size {
   require @catalog.stations.has(station) and @list.has(station)
-  claim result
-    == missed_in(windows_at(@catalog, station), @whole_chains_at(station), @span_of(station))
+  claim result == missed_in(windows_at(@catalog, station), @whole_chains_at(station), @shift)
 
   // The harm: a missed pass that has a second in 00:00-24:00 isn't left out of that shift's count.
   // So by `shifts_add_up`, it's in just one count however those hours are divided.
@@ -428,9 +424,12 @@ pub proof fn shifts_add_up(both: Plan, early: Plan, late: Plan, station: Id<Stat
 
   prove early.day_of(station) == both.day_of(station)
   prove late.day_of(station) == both.day_of(station)
+
   spec whole = both.whole_chains_at(station)
   prove early.whole_chains_at(station) == whole and late.whole_chains_at(station) == whole
-  tracking.missed_add_up(windows_at(both.catalog, station), whole, early.hours(), late.hours())
+  if early.shift is some(first) and late.shift is some(second) {
+    tracking.missed_add_up(windows_at(both.catalog, station), whole, first, second)
+  }
 }
 
 // The harm: whatever other stations' passes and antennas two plans have, a station that sees the

@@ -2,7 +2,8 @@
 import ./chain { Link, are_chains_for, tracks_at }
 import ./coverage
 import ./cutting { are_cuts_of }
-import ./times { Second, Span }
+import ./shift { Shift }
+import ./times { Second, Span, whole_day }
 import ./visibility { Window, covers }
 
 // A link has the pass's satellite in at least one of the pass's seconds.
@@ -17,15 +18,22 @@ pub spec fn is_missed(pass: Window, chains: [List<Link>]) -> Bool {
   pass.span.start < pass.span.end and every links in chains { not tracks_some_of(links, pass) }
 }
 
-// A missed pass only counts in a span that has its last second.
-pub spec fn missed_in(passes: [Window], chains: [List<Link>], span: Span) -> Int {
-  passes.count(pass => is_missed(pass, chains) and span.start <= pass.span.end - 1 < span.end)
+// The pass has a second before 24:00, and the last of those is in the shift.
+spec fn has_last_second(shift: Shift, pass: Window) -> Bool {
+  last = min(pass.span.end, 86_400) - 1
+  pass.span.start <= last and shift.span.start <= last < shift.span.end
 }
 
-pub proof fn missed_add_up(passes: [Window], chains: [List<Link>], early: Span, late: Span) {
-  require early.end == late.start
+pub spec fn missed_in(passes: [Window], chains: [List<Link>], shift: Shift?) -> Int {
+  passes.count(pass => {
+    is_missed(pass, chains) and if shift is some(hours) { has_last_second(hours, pass) }
+  })
+}
+
+pub proof fn missed_add_up(passes: [Window], chains: [List<Link>], early: Shift, late: Shift) {
+  require early.span.end == late.span.start
   claim missed_in(passes, chains, early) + missed_in(passes, chains, late)
-    == missed_in(passes, chains, early.stretched_to(late))
+    == missed_in(passes, chains, Shift { span: early.span.stretched_to(late.span) })
 }
 
 // The pass may be a part of one of the passes.
@@ -126,16 +134,18 @@ pub proof fn last_second_tells_when_cut(
   }
 }
 
-pub fn count_missed(passes: [Window], chains: [List<Link>], span: Span) -> Size {
+pub fn count_missed(passes: [Window], chains: [List<Link>], shift: Shift?) -> Size {
   claim every day: Span {
     if are_chains_for(chains, passes, day) and visibility.are_within(passes, day) {
-      result == missed_in(passes, chains, span)
+      result == missed_in(passes, chains, shift)
     }
   }
 
-  passes.count(pass => {
-    span.start < pass.span.end <= span.end
-      and pass.span.length() > 0
-      and tracker_of(pass, chains) is none
-  })
+  passes.count(pass => can_count(pass.span, shift) and tracker_of(pass, chains) is none)
+}
+
+// No shift goes beyond either midnight, so it's the part between them that has to end in the shift.
+fn can_count(pass: Span, shift: Shift?) -> Bool {
+  hours = shift?.span else return pass.length() > 0
+  pass.overlap(whole_day) is some(part) and hours.start < part.end <= hours.end
 }
