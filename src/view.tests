@@ -1,8 +1,8 @@
 import unicode
 import extra/tui
 import ./helpers {
-  Browser, ctrl_n, delete, down, early_shift, end, enter, escape, left, plan_of, right, shift_rows,
-  tab, two_antennas,
+  Browser, ctrl_a, ctrl_n, delete, down, early_shift, end, enter, escape, home, left, plan_of,
+  right, shift_rows, tab, two_antennas,
 }
 import ./model { Model, ShiftDraw }
 import ./times { Span, earliest_time }
@@ -14,6 +14,26 @@ test "typing narrows the stations, and Esc lists them all again" {
   screen = browser.press(["sv"])
   expect screen.contains("Stations 1/3") and not screen.contains("Kiruna")
   expect browser.press([escape]).contains("Stations 3/3") and browser.selection() == "Svalbard 4.1%"
+}
+
+const troll_rows = "Kiruna,TERRA,0,1200\nKiruna,AQUA,0,600\nTroll,TERRA,0,600"
+
+test "a name that's typed from a chain is in order, even if the search had its first letter" {
+  var browser = Browser.new(troll_rows)
+  _ = browser.press(["t", each(home, ctrl_a), tab, "troll"])
+  expect browser.app.stations.typed == "troll" and browser.selection() == "Troll 0.6%"
+}
+
+test "a name that's typed from a satellite's passes is in order too" {
+  var browser = Browser.new(troll_rows)
+  _ = browser.press([right, "t", each(home, ctrl_a), enter, "terra"])
+  expect browser.app.satellites.typed == "terra" and browser.selection() == "TERRA 2 passes"
+}
+
+test "within the search, a letter goes where the cursor is" {
+  var browser = Browser.new(troll_rows)
+  _ = browser.press(["roll", home, "t"])
+  expect browser.app.stations.typed == "troll"
 }
 
 test "the arrows choose a station" {
