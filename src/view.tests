@@ -36,6 +36,23 @@ test "within the search, a letter goes where the cursor is" {
   expect browser.app.stations.typed == "troll"
 }
 
+// The last four are Ctrl-B, Backspace, Ctrl-U and undo.
+const editing_keys = ["", home, down, delete, escape, "\x02", "\x7f", "\x15", "\x1f"]
+
+test "whatever was done in the search, typing beside it is like typing in a fresh one" {
+  rows = ["té t", "ét t", "tété té"].map(name => "{name},{name},0,600").join("\n")
+  screen = each("", right)
+  var browser = Browser.new(rows), fresh = Browser.new(rows)
+  earlier = each("t", "é", "té", tab + "t")
+  _ = browser.press([screen, earlier, each(editing_keys), each(editing_keys), tab])
+
+  word = each("t", "té", "é t")
+  _ = (browser.press([word]), fresh.press([screen, word]))
+  app = browser.app
+  expect word == if screen == right { app.satellites.typed } else { app.stations.typed }
+  expect browser.panels() == fresh.panels() and browser.selection() == fresh.selection()
+}
+
 test "the arrows choose a station" {
   var browser = Browser.new()
   _ = browser.press([down])
