@@ -25,6 +25,7 @@ None.
 13. The screens never open with an option that I gave left unused.
 14. However I divide 00:00-24:00 into shifts, their missed passes add up to those of
     `--shift 00:00-24:00`, at every station.
+15. A new search holds exactly what I typed.
 
 ## Other rules
 - There's a switch only when the tracked satellite sets, or a gap or an idle stretch ends. The
@@ -61,6 +62,8 @@ None.
   search marks the matching letters that are still shown.
 - The search lists the name that was typed in full first, then those that have the typed text in one
   piece, and then those that only have its letters, with its words in any order.
+- A new search selects its best match, even if the last search had the same text and another row was
+  selected. Undo doesn't go back to the last search.
 - A station with no row in the file isn't listed. A file with only a header opens with empty lists.
 - A handover is a switch straight from one satellite to another, on one antenna. The share of the day
   that's tracked is rounded down, so 100.0% means that there's no gap, and for an antenna, no idle

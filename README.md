@@ -93,7 +93,7 @@ not tracked. A satellite with no such pass is still listed, with `0 passes`.
 | | ↑ ↓, Page Up, Page Down | Choose a row |
 | | Tab | Go to the other panel |
 | | Ctrl-Q | Quit |
-| Stations, Satellites | Letters | Search by name |
+| Stations, Satellites | Letters | Search by name. From a chain or a satellite's passes, start a new search |
 | | Esc | Go back to the search, or clear it |
 | Stations | Ctrl-N | Show the station's next antenna, at the same time of day |
 | The list of stations | Enter | Add the station to Compare, or take it out |

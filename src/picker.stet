@@ -13,6 +13,8 @@ pub type Picker<T> {
   // Positions in `names`, with the best match first.
   matches: List<Size>,
   pub readonly row: Size = 0,
+  // This goes up with each new search, which tells it from an earlier one that had the same text.
+  pub readonly search_number: Int = 0,
 }
 
 pub fn Picker.new<T>(items: NamedIdMap<Text, T>) -> Picker<T> {
@@ -59,6 +61,13 @@ pub fn Picker.search(edit self, typed: Str) {
   @typed = typed
   @matches = best_matches(@names, @keys, typed)
   @row = 0
+}
+
+// Selects the best match, whatever was typed or selected before.
+pub fn Picker.start_search(edit self, typed: Str) {
+  @search(typed)
+  @row = 0
+  @search_number += 1
 }
 
 // Lists every name again, and selects this one.

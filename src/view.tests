@@ -44,7 +44,7 @@ test "whatever was done in the search, typing beside it is like typing in a fres
   screen = each("", right)
   var browser = Browser.new(rows), fresh = Browser.new(rows)
   earlier = each("t", "é", "té", tab + "t")
-  _ = browser.press([screen, earlier, each(editing_keys), each(editing_keys), tab])
+  _ = browser.press([screen, earlier, each(editing_keys), each("", home), tab])
 
   word = each("t", "té", "é t")
   _ = (browser.press([word]), fresh.press([screen, word]))

@@ -19,8 +19,12 @@ const title_margins = 4
 pub fn search_panel<T>(title: Str, edit picker: Picker<T>, note: fn(Id<T>)) -> Bool {
   var is_entered = false
   ui.panel("{title} {picker.match_count()}/{picker.size()}", width: :percent(35), () => {
+    // The box keeps its own cursor and undo, so each new search has a box of its own.
     var typed = copy picker.typed
-    is_entered = ui.text_input("search", edit typed, placeholder: "Type part of a name")
+    ui.component("search {picker.search_number}", () => {
+      is_entered = ui.text_input("search", edit typed, placeholder: "Type part of a name")
+    })
+
     picker.search(typed)
     if ui.is_pressed(:escape) { picker.clear_search() }
 
@@ -64,7 +68,7 @@ pub fn return_to_search<T>(edit picker: Picker<T>) {
   ui.on_event(event => {
     match event {
       :key(:escape, :plain) => {}
-      :key(:char(letter), :plain) => picker.search("{letter}")
+      :key(:char(letter), :plain) => picker.start_search("{letter}")
       else => return false
     }
 
