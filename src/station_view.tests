@@ -296,9 +296,45 @@ test "a shift starts with the satellite that's being tracked, even if another st
     == ["TERRA 06:06:00 06:10:00 4m 00s", "AQUA 06:10:00 06:20:00 10m 00s"]
 }
 
-test "a handover just as a shift starts or ends isn't counted" {
-  var browser = Browser.open(plan_of(shift_rows, shift: each("06:00-06:10", "06:10-06:30")))
-  expect browser.panels()[1][1..3] == ["100.0% tracked, 0 handovers", "No gaps"]
+test "a handover counts just as a shift starts, but not just as it ends" {
+  (shift, handovers) = each(("06:00-06:10", "0 handovers"), ("06:10-06:30", "1 handover"))
+  var browser = Browser.open(plan_of(shift_rows, shift: shift))
+  expect browser.panels()[1][1..3] == ["100.0% tracked, {handovers}", "No gaps"]
+}
+
+test "a link that's only cut at the start of a shift, or follows a gap, isn't a handover" {
+  rows = """
+    Kiruna,TERRA,49800,50400
+    Kiruna,AQUA,50400,51000
+    Perth,TERRA,49800,50400
+    Perth,TERRA,50400,51000
+    Troll,TERRA,49800,50399
+    Troll,AQUA,50400,51000
+    """
+  (shift, share, at_kiruna) = each(
+    ("06:00-14:00", "2.0%", "0 handovers"),
+    ("14:00-22:00", "2.0%", "1 handover"),
+    ("14:01-22:00", "1.8%", "0 handovers"),
+  )
+  var browser = Browser.open(plan_of(rows, shift: shift))
+  if shift == "14:00-22:00" {
+    expect browser.panels()[1][6..]
+      == ["AQUA 14:00:00 14:10:00 10m 00s", "── gap ── 14:10:00 22:00:00 7h 50m 00s"]
+  }
+
+  for handovers in [at_kiruna, "0 handovers", "0 handovers"] {
+    expect browser.panels()[1][1] == "{share} tracked, {handovers}"
+    _ = browser.press([down])
+  }
+}
+
+test "a handover at 00:00 counts for its antenna and its station, but leaving idle time doesn't" {
+  rows = "Kiruna,TERRA,-600,0\nKiruna,AQUA,0,600\nKiruna,SMOS,0,300"
+  var browser = Browser.open(plan_of(rows, two_antennas, "00:00-08:00"))
+  expect browser.panels()[1][1] == "2.0% tracked, 1 handover" and browser.shows(["0 passes missed"])
+  expect browser.antenna()[0] == "KI-1 (1 of 2): 2.0% tracked, 1 handover"
+  _ = browser.press([ctrl_n])
+  expect browser.antenna()[0] == "KI-2 (2 of 2): 1.0% tracked, 0 handovers"
 }
 
 test "a shift cuts each antenna's chain" {
