@@ -158,6 +158,15 @@ fn Model.whole_chains(self, station: Str) -> List<List<Stretch>> {
   chains
 }
 
+// Returns how many of each antenna's handovers are to a link that starts in the shift, if any.
+pub fn Model.handovers(self, station: Str) -> List<Int> {
+  (start, end) = @span([station])
+  @whole_chains(station).map(chain => {
+    tracked = chain.filter(link => link.satellite is not none)
+    tracked.count(link => start <= link.start < end and tracked.any(last => last.end == link.start))
+  })
+}
+
 pub fn Model.chain(self, station: Str) -> List<Stretch> { @chains(station)[0] }
 
 pub fn Stretch.name(self) -> Str {

@@ -418,6 +418,8 @@ pub proof fn shifts_add_up(both: Plan, early: Plan, late: Plan, station: Id<Stat
   require both.shift is not none and early.shift is not none and late.shift is not none
   require early.hours().start == both.hours().start and late.hours().end == both.hours().end
   require early.hours().end == late.hours().start
+  claim early.station_summary(station).handovers + late.station_summary(station).handovers
+    == both.station_summary(station).handovers
   claim if both.list.has(station) {
     early.missed_at(station) + late.missed_at(station) == both.missed_at(station)
   }

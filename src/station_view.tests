@@ -2,7 +2,7 @@ import ./helpers {
   Browser, busy_rows, ctrl_n, dimmed, down, early_shift, end, enter, escape, file_with_notes, left,
   midnight_rows, plan_of, right, shift_rows, tab, two_antennas, up,
 }
-import ./model { Counts, Draws, Model, ShiftDraw, Stretch, counted, length }
+import ./model { Counts, Draws, Model, ShiftDraw, counted, length }
 import ./pass_file
 
 test "a station's chain shows each link and each gap" {
@@ -415,15 +415,12 @@ test "a shift leaves out what's beyond midnight, and may be one minute" {
   expect troll[1..3] == ["100.0% tracked, 0 handovers", "No gaps"] and troll[6..] == [line]
 }
 
-fn expected_summary(model: Model, station: Str) -> List<Text> {
-  links = model.chain(station)
-  gaps = links.filter(link => link.satellite is none).map(gap => gap.end - gap.start)
+fn expected_handovers(counts: [Int]) -> Text { counted(counts.sum(), "handover", "handovers") }
 
-  // Every switch is a handover, but for those into a gap and out of one.
-  gaps_at_ends = Int(links[0].satellite is none) + Int(links[links.size - 1].satellite is none)
-  handovers = links.size - 1 - (2 * gaps.size - gaps_at_ends)
+fn expected_summary(model: Model, station: Str) -> List<Text> {
+  gaps = model.chain(station).filter(link => link.satellite is none).map(gap => gap.end - gap.start)
   [
-    "{model.percent(station)} tracked, {counted(handovers, "handover", "handovers")}",
+    "{model.percent(station)} tracked, {expected_handovers(model.handovers(station))}",
     if gaps.max() is some(longest) {
       "{counted(gaps.size, "gap", "gaps")}, longest {length(longest)}"
     } else {
@@ -447,17 +444,6 @@ test "every station's screen matches the model" (draws: Draws, shift: ShiftDraw)
   }
 }
 
-fn expected_handovers(chains: [List<Stretch>]) -> Text {
-  var count = 0
-  for links in chains {
-    for at in 1..links.size {
-      if links[at - 1].satellite is not none and links[at].satellite is not none { count += 1 }
-    }
-  }
-
-  counted(count, "handover", "handovers")
-}
-
 test "every listed antenna's screen matches the model" (
   draws: Draws,
   counts: Counts,
@@ -468,17 +454,17 @@ test "every listed antenna's screen matches the model" (
   listed = model.stations().map(station => "{station} {dimmed(model.percent(station))}")
   for station in model.stations() {
     chains = model.chains(station)
-    missed = model.missed(station)
+    (handovers, missed) = (model.handovers(station), model.missed(station))
     for at, name in model.listed(station) {
       [search, chain] = browser.panels() else panic("there are two panels")
       expect search[3..] == listed
       expect chain[..6] == [
         station,
-        "{model.percent(station)} tracked, {expected_handovers(chains)}",
+        "{model.percent(station)} tracked, {expected_handovers(handovers)}",
         expected_summary(Model { ..model, counts: [0; 4] }, station)[1],
         "{counted(missed, "pass", "passes")} missed",
         "{name} ({at + 1} of {chains.size}): {model.antenna_percent(station, at)} tracked, "
-          + expected_handovers(chains[at..=at]),
+          + expected_handovers(handovers[at..=at]),
         model.bars(station, [station], 48, at),
       ]
 
