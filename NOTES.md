@@ -23,8 +23,8 @@ None.
 11. No share, gap or tracked time counts a second outside my shift.
 12. Without `--shift`, I'm shown each station's whole day, and every pass.
 13. The screens never open with an option that I gave left unused.
-14. However I divide 00:00-24:00 into shifts, their missed passes add up to those of
-    `--shift 00:00-24:00`, at every station.
+14. However I divide 00:00-24:00 into shifts, their handovers and their missed passes add up to those
+    of `--shift 00:00-24:00`, at every station.
 15. A new search holds exactly what I typed.
 
 ## Other rules

@@ -75,8 +75,11 @@ antenna tracks.
 
 **Stations and Compare.** Every station is listed, with its chains from FROM to TO. A link that
 crosses either is cut there, and its length is what's left. Timelines spread the shift over their
-whole width. Shares, gaps and the longest gap are for the shift, and handovers are those between the
-links that are shown.
+whole width. Shares, gaps and the longest gap are for the shift.
+
+A handover counts in the shift that has the second in which the new link starts. So one at FROM
+counts, though the link before it isn't shown, and one at TO doesn't. A link that's only cut at FROM
+isn't a handover, and nor is one that follows a gap or idle time.
 
 A missed pass counts only in the shift that has the last of its seconds from 00:00:00 up to 24:00:00.
 So one that runs across 24:00 counts in any shift that ends then, and one that's wholly before 00:00,
@@ -144,8 +147,9 @@ gets the planned chain, cut at FROM and TO, so it has each of the shift's second
 No share, gap or tracked part of a pass has a second outside the shift. Reading `FROM-TO` as those
 seconds, and which texts are refused, are only tested.
 
-**An antenna's figures** are those of its own chain, cut to any shift: the handovers and the share
-that's tracked. The share is rounded down, and is 100% just when there's no gap or idle time.
+**An antenna's figures** are those of its own chain. With a shift, its handovers are those whose new
+link starts in the shift, and its share is that of the chain cut to the shift. The share is rounded
+down, and is 100% just when there's no gap or idle time.
 
 **A station's figures.**
 - Its gaps and longest gap are those of its first antenna's chain, and its share is the rest of the
@@ -155,7 +159,7 @@ that's tracked. The share is rounded down, and is 100% just when there's no gap 
 - A pass counts as missed just if it has a length, and none of the station's antennas tracks any of
   it. With a shift, it counts just if its last second before 24:00 is in the shift. So 00:00-24:00
   counts every missed pass that has a second in it.
-- When a shift is divided in two, the parts' missed passes add up to its own.
+- When a shift is divided in two, the parts' handovers and missed passes add up to its own.
 - Other stations never change its chains or its figures, as long as its own rows keep their order.
 
 **A satellite's list** has each of its passes once, in the order in which they rise, and no others.

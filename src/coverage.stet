@@ -12,11 +12,11 @@ pub data Summary {
   longest_gap: Int = 0,
 }
 
+// These are all of its figures but the handovers, which a chain that's been cut can't tell.
 pub spec fn is_summary_of(summary: Summary, links: [Link]) -> Bool {
   summary.tracked_seconds == links.sum(link => tracked_seconds_of(link))
     and summary.idle_seconds == links.sum(link => idle_seconds_of(link))
     and summary.gap_seconds == links.sum(link => gap_seconds_of(link))
-    and summary.handovers == range_list(0, links.size).count(at => is_handover(links, at))
     and summary.gaps == links.count(link => link.activity is :gap)
     and every link in links { gap_seconds_of(link) <= summary.longest_gap }
     and (summary.longest_gap == 0
@@ -42,16 +42,46 @@ spec fn gap_seconds_of(link: Link) -> Int {
   if link.activity is :gap { seconds_of(link) } else { 0 }
 }
 
-spec fn is_handover(links: [Link], at: Int) -> Bool {
+pub spec fn is_handover(links: [Link], at: Int) -> Bool {
   0 < at < links.size
     and links[at - 1].activity is :tracking(_)
     and links[at].activity is :tracking(_)
 }
 
-pub fn summarize(links: [Link]) -> Summary {
-  claim is_summary_of(result, links)
+// A handover is in the span that has the second in which the new link starts.
+pub spec fn handovers_in(links: [Link], span: Span) -> Int {
+  range_list(0, links.size).count(at => {
+    is_handover(links, at) and span.start <= links[at].span.start < span.end
+  })
+}
 
-  var summary = Summary {}
+pub proof fn handovers_add_up(links: [Link], early: Span, late: Span) {
+  require early.end == late.start
+  claim handovers_in(links, early) + handovers_in(links, late)
+    == handovers_in(links, early.stretched_to(late))
+}
+
+// This needs the whole chain, since the link before a handover may be outside the span.
+pub fn count_handovers(links: [Link], span: Span) -> Size {
+  claim result == handovers_in(links, span)
+
+  var count: Size = 0
+  for at, link in links {
+    if at > 0
+        and links[at - 1].activity is :tracking(_)
+        and link.activity is :tracking(_)
+        and span.start <= link.span.start < span.end {
+      count += 1
+    }
+  }
+
+  count
+}
+
+pub fn summarize(links: [Link], handovers: Size) -> Summary {
+  claim is_summary_of(result, links) and result.handovers == handovers
+
+  var summary = Summary { handovers }
   for at, link in links {
     invariant every done in links[..at] { gap_seconds_of(done) <= summary.longest_gap }
     invariant summary.longest_gap == 0
@@ -59,10 +89,7 @@ pub fn summarize(links: [Link]) -> Summary {
 
     length = link.span.length()
     match link.activity {
-      :tracking(_) => {
-        summary.tracked_seconds += length
-        if at > 0 and links[at - 1].activity is :tracking(_) { summary.handovers += 1 }
-      }
+      :tracking(_) => summary.tracked_seconds += length
       :idle => summary.idle_seconds += length
       :gap => {
         summary.gaps += 1

@@ -1,26 +1,34 @@
 import ./helpers { gap, idle, link }
+import ./times { whole_day }
 
 fn sample() -> List<Link> {
   [link("A", 0, 10), gap(10, 40), link("B", 40, 50), link("A", 50, 95), gap(95, 100)]
 }
 
+fn summary_of(links: [Link]) -> Summary { summarize(links, count_handovers(links, whole_day)) }
+
 test "a summary counts handovers and gaps apart" {
-  summary = summarize(sample())
+  summary = summary_of(sample())
   expect summary
     == Summary { tracked_seconds: 65, gap_seconds: 35, handovers: 1, gaps: 2, longest_gap: 30 }
   expect summary.percent_text() == "65.0%"
 }
 
 test "idle time isn't tracked or a gap, and going into or out of it isn't a handover" {
-  summary = summarize([link("A", 0, 10), idle(10, 60), link("B", 60, 70), gap(70, 100)])
+  summary = summary_of([link("A", 0, 10), idle(10, 60), link("B", 60, 70), gap(70, 100)])
   expect summary
     == Summary { tracked_seconds: 20, idle_seconds: 50, gap_seconds: 30, gaps: 1, longest_gap: 30 }
   expect summary.percent_text() == "20.0%"
 }
 
+test "a handover is in the span that has the new link's first second" {
+  (span, count) = each(((0, 50), 0), ((0, 51), 1), ((50, 51), 1), ((51, 100), 0), ((40, 50), 0))
+  expect count_handovers(sample(), Span { start: span.0, end: span.1 }) == count
+}
+
 test "a day with a gap of one second isn't 100%" {
-  expect summarize([link("A", 0, 86_399), gap(86_399, 86_400)]).percent_text() == "99.9%"
-  expect summarize([link("A", 0, 86_400)]).percent_text() == "100.0%"
+  expect summary_of([link("A", 0, 86_399), gap(86_399, 86_400)]).percent_text() == "99.9%"
+  expect summary_of([link("A", 0, 86_400)]).percent_text() == "100.0%"
 }
 
 test "the second of a switch belongs to the later link" {

@@ -4,7 +4,7 @@ import idmap { Id }
 import ./antenna_list { AntennaList }
 import ./catalog { Catalog, Pass, PassId, Satellite, Station }
 import ./chain { Link }
-import ./coverage { Summary, are_summaries_of, is_summary_of }
+import ./coverage { Summary, are_summaries_of, handovers_in, is_handover, is_summary_of }
 import ./cutting { are_cuts_of }
 import ./lone_antenna
 import ./shift { Shift }
@@ -49,6 +49,12 @@ pub type Plan {
     @summaries.get(station) is some(summaries) and are_summaries_of(summaries, chains)
   }
   claim every station, _ in @chains {
+    @days.get(station) is some(day)
+      and @whole_chains.get(station) is some(whole)
+      and @summaries.get(station) is some(summaries)
+      and have_handovers_of(summaries, whole, shown_span(day, @shift))
+  }
+  claim every station, _ in @chains {
     if @list.has(station) and @whole_chains.get(station) is some(whole) {
       @missed.get(station) == missed_in(windows_at(@catalog, station), whole, @shift)
     }
@@ -64,6 +70,11 @@ pub spec fn is_day_for(day: Span, passes: [Pass]) -> Bool {
     and every pass in passes { day.start <= pass.span.start and pass.span.end <= day.end }
     and (day.start == 0 or any pass in passes { pass.span.start == day.start })
     and (day.end == 86_400 or any pass in passes { pass.span.end == day.end })
+}
+
+spec fn have_handovers_of(summaries: [Summary], whole: [List<Link>], span: Span) -> Bool {
+  summaries.size == whole.size
+    and every at, links in whole { summaries[at].handovers == handovers_in(links, span) }
 }
 
 spec fn passes_at(catalog: Catalog, station: Id<Station>) -> [Pass] {
@@ -176,8 +187,10 @@ pub fn Plan.new(
     }
 
     span = shown_span(day, shift)
+    handovers = built.map(links => coverage.count_handovers(links, span))
     shown = cutting.cut_all(built, span)
-    summaries[station] = shown.map(links => coverage.summarize(links))
+    summaries[station] =
+      List.filled_by(shown.size, at => coverage.summarize(shown[at], handovers[at]))
     chains[station] = shown
   }
 
@@ -342,6 +355,13 @@ proof fn part_is_true(
 pub fn Plan.antenna_summary(self, antenna: Antenna) -> Summary {
   require @has(antenna)
   claim is_summary_of(result, @chain_of(antenna))
+  spec whole = @whole_chains_at(antenna.station)[antenna.position]
+  claim result.handovers == handovers_in(whole, @span_of(antenna.station))
+  claim if @shift is none {
+    result.handovers == range_list(0, whole.size).count(at => is_handover(whole, at))
+  }
+
+  claim result.tracked_seconds >= 0 and result.idle_seconds >= 0 and result.gap_seconds >= 0
   claim result.tracked_seconds + result.idle_seconds + result.gap_seconds
     == @span_of(antenna.station).length()
 
@@ -359,6 +379,7 @@ pub fn Plan.antenna_summary(self, antenna: Antenna) -> Summary {
 fn Plan.summaries_at(self, station: Id<Station>) -> [Summary] {
   require @catalog.stations.has(station)
   claim are_summaries_of(result, @chains_at(station))
+  claim have_handovers_of(result, @whole_chains_at(station), @span_of(station))
   claim never panics
 
   @summaries.get(station) else panic("every station has its summaries")
@@ -381,7 +402,8 @@ pub fn Plan.station_summary(self, station: Id<Station>) -> Summary {
 
   own = @antenna_summary(Antenna { station })
   summaries = @summaries_at(station)
-  prove every at, summary in summaries { 0 <= summary.handovers <= @chains_at(station)[at].size }
+  spec whole = @whole_chains_at(station)
+  prove every at, summary in summaries { 0 <= summary.handovers <= whole[at].size }
   prove summaries.size <= 8 and every summary in summaries { 0 <= summary.handovers <= 1 << 56 }
   Summary {
     ..own,
@@ -410,7 +432,7 @@ pub fn Plan.missed_at(self, station: Id<Station>) -> Size {
   @missed.get(station) else panic("every listed station has a count")
 }
 
-// The harm: nothing is lost or counted twice when a shift is divided in two, or so in any number.
+// The harm: nothing is lost or counted twice when a shift is divided in two, and so in any number.
 pub proof fn shifts_add_up(both: Plan, early: Plan, late: Plan, station: Id<Station>) {
   require both.catalog.stations.has(station)
   require identical(early.catalog, both.catalog) and identical(early.list, both.list)
@@ -429,6 +451,13 @@ pub proof fn shifts_add_up(both: Plan, early: Plan, late: Plan, station: Id<Stat
 
   spec whole = both.whole_chains_at(station)
   prove early.whole_chains_at(station) == whole and late.whole_chains_at(station) == whole
+  prove every at, links in whole {
+    early.summaries_at(station)[at].handovers + late.summaries_at(station)[at].handovers
+      == both.summaries_at(station)[at].handovers
+  } by {
+    coverage.handovers_add_up(links, early.hours(), late.hours())
+  }
+
   if early.shift is some(first) and late.shift is some(second) {
     tracking.missed_add_up(windows_at(both.catalog, station), whole, first, second)
   }
