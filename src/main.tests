@@ -162,9 +162,22 @@ test "a shift that's left out, or typed with spaces, is named in the message" {
   expect main() == 2 and Log.lines[0].starts_with("handover: --shift ")
 }
 
+// Returns the message about a wrong command line.
+fn refusal_of(line: Str) -> Text {
+  set_arguments(line)
+  Log.lines.clear()
+  expect main() == 2
+  "{Log.lines[0]}"
+}
+
+test "a bad shift that's joined by = isn't blamed on the file" {
+  spaced = refusal_of("passes.csv --shift 06:00 14:00")
+  expect refusal_of("passes.csv --shift={each("06:00 14:00", "06:00 - 14:00")}") == spaced
+}
+
 test "a good shift isn't blamed for another mistake" {
-  Env.arguments = ["passes.csv", "more.csv", "--shift", "06:00-14:00"]
-  expect main() == 2 and Log.lines[0].contains("too many arguments")
+  line = each("passes.csv more.csv --shift 06:00-14:00", "passes.csv --shift=06:00-14:00 more.csv")
+  expect refusal_of(line).contains("too many arguments for FILE")
 }
 
 // The file of passes, a list that gives Kiruna two antennas, and another that gives Troll one.
