@@ -175,6 +175,21 @@ test "a bad shift that's joined by = isn't blamed on the file" {
   expect refusal_of("passes.csv --shift={each("06:00 14:00", "06:00 - 14:00")}") == spaced
 }
 
+test "the message is about the shift if that's bad, however it's spelled and wherever it is" {
+  value =
+    each("06:00-14:00", "06:00 14:00", "06:00 - 14:00", "06:00- 14:00", "06:00 -14:00", "6=14")
+  option = "--shift{each(" ", "=")}{value}"
+  files = each("", "passes.csv", "passes.csv more.csv")
+  if value == "06:00-14:00" and files == "passes.csv" { return }
+  message =
+    refusal_of(each("{files} {option}", "{option} {files}", "--antennas K {option} {files}"))
+  expect message.contains(if value == "06:00-14:00" { "FILE" } else { "--shift has to be HH:MM" })
+}
+
+test "after --, a file isn't taken for a shift" {
+  expect refusal_of("passes.csv -- --shift{each(" ", "=")}6-14").contains("FILE")
+}
+
 test "a good shift isn't blamed for another mistake" {
   line = each("passes.csv more.csv --shift 06:00-14:00", "passes.csv --shift=06:00-14:00 more.csv")
   expect refusal_of(line).contains("too many arguments for FILE")
