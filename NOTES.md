@@ -42,6 +42,8 @@ None.
 - A shift changes what's shown, and not what's planned. So a link that's under way as the shift
   starts keeps its satellite, even if another that's visible then stays longer.
 - Each of a shift's times has two digits, a colon and two digits, so `6:00-14:00` is refused.
+- If a shift is bad, the message is about that, and not about an unknown option or the number of
+  files, since those may be the rest of the shift, as in `--shift=06:00 14:00`.
 - `--shift 00:00-24:00` is a shift like any other, so it leaves out what's beyond either midnight.
 - The timelines of a shift are marked at round times, at most a quarter of the shift apart. If there
   are more columns than seconds, a second fills several.

@@ -13,8 +13,8 @@ shift, you see just those hours.
 
 The examples' passes and antennas are made up.
 
-`--antennas` and `--shift` can each be given only once. A repeat exits with 2 before any file is
-read, even if it has the same value.
+`--antennas` and `--shift` take a space or `=` before the value, and can each be given only once. A
+repeat exits with 2 before any file is read, even if it has the same value.
 
 ## The file of passes
 It's CSV in UTF-8, with these four columns, in any order. Other columns are ignored.

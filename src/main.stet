@@ -61,16 +61,20 @@ fn read_antennas(file: cli.File?, catalog: Catalog) -> AntennaList {
 fn explain(error: cli.Error) -> cli.Error {
   match error.reason {
     :repeated => cli.invalid("handover", "{error.name} can be given only once")
-    :too_few | :too_many => blame_shift(error)
+    :too_few | :too_many | :unknown_option => blame_shift(error)
     else => error
   }
 }
 
-// With `--shift 06:00 14:00`, it's the count of files that's found to be wrong first.
+// If a shift is typed with spaces, the rest of it is taken for a file or an option, and it's that
+// which is found to be wrong first.
 fn blame_shift(error: cli.Error) -> cli.Error {
   arguments = Env.args()
-  for at in 1..arguments.size {
-    if arguments[at - 1] == "--shift" and Shift.read(arguments[at]) is none {
+  for at, argument in arguments {
+    if argument == "--" { break }  // The rest are files.
+    var value = argument.strip_prefix("--shift=")
+    if argument == "--shift" and at + 1 < arguments.size { value = arguments[at + 1] }
+    if value is some(text) and Shift.read(text) is none {
       return cli.invalid("handover", "--shift {shift.format_rule}")
     }
   }

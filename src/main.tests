@@ -186,6 +186,11 @@ test "the message is about the shift if that's bad, however it's spelled and whe
   expect message.contains(if value == "06:00-14:00" { "FILE" } else { "--shift has to be HH:MM" })
 }
 
+test "the end of a shift isn't taken for an unknown option, but a real one is still named" {
+  expect refusal_of("--shift 06:00 -14:00 passes.csv").starts_with("handover: --shift has to be")
+  expect refusal_of("passes.csv --shift 06:00-14:00 --dish").contains("unknown option --dish")
+}
+
 test "after --, a file isn't taken for a shift" {
   expect refusal_of("passes.csv -- --shift{each(" ", "=")}6-14").contains("FILE")
 }
