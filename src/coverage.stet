@@ -149,6 +149,7 @@ pub fn Summary.tracked_tenths(self) -> Int {
   require 0 < i128(@tracked_seconds) + @idle_seconds + @gap_seconds <= Int.max_value()
   spec day = @tracked_seconds + @idle_seconds + @gap_seconds
   claim result * day <= @tracked_seconds * 1000 < (result + 1) * day
+  claim (result < 1000) == (@idle_seconds + @gap_seconds > 0)
   claim never panics
 
   @tracked_seconds.mul_div(1000, @tracked_seconds + @idle_seconds + @gap_seconds, :floor)

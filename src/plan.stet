@@ -401,6 +401,11 @@ pub fn Plan.station_summary(self, station: Id<Station>) -> Summary {
   claim never panics
 
   own = @antenna_summary(Antenna { station })
+
+  // The first antenna has some seconds of gap just if its chain has a gap.
+  spec span = @span_of(station)
+  proof coverage.summary_adds_up(own, @chain_of(Antenna { station }), span.start, span.end)
+
   summaries = @summaries_at(station)
   spec whole = @whole_chains_at(station)
   prove every at, summary in summaries { 0 <= summary.handovers <= whole[at].size }
@@ -503,10 +508,6 @@ pub fn Plan.tracker_of(self, pass: Pass) -> Antenna? {
   prove if @catalog.passes.has(pass) {
     tracking.goes_by_last_second(window, @chains_at(pass.station))
   } by {
-    prove every second in span.start..span.end {
-      is_visible(windows_at(@catalog, pass.station), window.satellite, second)
-    }
-
     tracking.last_second_tells_when_cut(
       window,
       @chains_at(pass.station),
