@@ -55,9 +55,11 @@ const antenna_steps = [
   ("\x1b[C", "Chains 1–4 of 8"),
 ]
 
-// SAT-351 to SAT-839 have a second in the shift.
+// SAT-351 to SAT-839 have a second in the shift. Each antenna hands over every ten minutes, and the
+// first does so just at 06:00 and at 14:00.
 const shift_steps = [
   ("", "06:00-14:00"),
+  ("", "100.0% tracked, 384 handovers"),
   ("site 799", "Stations 1/800"),
   ("\r\x0e", "A2 (2 of 8)"),
   ("\t", "SAT-351 06:00:00 06:01:00 1m 00s"),
