@@ -1,8 +1,8 @@
 import unicode
 import ./helpers {
-  Browser, busy_rows, delete, dimmed, down, early_shift, end, enter, left, midnight_rows, plan_of,
-  right, shift_rows, tab, two_antennas, up,
+  Browser, busy_rows, dimmed, early_shift, midnight_rows, plan_of, shift_rows, two_antennas,
 }
+import ./keys { ctrl_u, delete, down, end, enter, left, right, tab, up }
 import ./model { Counts, Draws, Model, ShiftDraw, Stretch, clock }
 
 test "with no stations, it says how to add one" {
@@ -55,8 +55,8 @@ test "Delete removes the selected station, and its switches" {
 
 test "removing another station keeps the selection" {
   var browser = Browser.new()
-  _ = browser.press([down, down, enter, "kir", enter, "\x15per", enter, left, down])
-  _ = browser.press([right, "\x15sval", enter, left])
+  _ = browser.press([down, down, enter, "kir", enter, ctrl_u, "per", enter, left, down])
+  _ = browser.press([right, ctrl_u, "sval", enter, left])
   expect browser.selection() == "Kiruna"
 }
 

@@ -10,19 +10,6 @@ import ./shift { Shift }
 import ./times { Second, Span }
 import ./view
 
-pub const ctrl_a = "\x01"
-pub const ctrl_n = "\x0e"
-pub const delete = "\x1b[3~"
-pub const down = "\x1b[B"
-pub const end = "\x1b[F"
-pub const enter = "\r"
-pub const escape = "\x1b"
-pub const home = "\x1b[H"
-pub const left = "\x1b[D"
-pub const right = "\x1b[C"
-pub const tab = "\t"
-pub const up = "\x1b[A"
-
 pub const sample_rows = """
   Svalbard,TERRA,0,3600
   Kiruna,TERRA,600,1200

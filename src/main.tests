@@ -3,8 +3,7 @@ import sockets { FakeSignals }
 import system { FakeDisk, FakeEnv, FakeLog, FakeStdin, FakeStdout }
 import unix { FakeTerminal }
 import ./helpers { busy_rows, file_with_notes }
-
-const ctrl_q = "\x11"
+import ./keys { ctrl_c, ctrl_q }
 
 fn disk_with_passes() -> FakeDisk {
   var disk = FakeDisk.new()
@@ -29,7 +28,7 @@ test "it shows the file, Ctrl-Q quits, and the terminal is put back" {
 
 test "Ctrl-C isn't a success" {
   run_as_written()
-  Stdin.after(1s, "\x03")
+  Stdin.after(1s, ctrl_c)
   expect main() == 130
 }
 

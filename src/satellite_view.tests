@@ -1,7 +1,5 @@
-import ./helpers {
-  Browser, busy_rows, ctrl_n, dimmed, down, early_shift, end, enter, escape, left, plan_of, right,
-  shift_rows, tab, two_antennas, up,
-}
+import ./helpers { Browser, busy_rows, dimmed, early_shift, plan_of, shift_rows, two_antennas }
+import ./keys { ctrl_n, down, end, enter, escape, left, right, tab, up }
 import ./model { Counts, Draws, Model, Row, ShiftDraw, clock, counted, length }
 
 test "a satellite's passes are listed by time, with how much of each is tracked" {
@@ -14,7 +12,7 @@ test "a satellite's passes are listed by time, with how much of each is tracked"
     "Kiruna 12:00:00 18:00:00 6h 00m 00s",
   ])
 
-  _ = browser.press(["\x1b", "aq"])
+  _ = browser.press([escape, "aq"])
   expect browser.shows(["Kiruna 00:16:40 00:25:00 5m 00s", "Perth 00:21:40 00:33:20 11m 40s"])
 }
 

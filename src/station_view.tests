@@ -1,7 +1,8 @@
 import ./helpers {
-  Browser, busy_rows, ctrl_n, dimmed, down, early_shift, end, enter, escape, file_with_notes, left,
-  midnight_rows, plan_of, right, shift_rows, tab, two_antennas, up,
+  Browser, busy_rows, dimmed, early_shift, file_with_notes, midnight_rows, plan_of, shift_rows,
+  two_antennas,
 }
+import ./keys { backspace, ctrl_n, down, end, enter, escape, left, right, tab, up }
 import ./model { Counts, Draws, Model, ShiftDraw, counted, length }
 import ./pass_file
 
@@ -246,7 +247,7 @@ test "choosing a station shows its first antenna, and nothing else loses the one
     ("{down}", "PE-1"),
     (down + up, "KI-1"),
     (tab + "p", "PE-1"),
-    ("z\x7f", "KI-1"),
+    ("z" + backspace, "KI-1"),
     ("kir" + escape, "KI-2"),
     (enter + tab, "KI-2"),
     (right + ctrl_n + left, "KI-2"),

@@ -1,6 +1,5 @@
-import ./helpers {
-  Browser, down, early_shift, end, enter, gap, idle, left, link, plan_of, shift_rows, tab,
-}
+import ./helpers { Browser, early_shift, gap, idle, link, plan_of, shift_rows }
+import ./keys { down, end, enter, left, tab }
 import ./plan { Antenna }
 import ./times { whole_day }
 

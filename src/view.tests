@@ -1,8 +1,9 @@
 import unicode
 import extra/tui
-import ./helpers {
-  Browser, ctrl_a, ctrl_n, delete, down, early_shift, end, enter, escape, home, left, plan_of,
-  right, shift_rows, tab, two_antennas,
+import ./helpers { Browser, busy_rows, early_shift, plan_of, sample_rows, shift_rows, two_antennas }
+import ./keys {
+  backspace, ctrl_a, ctrl_b, ctrl_n, ctrl_q, ctrl_u, delete, down, end, enter, escape, home, left,
+  right, tab, undo,
 }
 import ./model { Model, ShiftDraw }
 import ./times { Span, earliest_time }
@@ -36,8 +37,7 @@ test "within the search, a letter goes where the cursor is" {
   expect browser.app.stations.typed == "troll"
 }
 
-// The last four are Ctrl-B, Backspace, Ctrl-U and undo.
-const editing_keys = ["", home, down, delete, escape, "\x02", "\x7f", "\x15", "\x1f"]
+const editing_keys = ["", home, down, delete, escape, ctrl_b, backspace, ctrl_u, undo]
 
 test "whatever was done in the search, typing beside it is like typing in a fresh one" {
   rows = ["té t", "ét t", "tété té"].map(name => "{name},{name},0,600").join("\n")
@@ -62,7 +62,7 @@ test "the arrows choose a station" {
 test "q is typed like any letter, and Ctrl-Q quits" {
   var browser = Browser.new()
   expect browser.press(["q"]).contains("Nothing matches.") and not browser.session.has_quit()
-  _ = browser.press(["\x11"])
+  _ = browser.press([ctrl_q])
   expect browser.session.has_quit()
 }
 
@@ -74,7 +74,7 @@ test "a file with no passes opens, on every screen" {
 }
 
 test "with a list that has only its header, every screen is as it is with no list" {
-  plan = plan_of(helpers.busy_rows, "")
+  plan = plan_of(busy_rows, "")
   var plain = Browser.open(Plan.new(plan.catalog)), listed = Browser.open(plan)
   for keys in [enter, ctrl_n, down, enter, tab, enter, right, down, tab, down, enter] {
     expect listed.press([keys]) == plain.press([keys])
@@ -111,7 +111,7 @@ const some_keys = [
   escape,
   "1",
   "É",
-  "\x7f",
+  backspace,
   ctrl_n,
 ]
 
@@ -148,7 +148,7 @@ test "no keys, clicks or sizes lose the operator's place" (
 }
 
 test "every screen can be drawn in a tiny terminal" {
-  plan = plan_of(helpers.sample_rows, each("", two_antennas), each("", "00:10-00:11"))
+  plan = plan_of(sample_rows, each("", two_antennas), each("", "00:10-00:11"))
   var browser = Browser.open(plan, (each(0, 1, 5, 12, 30), each(0, 1, 3, 8)))
   for keys in [enter, tab, ctrl_n, down, enter, enter, left, tab, down, delete] {
     expect browser.press([keys]) succeeds

@@ -7,6 +7,16 @@ import settings
 import tasks
 import extra/tui
 
+// A script can't import src/keys.tests, so these are named again.
+const ctrl_n = "\x0e"
+const ctrl_q = "\x11"
+const down = "\x1b[B"
+const end = "\x1b[F"
+const enter = "\r"
+const right = "\x1b[C"
+const tab = "\t"
+const up = "\x1b[A"
+
 // At every station, SAT-n rises at n minutes and stays for ten. SAT-0 is tracked first, and then
 // every tenth one, until the last of the 1,400 sets at 23:29:00.
 fn large_file() -> Text {
@@ -33,38 +43,40 @@ fn wait_for(terminal: net.Conn, edit screen: tui.Pane, text: Str) {
 }
 
 // The keys to type, and what the screen then has to show.
-const steps = [
+type Step = (Text, Text)
+
+const steps: List<Step> = [
   ("", "Stations 800/800"),
   ("site 799", "Stations 1/800"),
-  ("\r", "Compare (1)"),
-  ("\t\x1b[B", "SAT-10 00:10:00 00:20:00 10m 00s"),
-  ("\x1b[F", "── gap ── 23:29:00 24:00:00 31m 00s"),
-  ("\x1b[A\r", "Site 799 23:19:00 23:29:00 9m 00s"),
-  ("\x1b[C", "23:20:00 SAT-1399"),
+  (enter, "Compare (1)"),
+  (tab + down, "SAT-10 00:10:00 00:20:00 10m 00s"),
+  (end, "── gap ── 23:29:00 24:00:00 31m 00s"),
+  (up + enter, "Site 799 23:19:00 23:29:00 9m 00s"),
+  (right, "23:20:00 SAT-1399"),
 ]
 
 // The antennas take the first eight satellites as they rise, and then every tenth one each.
-const antenna_steps = [
+const antenna_steps: List<Step> = [
   ("", "Stations 800/800"),
   ("site 799", "Stations 1/800"),
-  ("\r", "Compare (1)"),
-  ("\x0e", "A2 (2 of 8)"),
-  ("\t", "── idle ── 00:00:00 00:01:00 1m 00s"),
-  ("\x1b[B\x1b[B", "SAT-11 00:11:00 00:21:00 10m 00s"),
-  ("\r", "Site 799/A2 00:11:00 00:21:00 10m 00s"),
-  ("\x1b[C", "Chains 1–4 of 8"),
+  (enter, "Compare (1)"),
+  (ctrl_n, "A2 (2 of 8)"),
+  (tab, "── idle ── 00:00:00 00:01:00 1m 00s"),
+  (down + down, "SAT-11 00:11:00 00:21:00 10m 00s"),
+  (enter, "Site 799/A2 00:11:00 00:21:00 10m 00s"),
+  (right, "Chains 1–4 of 8"),
 ]
 
 // SAT-351 to SAT-839 have a second in the shift. Each antenna hands over every ten minutes, and the
 // first does so just at 06:00 and at 14:00.
-const shift_steps = [
+const shift_steps: List<Step> = [
   ("", "06:00-14:00"),
   ("", "100.0% tracked, 384 handovers"),
   ("site 799", "Stations 1/800"),
-  ("\r\x0e", "A2 (2 of 8)"),
-  ("\t", "SAT-351 06:00:00 06:01:00 1m 00s"),
-  ("\x1b[F", "SAT-831 13:51:00 14:00:00 9m 00s"),
-  ("\r", "Site 799/A2 13:51:00 14:01:00 9m 00s"),
+  (enter + ctrl_n, "A2 (2 of 8)"),
+  (tab, "SAT-351 06:00:00 06:01:00 1m 00s"),
+  (end, "SAT-831 13:51:00 14:00:00 9m 00s"),
+  (enter, "Site 799/A2 13:51:00 14:01:00 9m 00s"),
   ("sat-840", "SAT-840 0 passes"),
 ]
 
@@ -80,7 +92,7 @@ fn main() {
   browse("sh with_list.sh --shift 06:00-14:00", shift_steps)
 }
 
-fn browse(command: exec.Command, script: [(Str, Str)]) {
+fn browse(command: exec.Command, script: [Step]) {
   options = exec.Start {
     input: :terminal,
     output: :terminal,
@@ -97,7 +109,7 @@ fn browse(command: exec.Command, script: [(Str, Str)]) {
     wait_for(terminal, edit screen, expected)
   }
 
-  terminal.add("\x11".bytes)  // Ctrl-Q
+  terminal.add(ctrl_q.bytes)
 
   // Read to the end, since it can't end while the terminal's buffer is full.
   while tasks.limit_waits(10s, () => terminal.next()) is not none {}
