@@ -1,12 +1,12 @@
+import ./helpers { list_header, pass_header }
 import ./pass_file
 
-const header = "station,antenna\n"
 const stations = ["Kiruna", "Perth", "C\u{f3}rdoba"]
 
 fn sample_catalog() -> Catalog {
   // A pass with no length is still a row for its station.
   rows = stations.map(station => "{station},AQUA,60,60")
-  pass_file.parse("station,satellite,rise,set\n" + rows.join("\n"))
+  pass_file.parse(pass_header + rows.join("\n"))
 }
 
 // Returns the names of the antennas at each of `stations`.
@@ -22,15 +22,16 @@ fn message_for(bytes: [u8]) -> Text {
 }
 
 test "a station's antennas are in the list's order, and another may use the same name" {
-  expect names_in(header + "Kiruna,West\nPerth,East\nKiruna,East") == ["West East", "East", ""]
+  expect names_in(list_header + "Kiruna,West\nPerth,East\nKiruna,East") == ["West East", "East", ""]
 }
 
-test "a list with only its header has no antennas" { expect names_in(header) == ["", "", ""] }
+test "a list with only its header has no antennas" { expect names_in(list_header) == ["", "", ""] }
 
 test "headings, lines and names follow the passes' rules" {
   text = "\u{feff}Note, ANTENNA,note,Station\r\n\r\n,\" O\u{308}st, 1\",x,\u{a0}Co\u{301}rdoba \r\n"
   expect names_in(text) == ["", "", "\u{d6}st, 1"]
-  expect names_in(header + "Perth,a\nPerth,A\nPerth,{"x".repeat(2_000_000)}")[1].size == 2_000_004
+  expect names_in(list_header + "Perth,a\nPerth,A\nPerth,{"x".repeat(2_000_000)}")[1].size
+    == 2_000_004
 }
 
 test "a bad header is refused" {
@@ -51,24 +52,25 @@ test "a bad row is refused, with its line and the reason" {
     ("Kiruna,KI-1,", "line 2: a row has a different number of cells than the header"),
     ("Kiruna,\"KI-1\nKiruna,KI-2\"", "line 2: a quote isn't closed on its own line"),
   )
-  expect message_for(header + rows) == message
+  expect message_for(list_header + rows) == message
 }
 
 test "a station may have eight antennas, and no more" {
   rows = List.filled_by(9, n => "Kiruna,A{n + 1}")
-  expect names_in(header + rows[..8].join("\n"))[0] == "A1 A2 A3 A4 A5 A6 A7 A8"
-  expect message_for(header + rows.join("\n")) == "line 10: the station already has eight antennas"
+  expect names_in(list_header + rows[..8].join("\n"))[0] == "A1 A2 A3 A4 A5 A6 A7 A8"
+  expect message_for(list_header + rows.join("\n"))
+    == "line 10: the station already has eight antennas"
 }
 
 test "a line that isn't UTF-8 is refused, unless an earlier one is bad" {
-  expect message_for(concat([header, "Perth,A\nTroms", [0xf8], ",A\nPerth,A"]))
+  expect message_for(concat([list_header, "Perth,A\nTroms", [0xf8], ",A\nPerth,A"]))
     == "line 3: it isn't UTF-8 text"
-  expect message_for(concat([header, "Troll,A\nPerth,", [0xf8]]))
+  expect message_for(concat([list_header, "Troll,A\nPerth,", [0xf8]]))
     == "line 2: the station has no row among the passes"
 }
 
 test "a list is read whole, or refused at its first bad line" (draws: List<(u8, u8)>) {
-  var text = "{header}", expected = List.filled(3, List<Text>())
+  var text = "{list_header}", expected = List.filled(3, List<Text>())
   for at, (choice, number) in draws {
     // Most rows are Kiruna's, and most names are new, so that it can reach eight.
     station = if choice % 4 == 3 { choice / 4 % 4 } else { 0 }

@@ -1,7 +1,6 @@
 import unicode
-import ./helpers {
-  Browser, busy_rows, dimmed, early_shift, midnight_rows, plan_of, shift_rows, two_antennas,
-}
+import ./browser { Browser, dimmed }
+import ./helpers { busy_rows, early_shift, midnight_rows, shift_rows, two_antennas }
 import ./keys { ctrl_u, delete, down, end, enter, left, right, tab, up }
 import ./model { Counts, Draws, Model, ShiftDraw, Stretch, clock }
 
@@ -125,7 +124,7 @@ test "antennas whose names differ only at the end can be told apart" {
 // Compares this many sites, each of which first sees TERRA at its own number of seconds.
 fn comparing_sites(count: Int, size: (Int, Int)) -> Browser {
   rows = List.filled_by(count, at => "Site {at + 1},TERRA,{at + 1},600")
-  var browser = Browser.new(rows.join("\n"), size)
+  var browser = Browser.new(rows.join("\n"), size: size)
   _ = browser.press([(enter + down).repeat(count), left])
   browser
 }
@@ -189,7 +188,7 @@ test "Compare matches the model, whichever stations are added and taken out" (
   if stations.is_empty() { return }
 
   // At this width, a page has three stations. They all go in, and then some go out and in again.
-  var browser = Browser.open(plan_of(model.file(), shift: model.shift_text()), (60, 26))
+  var browser = Browser.of_model(model, (60, 26))
   var compared = copy stations
   _ = browser.press([(enter + down).repeat(stations.size)])
   for toggle in toggles {
@@ -232,7 +231,7 @@ test "any row opens any station at the link that's under way, or else the neares
   if stations.is_empty() { return }
   times = switch_times(model, stations)
   (position, row) = (choices.0 % stations.size, choices.1 % times.size)
-  var browser = Browser.open(plan_of(model.file(), shift: model.shift_text()))
+  var browser = Browser.of_model(model)
   _ = browser.press([(enter + down).repeat(stations.size), left, down.repeat(position)])
   _ = browser.press([tab, down.repeat(row), enter])
 
@@ -242,7 +241,7 @@ test "any row opens any station at the link that's under way, or else the neares
 }
 
 test "a listed station has a timeline, a share and a column for each antenna" {
-  var browser = Browser.open(plan_of(busy_rows, two_antennas))
+  var browser = Browser.new(busy_rows, two_antennas)
   _ = browser.press([enter, down, enter, left])
   expect browser.shows([
     "Compare (2)",
@@ -280,7 +279,7 @@ test "taking out a station keeps the selection, or else selects the next antenna
     (down + delete, "Perth/PE-1"),
     (down.repeat(3) + delete, "Kiruna/KI-2"),
   )
-  var browser = Browser.open(plan_of(busy_rows, two_antennas + "\nPerth,PE-1\nPerth,PE-2"))
+  var browser = Browser.new(busy_rows, two_antennas + "\nPerth,PE-1\nPerth,PE-2")
   _ = browser.press([enter, down, enter, left, keys])
   expect browser.selection() == expected
 }
@@ -300,7 +299,7 @@ test "each antenna in Compare matches the model, and Enter opens its chain" (
   row = choices.1 % times.size
 
   // At this width, a page has three antennas.
-  var browser = Browser.open(plan_of(model.file(), model.list_file(), model.shift_text()), (70, 28))
+  var browser = Browser.of_model(model, (70, 28))
   _ = browser.press([(enter + down).repeat(stations.size), left, down.repeat(position)])
   (station, at) = antennas[position]
   label = model.labels(station)[at]
@@ -350,7 +349,7 @@ test "a station that isn't compared leaves the scale alone, and its time is kept
 }
 
 test "a shift has its own shares and rows" {
-  var browser = Browser.open(plan_of(shift_rows, shift: early_shift))
+  var browser = Browser.new(shift_rows, shift: early_shift)
   _ = browser.press([enter, down, enter, left])
   expect browser.shows(["Kiruna ███▂·", "·▁█ 8.3%", "Perth {"·".repeat(52)} 0.0%", "06:00:00 ▲"])
   expect browser.panels()[1][1..] == [

@@ -1,14 +1,10 @@
-// Runs the view with no terminal.
-import extra/term_ui as ui
-import extra/tui { Frame }
+// The sample files and chains that several test files share.
 import ./antenna_list
-import ./app { App }
 import ./chain { Link }
 import ./pass_file
 import ./plan { Plan }
 import ./shift { Shift }
 import ./times { Second, Span }
-import ./view
 
 pub const sample_rows = """
   Svalbard,TERRA,0,3600
@@ -48,8 +44,12 @@ pub const shift_rows = """
   Perth,SUOMI,50400,51000
   """
 
+pub const troll_rows = "Kiruna,TERRA,0,1200\nKiruna,AQUA,0,600\nTroll,TERRA,0,600"
 pub const early_shift = "06:00-14:00"
 pub const two_antennas = "Kiruna,KI-1\nKiruna,KI-2"
+
+pub const pass_header = "station,satellite,rise,set\n"
+pub const list_header = "station,antenna\n"
 
 // The second and third rows have this note.
 pub fn file_with_notes(note: Str) -> Text {
@@ -90,72 +90,8 @@ pub fn links_text(links: [Link]) -> Text {
 }
 
 pub fn plan_of(rows: Str, antennas: Str = "", shift: Str = "") -> Plan {
-  catalog = pass_file.parse("station,satellite,rise,set\n" + rows)
-  list = antenna_list.parse("station,antenna\n" + antennas, catalog)
+  catalog = pass_file.parse(pass_header + rows)
+  list = antenna_list.parse(list_header + antennas, catalog)
   if shift.is_empty() { return Plan.new(catalog, list) }
   Plan.new(catalog, list, Shift.read(shift) else panic("that isn't a shift"))
 }
-
-pub data Browser { plan: Plan, app: App, session: ui.Session }
-
-pub fn Browser.new(rows: Str = sample_rows, size: (Int, Int) = (80, 24)) -> Browser {
-  Browser.open(plan_of(rows), size)
-}
-
-pub fn Browser.open(take plan: Plan, size: (Int, Int) = (80, 24)) -> Browser {
-  Browser { app: App.new(plan), plan, session: ui.Session.new(size) }
-}
-
-pub fn Browser.render(edit self) -> Frame {
-  @session.render((edit provider) => with ui.View = edit provider { view.show(edit @app, @plan) })
-}
-
-// Types each group of keys in turn, and returns the text on the screen.
-pub fn Browser.press(edit self, groups: [Str]) -> Text {
-  for keys in groups { @session.send_keys(keys) }
-  @render().text()
-}
-
-// Returns whether the screen has these pieces in this order, however many spaces are in them.
-pub fn Browser.shows(edit self, pieces: [Str]) -> Bool {
-  screen = single_spaced(@render().text())
-  var rest = screen[..]
-  for piece in pieces {
-    (_, some(after)) = rest.cut_text(piece) else return false
-    rest = after
-  }
-
-  true
-}
-
-// Returns the selected row of the list that has the focus.
-pub fn Browser.selection(edit self) -> Text {
-  (_selected_tab, rest) = ui.highlighted_text(@render()).cut('\n')
-  single_spaced(rest else "")
-}
-
-// Returns each panel's title and then its lines, single spaced and without the blank ones. Dim text
-// is marked as `dimmed` marks it.
-pub fn Browser.panels(edit self) -> List<List<Text>> {
-  var panels = List<List<Text>>(), first_open = 0
-  for runs in @render().runs() {
-    line = runs.map(run => if run.style.dim { " {dimmed(run.text)} " } else { run.text }).join("")
-    if line.starts_with("╭") {
-      first_open = panels.size
-      for top in line.split_text("╭").list()[1..] {
-        panels.push([single_spaced(top.replace("─", "").replace("╮", ""))])
-      }
-    } else if line.starts_with("│") {
-      for at, inside in line.split_text("││").list() {
-        text = single_spaced(inside.replace("│", ""))
-        if not text.is_empty() { panels[first_open + at].push(text) }
-      }
-    }
-  }
-
-  panels
-}
-
-pub fn dimmed(text: Str) -> Text { text.words().map(word => "~{word}").join(" ") }
-
-fn single_spaced(text: Str) -> Text { text.words().list().join(" ") }

@@ -2,25 +2,37 @@
 import sockets { FakeSignals }
 import system { FakeDisk, FakeEnv, FakeLog, FakeStdin, FakeStdout }
 import unix { FakeTerminal }
-import ./helpers { busy_rows, file_with_notes }
+import ./helpers { busy_rows, file_with_notes, list_header, pass_header, troll_rows, two_antennas }
 import ./keys { ctrl_c, ctrl_q }
 
-fn disk_with_passes() -> FakeDisk {
-  var disk = FakeDisk.new()
-  disk.files["passes.csv"] = copy "station,satellite,rise,set\nKiruna,AQUA,60,600\n".bytes
-  disk
-}
-
 with Env = FakeEnv { vars: Map(), arguments: ["passes.csv"] },
-  Fs, Disk = disk_with_passes(),
+  Fs, Disk = FakeDisk.new(),
   Log = FakeLog.new(),
   Signals = FakeSignals.new(),
   Stdin = FakeStdin { input: [], stays_open: true },
   Stdout, Console = FakeStdout.new(),
   Terminal = FakeTerminal.new()
 
+fn write_passes(rows: [u8]) { Fs.files["passes.csv"] = concat([pass_header, rows, "\n"]) }
+
+fn write_list(name: Str, rows: Str) { Fs.files[name] = concat([list_header, rows]) }
+
+// The line is split at its spaces, and '' is an empty argument, as in a shell.
+fn set_arguments(line: Str) {
+  Env.arguments = line.words().map(word => word.replace("''", ""))
+}
+
+// Returns the message about a wrong command line.
+fn refusal_of(line: Str) -> Text {
+  set_arguments(line)
+  Log.lines.clear()
+  expect main() == 2
+  "{Log.lines[0]}"
+}
+
 test "it shows the file, Ctrl-Q quits, and the terminal is put back" {
   run_as_written()  // If the key were lost, the program would rightly keep running.
+  write_passes(troll_rows)
   Stdin.after(1s, ctrl_q)
   expect main() == 0 and Terminal.mode is :normal
   expect Stdout.out.contains("Kiruna")
@@ -28,42 +40,43 @@ test "it shows the file, Ctrl-Q quits, and the terminal is put back" {
 
 test "Ctrl-C isn't a success" {
   run_as_written()
+  write_passes(troll_rows)
   Stdin.after(1s, ctrl_c)
   expect main() == 130
 }
 
 test "the terminal is put back after SIGTERM" {
   run_as_written()  // If the signal were lost, the program would rightly keep running.
+  write_passes(troll_rows)
   Signals.after(1s, :term)
   _ = main()
   expect Terminal.mode is :normal and Signals.exit_signal == :term
 }
 
 test "it says so if there's no terminal" {
+  write_passes(troll_rows)
   Terminal.attached = false
   expect main() == 1 and Log.lines.any(line => line.contains("can't use the terminal"))
 }
 
 test "it says so if the file is missing" {
-  Fs.files.clear()
   expect main() == 1 and Log.lines == [`handover: "passes.csv": no such file or folder`]
 }
 
 test "nothing is shown from a file with a bad row" {
-  Fs.files["passes.csv"] = copy "station,satellite,rise,set\nA,B,1,2\nA,B,9,8\n".bytes
+  write_passes("A,B,1,2\nA,B,9,8")
   expect main() == 1 and Stdout.out.is_empty()
   expect Log.lines == ["handover: line 3: the satellite sets before it rises"]
 }
 
 test "a row that's saved as Latin-1 is refused by its line" {
-  Fs.files["passes.csv"] =
-    concat(["station,satellite,rise,set\nA,B,1,2\nTroms", [0xf8], ",B,1,2\n"])
+  write_passes(concat(["A,B,1,2\nTroms", [0xf8], ",B,1,2"]))
   expect main() == 1 and Stdout.out.is_empty()
   expect Log.lines == ["handover: line 3: it isn't UTF-8 text"]
 }
 
 test "a row that isn't CSV is refused by its line" {
-  Fs.files["passes.csv"] = copy "station,satellite,rise,set\nA,B,1,2\nA,B,9\n".bytes
+  write_passes("A,B,1,2\nA,B,9")
   expect main() == 1 and Stdout.out.is_empty()
   expect Log.lines == ["handover: line 3: a row has a different number of cells than the header"]
 }
@@ -82,7 +95,7 @@ test "a time that's far from the day is refused, with its column and the limits"
     ("Troll,GEO,1799280600,1799281200", "rise"),
     ("Perth,AQUA,600,1200000", "set"),
   )
-  Fs.files["passes.csv"] = copy "station,satellite,rise,set\n{row}\n".bytes
+  write_passes(row)
   Terminal.attached = false
   expect main() == 1
   expect Log.lines == [
@@ -91,15 +104,11 @@ test "a time that's far from the day is refused, with its column and the limits"
   ]
 }
 
-fn use_antennas(rows: Str) {
-  Fs.files["passes.csv"] = copy "station,satellite,rise,set\n{busy_rows}".bytes
-  Fs.files["list.csv"] = copy "station,antenna\n{rows}".bytes
-  Env.arguments = ["passes.csv", "--antennas", "list.csv"]
-}
-
 test "the list of antennas is used in the plan" {
   run_as_written()
-  use_antennas("Kiruna,KI-1\nKiruna,KI-2")
+  write_passes(busy_rows)
+  write_list("list.csv", two_antennas)
+  set_arguments("passes.csv --antennas list.csv")
   Stdin.after(1s, ctrl_q)
   expect main() == 0 and Stdout.out.contains("KI-1") and Stdout.out.contains("SUOMI")
 }
@@ -112,21 +121,25 @@ test "nothing is shown if the list of antennas has a bad line" {
     (nine[..], "line 10: the station already has eight antennas"),
     ("Kiruna,", "line 2: the antenna has no name"),
   )
-  use_antennas(rows)
+  write_passes(busy_rows)
+  write_list("list.csv", rows)
+  set_arguments("passes.csv --antennas list.csv")
   Terminal.attached = false
   expect main() == 1 and Stdout.out.is_empty()
   expect Log.lines == ["handover: antennas: {message}"]
 }
 
 test "it says so if the list of antennas is missing" {
-  Env.arguments = ["--antennas", "list.csv", "passes.csv"]
+  write_passes(troll_rows)
+  set_arguments("--antennas list.csv passes.csv")
   expect main() == 1 and Log.lines == [`handover: antennas: "list.csv": no such file or folder`]
 }
 
 test "the shift is used in the plan, with or without a list of antennas" {
   run_as_written()
-  use_antennas("Kiruna,KI-1\nKiruna,KI-2")
-  Env.arguments = ["--shift", "00:07-00:19"] + each(Env.arguments, ["passes.csv"])
+  write_passes(busy_rows)
+  write_list("list.csv", two_antennas)
+  set_arguments("--shift 00:07-00:19 passes.csv {each("--antennas list.csv", "")}")
   Stdin.after(1s, ctrl_q)
   expect main() == 0 and Stdout.out.contains("00:07-00:19") and Stdout.out.contains("00:19:00")
   expect Stdout.out.contains("KI-1") == Env.arguments.has("--antennas")
@@ -140,10 +153,10 @@ test "a bad shift is a wrong command line" {
     "06:00",
     "06:60-14:00",
     "22:00-24:01",
-    "",
+    "''",
     "-01:00-06:00",
   )
-  Env.arguments = ["passes.csv", "--shift", shift]
+  set_arguments("passes.csv --shift {shift}")
   Terminal.attached = false
   expect main() == 2 and Stdout.out.is_empty()
   expect Log.lines[0]
@@ -152,21 +165,13 @@ test "a bad shift is a wrong command line" {
 }
 
 test "a shift that's left out, or typed with spaces, is named in the message" {
-  Env.arguments = each(
-    ["passes.csv", "--shift"],
-    ["--shift", "passes.csv"],
-    ["passes.csv", "--shift", "06:00", "14:00"],
-    ["--shift", "06:00", "-", "14:00", "passes.csv"],
+  line = each(
+    "passes.csv --shift",
+    "--shift passes.csv",
+    "passes.csv --shift 06:00 14:00",
+    "--shift 06:00 - 14:00 passes.csv",
   )
-  expect main() == 2 and Log.lines[0].starts_with("handover: --shift ")
-}
-
-// Returns the message about a wrong command line.
-fn refusal_of(line: Str) -> Text {
-  set_arguments(line)
-  Log.lines.clear()
-  expect main() == 2
-  "{Log.lines[0]}"
+  expect refusal_of(line).starts_with("handover: --shift ")
 }
 
 test "a bad shift that's joined by = isn't blamed on the file" {
@@ -199,16 +204,6 @@ test "a good shift isn't blamed for another mistake" {
   expect refusal_of(line).contains("too many arguments for FILE")
 }
 
-// The file of passes, a list that gives Kiruna two antennas, and another that gives Troll one.
-fn use_two_lists() {
-  passes = "station,satellite,rise,set\nKiruna,TERRA,0,1200\nKiruna,AQUA,0,600\nTroll,TERRA,0,600\n"
-  Fs.files["passes.csv"] = copy passes.bytes
-  Fs.files["K"] = copy "station,antenna\nKiruna,KI-1\nKiruna,KI-2\n".bytes
-  Fs.files["T"] = copy "station,antenna\nTroll,TR-1\n".bytes
-}
-
-fn set_arguments(line: Str) { Env.arguments = line.words().map(word => "{word}") }
-
 test "an option that's given twice is refused, before any file is read" {
   (first, second, option) = each(
     ("--antennas K", "--antennas T", "--antennas"),
@@ -216,7 +211,9 @@ test "an option that's given twice is refused, before any file is read" {
     ("--shift 22:00-24:00", "--shift 00:00-06:00", "--shift"),
     ("--shift=06:00-14:00", "--shift 06:00-14:00", "--shift"),
   )
-  use_two_lists()
+  write_passes(troll_rows)
+  write_list("K", two_antennas)
+  write_list("T", "Troll,TR-1")
   file = each("passes.csv", "missing.csv")
   set_arguments(each("{file} {first} {second}", "{first} {file} {second}"))
   Terminal.attached = false
@@ -225,14 +222,13 @@ test "an option that's given twice is refused, before any file is read" {
 }
 
 test "a good shift doesn't hide a bad one before it" {
-  set_arguments("passes.csv --shift 6-14 --shift 06:00-14:00")
-  Terminal.attached = false
-  expect main() == 2 and Log.lines[0].starts_with("handover: --shift ")
+  expect refusal_of("passes.csv --shift 6-14 --shift 06:00-14:00").starts_with("handover: --shift ")
 }
 
 test "each option may be given once, with a space or = before its value" {
   run_as_written()
-  use_two_lists()
+  write_passes(troll_rows)
+  write_list("K", two_antennas)
   set_arguments("passes.csv --antennas{each(" ", "=")}K --shift{each(" ", "=")}00:00-06:00")
   Stdin.after(1s, ctrl_q)
   expect main() == 0 and Stdout.out.contains("KI-1 (1 of 2)") and Stdout.out.contains("00:00-06:00")
@@ -256,8 +252,9 @@ fn text_and_sign(argument: Argument) -> (Str, Str) {
 
 test "the screens open with every argument in use, or not at all" (arguments: Arguments) {
   run_as_written()
-  use_two_lists()
-  Fs.files["O"] = copy "station,antenna\nKiruna,OTHER-1\n".bytes
+  write_passes(troll_rows)
+  write_list("K", two_antennas)
+  write_list("O", "Kiruna,OTHER-1")
   texts = arguments.map(((argument, is_joined)) => {
     text_and_sign(argument).0.replace(" ", if is_joined { "=" } else { " " })
   })
@@ -276,6 +273,6 @@ test "the screens open with every argument in use, or not at all" (arguments: Ar
 }
 
 test "a wrong command line has its own exit code" {
-  Env.arguments = each([], ["passes.csv", "more.csv"], ["passes.csv", "--antennas"])
+  set_arguments(each("", "passes.csv more.csv", "passes.csv --antennas"))
   expect main() == 2 and Stdout.out.is_empty()
 }

@@ -1,4 +1,4 @@
-const header = "station,satellite,rise,set\n"
+import ./helpers { pass_header }
 
 type Row = (Text, Text, Int, Int)
 
@@ -16,7 +16,7 @@ fn message_for(bytes: [u8]) -> Text {
 }
 
 test "each row is a pass of its own station and satellite" {
-  catalog = parse(header + "Kiruna,AQUA,10,20\nPerth,AQUA,30,40\nKiruna,TERRA,-5,90000\n")
+  catalog = parse(pass_header + "Kiruna,AQUA,10,20\nPerth,AQUA,30,40\nKiruna,TERRA,-5,90000\n")
   expect catalog.stations.by_id.size() == 2 and catalog.satellites.by_id.size() == 2
   expect rows_of(catalog)
     == [("Kiruna", "AQUA", 10, 20), ("Perth", "AQUA", 30, 40), ("Kiruna", "TERRA", -5, 90000)]
@@ -34,7 +34,8 @@ test "columns that are ignored may have the same heading" {
 }
 
 test "any kind of space around a name is dropped, but case tells names apart" {
-  catalog = parse(header + "Kiruna,AQUA,1,2\n\u{a0}Kiruna\t,AQUA\u{2003},+3,+4\nkiruna,Aqua,5,6\n")
+  catalog =
+    parse(pass_header + "Kiruna,AQUA,1,2\n\u{a0}Kiruna\t,AQUA\u{2003},+3,+4\nkiruna,Aqua,5,6\n")
   expect catalog.stations.by_id.size() == 2 and catalog.satellites.by_id.size() == 2
   expect rows_of(catalog)
     == [("Kiruna", "AQUA", 1, 2), ("Kiruna", "AQUA", 3, 4), ("kiruna", "Aqua", 5, 6)]
@@ -55,7 +56,7 @@ const spellings: List<List<Text>> = [
 ]
 
 test "names are one just if their composed forms are the same" (draws: List<(u8, u8)>) {
-  var text = "{header}", names = List<Text>()
+  var text = "{pass_header}", names = List<Text>()
   for (name, way) in draws {
     ways = spellings[name % spellings.size]
     text.add("{ways[way % ways.size]},{ways[way / 4 % ways.size]},1,2\n")
@@ -69,8 +70,8 @@ test "names are one just if their composed forms are the same" (draws: List<(u8,
 }
 
 test "a file may have no passes, and a pass may have no length" {
-  expect rows_of(parse(header)).is_empty()
-  expect rows_of(parse(header + "Kiruna,AQUA,7,7")) == [("Kiruna", "AQUA", 7, 7)]
+  expect rows_of(parse(pass_header)).is_empty()
+  expect rows_of(parse(pass_header + "Kiruna,AQUA,7,7")) == [("Kiruna", "AQUA", 7, 7)]
 }
 
 test "one bad row refuses the file, and its line is named" {
@@ -90,7 +91,8 @@ test "one bad row refuses the file, and its line is named" {
     (`"K" 3,AQUA,1,2`, "a cell that has a quote has to be in quotes, with those inside it doubled"),
     ("Kiruna,AQUA,1,2\rKiruna,AQUA,3,4", "a line has to end in LF or CRLF, and not in CR alone"),
   )
-  expect message_for(header + "Perth,AQUA,1,2\n\n{row}\nPerth,AQUA,3,4\n") == "line 4: {message}"
+  expect message_for(pass_header + "Perth,AQUA,1,2\n\n{row}\nPerth,AQUA,3,4\n")
+    == "line 4: {message}"
 }
 
 test "a note of several lines is refused by its first, whatever is wrong with the others" {
@@ -101,11 +103,11 @@ test "a note of several lines is refused by its first, whatever is wrong with th
 
 test "a line may be of any length" {
   name = "K".repeat(2_000_000)
-  expect rows_of(parse(header + "{name},AQUA,1,2")) == [(name, "AQUA", 1, 2)]
+  expect rows_of(parse(pass_header + "{name},AQUA,1,2")) == [(name, "AQUA", 1, 2)]
 }
 
 test "a row that's cut short is refused" {
-  expect parse(header + "Perth,AQUA,1,2\nPerth,AQUA,3") fails BadLine {
+  expect parse(pass_header + "Perth,AQUA,1,2\nPerth,AQUA,3") fails BadLine {
     line: 3,
     problem: :not_csv(:wrong_cell_count),
   }
@@ -124,7 +126,7 @@ test "any passes that are written are read back" (passes: List<(u8, u8, Span)>) 
   })
 
   lines = rows.map(row => "{row.0},{row.1},{row.2},{row.3}\n")
-  expect rows_of(parse(header + lines.join(""))) == rows
+  expect rows_of(parse(pass_header + lines.join(""))) == rows
 }
 
 // Each time is drawn as a distance from a limit, or from midnight.
@@ -134,7 +136,7 @@ test "a pass is read just if both its times are from -86400 to 172800" (
 ) {
   times = List.filled_by(2, at => [-86_400, 0, 172_800][bases[at] % 3] + Int(offsets[at])).sorted()
   (rise, set) = (times[0], times[1])
-  text = header + "Troll,GEO,{rise},{set}"
+  text = pass_header + "Troll,GEO,{rise},{set}"
   if not -86_400 <= rise <= 172_800 {
     expect parse(text) fails BadLine { line: 2, problem: :out_of_range("rise") }
   } else if set > 172_800 {
@@ -148,11 +150,11 @@ const latin1_row: List<u8> = concat(["Troms", [0xf8], ",AQUA,1,2"])
 
 test "a line that isn't UTF-8 is named, wherever in it the bad byte is" {
   (before, after, line) = each(
-    ("", header, 1),
-    (header, "Perth,AQUA,1,2\n", 2),
-    (header + "Tromsø,AQUA,1,2\r\n\r\nPerth,AQUA,1,", "\r\n", 4),
-    (header + "\"Perth West", "\",AQUA,1,2\n", 2),
-    (header + "Perth,AQUA,1,2\n", "", 3),
+    ("", pass_header, 1),
+    (pass_header, "Perth,AQUA,1,2\n", 2),
+    (pass_header + "Tromsø,AQUA,1,2\r\n\r\nPerth,AQUA,1,", "\r\n", 4),
+    (pass_header + "\"Perth West", "\",AQUA,1,2\n", 2),
+    (pass_header + "Perth,AQUA,1,2\n", "", 3),
     ("station,satellite,rise,set,note\nPerth,AQUA,1,2,", "\n", 2),
   )
 
@@ -185,7 +187,7 @@ test "a file is read whole, or refused at its first bad line" (
   is_crlf: Bool,
 ) {
   ending = if is_crlf { "\r\n" } else { "\n" }
-  var bytes = concat([header]), passes = 0, first_bad: Int? = none
+  var bytes = concat([pass_header]), passes = 0, first_bad: Int? = none
   for entry in entries {
     if entry is :bad(_) and first_bad is none { first_bad = bytes.count(byte => byte == '\n') + 1 }
     if entry is :good { passes += 1 }
@@ -207,12 +209,12 @@ test "a file is read whole, or refused at its first bad line" (
 
 test "a stray quote is blamed on its own row, and not on the next one that has a quote" {
   good_rows = "Perth,AQUA,1,2\n\"Tromsø, NO\",AQUA,1,2\n"
-  expect parse(header + "\"Kiruna,AQUA,1,2\n" + good_rows) fails BadLine {
+  expect parse(pass_header + "\"Kiruna,AQUA,1,2\n" + good_rows) fails BadLine {
     line: 2,
     problem: :not_csv(_),
   }
 
-  expect parse("\n\"" + header + good_rows) fails BadLine { line: 2, problem: :not_csv(_) }
+  expect parse("\n\"" + pass_header + good_rows) fails BadLine { line: 2, problem: :not_csv(_) }
 }
 
 type Quoting = plain | closed | opening | closing | alone | empty_line

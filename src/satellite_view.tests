@@ -1,4 +1,5 @@
-import ./helpers { Browser, busy_rows, dimmed, early_shift, plan_of, shift_rows, two_antennas }
+import ./browser { Browser, dimmed }
+import ./helpers { busy_rows, early_shift, shift_rows, two_antennas }
 import ./keys { ctrl_n, down, end, enter, escape, left, right, tab, up }
 import ./model { Counts, Draws, Model, Row, ShiftDraw, clock, counted, length }
 
@@ -71,14 +72,14 @@ test "a link that starts where two passes touch opens the later one" {
 }
 
 test "a pass that's tracked at a listed station names its antenna" {
-  var browser = Browser.open(plan_of(busy_rows, two_antennas))
+  var browser = Browser.new(busy_rows, two_antennas)
   _ = browser.press([right, "aqua"])
   expect browser.panels()[1][2..]
     == ["Perth 00:00:00 00:10:00 10m 00s", "Kiruna/KI-2 00:05:00 00:15:00 10m 00s"]
 }
 
 test "a missed pass names just its station, and opens the first antenna where it rises" {
-  var browser = Browser.open(plan_of(busy_rows, two_antennas))
+  var browser = Browser.new(busy_rows, two_antennas)
   _ = browser.press([each("", ctrl_n), right, "smos", tab])
   expect browser.selection() == "Kiruna 00:07:00 00:14:00 no"
   _ = browser.press([enter])
@@ -87,7 +88,7 @@ test "a missed pass names just its station, and opens the first antenna where it
 }
 
 test "a tracked pass opens its antenna at its link, and Ctrl-N keeps that time" {
-  var browser = Browser.open(plan_of(busy_rows, two_antennas))
+  var browser = Browser.new(busy_rows, two_antennas)
   _ = browser.press([each("", down), right, "aura", tab])
   expect browser.selection() == "Kiruna/KI-2 00:10:00 00:30:00 15m 00s"
   _ = browser.press([enter])
@@ -105,7 +106,7 @@ test "a shift lists the passes that have a second in it, and counts what's track
     ("aqua", "Kiruna 06:05:00 06:30:00 20m 00s"),
     ("smos", dimmed("Kiruna 06:15:00 06:25:00 no")[..]),
   )
-  var browser = Browser.open(plan_of(shift_rows, shift: early_shift))
+  var browser = Browser.new(shift_rows, shift: early_shift)
   _ = browser.press([right])
   expect browser.shows([
     "AQUA 1 pass", "AURA 1 pass", "SMOS 1 pass", "SUOMI 0 passes", "TERRA 1 pass",
@@ -115,7 +116,7 @@ test "a shift lists the passes that have a second in it, and counts what's track
 }
 
 test "a pass that rises before the shift opens the first link, and that opens the pass" {
-  var browser = Browser.open(plan_of(shift_rows, shift: early_shift))
+  var browser = Browser.new(shift_rows, shift: early_shift)
   _ = browser.press([tab, end, right, "terra", tab, enter])
   expect browser.panels()[1][0] == "Kiruna"
   expect browser.selection() == "TERRA 06:00:00 06:10:00 10m 00s"
@@ -124,7 +125,7 @@ test "a pass that rises before the shift opens the first link, and that opens th
 }
 
 test "a satellite with no pass in the shift has an empty list, where Enter does nothing" {
-  var browser = Browser.open(plan_of(shift_rows, shift: early_shift))
+  var browser = Browser.new(shift_rows, shift: early_shift)
   _ = browser.press([right, "suomi", each(tab, enter), down, end, enter])
   expect browser.panels()[1] == ["SUOMI", "Station Rise Set Tracked"]
   _ = browser.press([escape])
@@ -134,13 +135,13 @@ test "a satellite with no pass in the shift has an empty list, where Enter does 
 test "a pass that only touches the shift, or has no length, isn't listed" {
   times = ["0,21600", "0,21601", "30000,30000", "50399,60000", "50400,60000"]
   rows = times.map(span => "Troll,AQUA,{span}").join("\n")
-  var browser = Browser.open(plan_of(rows, shift: early_shift))
+  var browser = Browser.new(rows, shift: early_shift)
   _ = browser.press([right])
   expect browser.panels()[1][2..] == ["Troll 00:00:00 06:00:01 1s", "Troll 13:59:59 16:40:00 1s"]
 }
 
 test "a pass that's only tracked after the shift names no antenna, and opens the first" {
-  var browser = Browser.open(plan_of(busy_rows, two_antennas, "00:12-00:15"))
+  var browser = Browser.new(busy_rows, two_antennas, "00:12-00:15")
   _ = browser.press([right, "aura", tab])
   expect browser.panels()[1][2..] == [dimmed("Kiruna 00:10:00 00:30:00 no")]
   _ = browser.press([enter])
@@ -164,7 +165,7 @@ fn expected_line(model: Model, pass: Row) -> Text {
 
 test "every satellite's screen matches the model" (draws: Draws, counts: Counts, shift: ShiftDraw) {
   model = Model.new(draws, counts, each(none, shift))
-  var browser = Browser.open(plan_of(model.file(), model.list_file(), model.shift_text()), (80, 30))
+  var browser = Browser.of_model(model, (80, 30))
   _ = browser.press([right])
   listed = model.satellites().map(satellite => {
     "{satellite} {dimmed(counted(expected_passes(model, satellite).size, "pass", "passes"))}"
@@ -192,7 +193,7 @@ test "any pass opens its own station's chain, and the link there opens a pass of
   passes = expected_passes(model, satellite)
   row = choice % passes.size
   pass = passes[row]
-  var browser = Browser.open(plan_of(model.file(), model.list_file(), model.shift_text()))
+  var browser = Browser.of_model(model)
   position = model.satellites().find(satellite) else panic("the model has every satellite")
   _ = browser.press([right, down.repeat(position), tab, down.repeat(row), enter])
 

@@ -1,6 +1,6 @@
+import ./browser { Browser, dimmed }
 import ./helpers {
-  Browser, busy_rows, dimmed, early_shift, file_with_notes, midnight_rows, plan_of, shift_rows,
-  two_antennas,
+  busy_rows, early_shift, file_with_notes, midnight_rows, shift_rows, two_antennas,
 }
 import ./keys { backspace, ctrl_n, down, end, enter, escape, left, right, tab, up }
 import ./model { Counts, Draws, Model, ShiftDraw, counted, length }
@@ -134,7 +134,7 @@ fn Browser.antenna(edit self) -> List<Text> {
 }
 
 test "a listed station has its own figures, and then one antenna's at a time" {
-  var browser = Browser.open(plan_of(busy_rows, two_antennas))
+  var browser = Browser.new(busy_rows, two_antennas)
   _ = browser.press([each("", tab)])
   for _round in 0..2 {
     expect browser.antenna() == [
@@ -161,14 +161,14 @@ test "a listed station has its own figures, and then one antenna's at a time" {
 }
 
 test "a station that isn't listed is shown as it is without the list" {
-  var listed = Browser.open(plan_of(busy_rows, two_antennas)), plain = Browser.new(busy_rows)
+  var listed = Browser.new(busy_rows, two_antennas), plain = Browser.new(busy_rows)
   for keys in [down, ctrl_n, tab, ctrl_n, down] {
     expect listed.press([keys]) == plain.press([keys])
   }
 }
 
 test "one listed antenna has the chain of a station that isn't listed" {
-  var browser = Browser.open(plan_of(busy_rows, "Kiruna,KI-1"))
+  var browser = Browser.new(busy_rows, "Kiruna,KI-1")
   expect not browser.press([ctrl_n]).contains("Ctrl-N") and browser.shows(["3 passes missed"])
   expect browser.antenna() == [
     "KI-1 (1 of 1): 2.0% tracked, 1 handover",
@@ -192,7 +192,7 @@ fn Browser.each_antenna(edit self, count: Int) -> List<Text> {
 }
 
 test "three antennas miss no pass" {
-  var browser = Browser.open(plan_of(busy_rows, two_antennas + "\nKiruna,KI-3"))
+  var browser = Browser.new(busy_rows, two_antennas + "\nKiruna,KI-3")
   expect browser.shows(["2.0% tracked, 1 handover", "0 passes missed"])
   expect browser.each_antenna(3) == [
     "KI-1: TERRA 00:00-00:20, idle 00:20-00:30, gap 00:30-24:00",
@@ -204,7 +204,7 @@ test "three antennas miss no pass" {
 
 test "antennas choose in the list's order, and not by name" {
   rows = "Troll,TERRA,0,600\nTroll,AQUA,0,600\nTroll,SMOS,0,900\nTroll,AURA,0,300"
-  var browser = Browser.open(plan_of(rows, troll_antennas))
+  var browser = Browser.new(rows, troll_antennas)
   expect browser.shows(["2 passes missed"])
   expect browser.each_antenna(2) == [
     "West: SMOS 00:00-00:15, gap 00:15-24:00",
@@ -214,7 +214,7 @@ test "antennas choose in the list's order, and not by name" {
 
 test "going into or out of idle time isn't a handover" {
   rows = "Troll,TERRA,0,600\nTroll,AQUA,300,1200\nTroll,SMOS,1200,1800"
-  var browser = Browser.open(plan_of(rows, troll_antennas))
+  var browser = Browser.new(rows, troll_antennas)
   expect browser.panels()[1][1] == "2.0% tracked, 0 handovers"
   expect browser.each_antenna(2) == [
     "West: TERRA 00:00-00:10, idle 00:10-00:20, SMOS 00:20-00:30, gap 00:30-24:00",
@@ -223,7 +223,7 @@ test "going into or out of idle time isn't a handover" {
 }
 
 test "an antenna is idle beyond midnight, and its timeline has dashes and no dots" {
-  var browser = Browser.open(plan_of("Troll,GEO,-60,86700\nTroll,AQUA,43200,64800", troll_antennas))
+  var browser = Browser.new("Troll,GEO,-60,86700\nTroll,AQUA,43200,64800", troll_antennas)
   expect browser.panels()[1][1..4] == ["100.0% tracked, 0 handovers", "No gaps", "0 passes missed"]
   expect browser.each_antenna(2)
     == ["West: GEO -00:01-24:05", "East: idle -00:01-12:00, AQUA 12:00-18:00, idle 18:00-24:05"]
@@ -234,7 +234,7 @@ test "an antenna is idle beyond midnight, and its timeline has dashes and no dot
 }
 
 test "Ctrl-N keeps the selected time, and Enter on an idle link does nothing" {
-  var browser = Browser.open(plan_of(busy_rows, two_antennas))
+  var browser = Browser.new(busy_rows, two_antennas)
   _ = browser.press([tab, down, down, ctrl_n])
   expect browser.selection() == "AURA 00:15:00 00:30:00 15m 00s"
   screen = browser.press([ctrl_n])
@@ -252,13 +252,13 @@ test "choosing a station shows its first antenna, and nothing else loses the one
     (enter + tab, "KI-2"),
     (right + ctrl_n + left, "KI-2"),
   )
-  var browser = Browser.open(plan_of(busy_rows, two_antennas + "\nPerth,PE-1\nPerth,PE-2"))
+  var browser = Browser.new(busy_rows, two_antennas + "\nPerth,PE-1\nPerth,PE-2")
   _ = browser.press([ctrl_n, keys])
   expect browser.antenna()[0].starts_with(expected)
 }
 
 test "the hints offer Ctrl-N in both panels, and fit" {
-  var browser = Browser.open(plan_of(busy_rows, two_antennas))
+  var browser = Browser.new(busy_rows, two_antennas)
   expect browser.shows(["Ctrl-N next antenna", "Esc clear"])
   _ = browser.press([tab])
   expect browser.shows(["Ctrl-N next antenna", "Esc search"])
@@ -269,12 +269,12 @@ test "an antenna's long name loses its middle, and keeps some room on a narrow s
     (80, "Deep S…DSS-14 (1 of 1): 2.0% tracked, 1 handover"),
     (60, "Deep…-14 (1 of 1): 2.0% tracked, 1…"),
   )
-  var browser = Browser.open(plan_of(busy_rows, "Kiruna,Deep Space Station DSS-14"), (columns, 24))
+  var browser = Browser.new(busy_rows, "Kiruna,Deep Space Station DSS-14", size: (columns, 24))
   expect browser.antenna()[0] == line
 }
 
 test "a shift has its own part of each station's chain, and its own figures" {
-  var browser = Browser.open(plan_of(shift_rows, shift: early_shift))
+  var browser = Browser.new(shift_rows, shift: early_shift)
   [search, kiruna] = browser.panels() else panic("there are two panels")
   expect search[3..] == ["Kiruna ~8.3%", "Perth ~0.0%"]
   expect kiruna[1..3] == ["8.3% tracked, 1 handover", "1 gap, longest 7h 20m 00s"]
@@ -292,14 +292,14 @@ test "a shift has its own part of each station's chain, and its own figures" {
 }
 
 test "a shift starts with the satellite that's being tracked, even if another stays longer" {
-  var browser = Browser.open(plan_of(shift_rows, shift: "06:06-06:20"))
+  var browser = Browser.new(shift_rows, shift: "06:06-06:20")
   expect browser.panels()[1][6..]
     == ["TERRA 06:06:00 06:10:00 4m 00s", "AQUA 06:10:00 06:20:00 10m 00s"]
 }
 
 test "a handover counts just as a shift starts, but not just as it ends" {
   (shift, handovers) = each(("06:00-06:10", "0 handovers"), ("06:10-06:30", "1 handover"))
-  var browser = Browser.open(plan_of(shift_rows, shift: shift))
+  var browser = Browser.new(shift_rows, shift: shift)
   expect browser.panels()[1][1..3] == ["100.0% tracked, {handovers}", "No gaps"]
 }
 
@@ -317,7 +317,7 @@ test "a link that's only cut at the start of a shift, or follows a gap, isn't a 
     ("14:00-22:00", "2.0%", "1 handover"),
     ("14:01-22:00", "1.8%", "0 handovers"),
   )
-  var browser = Browser.open(plan_of(rows, shift: shift))
+  var browser = Browser.new(rows, shift: shift)
   if shift == "14:00-22:00" {
     expect browser.panels()[1][6..]
       == ["AQUA 14:00:00 14:10:00 10m 00s", "── gap ── 14:10:00 22:00:00 7h 50m 00s"]
@@ -331,7 +331,7 @@ test "a link that's only cut at the start of a shift, or follows a gap, isn't a 
 
 test "a handover at 00:00 counts for its antenna and its station, but leaving idle time doesn't" {
   rows = "Kiruna,TERRA,-600,0\nKiruna,AQUA,0,600\nKiruna,SMOS,0,300"
-  var browser = Browser.open(plan_of(rows, two_antennas, "00:00-08:00"))
+  var browser = Browser.new(rows, two_antennas, "00:00-08:00")
   expect browser.panels()[1][1] == "2.0% tracked, 1 handover" and browser.shows(["0 passes missed"])
   expect browser.antenna()[0] == "KI-1 (1 of 2): 2.0% tracked, 1 handover"
   _ = browser.press([ctrl_n])
@@ -339,7 +339,7 @@ test "a handover at 00:00 counts for its antenna and its station, but leaving id
 }
 
 test "a shift cuts each antenna's chain" {
-  var browser = Browser.open(plan_of(shift_rows, two_antennas, early_shift))
+  var browser = Browser.new(shift_rows, two_antennas, early_shift)
   expect browser.shows(["8.3% tracked, 0 handovers", "0 passes missed", "KI-1 (1 of 2): 6.2%"])
   expect browser.each_antenna(2) == [
     "KI-1: TERRA 06:00-06:10, idle 06:10-06:15, SMOS 06:15-06:25, idle 06:25-06:30, "
@@ -360,7 +360,7 @@ test "a missed pass counts only in the shift that has its last second" {
     ("06:25-14:00", "0 passes missed"),
     ("06:00-06:10", "0 passes missed"),
   )
-  var browser = Browser.open(plan_of(shift_rows, "Kiruna,KI-1", shift))
+  var browser = Browser.new(shift_rows, "Kiruna,KI-1", shift)
   expect browser.panels()[1][3] == missed
 }
 
@@ -373,7 +373,7 @@ test "a pass that's missed across 24:00 counts in a shift that ends then" {
     ("23:58-24:00", "1 pass missed"),
     ("16:00-23:58", "0 passes missed"),
   )
-  var browser = Browser.open(plan_of(rows, "Kiruna,KI-1", shift))
+  var browser = Browser.new(rows, "Kiruna,KI-1", shift)
   expect browser.panels()[1][3] == missed
 }
 
@@ -390,7 +390,7 @@ test "no shift counts a pass that sets by 00:00, or one that's only tracked afte
     ("00:00-08:00", "1 pass missed"),
     ("16:00-24:00", "0 passes missed"),
   )
-  var browser = Browser.open(plan_of(rows, "Kiruna,KI-1", shift))
+  var browser = Browser.new(rows, "Kiruna,KI-1", shift)
   expect browser.panels()[1][3] == missed
   if shift == "16:00-24:00" {
     _ = browser.press([right, "suomi", tab])
@@ -399,7 +399,7 @@ test "no shift counts a pass that sets by 00:00, or one that's only tracked afte
 }
 
 test "the next shift starts with the rest of the link that's under way" {
-  var browser = Browser.open(plan_of(shift_rows, "Kiruna,KI-1", "14:00-22:00"))
+  var browser = Browser.new(shift_rows, "Kiruna,KI-1", "14:00-22:00")
   expect browser.panels()[1][1..4]
     == ["4.1% tracked, 0 handovers", "2 gaps, longest 5h 50m 00s", "0 passes missed"]
   expect browser.each_antenna(1)
@@ -411,7 +411,7 @@ test "a shift leaves out what's beyond midnight, and may be one minute" {
     ("00:00-24:00", "GEO 00:00:00 24:00:00 24h 00m 00s"),
     ("09:30-09:31", "GEO 09:30:00 09:31:00 1m 00s"),
   )
-  var browser = Browser.open(plan_of("Troll,GEO,-60,86700", shift: shift))
+  var browser = Browser.new("Troll,GEO,-60,86700", shift: shift)
   troll = browser.panels()[1]
   expect troll[1..3] == ["100.0% tracked, 0 handovers", "No gaps"] and troll[6..] == [line]
 }
@@ -432,7 +432,7 @@ fn expected_summary(model: Model, station: Str) -> List<Text> {
 
 test "every station's screen matches the model" (draws: Draws, shift: ShiftDraw) {
   model = Model.new(draws, shift: each(none, shift))
-  var browser = Browser.open(plan_of(model.file(), shift: model.shift_text()), (80, 22))
+  var browser = Browser.of_model(model, (80, 22))
   listed = model.stations().map(station => "{station} {dimmed(model.percent(station))}")
   for station in model.stations() {
     [search, chain] = browser.panels() else panic("there are two panels")
@@ -451,7 +451,7 @@ test "every listed antenna's screen matches the model" (
   shift: ShiftDraw,
 ) {
   model = Model.new(draws, counts, each(none, shift))
-  var browser = Browser.open(plan_of(model.file(), model.list_file(), model.shift_text()))
+  var browser = Browser.of_model(model)
   listed = model.stations().map(station => "{station} {dimmed(model.percent(station))}")
   for station in model.stations() {
     chains = model.chains(station)
@@ -483,10 +483,10 @@ test "a station's chain and figures are the same with no other station in the fi
   shift: ShiftDraw,
 ) {
   model = Model.new(draws, counts, each(none, shift))
-  var browser = Browser.open(plan_of(model.file(), model.list_file(), model.shift_text()))
+  var browser = Browser.of_model(model)
   for station in model.stations() {
     own_rows = Model { ..model, rows: model.rows.filter(row => row.station == station) }
-    var alone = Browser.open(plan_of(own_rows.file(), own_rows.list_file(), model.shift_text()))
+    var alone = Browser.of_model(own_rows)
     for _ in model.labels(station) {
       expect browser.panels()[1] == alone.panels()[1]
       _ = (browser.press([ctrl_n]), alone.press([ctrl_n]))

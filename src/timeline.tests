@@ -1,4 +1,5 @@
-import ./helpers { Browser, early_shift, gap, idle, link, plan_of, shift_rows }
+import ./browser { Browser }
+import ./helpers { early_shift, gap, idle, link, plan_of, shift_rows }
 import ./keys { down, end, enter, left, tab }
 import ./plan { Antenna }
 import ./times { whole_day }
@@ -62,7 +63,7 @@ test "the station's screen points at the selected link" {
 }
 
 test "a shift is spread over the whole timeline, with its own times beneath" {
-  var browser = Browser.open(plan_of(shift_rows, shift: early_shift))
+  var browser = Browser.new(shift_rows, shift: early_shift)
   expect browser.panels()[1][3] == "███{"·".repeat(44)}█"
   expect browser.shows(["▲ 08:00 10:00 12:00 │"])
   _ = browser.press([enter, tab, end])
@@ -72,7 +73,7 @@ test "a shift is spread over the whole timeline, with its own times beneath" {
 }
 
 test "a shift with fewer seconds than there are columns leaves none blank" {
-  var browser = Browser.open(plan_of("Troll,GEO,-60,86700", shift: "09:30-09:31"), (130, 24))
+  var browser = Browser.new("Troll,GEO,-60,86700", shift: "09:30-09:31", size: (130, 24))
   expect browser.press([]).contains("│ {"█".repeat(81)} │")
   expect browser.press([enter, left]).contains(" {"█".repeat(91)} 100.0%")
 }

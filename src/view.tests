@@ -1,6 +1,9 @@
 import unicode
 import extra/tui
-import ./helpers { Browser, busy_rows, early_shift, plan_of, sample_rows, shift_rows, two_antennas }
+import ./browser { Browser }
+import ./helpers {
+  busy_rows, early_shift, plan_of, sample_rows, shift_rows, troll_rows, two_antennas,
+}
 import ./keys {
   backspace, ctrl_a, ctrl_b, ctrl_n, ctrl_q, ctrl_u, delete, down, end, enter, escape, home, left,
   right, tab, undo,
@@ -16,8 +19,6 @@ test "typing narrows the stations, and Esc lists them all again" {
   expect screen.contains("Stations 1/3") and not screen.contains("Kiruna")
   expect browser.press([escape]).contains("Stations 3/3") and browser.selection() == "Svalbard 4.1%"
 }
-
-const troll_rows = "Kiruna,TERRA,0,1200\nKiruna,AQUA,0,600\nTroll,TERRA,0,600"
 
 test "a name that's typed from a chain is in order, even if the search had its first letter" {
   var browser = Browser.new(troll_rows)
@@ -82,8 +83,7 @@ test "with a list that has only its header, every screen is as it is with no lis
 }
 
 test "the top line has the shift on every screen, even if there's no room for its hints" {
-  plan = plan_of(each(shift_rows, ""), shift: early_shift)
-  var browser = Browser.open(plan, (each(80, 50), 24))
+  var browser = Browser.new(each(shift_rows, ""), shift: early_shift, size: (each(80, 50), 24))
   for keys in ["", right, right, right + enter + left] {
     expect browser.press([keys]).lines()[0].contains(" 06:00-14:00 ")
   }
@@ -127,7 +127,7 @@ test "no keys, clicks or sizes lose the operator's place" (
     .flat_map(n => { List.filled_by(counts[n] % 9, at => "Gé{n},A{at}") })
 
   shift = each("", Model.new([], shift: hours).shift_text())
-  var browser = Browser.open(plan_of(rows.join("\n"), antennas.join("\n"), shift))
+  var browser = Browser.new(rows.join("\n"), antennas.join("\n"), shift)
   _ = browser.render()
   for step in steps.first_items(40) {
     match step {
@@ -148,8 +148,8 @@ test "no keys, clicks or sizes lose the operator's place" (
 }
 
 test "every screen can be drawn in a tiny terminal" {
-  plan = plan_of(sample_rows, each("", two_antennas), each("", "00:10-00:11"))
-  var browser = Browser.open(plan, (each(0, 1, 5, 12, 30), each(0, 1, 3, 8)))
+  size = (each(0, 1, 5, 12, 30), each(0, 1, 3, 8))
+  var browser = Browser.new(sample_rows, each("", two_antennas), each("", "00:10-00:11"), size)
   for keys in [enter, tab, ctrl_n, down, enter, enter, left, tab, down, delete] {
     expect browser.press([keys]) succeeds
   }
@@ -181,7 +181,8 @@ test "on every screen, a name is whole or has lost just its middle" (
   columns: Columns,
 ) {
   names = List.filled_by(3, at => "<{letters_of(draws[at]).repeat(repeats % 12 + 1)}{at}>")
-  var browser = Browser.new("{names[0]},{names[2]},0,60\n{names[1]},{names[2]},0,60", (columns, 16))
+  var browser =
+    Browser.new("{names[0]},{names[2]},0,60\n{names[1]},{names[2]},0,60", size: (columns, 16))
 
   // Each screen has this many names in its lists, titles, headings and cells.
   for (keys, count) in [(enter + down + enter, 4), ("{right}", 4), ("{right}", 6)] {
@@ -196,7 +197,7 @@ test "on every screen, a name is whole or has lost just its middle" (
 
 test "a station and its antenna lose their middle as one name" {
   station = "Goldstone Deep Space Complex"
-  var browser = Browser.open(plan_of("{station},TERRA,0,600", "{station},DSS-14\n{station},DSS-24"))
+  var browser = Browser.new("{station},TERRA,0,600", "{station},DSS-14\n{station},DSS-24")
   _ = browser.press([enter, right])
   expect browser.shows(["Goldstone …lex/DSS-14 00:00:00"])
   _ = browser.press([right])
