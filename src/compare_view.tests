@@ -85,8 +85,8 @@ test "each timeline stays beside its name as the list scrolls and shrinks" {
 test "a station is blank in the rows that its chain doesn't reach" {
   var browser = Browser.new(midnight_rows)
   _ = browser.press([enter, down, enter, left])
-  expect browser.panels()[1][1..] == [
-    "From Kiruna Perth",
+  expect browser.switch_panel().headings == "From Kiruna Perth"
+  expect browser.switch_panel().rows == [
     "-00:01:00 AQUA",
     "00:00:00 GEO ~AQUA",
     "00:05:00 ~GEO ── gap ──",
@@ -94,15 +94,15 @@ test "a station is blank in the rows that its chain doesn't reach" {
     "24:02:00 SMOS",
   ]
 
-  lines = browser.press([]).lines()
-  expect lines[7].find_bytes("Perth") == lines[8].find_bytes("AQUA")
-  expect lines[7].find_bytes("Perth") == lines[12].find_bytes("SMOS")
+  perth_column = browser.line_with("From").find_bytes("Perth")
+  expect browser.line_with("AQUA").find_bytes("AQUA") == perth_column
+  expect browser.line_with("SMOS").find_bytes("SMOS") == perth_column
 }
 
 test "Enter before or after a station's chain opens its first or last link" {
   var browser = Browser.new(midnight_rows)
   _ = browser.press([enter, down, enter, left, tab, each("", end), enter])
-  expect browser.panels()[1][0] == "Kiruna"
+  expect browser.station_panel().name == "Kiruna"
   expect browser.selection() == "GEO 00:00:00 24:00:00 24h 00m 00s"
 }
 
@@ -110,14 +110,14 @@ test "antennas whose names differ only at the end can be told apart" {
   numbers = [14, 24, 25, 26]
   var browser = Browser.new(numbers.map(n => "Goldstone Deep Space DSS-{n},TERRA,0,600").join("\n"))
   _ = browser.press([(enter + down).repeat(4)])
-  expect browser.panels()[0][3..] == numbers.map(n => "Goldstone…e DSS-{n} ● ~0.6%")
+  expect browser.search_panel().matches == numbers.map(n => "Goldstone…e DSS-{n} ● ~0.6%")
 
   _ = browser.press([left])
   for at, n in numbers {
-    expect browser.panels()[0][at + 1].starts_with("Goldston… DSS-{n} ")
+    expect browser.compared_timelines()[at].starts_with("Goldston… DSS-{n} ")
   }
 
-  expect browser.panels()[1][1]
+  expect browser.switch_panel().headings
     == "From Goldsto… DSS-14 Goldston… DSS-24 Goldston… DSS-25 Goldston… DSS-26"
 }
 
@@ -152,9 +152,9 @@ test "from 12 rows up, the table has three rows and the selected station has its
     _ = browser.press([up.repeat(count), down.repeat(site - 1)])
     for is_resized in [false, true] {
       if is_resized { browser.session.resize((80, next_height)) }
-      [coverage, chains] = browser.panels() else panic("there are two panels")
-      expect chains[2..].size >= 3
-      expect coverage.any(line => line.contains("Site {site}") and line.ends_with(" 0.6%"))
+      expect browser.switch_panel().rows.size >= 3
+      timelines = browser.compared_timelines()
+      expect timelines.any(line => line.contains("Site {site}") and line.ends_with(" 0.6%"))
     }
   }
 }
@@ -208,13 +208,13 @@ test "Compare matches the model, whichever stations are added and taken out" (
   })
 
   for row, station in compared {
-    [coverage, chains] = browser.panels() else panic("there are two panels")
+    table = browser.switch_panel()
     shown = if row < 3 { compared.first_items(3) } else { compared[3..] }
     expect browser.selection() == station
-    expect coverage.size == timelines.size + 2
+    expect browser.compared_timelines().size == timelines.size
     expect browser.press([]).contains(timelines.join("\n"))
-    expect chains[1] == "From {shown.join(" ")}"
-    expect chains[2..] == expected_rows(model, compared, shown.map(name => model.chain(name)))
+    expect table.headings == "From {shown.join(" ")}"
+    expect table.rows == expected_rows(model, compared, shown.map(name => model.chain(name)))
     _ = browser.press([down])
   }
 
@@ -237,7 +237,7 @@ test "any row opens any station at the link that's under way, or else the neares
 
   links = model.chain(stations[position])
   link = links.last_where(link => link.start <= times[row]) else links[0]
-  expect browser.panels()[1][0] == stations[position] and browser.selection() == link.line()
+  expect browser.station_panel().name == stations[position] and browser.selection() == link.line()
 }
 
 test "a listed station has a timeline, a share and a column for each antenna" {
@@ -254,8 +254,8 @@ test "a listed station has a timeline, a share and a column for each antenna" {
     "Enter antenna's chain Delete remove its station",
   ])
 
-  expect browser.panels()[1][1..].map(row => row.replace("~", "").replace(" ──", "")) == [
-    "From Kiruna/KI-1 Kiruna/KI-2 Perth",
+  expect browser.switch_panel().headings == "From Kiruna/KI-1 Kiruna/KI-2 Perth"
+  expect browser.switch_panel().rows.map(row => row.replace("~", "").replace(" ──", "")) == [
     "00:00:00 TERRA idle AQUA",
     "00:05:00 TERRA AQUA AQUA",
     "00:10:00 TERRA AQUA gap",
@@ -268,7 +268,7 @@ test "a listed station has a timeline, a share and a column for each antenna" {
   _ = browser.press([down])
   expect browser.selection() == "Kiruna/KI-2"
   _ = browser.press([delete])
-  expect browser.shows(["Compare (1)"]) and browser.panels()[1][1] == "From Perth"
+  expect browser.shows(["Compare (1)"]) and browser.switch_panel().headings == "From Perth"
   expect browser.selection() == "Perth"
 }
 
@@ -311,15 +311,15 @@ test "each antenna in Compare matches the model, and Enter opens its chain" (
   expect browser.shows(["Compare ({stations.size})"])
 
   page = antennas[position / 3 * 3..].first_items(3)
-  table = browser.panels()[1]
-  expect table[1] == "From {page.map(((name, n)) => model.labels(name)[n]).join(" ")}"
-  expect table[2..]
+  table = browser.switch_panel()
+  expect table.headings == "From {page.map(((name, n)) => model.labels(name)[n]).join(" ")}"
+  expect table.rows
     == expected_rows(model, stations, page.map(((name, n)) => model.chains(name)[n]))
 
   _ = browser.press([tab, down.repeat(row), enter])
   links = model.chains(station)[at]
   link = links.last_where(link => link.start <= times[row]) else links[0]
-  expect browser.panels()[1][0] == station and browser.selection() == link.line()
+  expect browser.station_panel().name == station and browser.selection() == link.line()
   if model.listed(station).get(at) is some(name) { expect browser.shows(["{name} ({at + 1} of"]) }
 }
 
@@ -352,8 +352,8 @@ test "a shift has its own shares and rows" {
   var browser = Browser.new(shift_rows, shift: early_shift)
   _ = browser.press([enter, down, enter, left])
   expect browser.shows(["Kiruna ███▂·", "·▁█ 8.3%", "Perth {"·".repeat(52)} 0.0%", "06:00:00 ▲"])
-  expect browser.panels()[1][1..] == [
-    "From Kiruna Perth",
+  expect browser.switch_panel().headings == "From Kiruna Perth"
+  expect browser.switch_panel().rows == [
     "06:00:00 TERRA ── gap ──",
     "06:10:00 AQUA {dimmed("── gap ──")}",
     "06:30:00 ── gap ── {dimmed("── gap ──")}",

@@ -1,4 +1,4 @@
-import ./browser { Browser, dimmed }
+import ./browser { Browser, SatellitePanel, dimmed }
 import ./helpers { busy_rows, early_shift, shift_rows, two_antennas }
 import ./keys { ctrl_n, down, end, enter, escape, left, right, tab, up }
 import ./model { Counts, Draws, Model, Row, ShiftDraw, clock, counted, length }
@@ -74,7 +74,7 @@ test "a link that starts where two passes touch opens the later one" {
 test "a pass that's tracked at a listed station names its antenna" {
   var browser = Browser.new(busy_rows, two_antennas)
   _ = browser.press([right, "aqua"])
-  expect browser.panels()[1][2..]
+  expect browser.satellite_panel().passes
     == ["Perth 00:00:00 00:10:00 10m 00s", "Kiruna/KI-2 00:05:00 00:15:00 10m 00s"]
 }
 
@@ -112,13 +112,13 @@ test "a shift lists the passes that have a second in it, and counts what's track
     "AQUA 1 pass", "AURA 1 pass", "SMOS 1 pass", "SUOMI 0 passes", "TERRA 1 pass",
   ])
   _ = browser.press([name])
-  expect browser.panels()[1][2..] == [line]
+  expect browser.satellite_panel().passes == [line]
 }
 
 test "a pass that rises before the shift opens the first link, and that opens the pass" {
   var browser = Browser.new(shift_rows, shift: early_shift)
   _ = browser.press([tab, end, right, "terra", tab, enter])
-  expect browser.panels()[1][0] == "Kiruna"
+  expect browser.station_panel().name == "Kiruna"
   expect browser.selection() == "TERRA 06:00:00 06:10:00 10m 00s"
   _ = browser.press([enter])
   expect browser.selection() == "Kiruna 05:50:00 06:10:00 10m 00s"
@@ -127,7 +127,7 @@ test "a pass that rises before the shift opens the first link, and that opens th
 test "a satellite with no pass in the shift has an empty list, where Enter does nothing" {
   var browser = Browser.new(shift_rows, shift: early_shift)
   _ = browser.press([right, "suomi", each(tab, enter), down, end, enter])
-  expect browser.panels()[1] == ["SUOMI", "Station Rise Set Tracked"]
+  expect browser.satellite_panel() == SatellitePanel { name: "SUOMI", passes: [] }
   _ = browser.press([escape])
   expect browser.selection() == "SUOMI 0 passes"
 }
@@ -137,13 +137,14 @@ test "a pass that only touches the shift, or has no length, isn't listed" {
   rows = times.map(span => "Troll,AQUA,{span}").join("\n")
   var browser = Browser.new(rows, shift: early_shift)
   _ = browser.press([right])
-  expect browser.panels()[1][2..] == ["Troll 00:00:00 06:00:01 1s", "Troll 13:59:59 16:40:00 1s"]
+  expect browser.satellite_panel().passes
+    == ["Troll 00:00:00 06:00:01 1s", "Troll 13:59:59 16:40:00 1s"]
 }
 
 test "a pass that's only tracked after the shift names no antenna, and opens the first" {
   var browser = Browser.new(busy_rows, two_antennas, "00:12-00:15")
   _ = browser.press([right, "aura", tab])
-  expect browser.panels()[1][2..] == [dimmed("Kiruna 00:10:00 00:30:00 no")]
+  expect browser.satellite_panel().passes == [dimmed("Kiruna 00:10:00 00:30:00 no")]
   _ = browser.press([enter])
   expect browser.shows(["KI-1 (1 of 2)"])
   expect browser.selection() == "TERRA 00:12:00 00:15:00 3m 00s"
@@ -172,10 +173,10 @@ test "every satellite's screen matches the model" (draws: Draws, counts: Counts,
   })
 
   for satellite in model.satellites() {
-    [search, passes] = browser.panels() else panic("there are two panels")
-    expect search[3..] == listed
-    expect passes[..2] == [satellite, "Station Rise Set Tracked"]
-    expect passes[2..] == expected_passes(model, satellite).map(pass => expected_line(model, pass))
+    expect browser.search_panel().matches == listed
+    panel = browser.satellite_panel()
+    expect panel.name == satellite
+    expect panel.passes == expected_passes(model, satellite).map(pass => expected_line(model, pass))
     _ = browser.press([down])
   }
 }
@@ -200,15 +201,14 @@ test "any pass opens its own station's chain, and the link there opens a pass of
   first_chain = model.chain(pass.station)
   at_rise = first_chain.last_where(link => link.start <= pass.rise) else first_chain[0]
   (antenna, link) = model.links_that_track(pass).first() else (0, at_rise)
-  expect browser.panels()[1][0] == pass.station and browser.selection() == link.line()
-  if model.listed(pass.station).get(antenna) is some(name) {
-    expect browser.panels()[1][4].starts_with("{name} (")
-  }
+  expect browser.station_panel().name == pass.station and browser.selection() == link.line()
+  expect browser.station_panel().antenna_name() == model.listed(pass.station).get(antenna)
 
   tracked = link.satellite else return
   opened = expected_passes(model, tracked)
       .first_where(other => other.station == pass.station and other.rise <= link.start < other.set)
     else panic("a link begins in a pass")
   _ = browser.press([enter])
-  expect browser.panels()[1][0] == tracked and browser.selection() == expected_line(model, opened)
+  expect browser.satellite_panel().name == tracked
+    and browser.selection() == expected_line(model, opened)
 }

@@ -38,7 +38,7 @@ test "a station that always has a satellite has no gaps" {
 
 test "a pass may start a day early and end a day late" {
   var browser = Browser.new("Troll,GEO,-86400,172800")
-  expect browser.panels()[1][6..] == ["GEO -24:00:00 48:00:00 72h 00m 00s"]
+  expect browser.station_panel().links == ["GEO -24:00:00 48:00:00 72h 00m 00s"]
 }
 
 test "another station's chain opens at the same time of day" {
@@ -85,14 +85,16 @@ test "quoted notes that end on their own lines lose no pass" {
 
 test "passes that cross midnight at one station give another no gap" {
   var browser = Browser.new(midnight_rows)
-  kiruna = browser.panels()[1]
-  expect kiruna[..4] == ["Kiruna", "100.0% tracked, 0 handovers", "No gaps", "█".repeat(48)]
-  expect kiruna[6..] == ["GEO 00:00:00 24:00:00 24h 00m 00s"]
+  kiruna = browser.station_panel()
+  expect kiruna.name == "Kiruna" and kiruna.figures() == ["100.0% tracked, 0 handovers", "No gaps"]
+  expect kiruna.timeline == "█".repeat(48)
+  expect kiruna.links == ["GEO 00:00:00 24:00:00 24h 00m 00s"]
 
   _ = browser.press([down])
-  perth = browser.panels()[1]
-  expect perth[..3] == ["Perth", "1.1% tracked, 1 handover", "1 gap, longest 23h 50m 00s"]
-  expect perth[6..] == [
+  perth = browser.station_panel()
+  expect perth.name == "Perth"
+  expect perth.figures() == ["1.1% tracked, 1 handover", "1 gap, longest 23h 50m 00s"]
+  expect perth.links == [
     "AQUA -00:01:00 00:05:00 6m 00s",
     "── gap ── 00:05:00 23:55:00 23h 50m 00s",
     "TERRA 23:55:00 24:02:00 7m 00s",
@@ -107,15 +109,15 @@ test "names with combining accents are the same station and satellite as with co
     C\u{f3}rdoba,AQUA,0,900
     """)
   expect browser.shows(["Stations 1/1"]) and browser.app.satellites.size() == 2
-  chain = browser.panels()[1]
-  expect chain[..2] == ["C\u{f3}rdoba", "1.3% tracked, 0 handovers"]
-  expect chain[6..]
+  panel = browser.station_panel()
+  expect panel.name == "C\u{f3}rdoba" and panel.tracking == "1.3% tracked, 0 handovers"
+  expect panel.links
     == ["G\u{d6}KT\u{dc}RK 00:00:00 00:20:00 20m 00s", "── gap ── 00:20:00 24:00:00 23h 40m 00s"]
 }
 
 test "a name sorts by its composed form, in the list and in a tie" {
   var browser = Browser.new("A\u{30a}land,Z,0,60\nZug,E\u{301}ole,0,60\nZug,Fermi,0,60")
-  expect browser.panels()[0][3..] == ["Zug ~0.0%", "\u{c5}land ~0.0%"]
+  expect browser.search_panel().matches == ["Zug ~0.0%", "\u{c5}land ~0.0%"]
   expect browser.shows(["Fermi 00:00:00 00:01:00"])
 }
 
@@ -127,18 +129,12 @@ test "a name that's typed in full with combining accents selects its own station
 
 const troll_antennas = "Troll,West\nTroll,East"
 
-// Returns the antenna's line and then its chain, without the links' lengths.
-fn Browser.antenna(edit self) -> List<Text> {
-  panel = @panels()[1]
-  [panel[4]] + panel[8..].map(row => row[..(row.find_last(':') else panic("it has no time")) + 3])
-}
-
 test "a listed station has its own figures, and then one antenna's at a time" {
   var browser = Browser.new(busy_rows, two_antennas)
   _ = browser.press([each("", tab)])
   for _round in 0..2 {
-    expect browser.antenna() == [
-      "KI-1 (1 of 2): 1.7% tracked, 1 handover",
+    expect browser.station_panel().antenna == "KI-1 (1 of 2): 1.7% tracked, 1 handover"
+    expect browser.station_panel().link_times() == [
       "TERRA 00:00:00 00:20:00",
       "SUOMI 00:20:00 00:25:00",
       "── idle ── 00:25:00 00:30:00",
@@ -146,10 +142,11 @@ test "a listed station has its own figures, and then one antenna's at a time" {
     ]
 
     _ = browser.press([ctrl_n])
-    expect browser.panels()[1][..4]
-      == ["Kiruna", "2.0% tracked, 2 handovers", "1 gap, longest 23h 30m 00s", "1 pass missed"]
-    expect browser.antenna() == [
-      "KI-2 (2 of 2): 1.7% tracked, 1 handover",
+    expect browser.station_panel().name == "Kiruna"
+    expect browser.station_panel().figures()
+      == ["2.0% tracked, 2 handovers", "1 gap, longest 23h 30m 00s", "1 pass missed"]
+    expect browser.station_panel().antenna == "KI-2 (2 of 2): 1.7% tracked, 1 handover"
+    expect browser.station_panel().link_times() == [
       "── idle ── 00:00:00 00:05:00",
       "AQUA 00:05:00 00:15:00",
       "AURA 00:15:00 00:30:00",
@@ -170,25 +167,9 @@ test "a station that isn't listed is shown as it is without the list" {
 test "one listed antenna has the chain of a station that isn't listed" {
   var browser = Browser.new(busy_rows, "Kiruna,KI-1")
   expect not browser.press([ctrl_n]).contains("Ctrl-N") and browser.shows(["3 passes missed"])
-  expect browser.antenna() == [
-    "KI-1 (1 of 1): 2.0% tracked, 1 handover",
-    "TERRA 00:00:00 00:20:00",
-    "AURA 00:20:00 00:30:00",
-    "── gap ── 00:30:00 24:00:00",
-  ]
-}
-
-// Returns each antenna's name and links on one line, with the times in hours and minutes.
-fn Browser.each_antenna(edit self, count: Int) -> List<Text> {
-  var lines = List<Text>()
-  for _ in 0..count {
-    shown = @antenna()
-    links = shown[1..].map(link => link[..link.size - 3].replace("── ", "").replace(":00 ", "-"))
-    lines.push("{shown[0].cut(' ').0}: {links.join(", ")}")
-    _ = @press([ctrl_n])
-  }
-
-  lines
+  expect browser.station_panel().antenna == "KI-1 (1 of 1): 2.0% tracked, 1 handover"
+  expect browser.station_panel().link_times()
+    == ["TERRA 00:00:00 00:20:00", "AURA 00:20:00 00:30:00", "── gap ── 00:30:00 24:00:00"]
 }
 
 test "three antennas miss no pass" {
@@ -215,7 +196,7 @@ test "antennas choose in the list's order, and not by name" {
 test "going into or out of idle time isn't a handover" {
   rows = "Troll,TERRA,0,600\nTroll,AQUA,300,1200\nTroll,SMOS,1200,1800"
   var browser = Browser.new(rows, troll_antennas)
-  expect browser.panels()[1][1] == "2.0% tracked, 0 handovers"
+  expect browser.station_panel().tracking == "2.0% tracked, 0 handovers"
   expect browser.each_antenna(2) == [
     "West: TERRA 00:00-00:10, idle 00:10-00:20, SMOS 00:20-00:30, gap 00:30-24:00",
     "East: idle 00:00-00:05, AQUA 00:05-00:20, idle 00:20-00:30, gap 00:30-24:00",
@@ -224,13 +205,14 @@ test "going into or out of idle time isn't a handover" {
 
 test "an antenna is idle beyond midnight, and its timeline has dashes and no dots" {
   var browser = Browser.new("Troll,GEO,-60,86700\nTroll,AQUA,43200,64800", troll_antennas)
-  expect browser.panels()[1][1..4] == ["100.0% tracked, 0 handovers", "No gaps", "0 passes missed"]
+  expect browser.station_panel().figures()
+    == ["100.0% tracked, 0 handovers", "No gaps", "0 passes missed"]
   expect browser.each_antenna(2)
     == ["West: GEO -00:01-24:05", "East: idle -00:01-12:00, AQUA 12:00-18:00, idle 18:00-24:05"]
 
   _ = browser.press([ctrl_n])
-  expect browser.antenna()[0] == "East (2 of 2): 24.8% tracked, 0 handovers"
-  expect browser.panels()[1][5] == "{"-".repeat(23)}▁{"█".repeat(11)}▇{"-".repeat(12)}"
+  expect browser.station_panel().antenna == "East (2 of 2): 24.8% tracked, 0 handovers"
+  expect browser.station_panel().timeline == "{"-".repeat(23)}▁{"█".repeat(11)}▇{"-".repeat(12)}"
 }
 
 test "Ctrl-N keeps the selected time, and Enter on an idle link does nothing" {
@@ -254,7 +236,7 @@ test "choosing a station shows its first antenna, and nothing else loses the one
   )
   var browser = Browser.new(busy_rows, two_antennas + "\nPerth,PE-1\nPerth,PE-2")
   _ = browser.press([ctrl_n, keys])
-  expect browser.antenna()[0].starts_with(expected)
+  expect browser.station_panel().antenna_name() == expected
 }
 
 test "the hints offer Ctrl-N in both panels, and fit" {
@@ -270,15 +252,15 @@ test "an antenna's long name loses its middle, and keeps some room on a narrow s
     (60, "Deep…-14 (1 of 1): 2.0% tracked, 1…"),
   )
   var browser = Browser.new(busy_rows, "Kiruna,Deep Space Station DSS-14", size: (columns, 24))
-  expect browser.antenna()[0] == line
+  expect browser.station_panel().antenna == line
 }
 
 test "a shift has its own part of each station's chain, and its own figures" {
   var browser = Browser.new(shift_rows, shift: early_shift)
-  [search, kiruna] = browser.panels() else panic("there are two panels")
-  expect search[3..] == ["Kiruna ~8.3%", "Perth ~0.0%"]
-  expect kiruna[1..3] == ["8.3% tracked, 1 handover", "1 gap, longest 7h 20m 00s"]
-  expect kiruna[6..] == [
+  expect browser.search_panel().matches == ["Kiruna ~8.3%", "Perth ~0.0%"]
+  kiruna = browser.station_panel()
+  expect kiruna.figures() == ["8.3% tracked, 1 handover", "1 gap, longest 7h 20m 00s"]
+  expect kiruna.links == [
     "TERRA 06:00:00 06:10:00 10m 00s",
     "AQUA 06:10:00 06:30:00 20m 00s",
     "── gap ── 06:30:00 13:50:00 7h 20m 00s",
@@ -286,21 +268,21 @@ test "a shift has its own part of each station's chain, and its own figures" {
   ]
 
   _ = browser.press([down])
-  perth = browser.panels()[1]
-  expect perth[1..3] == ["0.0% tracked, 0 handovers", "1 gap, longest 8h 00m 00s"]
-  expect perth[6..] == ["── gap ── 06:00:00 14:00:00 8h 00m 00s"]
+  perth = browser.station_panel()
+  expect perth.figures() == ["0.0% tracked, 0 handovers", "1 gap, longest 8h 00m 00s"]
+  expect perth.links == ["── gap ── 06:00:00 14:00:00 8h 00m 00s"]
 }
 
 test "a shift starts with the satellite that's being tracked, even if another stays longer" {
   var browser = Browser.new(shift_rows, shift: "06:06-06:20")
-  expect browser.panels()[1][6..]
+  expect browser.station_panel().links
     == ["TERRA 06:06:00 06:10:00 4m 00s", "AQUA 06:10:00 06:20:00 10m 00s"]
 }
 
 test "a handover counts just as a shift starts, but not just as it ends" {
   (shift, handovers) = each(("06:00-06:10", "0 handovers"), ("06:10-06:30", "1 handover"))
   var browser = Browser.new(shift_rows, shift: shift)
-  expect browser.panels()[1][1..3] == ["100.0% tracked, {handovers}", "No gaps"]
+  expect browser.station_panel().figures() == ["100.0% tracked, {handovers}", "No gaps"]
 }
 
 test "a link that's only cut at the start of a shift, or follows a gap, isn't a handover" {
@@ -319,12 +301,12 @@ test "a link that's only cut at the start of a shift, or follows a gap, isn't a 
   )
   var browser = Browser.new(rows, shift: shift)
   if shift == "14:00-22:00" {
-    expect browser.panels()[1][6..]
+    expect browser.station_panel().links
       == ["AQUA 14:00:00 14:10:00 10m 00s", "── gap ── 14:10:00 22:00:00 7h 50m 00s"]
   }
 
   for handovers in [at_kiruna, "0 handovers", "0 handovers"] {
-    expect browser.panels()[1][1] == "{share} tracked, {handovers}"
+    expect browser.station_panel().tracking == "{share} tracked, {handovers}"
     _ = browser.press([down])
   }
 }
@@ -332,10 +314,11 @@ test "a link that's only cut at the start of a shift, or follows a gap, isn't a 
 test "a handover at 00:00 counts for its antenna and its station, but leaving idle time doesn't" {
   rows = "Kiruna,TERRA,-600,0\nKiruna,AQUA,0,600\nKiruna,SMOS,0,300"
   var browser = Browser.new(rows, two_antennas, "00:00-08:00")
-  expect browser.panels()[1][1] == "2.0% tracked, 1 handover" and browser.shows(["0 passes missed"])
-  expect browser.antenna()[0] == "KI-1 (1 of 2): 2.0% tracked, 1 handover"
+  expect browser.station_panel().tracking == "2.0% tracked, 1 handover"
+    and browser.shows(["0 passes missed"])
+  expect browser.station_panel().antenna == "KI-1 (1 of 2): 2.0% tracked, 1 handover"
   _ = browser.press([ctrl_n])
-  expect browser.antenna()[0] == "KI-2 (2 of 2): 1.0% tracked, 0 handovers"
+  expect browser.station_panel().antenna == "KI-2 (2 of 2): 1.0% tracked, 0 handovers"
 }
 
 test "a shift cuts each antenna's chain" {
@@ -361,7 +344,7 @@ test "a missed pass counts only in the shift that has its last second" {
     ("06:00-06:10", "0 passes missed"),
   )
   var browser = Browser.new(shift_rows, "Kiruna,KI-1", shift)
-  expect browser.panels()[1][3] == missed
+  expect browser.station_panel().missed == missed
 }
 
 test "a pass that's missed across 24:00 counts in a shift that ends then" {
@@ -374,7 +357,7 @@ test "a pass that's missed across 24:00 counts in a shift that ends then" {
     ("16:00-23:58", "0 passes missed"),
   )
   var browser = Browser.new(rows, "Kiruna,KI-1", shift)
-  expect browser.panels()[1][3] == missed
+  expect browser.station_panel().missed == missed
 }
 
 test "no shift counts a pass that sets by 00:00, or one that's only tracked after 24:00" {
@@ -391,7 +374,7 @@ test "no shift counts a pass that sets by 00:00, or one that's only tracked afte
     ("16:00-24:00", "0 passes missed"),
   )
   var browser = Browser.new(rows, "Kiruna,KI-1", shift)
-  expect browser.panels()[1][3] == missed
+  expect browser.station_panel().missed == missed
   if shift == "16:00-24:00" {
     _ = browser.press([right, "suomi", tab])
     expect browser.selection() == "Kiruna 23:55:00 24:15:00 no"
@@ -400,7 +383,7 @@ test "no shift counts a pass that sets by 00:00, or one that's only tracked afte
 
 test "the next shift starts with the rest of the link that's under way" {
   var browser = Browser.new(shift_rows, "Kiruna,KI-1", "14:00-22:00")
-  expect browser.panels()[1][1..4]
+  expect browser.station_panel().figures()
     == ["4.1% tracked, 0 handovers", "2 gaps, longest 5h 50m 00s", "0 passes missed"]
   expect browser.each_antenna(1)
     == ["KI-1: AURA 14:00-14:10, gap 14:10-20:00, TERRA 20:00-20:10, gap 20:10-22:00"]
@@ -412,22 +395,20 @@ test "a shift leaves out what's beyond midnight, and may be one minute" {
     ("09:30-09:31", "GEO 09:30:00 09:31:00 1m 00s"),
   )
   var browser = Browser.new("Troll,GEO,-60,86700", shift: shift)
-  troll = browser.panels()[1]
-  expect troll[1..3] == ["100.0% tracked, 0 handovers", "No gaps"] and troll[6..] == [line]
+  troll = browser.station_panel()
+  expect troll.figures() == ["100.0% tracked, 0 handovers", "No gaps"] and troll.links == [line]
 }
 
 fn expected_handovers(counts: [Int]) -> Text { counted(counts.sum(), "handover", "handovers") }
 
-fn expected_summary(model: Model, station: Str) -> List<Text> {
+fn expected_tracking(model: Model, station: Str) -> Text {
+  "{model.percent(station)} tracked, {expected_handovers(model.handovers(station))}"
+}
+
+fn expected_gaps(model: Model, station: Str) -> Text {
   gaps = model.chain(station).filter(link => link.satellite is none).map(gap => gap.end - gap.start)
-  [
-    "{model.percent(station)} tracked, {expected_handovers(model.handovers(station))}",
-    if gaps.max() is some(longest) {
-      "{counted(gaps.size, "gap", "gaps")}, longest {length(longest)}"
-    } else {
-      "No gaps"
-    },
-  ]
+  longest = gaps.max() else return "No gaps"
+  "{counted(gaps.size, "gap", "gaps")}, longest {length(longest)}"
 }
 
 test "every station's screen matches the model" (draws: Draws, shift: ShiftDraw) {
@@ -435,12 +416,13 @@ test "every station's screen matches the model" (draws: Draws, shift: ShiftDraw)
   var browser = Browser.of_model(model, (80, 22))
   listed = model.stations().map(station => "{station} {dimmed(model.percent(station))}")
   for station in model.stations() {
-    [search, chain] = browser.panels() else panic("there are two panels")
-    expect search[3..] == listed
-    expect chain[0] == station and chain[1..3] == expected_summary(model, station)
-    expect chain[3] == model.bars(station, [station], 48)
-    expect chain[5] == "Satellite Start End Length"
-    expect chain[6..] == model.chain(station).map(link => link.line())
+    expect browser.search_panel().matches == listed
+    panel = browser.station_panel()
+    expect panel.name == station
+    expect panel.figures() == [expected_tracking(model, station), expected_gaps(model, station)]
+    expect panel.timeline == model.bars(station, [station], 48)
+    expect panel.headings == "Satellite Start End Length"
+    expect panel.links == model.chain(station).map(link => link.line())
     _ = browser.press([down])
   }
 }
@@ -457,19 +439,20 @@ test "every listed antenna's screen matches the model" (
     chains = model.chains(station)
     (handovers, missed) = (model.handovers(station), model.missed(station))
     for at, name in model.listed(station) {
-      [search, chain] = browser.panels() else panic("there are two panels")
-      expect search[3..] == listed
-      expect chain[..6] == [
-        station,
-        "{model.percent(station)} tracked, {expected_handovers(handovers)}",
-        expected_summary(Model { ..model, counts: [0; 4] }, station)[1],
+      expect browser.search_panel().matches == listed
+      panel = browser.station_panel()
+      expect panel.name == station
+      expect panel.figures() == [
+        expected_tracking(model, station),
+        expected_gaps(Model { ..model, counts: [0; 4] }, station),
         "{counted(missed, "pass", "passes")} missed",
-        "{name} ({at + 1} of {chains.size}): {model.antenna_percent(station, at)} tracked, "
-          + expected_handovers(handovers[at..=at]),
-        model.bars(station, [station], 48, at),
       ]
 
-      expect chain[8..] == chains[at].map(link => link.line())
+      expect panel.antenna
+        == "{name} ({at + 1} of {chains.size}): {model.antenna_percent(station, at)} tracked, "
+          + expected_handovers(handovers[at..=at])
+      expect panel.timeline == model.bars(station, [station], 48, at)
+      expect panel.links == chains[at].map(link => link.line())
       _ = browser.press([ctrl_n])
     }
 
@@ -488,7 +471,7 @@ test "a station's chain and figures are the same with no other station in the fi
     own_rows = Model { ..model, rows: model.rows.filter(row => row.station == station) }
     var alone = Browser.of_model(own_rows)
     for _ in model.labels(station) {
-      expect browser.panels()[1] == alone.panels()[1]
+      expect browser.station_panel() == alone.station_panel()
       _ = (browser.press([ctrl_n]), alone.press([ctrl_n]))
     }
 

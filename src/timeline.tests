@@ -64,7 +64,7 @@ test "the station's screen points at the selected link" {
 
 test "a shift is spread over the whole timeline, with its own times beneath" {
   var browser = Browser.new(shift_rows, shift: early_shift)
-  expect browser.panels()[1][3] == "███{"·".repeat(44)}█"
+  expect browser.station_panel().timeline == "███{"·".repeat(44)}█"
   expect browser.shows(["▲ 08:00 10:00 12:00 │"])
   _ = browser.press([enter, tab, end])
   expect browser.shows(["06:00 08:00 10:00 12:00 ▲"])

@@ -85,7 +85,8 @@ test "with a list that has only its header, every screen is as it is with no lis
 test "the top line has the shift on every screen, even if there's no room for its hints" {
   var browser = Browser.new(each(shift_rows, ""), shift: early_shift, size: (each(80, 50), 24))
   for keys in ["", right, right, right + enter + left] {
-    expect browser.press([keys]).lines()[0].contains(" 06:00-14:00 ")
+    _ = browser.press([keys])
+    expect browser.top_line().contains(" 06:00-14:00 ")
   }
 }
 
@@ -211,8 +212,8 @@ test "a station and its antenna lose their middle as one name" {
 test "the search marks its letters at both ends of a name that's cut" {
   var browser = Browser.new("Goldstone Deep Space DSS-14,TERRA,0,600\nPerth,TERRA,0,600")
   _ = browser.press(["gol deep 14"])
-  row = browser.render().runs()[4]
-  marked = row.filter(run => run.style.color is :cyan and run.style.reverse)
+  highlighted = browser.render().runs().flat_map(runs => runs.filter(run => run.style.reverse))
+  marked = highlighted.filter(run => run.style.color is :cyan)
   expect browser.selection() == "Goldstone …ce DSS-14 0.6%"
   expect marked.map(run => run.text).join("") == "Gol14"
 }
