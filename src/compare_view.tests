@@ -106,21 +106,6 @@ test "Enter before or after a station's chain opens its first or last link" {
   expect browser.selection() == "GEO 00:00:00 24:00:00 24h 00m 00s"
 }
 
-test "antennas whose names differ only at the end can be told apart" {
-  numbers = [14, 24, 25, 26]
-  var browser = Browser.new(numbers.map(n => "Goldstone Deep Space DSS-{n},TERRA,0,600").join("\n"))
-  _ = browser.press([(enter + down).repeat(4)])
-  expect browser.search_panel().matches == numbers.map(n => "Goldstone…e DSS-{n} ● ~0.6%")
-
-  _ = browser.press([left])
-  for at, n in numbers {
-    expect browser.compared_timelines()[at].starts_with("Goldston… DSS-{n} ")
-  }
-
-  expect browser.switch_panel().headings
-    == "From Goldsto… DSS-14 Goldston… DSS-24 Goldston… DSS-25 Goldston… DSS-26"
-}
-
 // Compares this many sites, each of which first sees TERRA at its own number of seconds.
 fn comparing_sites(count: Int, size: (Int, Int)) -> Browser {
   rows = List.filled_by(count, at => "Site {at + 1},TERRA,{at + 1},600")

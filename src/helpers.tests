@@ -47,6 +47,7 @@ pub const shift_rows = """
 pub const troll_rows = "Kiruna,TERRA,0,1200\nKiruna,AQUA,0,600\nTroll,TERRA,0,600"
 pub const early_shift = "06:00-14:00"
 pub const two_antennas = "Kiruna,KI-1\nKiruna,KI-2"
+pub const troll_antennas = "Troll,West\nTroll,East"
 
 pub const pass_header = "station,satellite,rise,set\n"
 pub const list_header = "station,antenna\n"

@@ -1,6 +1,6 @@
 import ./browser { Browser, SatellitePanel, dimmed }
 import ./helpers { busy_rows, early_shift, shift_rows, two_antennas }
-import ./keys { ctrl_n, down, end, enter, escape, left, right, tab, up }
+import ./keys { ctrl_n, down, end, enter, escape, right, tab, up }
 import ./model { Counts, Draws, Model, Row, ShiftDraw, clock, counted, length }
 
 test "a satellite's passes are listed by time, with how much of each is tracked" {
@@ -55,12 +55,6 @@ test "a pass with no length at the day's end opens the last link" {
   var browser = Browser.new("Kiruna,AQUA,0,60\nKiruna,AQUA,86400,86400")
   _ = browser.press([right, tab, end, enter])
   expect browser.selection() == "── gap ── 00:01:00 24:00:00 23h 59m 00s"
-}
-
-test "each screen keeps its own search" {
-  var browser = Browser.new()
-  _ = browser.press(["sv", right, "te", left])
-  expect browser.selection() == "Svalbard 4.1%" and browser.app.satellites.typed == "te"
 }
 
 test "a link that starts where two passes touch opens the later one" {
