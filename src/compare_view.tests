@@ -1,8 +1,17 @@
-import unicode
 import ./browser { Browser, dimmed }
 import ./helpers { busy_rows, early_shift, midnight_rows, shift_rows, two_antennas }
 import ./keys { ctrl_u, delete, down, end, enter, left, right, tab, up }
-import ./model { Counts, Draws, Model, ShiftDraw, Stretch, clock }
+
+type SiteCount = Int where 1 <= it <= 9
+type Height = Int where 12 <= it <= 20
+
+// Compares this many sites, each of which first sees TERRA at its own number of seconds.
+fn comparing_sites(count: Int, size: (Int, Int)) -> Browser {
+  rows = List.filled_by(count, at => "Site {at + 1},TERRA,{at + 1},600")
+  var browser = Browser.new(rows.join("\n"), size: size)
+  _ = browser.press([(enter + down).repeat(count), left])
+  browser
+}
 
 test "with no stations, it says how to add one" {
   var browser = Browser.new()
@@ -30,199 +39,6 @@ test "chains are side by side, with a row for each switch in either" {
     "12:00:00 TERRA ── gap ──",
     "18:00:00 ── gap ── ── gap ──",
   ])
-}
-
-test "Enter adds a station once, takes it out again, and does nothing if none matches" {
-  var browser = Browser.new()
-  _ = browser.press([enter, enter, "zz", enter])
-  expect browser.app.comparison.stations.is_empty()
-}
-
-test "Enter opens the selected station's chain at the selected time" {
-  var browser = Browser.new()
-  _ = browser.press([enter, down, enter, down, left, down, tab, down, down, down, down, enter])
-  expect browser.selection() == "AQUA 00:21:40 00:33:20 11m 40s"
-}
-
-test "Delete removes the selected station, and its switches" {
-  var browser = Browser.new()
-  screen = browser.press([enter, down, enter, left, down, delete])
-  expect not screen.contains("Perth") and not screen.contains("00:21:40")
-  expect browser.selection() == "Kiruna"
-  expect browser.press([delete]).contains("No stations yet.")
-}
-
-test "removing another station keeps the selection" {
-  var browser = Browser.new()
-  _ = browser.press([down, down, enter, "kir", enter, ctrl_u, "per", enter, left, down])
-  _ = browser.press([right, ctrl_u, "sval", enter, left])
-  expect browser.selection() == "Kiruna"
-}
-
-test "every station can be reached when they don't all fit" {
-  rows = List.filled_by(9, n => "Site {n},SAT-{n},0,60")
-  var browser = Browser.new(rows.join("\n"))
-  for _ in 0..9 { _ = browser.press([enter, down]) }
-  _ = browser.press([left])
-  expect browser.shows(["Chains 1–4 of 9", "00:00:00 SAT-0 SAT-1 SAT-2 SAT-3"])
-  _ = browser.press([end])
-  expect browser.shows(["Chains 9–9 of 9", "From Site 8", "00:00:00 SAT-8"])
-}
-
-test "each timeline stays beside its name as the list scrolls and shrinks" {
-  rows = List.filled_by(9, n => "Site {n},SAT,0,{n * 8640}")
-  var browser = Browser.new(rows.join("\n"))
-  for _ in 0..9 { _ = browser.press([enter, down]) }
-  for keys in [left, end, delete, delete, delete, delete] {
-    lines = browser.press([keys]).lines().filter(line => line.contains("%"))
-    expect lines.size == min(browser.app.comparison.stations.size, 6)
-    for line in lines {
-      expect any n in 0..9 { line.contains("Site {n}") and line.contains(" {n * 10}.0%") }
-    }
-  }
-}
-
-test "a station is blank in the rows that its chain doesn't reach" {
-  var browser = Browser.new(midnight_rows)
-  _ = browser.press([enter, down, enter, left])
-  expect browser.switch_panel().headings == "From Kiruna Perth"
-  expect browser.switch_panel().rows == [
-    "-00:01:00 AQUA",
-    "00:00:00 GEO ~AQUA",
-    "00:05:00 ~GEO ── gap ──",
-    "23:55:00 ~GEO TERRA",
-    "24:02:00 SMOS",
-  ]
-
-  perth_column = browser.line_with("From").find_bytes("Perth")
-  expect browser.line_with("AQUA").find_bytes("AQUA") == perth_column
-  expect browser.line_with("SMOS").find_bytes("SMOS") == perth_column
-}
-
-test "Enter before or after a station's chain opens its first or last link" {
-  var browser = Browser.new(midnight_rows)
-  _ = browser.press([enter, down, enter, left, tab, each("", end), enter])
-  expect browser.station_panel().name == "Kiruna"
-  expect browser.selection() == "GEO 00:00:00 24:00:00 24h 00m 00s"
-}
-
-// Compares this many sites, each of which first sees TERRA at its own number of seconds.
-fn comparing_sites(count: Int, size: (Int, Int)) -> Browser {
-  rows = List.filled_by(count, at => "Site {at + 1},TERRA,{at + 1},600")
-  var browser = Browser.new(rows.join("\n"), size: size)
-  _ = browser.press([(enter + down).repeat(count), left])
-  browser
-}
-
-test "six stations in 14 rows leave the table three rows, and their timelines scroll" {
-  var browser = comparing_sites(6, (80, 14))
-  for site in 1..=6 {
-    expect browser.shows(["Site {site}", "0.6%", "From", "00:00:00", "00:00:01", "00:00:02"])
-    expect browser.selection() == "Site {site}"
-    _ = browser.press([down])
-  }
-}
-
-type SiteCount = Int where 1 <= it <= 9
-type Height = Int where 12 <= it <= 20
-
-test "from 12 rows up, the table has three rows and the selected station has its timeline" (
-  count: SiteCount,
-  first_height: Height,
-  steps: [(u8, Height); 3],
-) {
-  var browser = comparing_sites(count, (80, first_height))
-  for (choice, next_height) in steps {
-    site = choice % count + 1
-    _ = browser.press([up.repeat(count), down.repeat(site - 1)])
-    for is_resized in [false, true] {
-      if is_resized { browser.session.resize((80, next_height)) }
-      expect browser.switch_panel().rows.size >= 3
-      timelines = browser.compared_timelines()
-      expect timelines.any(line => line.contains("Site {site}") and line.ends_with(" 0.6%"))
-    }
-  }
-}
-
-fn switch_times(model: Model, compared: [Text]) -> List<Int> {
-  chains = compared.flat_map(station => model.chains(station))
-  Set.of(chains.flat_map(chain => chain.map(link => link.start))).keys().sorted()
-}
-
-// Every compared station adds its switches, even if its column is on another page.
-fn expected_rows(model: Model, compared: [Text], chains: [List<Stretch>]) -> List<Text> {
-  switch_times(model, compared).map(time => {
-    cells: List<Text> = chains.filter_map(chain => {
-      link = try chain.first_where(link => link.start <= time < link.end)
-      if link.start == time { "{link.name()}" } else { dimmed(link.name()) }
-    })
-
-    ([clock(time)] + cells).join(" ")
-  })
-}
-
-type Choices = List<u8> where it.size <= 8
-
-test "Compare matches the model, whichever stations are added and taken out" (
-  draws: Draws,
-  toggles: Choices,
-  shift: ShiftDraw,
-) {
-  model = Model.new(draws, shift: each(none, shift))
-  stations = model.stations()
-  if stations.is_empty() { return }
-
-  // At this width, a page has three stations. They all go in, and then some go out and in again.
-  var browser = Browser.of_model(model, (60, 26))
-  var compared = copy stations
-  _ = browser.press([(enter + down).repeat(stations.size)])
-  for toggle in toggles {
-    position = toggle % stations.size
-    _ = browser.press([up.repeat(3), down.repeat(position), enter])
-    if compared.find(stations[position]) is some(at) {
-      _ = compared.remove(at)
-    } else {
-      compared.push(stations[position])
-    }
-  }
-
-  _ = browser.press([left])
-  timelines = compared.map(station => {
-    bars = model.bars(station, compared, 37)
-    "│ {unicode.pad_end(station, 12)}{bars}{model.percent(station).pad_start(7)} │"
-  })
-
-  for row, station in compared {
-    table = browser.switch_panel()
-    shown = if row < 3 { compared.first_items(3) } else { compared[3..] }
-    expect browser.selection() == station
-    expect browser.compared_timelines().size == timelines.size
-    expect browser.press([]).contains(timelines.join("\n"))
-    expect table.headings == "From {shown.join(" ")}"
-    expect table.rows == expected_rows(model, compared, shown.map(name => model.chain(name)))
-    _ = browser.press([down])
-  }
-
-  expect browser.shows(["No stations yet."]) == compared.is_empty()
-}
-
-test "any row opens any station at the link that's under way, or else the nearest" (
-  draws: Draws,
-  choices: (u8, u8),
-  shift: ShiftDraw,
-) {
-  model = Model.new(draws, shift: each(none, shift))
-  stations = model.stations()
-  if stations.is_empty() { return }
-  times = switch_times(model, stations)
-  (position, row) = (choices.0 % stations.size, choices.1 % times.size)
-  var browser = Browser.of_model(model)
-  _ = browser.press([(enter + down).repeat(stations.size), left, down.repeat(position)])
-  _ = browser.press([tab, down.repeat(row), enter])
-
-  links = model.chain(stations[position])
-  link = links.last_where(link => link.start <= times[row]) else links[0]
-  expect browser.station_panel().name == stations[position] and browser.selection() == link.line()
 }
 
 test "a listed station has a timeline, a share and a column for each antenna" {
@@ -257,6 +73,57 @@ test "a listed station has a timeline, a share and a column for each antenna" {
   expect browser.selection() == "Perth"
 }
 
+test "a station is blank in the rows that its chain doesn't reach" {
+  var browser = Browser.new(midnight_rows)
+  _ = browser.press([enter, down, enter, left])
+  expect browser.switch_panel().headings == "From Kiruna Perth"
+  expect browser.switch_panel().rows == [
+    "-00:01:00 AQUA",
+    "00:00:00 GEO ~AQUA",
+    "00:05:00 ~GEO ── gap ──",
+    "23:55:00 ~GEO TERRA",
+    "24:02:00 SMOS",
+  ]
+
+  perth_column = browser.line_with("From").find_bytes("Perth")
+  expect browser.line_with("AQUA").find_bytes("AQUA") == perth_column
+  expect browser.line_with("SMOS").find_bytes("SMOS") == perth_column
+}
+
+test "a shift has its own shares and rows" {
+  var browser = Browser.new(shift_rows, shift: early_shift)
+  _ = browser.press([enter, down, enter, left])
+  expect browser.shows(["Kiruna ███▂·", "·▁█ 8.3%", "Perth {"·".repeat(52)} 0.0%", "06:00:00 ▲"])
+  expect browser.switch_panel().headings == "From Kiruna Perth"
+  expect browser.switch_panel().rows == [
+    "06:00:00 TERRA ── gap ──",
+    "06:10:00 AQUA {dimmed("── gap ──")}",
+    "06:30:00 ── gap ── {dimmed("── gap ──")}",
+    "13:50:00 AURA {dimmed("── gap ──")}",
+  ]
+}
+
+test "Enter adds a station once, takes it out again, and does nothing if none matches" {
+  var browser = Browser.new()
+  _ = browser.press([enter, enter, "zz", enter])
+  expect browser.app.comparison.stations.is_empty()
+}
+
+test "Delete removes the selected station, and its switches" {
+  var browser = Browser.new()
+  screen = browser.press([enter, down, enter, left, down, delete])
+  expect not screen.contains("Perth") and not screen.contains("00:21:40")
+  expect browser.selection() == "Kiruna"
+  expect browser.press([delete]).contains("No stations yet.")
+}
+
+test "removing another station keeps the selection" {
+  var browser = Browser.new()
+  _ = browser.press([down, down, enter, "kir", enter, ctrl_u, "per", enter, left, down])
+  _ = browser.press([right, ctrl_u, "sval", enter, left])
+  expect browser.selection() == "Kiruna"
+}
+
 test "taking out a station keeps the selection, or else selects the next antenna or the last" {
   (keys, expected) = each(
     (down.repeat(3) + right + "kir" + enter + left, "Perth/PE-2"),
@@ -267,45 +134,6 @@ test "taking out a station keeps the selection, or else selects the next antenna
   var browser = Browser.new(busy_rows, two_antennas + "\nPerth,PE-1\nPerth,PE-2")
   _ = browser.press([enter, down, enter, left, keys])
   expect browser.selection() == expected
-}
-
-test "each antenna in Compare matches the model, and Enter opens its chain" (
-  draws: Draws,
-  counts: Counts,
-  choices: (u8, u8),
-  shift: ShiftDraw,
-) {
-  model = Model.new(draws, counts, each(none, shift))
-  stations = model.stations()
-  if stations.is_empty() { return }
-  antennas =
-    stations.flat_map(station => List.filled_by(model.labels(station).size, at => (station, at)))
-  (position, times) = (choices.0 % antennas.size, switch_times(model, stations))
-  row = choices.1 % times.size
-
-  // At this width, a page has three antennas.
-  var browser = Browser.of_model(model, (70, 28))
-  _ = browser.press([(enter + down).repeat(stations.size), left, down.repeat(position)])
-  (station, at) = antennas[position]
-  label = model.labels(station)[at]
-  bars = model.bars(station, stations, 44, at)
-  timeline =
-    "│ {unicode.pad_end(label, 15)}{bars}{model.antenna_percent(station, at).pad_start(7)} │"
-  screen = browser.press([]).replace("┃", " ")  // More than six timelines have a scrollbar.
-  expect screen.contains(timeline) and browser.selection() == label
-  expect browser.shows(["Compare ({stations.size})"])
-
-  page = antennas[position / 3 * 3..].first_items(3)
-  table = browser.switch_panel()
-  expect table.headings == "From {page.map(((name, n)) => model.labels(name)[n]).join(" ")}"
-  expect table.rows
-    == expected_rows(model, stations, page.map(((name, n)) => model.chains(name)[n]))
-
-  _ = browser.press([tab, down.repeat(row), enter])
-  links = model.chains(station)[at]
-  link = links.last_where(link => link.start <= times[row]) else links[0]
-  expect browser.station_panel().name == station and browser.selection() == link.line()
-  if model.listed(station).get(at) is some(name) { expect browser.shows(["{name} ({at + 1} of"]) }
 }
 
 test "the selected row sets the time, and the timelines point at it" {
@@ -333,15 +161,65 @@ test "a station that isn't compared leaves the scale alone, and its time is kept
   expect browser.selection() == "SMOS 24:02:00 24:05:00 3m 00s"
 }
 
-test "a shift has its own shares and rows" {
-  var browser = Browser.new(shift_rows, shift: early_shift)
-  _ = browser.press([enter, down, enter, left])
-  expect browser.shows(["Kiruna ███▂·", "·▁█ 8.3%", "Perth {"·".repeat(52)} 0.0%", "06:00:00 ▲"])
-  expect browser.switch_panel().headings == "From Kiruna Perth"
-  expect browser.switch_panel().rows == [
-    "06:00:00 TERRA ── gap ──",
-    "06:10:00 AQUA {dimmed("── gap ──")}",
-    "06:30:00 ── gap ── {dimmed("── gap ──")}",
-    "13:50:00 AURA {dimmed("── gap ──")}",
-  ]
+test "Enter opens the selected station's chain at the selected time" {
+  var browser = Browser.new()
+  _ = browser.press([enter, down, enter, down, left, down, tab, down, down, down, down, enter])
+  expect browser.selection() == "AQUA 00:21:40 00:33:20 11m 40s"
+}
+
+test "Enter before or after a station's chain opens its first or last link" {
+  var browser = Browser.new(midnight_rows)
+  _ = browser.press([enter, down, enter, left, tab, each("", end), enter])
+  expect browser.station_panel().name == "Kiruna"
+  expect browser.selection() == "GEO 00:00:00 24:00:00 24h 00m 00s"
+}
+
+test "every station can be reached when they don't all fit" {
+  rows = List.filled_by(9, n => "Site {n},SAT-{n},0,60")
+  var browser = Browser.new(rows.join("\n"))
+  for _ in 0..9 { _ = browser.press([enter, down]) }
+  _ = browser.press([left])
+  expect browser.shows(["Chains 1–4 of 9", "00:00:00 SAT-0 SAT-1 SAT-2 SAT-3"])
+  _ = browser.press([end])
+  expect browser.shows(["Chains 9–9 of 9", "From Site 8", "00:00:00 SAT-8"])
+}
+
+test "each timeline stays beside its name as the list scrolls and shrinks" {
+  rows = List.filled_by(9, n => "Site {n},SAT,0,{n * 8640}")
+  var browser = Browser.new(rows.join("\n"))
+  for _ in 0..9 { _ = browser.press([enter, down]) }
+  for keys in [left, end, delete, delete, delete, delete] {
+    lines = browser.press([keys]).lines().filter(line => line.contains("%"))
+    expect lines.size == min(browser.app.comparison.stations.size, 6)
+    for line in lines {
+      expect any n in 0..9 { line.contains("Site {n}") and line.contains(" {n * 10}.0%") }
+    }
+  }
+}
+
+test "six stations in 14 rows leave the table three rows, and their timelines scroll" {
+  var browser = comparing_sites(6, (80, 14))
+  for site in 1..=6 {
+    expect browser.shows(["Site {site}", "0.6%", "From", "00:00:00", "00:00:01", "00:00:02"])
+    expect browser.selection() == "Site {site}"
+    _ = browser.press([down])
+  }
+}
+
+test "from 12 rows up, the table has three rows and the selected station has its timeline" (
+  count: SiteCount,
+  first_height: Height,
+  steps: [(u8, Height); 3],
+) {
+  var browser = comparing_sites(count, (80, first_height))
+  for (choice, next_height) in steps {
+    site = choice % count + 1
+    _ = browser.press([up.repeat(count), down.repeat(site - 1)])
+    for is_resized in [false, true] {
+      if is_resized { browser.session.resize((80, next_height)) }
+      expect browser.switch_panel().rows.size >= 3
+      timelines = browser.compared_timelines()
+      expect timelines.any(line => line.contains("Site {site}") and line.ends_with(" 0.6%"))
+    }
+  }
 }

@@ -3,6 +3,20 @@ import ./helpers { busy_rows, early_shift, shift_rows, two_antennas }
 import ./keys { ctrl_n, down, end, enter, escape, right, tab, up }
 import ./model { Counts, Draws, Model, Row, ShiftDraw, clock, counted, length }
 
+fn expected_passes(model: Model, satellite: Str) -> List<Row> {
+  model.rows
+    .filter(row => row.satellite == satellite and model.lists(row))
+    .sorted_by(row => row.rise)
+}
+
+fn expected_line(model: Model, pass: Row) -> Text {
+  links = model.links_that_track(pass)
+  times = "{clock(pass.rise)} {clock(pass.set)}"
+  (antenna, _) = links.first() else return dimmed("{pass.station} {times} no")
+  tracked = links.sum(((_, link)) => link.overlap(pass.rise, pass.set))
+  "{model.labels(pass.station)[antenna]} {times} {length(tracked)}"
+}
+
 test "a satellite's passes are listed by time, with how much of each is tracked" {
   var browser = Browser.new()
   _ = browser.press([right, "ter"])
@@ -23,6 +37,46 @@ test "a pass that loses a tie isn't tracked" {
   expect browser.shows(["Kiruna 00:15:00 00:25:00 no"])
 }
 
+test "a pass that's tracked at a listed station names its antenna" {
+  var browser = Browser.new(busy_rows, two_antennas)
+  _ = browser.press([right, "aqua"])
+  expect browser.satellite_panel().passes
+    == ["Perth 00:00:00 00:10:00 10m 00s", "Kiruna/KI-2 00:05:00 00:15:00 10m 00s"]
+}
+
+test "a shift lists the passes that have a second in it, and counts what's tracked in it" {
+  (name, line) = each(
+    ("terra", "Kiruna 05:50:00 06:10:00 10m 00s"),
+    ("aura", "Kiruna 13:50:00 14:10:00 10m 00s"),
+    ("aqua", "Kiruna 06:05:00 06:30:00 20m 00s"),
+    ("smos", dimmed("Kiruna 06:15:00 06:25:00 no")[..]),
+  )
+  var browser = Browser.new(shift_rows, shift: early_shift)
+  _ = browser.press([right])
+  expect browser.shows([
+    "AQUA 1 pass", "AURA 1 pass", "SMOS 1 pass", "SUOMI 0 passes", "TERRA 1 pass",
+  ])
+  _ = browser.press([name])
+  expect browser.satellite_panel().passes == [line]
+}
+
+test "a pass that only touches the shift, or has no length, isn't listed" {
+  times = ["0,21600", "0,21601", "30000,30000", "50399,60000", "50400,60000"]
+  rows = times.map(span => "Troll,AQUA,{span}").join("\n")
+  var browser = Browser.new(rows, shift: early_shift)
+  _ = browser.press([right])
+  expect browser.satellite_panel().passes
+    == ["Troll 00:00:00 06:00:01 1s", "Troll 13:59:59 16:40:00 1s"]
+}
+
+test "a satellite with no pass in the shift has an empty list, where Enter does nothing" {
+  var browser = Browser.new(shift_rows, shift: early_shift)
+  _ = browser.press([right, "suomi", each(tab, enter), down, end, enter])
+  expect browser.satellite_panel() == SatellitePanel { name: "SUOMI", passes: [] }
+  _ = browser.press([escape])
+  expect browser.selection() == "SUOMI 0 passes"
+}
+
 test "Enter goes from a link to its pass, and back" {
   var browser = Browser.new()
   _ = browser.press(["per", tab, down, enter])
@@ -37,6 +91,14 @@ test "Enter on a gap goes nowhere" {
   var browser = Browser.new()
   _ = browser.press([tab, enter])
   expect browser.app.screen == :stations
+}
+
+test "a link that starts where two passes touch opens the later one" {
+  var browser = Browser.new("Kiruna,TERRA,0,60\nKiruna,AQUA,30,60\nKiruna,AQUA,60,120")
+  _ = browser.press([tab, down, enter])
+  expect browser.selection() == "Kiruna 00:01:00 00:02:00 1m 00s"
+  _ = browser.press([up])
+  expect browser.selection() == "Kiruna 00:00:30 00:01:00 no"
 }
 
 test "a pass opens its station at the link that tracks it, whatever was typed there" {
@@ -55,21 +117,6 @@ test "a pass with no length at the day's end opens the last link" {
   var browser = Browser.new("Kiruna,AQUA,0,60\nKiruna,AQUA,86400,86400")
   _ = browser.press([right, tab, end, enter])
   expect browser.selection() == "── gap ── 00:01:00 24:00:00 23h 59m 00s"
-}
-
-test "a link that starts where two passes touch opens the later one" {
-  var browser = Browser.new("Kiruna,TERRA,0,60\nKiruna,AQUA,30,60\nKiruna,AQUA,60,120")
-  _ = browser.press([tab, down, enter])
-  expect browser.selection() == "Kiruna 00:01:00 00:02:00 1m 00s"
-  _ = browser.press([up])
-  expect browser.selection() == "Kiruna 00:00:30 00:01:00 no"
-}
-
-test "a pass that's tracked at a listed station names its antenna" {
-  var browser = Browser.new(busy_rows, two_antennas)
-  _ = browser.press([right, "aqua"])
-  expect browser.satellite_panel().passes
-    == ["Perth 00:00:00 00:10:00 10m 00s", "Kiruna/KI-2 00:05:00 00:15:00 10m 00s"]
 }
 
 test "a missed pass names just its station, and opens the first antenna where it rises" {
@@ -93,22 +140,6 @@ test "a tracked pass opens its antenna at its link, and Ctrl-N keeps that time" 
   expect browser.selection() == "TERRA 00:00:00 00:20:00 20m 00s"
 }
 
-test "a shift lists the passes that have a second in it, and counts what's tracked in it" {
-  (name, line) = each(
-    ("terra", "Kiruna 05:50:00 06:10:00 10m 00s"),
-    ("aura", "Kiruna 13:50:00 14:10:00 10m 00s"),
-    ("aqua", "Kiruna 06:05:00 06:30:00 20m 00s"),
-    ("smos", dimmed("Kiruna 06:15:00 06:25:00 no")[..]),
-  )
-  var browser = Browser.new(shift_rows, shift: early_shift)
-  _ = browser.press([right])
-  expect browser.shows([
-    "AQUA 1 pass", "AURA 1 pass", "SMOS 1 pass", "SUOMI 0 passes", "TERRA 1 pass",
-  ])
-  _ = browser.press([name])
-  expect browser.satellite_panel().passes == [line]
-}
-
 test "a pass that rises before the shift opens the first link, and that opens the pass" {
   var browser = Browser.new(shift_rows, shift: early_shift)
   _ = browser.press([tab, end, right, "terra", tab, enter])
@@ -118,23 +149,6 @@ test "a pass that rises before the shift opens the first link, and that opens th
   expect browser.selection() == "Kiruna 05:50:00 06:10:00 10m 00s"
 }
 
-test "a satellite with no pass in the shift has an empty list, where Enter does nothing" {
-  var browser = Browser.new(shift_rows, shift: early_shift)
-  _ = browser.press([right, "suomi", each(tab, enter), down, end, enter])
-  expect browser.satellite_panel() == SatellitePanel { name: "SUOMI", passes: [] }
-  _ = browser.press([escape])
-  expect browser.selection() == "SUOMI 0 passes"
-}
-
-test "a pass that only touches the shift, or has no length, isn't listed" {
-  times = ["0,21600", "0,21601", "30000,30000", "50399,60000", "50400,60000"]
-  rows = times.map(span => "Troll,AQUA,{span}").join("\n")
-  var browser = Browser.new(rows, shift: early_shift)
-  _ = browser.press([right])
-  expect browser.satellite_panel().passes
-    == ["Troll 00:00:00 06:00:01 1s", "Troll 13:59:59 16:40:00 1s"]
-}
-
 test "a pass that's only tracked after the shift names no antenna, and opens the first" {
   var browser = Browser.new(busy_rows, two_antennas, "00:12-00:15")
   _ = browser.press([right, "aura", tab])
@@ -142,20 +156,6 @@ test "a pass that's only tracked after the shift names no antenna, and opens the
   _ = browser.press([enter])
   expect browser.shows(["KI-1 (1 of 2)"])
   expect browser.selection() == "TERRA 00:12:00 00:15:00 3m 00s"
-}
-
-fn expected_passes(model: Model, satellite: Str) -> List<Row> {
-  model.rows
-    .filter(row => row.satellite == satellite and model.lists(row))
-    .sorted_by(row => row.rise)
-}
-
-fn expected_line(model: Model, pass: Row) -> Text {
-  links = model.links_that_track(pass)
-  times = "{clock(pass.rise)} {clock(pass.set)}"
-  (antenna, _) = links.first() else return dimmed("{pass.station} {times} no")
-  tracked = links.sum(((_, link)) => link.overlap(pass.rise, pass.set))
-  "{model.labels(pass.station)[antenna]} {times} {length(tracked)}"
 }
 
 test "every satellite's screen matches the model" (draws: Draws, counts: Counts, shift: ShiftDraw) {
