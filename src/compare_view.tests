@@ -1,6 +1,6 @@
 import ./browser { Browser, dimmed }
-import ./helpers { busy_rows, early_shift, midnight_rows, shift_rows, two_antennas }
-import ./keys { ctrl_u, delete, down, end, enter, left, right, tab, up }
+import ./helpers { busy_rows, early_shift, midnight_rows, shift_rows, troll_rows, two_antennas }
+import ./keys { backspace, ctrl_u, delete, down, end, enter, left, right, tab, up }
 
 type SiteCount = Int where 1 <= it <= 9
 type Height = Int where 12 <= it <= 20
@@ -115,6 +115,14 @@ test "Delete removes the selected station, and its switches" {
   expect not screen.contains("Perth") and not screen.contains("00:21:40")
   expect browser.selection() == "Kiruna"
   expect browser.press([delete]).contains("No stations yet.")
+}
+
+test "Backspace removes the selected station too" {
+  var browser = Browser.new(troll_rows)
+  _ = browser.press([enter, down, enter, left, backspace])
+  expect browser.top_line().contains("Compare (1)")
+  expect browser.compared_timelines() is [timeline] and timeline.starts_with("Troll ")
+  expect browser.switch_panel().headings == "From Troll"
 }
 
 test "removing another station keeps the selection" {

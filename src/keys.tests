@@ -13,6 +13,8 @@ pub const enter = "\r"
 pub const escape = "\x1b"
 pub const home = "\x1b[H"
 pub const left = "\x1b[D"
+pub const page_down = "\x1b[6~"
+pub const page_up = "\x1b[5~"
 pub const right = "\x1b[C"
 pub const tab = "\t"
 pub const undo = "\x1f"  // Ctrl-_

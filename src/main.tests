@@ -1,6 +1,7 @@
 // These tests run the real main on a fake terminal. Time is simulated, so waiting takes no time.
 import sockets { FakeSignals }
 import system { FakeDisk, FakeEnv, FakeLog, FakeStdin, FakeStdout }
+import tasks
 import unix { FakeTerminal }
 import ./helpers { busy_rows, file_with_notes, list_header, pass_header, troll_rows, two_antennas }
 import ./keys { ctrl_c, ctrl_q }
@@ -135,6 +136,14 @@ test "it says so if the list of antennas is missing" {
   expect main() == 1 and Log.lines == [`handover: antennas: "list.csv": no such file or folder`]
 }
 
+test "if both files are bad, the only message is about the passes" {
+  write_passes("Kiruna,TERRA,600,0")
+  write_list("list.csv", "Kiruna,")
+  list = each("list.csv", "missing.csv")
+  set_arguments(each("passes.csv --antennas {list}", "--antennas {list} passes.csv"))
+  expect main() == 1 and Log.lines == ["handover: line 2: the satellite sets before it rises"]
+}
+
 test "the shift is used in the plan, with or without a list of antennas" {
   run_as_written()
   write_passes(busy_rows)
@@ -195,6 +204,12 @@ test "the end of a shift isn't taken for an unknown option, but a real one is st
   expect refusal_of("passes.csv --shift 06:00-14:00 --dish").contains("unknown option --dish")
 }
 
+test "a bad shift is named ahead of an unknown option" {
+  write_passes(troll_rows)
+  line = "passes.csv {each("--dish --shift 6-14", "--shift 6-14 --dish")}"
+  expect refusal_of(line).starts_with("handover: --shift has to be HH:MM-HH:MM")
+}
+
 test "after --, a file isn't taken for a shift" {
   expect refusal_of("passes.csv -- --shift{each(" ", "=")}6-14").contains("FILE")
 }
@@ -219,6 +234,11 @@ test "an option that's given twice is refused, before any file is read" {
   Terminal.attached = false
   expect main() == 2 and Stdout.out.is_empty()
   expect Log.lines[0] == "handover: {option} can be given only once (see --help)"
+}
+
+test "an option that's repeated with no value is said to need one" {
+  write_passes(troll_rows)
+  expect refusal_of("passes.csv --antennas K --antennas").contains("--antennas needs a value")
 }
 
 test "a good shift doesn't hide a bad one before it" {
@@ -270,6 +290,13 @@ test "the screens open with every argument in use, or not at all" (arguments: Ar
     and arguments.count(((argument, _)) => argument is :antennas(_)) <= 1
     and arguments.count(((argument, _)) => argument is :shift(_)) <= 1
   expect code == if is_right { 0 } else { 2 }
+}
+
+test "--help names both options" {
+  set_arguments("--help")
+  tasks.each_index(1, _ => { _ = main() })  // It quits, which would end the test's own task.
+  expect tasks.Exit.quit(0) called
+  expect Stdout.out.contains("--antennas LIST") and Stdout.out.contains("--shift FROM-TO")
 }
 
 test "a wrong command line has its own exit code" {

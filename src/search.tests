@@ -2,7 +2,8 @@
 import ./browser { Browser }
 import ./helpers { troll_rows }
 import ./keys {
-  backspace, ctrl_a, ctrl_b, ctrl_u, delete, down, enter, escape, home, left, right, tab, undo,
+  backspace, ctrl_a, ctrl_b, ctrl_u, delete, down, enter, escape, home, left, page_down, page_up,
+  right, tab, undo,
 }
 
 const editing_keys = ["", home, down, delete, escape, ctrl_b, backspace, ctrl_u, undo]
@@ -16,10 +17,27 @@ test "typing narrows the stations, and Esc lists them all again" {
   expect browser.press([escape]).contains("Stations 3/3") and browser.selection() == "Svalbard 4.1%"
 }
 
+test "Esc from the chain keeps the search, and a second empties it but keeps the station" {
+  var browser = Browser.new(troll_rows)
+  _ = browser.press(["tro", tab, escape])
+  expect browser.search_panel().title == "Stations 1/2" and browser.search_panel().typed == "tro"
+  _ = browser.press([escape])
+  expect browser.search_panel().title == "Stations 2/2" and browser.app.stations.typed == ""
+  expect browser.selection() == "Troll 0.6%"
+}
+
 test "the arrows choose a station" {
   var browser = Browser.new()
   _ = browser.press([down])
   expect browser.selection() == "Perth 0.8%"
+}
+
+test "Page Down and Page Up go through the stations" {
+  var browser = Browser.new(List.filled_by(60, n => "Site {n.zero_pad(2)},AQUA,0,600").join("\n"))
+  _ = browser.press([page_down])
+  expect browser.selection() == "Site 17 0.6%"
+  _ = browser.press([page_up])
+  expect browser.selection() == "Site 00 0.6%"
 }
 
 test "the chain follows the search" {
@@ -57,6 +75,12 @@ test "a name that's typed from a satellite's passes is in order too" {
   var browser = Browser.new(troll_rows)
   _ = browser.press([right, "t", each(home, ctrl_a), enter, "terra"])
   expect browser.app.satellites.typed == "terra" and browser.selection() == "TERRA 2 passes"
+}
+
+test "undo doesn't go back to the last search" {
+  var browser = Browser.new(troll_rows)
+  _ = browser.press(["kir", tab, "t", undo])
+  expect browser.search_panel().typed == "t" and browser.selection() == "Troll 0.6%"
 }
 
 test "whatever was done in the search, typing beside it is like typing in a fresh one" {

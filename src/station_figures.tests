@@ -101,6 +101,32 @@ test "a handover at 00:00 counts for its antenna and its station, but leaving id
   expect browser.station_panel().antenna == "KI-2 (2 of 2): 1.0% tracked, 0 handovers"
 }
 
+test "a handover before 00:00, or just at 24:00, counts in the day but in no shift" {
+  rows = """
+    Kiruna,TERRA,-600,-300
+    Kiruna,AQUA,-300,600
+    Kiruna,AURA,85800,86400
+    Kiruna,SMOS,86400,87000
+    """
+  (shift, tracking) = each(
+    ("", "2.7% tracked, 2 handovers"),
+    ("00:00-24:00", "1.3% tracked, 0 handovers"),
+    ("00:00-08:00", "2.0% tracked, 0 handovers"),
+    ("16:00-24:00", "2.0% tracked, 0 handovers"),
+  )
+  var browser = Browser.new(rows, shift: shift)
+  expect browser.station_panel().tracking == tracking
+  if shift.is_empty() {
+    expect browser.station_panel().link_times() == [
+      "TERRA -00:10:00 -00:05:00",
+      "AQUA -00:05:00 00:10:00",
+      "── gap ── 00:10:00 23:50:00",
+      "AURA 23:50:00 24:00:00",
+      "SMOS 24:00:00 24:10:00",
+    ]
+  }
+}
+
 test "a missed pass counts only in the shift that has its last second" {
   // SMOS is missed, from 06:15 up to 06:25. AQUA is visible from 06:05, but not tracked until
   // 06:10.

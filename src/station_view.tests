@@ -1,8 +1,11 @@
 // A chain under Stations: its links, where it starts and ends, and moving through it.
 import ./browser { Browser }
 import ./helpers { file_with_notes, shift_rows }
-import ./keys { down, end, escape, tab, up }
+import ./keys { down, end, escape, page_down, page_up, tab, up }
 import ./pass_file
+
+const long_chain_rows =
+  List.filled_by(144, n => "Kiruna,SAT-{n},{n * 600},{n * 600 + 600}").join("\n")
 
 test "a station's chain shows each link and each gap" {
   var browser = Browser.new()
@@ -61,10 +64,19 @@ test "a shift leaves out what's beyond midnight, and may be one minute" {
 }
 
 test "a long chain scrolls to its end" {
-  rows = List.filled_by(144, n => "Kiruna,SAT-{n},{n * 600},{n * 600 + 600}")
-  var browser = Browser.new(rows.join("\n"))
+  var browser = Browser.new(long_chain_rows)
   _ = browser.press([tab, end])
   expect browser.selection() == "SAT-143 23:50:00 24:00:00 10m 00s"
+}
+
+test "Page Down and Page Up go through a long chain" {
+  var browser = Browser.new(long_chain_rows)
+  _ = browser.press([tab, page_down])
+  expect browser.selection() == "SAT-14 02:20:00 02:30:00 10m 00s"
+  _ = browser.press([page_down])
+  expect browser.selection() == "SAT-28 04:40:00 04:50:00 10m 00s"
+  _ = browser.press([page_up, page_up])
+  expect browser.selection() == "SAT-0 00:00:00 00:10:00 10m 00s"
 }
 
 test "a day that starts early opens at its first link, and the arrows go both ways" {
