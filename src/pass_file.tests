@@ -1,5 +1,8 @@
 import ./helpers { pass_header }
 
+const limits =
+  "has to be from -86400 to 172800, as times are seconds from the midnight that starts the day"
+
 type Row = (Text, Text, Int, Int)
 
 fn rows_of(catalog: Catalog) -> List<Row> {
@@ -75,8 +78,6 @@ test "a file may have no passes, and a pass may have no length" {
 }
 
 test "one bad row refuses the file, and its line is named" {
-  limits =
-    "has to be from -86400 to 172800, as times are seconds from the midnight that starts the day"
   (row, message) = each(
     (" ,AQUA,1,2", "the station has no name"),
     ("Kiruna,,1,2", "the satellite has no name"),
@@ -107,10 +108,8 @@ test "a line may be of any length" {
 }
 
 test "a row that's cut short is refused" {
-  expect parse(pass_header + "Perth,AQUA,1,2\nPerth,AQUA,3") fails BadLine {
-    line: 3,
-    problem: :not_csv(:wrong_cell_count),
-  }
+  expect message_for(pass_header + "Perth,AQUA,1,2\nPerth,AQUA,3")
+    == "line 3: a row has a different number of cells than the header"
 }
 
 test "the header has to name each column once" {
@@ -138,9 +137,9 @@ test "a pass is read just if both its times are from -86400 to 172800" (
   (rise, set) = (times[0], times[1])
   text = pass_header + "Troll,GEO,{rise},{set}"
   if not -86_400 <= rise <= 172_800 {
-    expect parse(text) fails BadLine { line: 2, problem: :out_of_range("rise") }
+    expect message_for(text) == "line 2: the rise time {limits}"
   } else if set > 172_800 {
-    expect parse(text) fails BadLine { line: 2, problem: :out_of_range("set") }
+    expect message_for(text) == "line 2: the set time {limits}"
   } else {
     expect rows_of(parse(text)) == [("Troll", "GEO", rise, set)]
   }
@@ -209,12 +208,8 @@ test "a file is read whole, or refused at its first bad line" (
 
 test "a stray quote is blamed on its own row, and not on the next one that has a quote" {
   good_rows = "Perth,AQUA,1,2\n\"Tromsø, NO\",AQUA,1,2\n"
-  expect parse(pass_header + "\"Kiruna,AQUA,1,2\n" + good_rows) fails BadLine {
-    line: 2,
-    problem: :not_csv(_),
-  }
-
-  expect parse("\n\"" + pass_header + good_rows) fails BadLine { line: 2, problem: :not_csv(_) }
+  text = each(pass_header + "\"Kiruna,AQUA,1,2\n", "\n\"" + pass_header)
+  expect message_for(text + good_rows) == "line 2: a quote isn't closed on its own line"
 }
 
 type Quoting = plain | closed | opening | closing | alone | empty_line
