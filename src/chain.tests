@@ -107,9 +107,9 @@ fn model_chain(windows: [Window], day: Span) -> List<Link> {
 }
 
 // With so few names and seconds, ties, overlaps and duplicates are common.
-test "it matches a model that looks at every second" (passes: List<(u8, u8, u8)>) {
+test "it matches a model that looks at every second" (draws: List<(u8, u8, u8)>) {
   day = Span { start: -5, end: 22 }
-  windows = passes.map(((name, rise, length)) => {
+  windows = draws.map(((name, rise, length)) => {
     start = Int(rise % 20) - 5
     window("S{name % 4}", start, start + length % 9)
   })
@@ -142,11 +142,11 @@ fn model_seconds(windows: [Window], day: Span, antennas: Size) -> List<List<Acti
 type Antennas = Int where 1 <= it <= 8
 
 test "several antennas match a model that looks at every second" (
-  passes: List<(u8, u8, u8)>,
+  draws: List<(u8, u8, u8)>,
   antennas: Antennas,
 ) {
   day = Span { start: -5, end: 22 }
-  windows = passes.map(((name, rise, length)) => {
+  windows = draws.map(((name, rise, length)) => {
     start = Int(rise % 20) - 5
     window("S{name % 10}", start, start + length % 9)
   })

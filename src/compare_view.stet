@@ -54,8 +54,8 @@ pub fn show(edit app: App, plan: Plan) {
 // The bars are beside the list and not in it, since its highlight would make a full bar look empty.
 fn timeline_panel(edit app: App, plan: Plan, max_shown: Size) {
   antennas = app.comparison.antennas
-  span = app.comparison.span(plan)
-  time = span.nearest(app.time)
+  scale = app.comparison.scale(plan)
+  time = scale.nearest(app.time)
   height: ui.Length = :fixed(min(antennas.size, max_shown))
   ui.panel("Coverage", padding: (1, 0), () => {
     ui.row(() => {
@@ -73,22 +73,22 @@ fn timeline_panel(edit app: App, plan: Plan, max_shown: Size) {
       (first, end) = ui.visible_items("compared")
       ui.column(width: :fill, height: height, () => {
         for row, antenna in antennas {
-          if first <= row < end { timeline_row(plan, antenna, span) }
+          if first <= row < end { timeline_row(plan, antenna, scale) }
         }
       })
     })
 
     ui.row(() => {
       ui.label(clock_text(time), style: muted, width: name_width)
-      timeline.axis(span, plan.hours(), time)
+      timeline.axis(scale, plan.common_period(), time)
       ui.label("", width: percent_width)
     })
   })
 }
 
-fn timeline_row(plan: Plan, antenna: Antenna, span: Span) {
+fn timeline_row(plan: Plan, antenna: Antenna, scale: Span) {
   ui.row(() => {
-    timeline.bars(plan.chain_of(antenna), span)
+    timeline.bars(plan.chain_of(antenna), scale)
     ui.label(plan.antenna_summary(antenna).percent_text(), align: :right, width: percent_width)
   })
 }
@@ -119,7 +119,7 @@ fn switch_panel(edit app: App, plan: Plan, width: Size) {
   }
 
   ui.panel(title, padding: (1, 0), () => {
-    current = app.comparison.switch_at(app.comparison.span(plan).nearest(app.time))
+    current = app.comparison.position_at(app.comparison.scale(plan).nearest(app.time))
     selected = ui.table_list("table", columns, switches.size, current, (row, column) => {
       if column == 0 {
         ui.label(clock_text(switches[row]))

@@ -101,20 +101,20 @@ pub fn Comparison.select_row(edit self, row: Size) {
 pub fn Comparison.selected(self) -> Antenna? { @antennas.get(@row) }
 
 // Returns the span that the timelines share, which takes in each station's chain.
-pub fn Comparison.span(self, plan: Plan) -> Span {
+pub fn Comparison.scale(self, plan: Plan) -> Span {
   claim every station in @stations {
-    result.start <= plan.span_of(station).start and plan.span_of(station).end <= result.end
+    result.start <= plan.period_of(station).start and plan.period_of(station).end <= result.end
   }
 
   claim if plan.shift is some(shift) { result == shift.span }
 
-  var span = plan.hours()
-  for station in @stations { span = span.stretched_to(plan.span_of(station)) }
-  span
+  var scale = plan.common_period()
+  for station in @stations { scale = scale.stretched_to(plan.period_of(station)) }
+  scale
 }
 
-// Returns the position of the last switch at or before `time`, which has to be within `span`.
-pub fn Comparison.switch_at(self, time: Second) -> Size {
+// Returns the position of the last switch at or before `time`, which has to be on the scale.
+pub fn Comparison.position_at(self, time: Second) -> Size {
   claim result < @switches.size and @switches[result] <= time
   claim every later in @switches[result + 1..] { time < later }
 

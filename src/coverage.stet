@@ -48,10 +48,10 @@ pub spec fn is_handover(links: [Link], at: Int) -> Bool {
     and links[at].activity is :tracking(_)
 }
 
-// A handover is in the span that has the second in which the new link starts.
-pub spec fn handovers_in(links: [Link], span: Span) -> Int {
+// A handover is in the period that has the second in which the new link starts.
+pub spec fn handovers_in(links: [Link], period: Span) -> Int {
   range_list(0, links.size).count(at => {
-    is_handover(links, at) and span.start <= links[at].span.start < span.end
+    is_handover(links, at) and period.start <= links[at].span.start < period.end
   })
 }
 
@@ -61,16 +61,16 @@ pub proof fn handovers_add_up(links: [Link], early: Span, late: Span) {
     == handovers_in(links, early.stretched_to(late))
 }
 
-// This needs the whole chain, since the link before a handover may be outside the span.
-pub fn count_handovers(links: [Link], span: Span) -> Size {
-  claim result == handovers_in(links, span)
+// This needs the whole chain, since the link before a handover may be outside the period.
+pub fn count_handovers(links: [Link], period: Span) -> Size {
+  claim result == handovers_in(links, period)
 
   var count: Size = 0
   for at, link in links {
     if at > 0
         and links[at - 1].activity is :tracking(_)
         and link.activity is :tracking(_)
-        and span.start <= link.span.start < span.end {
+        and period.start <= link.span.start < period.end {
       count += 1
     }
   }
@@ -102,7 +102,7 @@ pub fn summarize(links: [Link], handovers: Size) -> Summary {
   summary
 }
 
-// Each second of the day is counted once, and a day with a gap has some seconds of gap.
+// Each of a chain's seconds is counted once, and a chain with a gap has some seconds of gap.
 pub proof fn summary_adds_up(summary: Summary, links: [Link], start: Int, end: Int) {
   require fills(links, start, end) and is_summary_of(summary, links)
   claim summary.tracked_seconds >= 0 and summary.idle_seconds >= 0 and summary.gap_seconds >= 0
@@ -147,8 +147,8 @@ proof fn gap_links_count(links: [Link]) {
 pub fn Summary.tracked_tenths(self) -> Int {
   require @tracked_seconds >= 0 and @idle_seconds >= 0 and @gap_seconds >= 0
   require 0 < i128(@tracked_seconds) + @idle_seconds + @gap_seconds <= Int.max_value()
-  spec day = @tracked_seconds + @idle_seconds + @gap_seconds
-  claim result * day <= @tracked_seconds * 1000 < (result + 1) * day
+  spec total = @tracked_seconds + @idle_seconds + @gap_seconds
+  claim result * total <= @tracked_seconds * 1000 < (result + 1) * total
   claim (result < 1000) == (@idle_seconds + @gap_seconds > 0)
   claim never panics
 
@@ -169,15 +169,15 @@ pub spec fn is_ordered(links: [Link]) -> Bool {
     }
 }
 
-pub proof fn filled_is_ordered(links: [Link], day: Span) {
-  require fills(links, day.start, day.end)
+pub proof fn filled_is_ordered(links: [Link], span: Span) {
+  require fills(links, span.start, span.end)
   claim is_ordered(links)
 }
 
 // Returns the position of the first link that ends after `time`, which is the one under way.
-pub fn link_at(links: [Link], time: Second) -> Size {
-  claim every day: Span {
-    if fills(links, day.start, day.end) and day.start <= time < day.end {
+pub fn position_at(links: [Link], time: Second) -> Size {
+  claim every span: Span {
+    if fills(links, span.start, span.end) and span.start <= time < span.end {
       result < links.size and links[result].span.start <= time < links[result].span.end
     }
   }
@@ -197,7 +197,7 @@ pub fn parts_within(links: [Link], span: Span, counts: fn(Link) -> Bool) -> List
   }
 
   var parts = List<Span>()
-  first = link_at(links, span.start)
+  first = position_at(links, span.start)
   for at in first..links.size {
     invariant if is_ordered(links) and parts.last() is some(last) {
       at > 0 and last.end <= links[at - 1].span.end

@@ -33,7 +33,7 @@ test "a day with a gap of one second isn't 100%" {
 
 test "the second of a switch belongs to the later link" {
   (time, position) = each((0, 0), (9, 0), (10, 1), (49, 2), (50, 3), (99, 4))
-  expect link_at(sample(), time) == position
+  expect position_at(sample(), time) == position
 }
 
 test "the seconds within a span match a count of each one" (a: u8, b: u8) {

@@ -18,12 +18,12 @@ pub type Counts = [Count; 4]
 pub type Count = Int where 0 <= it <= 3
 
 // The seconds at which a shift starts and ends.
-pub type Hours = (Int, Int)
+pub type ShiftSeconds = (Int, Int)
 pub type ShiftDraw = (u8, u8)
 
 pub data Row { station: Text, satellite: Text, rise: Int, set: Int }
 pub data Stretch { satellite: Text?, is_idle: Bool, start: Int, end: Int }
-pub data Model { rows: List<Row>, counts: Counts = [0; 4], shift: Hours? = none }
+pub data Model { rows: List<Row>, counts: Counts = [0; 4], shift: ShiftSeconds? = none }
 
 pub fn Model.new(draws: Draws, counts: Counts = [0; 4], shift: ShiftDraw? = none) -> Model {
   rows = draws.map(((station, satellite, a, b)) => Row {
@@ -33,10 +33,10 @@ pub fn Model.new(draws: Draws, counts: Counts = [0; 4], shift: ShiftDraw? = none
     set: max(moments[a % 12], moments[b % 12]),
   })
 
-  Model { rows, counts, shift: shift.map(draw => hours_of(draw)) }
+  Model { rows, counts, shift: shift.map(draw => seconds_of(draw)) }
 }
 
-fn hours_of(draw: ShiftDraw) -> Hours {
+fn seconds_of(draw: ShiftDraw) -> ShiftSeconds {
   a = shift_minutes[draw.0 % 12]
   b = shift_minutes.filter(minute => minute != a)[draw.1 % 11]
   (min(a, b) * 60, max(a, b) * 60)
@@ -47,8 +47,14 @@ pub fn Model.shift_text(self) -> Text {
   "{clock(start)[..5]}-{clock(end)[..5]}"
 }
 
-// Returns the start and end of what's shown of these stations.
-pub fn Model.span(self, stations: [Text]) -> (Int, Int) { @shift else @day(stations) }
+// Returns the start and end of what's shown of the station.
+fn Model.period(self, station: Str) -> (Int, Int) { @shift else @day(station) }
+
+// Returns the start and end of timelines that have room for all these stations.
+fn Model.scale(self, stations: [Text]) -> (Int, Int) {
+  times = stations.flat_map(station => [@period(station).0, @period(station).1]).sorted()
+  (times[0], times[times.size - 1])
+}
 
 // Returns whether the pass is listed under Satellites.
 pub fn Model.lists(self, pass: Row) -> Bool {
@@ -72,9 +78,9 @@ pub fn Model.missed(self, station: Str) -> Int {
   })
 }
 
-// Returns the start and end of a day that's stretched to take in these stations' passes.
-pub fn Model.day(self, stations: [Text]) -> (Int, Int) {
-  rows = @rows.filter(row => stations.has(row.station))
+// Returns the start and end of a day that's stretched to take in the station's passes.
+fn Model.day(self, station: Str) -> (Int, Int) {
+  rows = @rows.filter(row => row.station == station)
   times = (rows.flat_map(row => [row.rise, row.set]) + [0, 86_400]).sorted()
   (times[0], times[times.size - 1])
 }
@@ -129,7 +135,7 @@ pub fn Model.chains(self, station: Str) -> List<List<Stretch>> {
 // Nothing changes between one of `moments` and the next, so it looks at each of them in turn.
 fn Model.whole_chains(self, station: Str) -> List<List<Stretch>> {
   var chains = List.filled(@labels(station).size, List<Stretch>())
-  (start, end) = @day([station])
+  (start, end) = @day(station)
   times = moments.sorted().filter(moment => start <= moment <= end)
   for at, now in times[..times.size - 1] {
     visible = @satellites().filter(satellite => @visible_until(station, satellite, now) > now)
@@ -160,7 +166,7 @@ fn Model.whole_chains(self, station: Str) -> List<List<Stretch>> {
 
 // Returns how many of each antenna's handovers are to a link that starts in the shift, if any.
 pub fn Model.handovers(self, station: Str) -> List<Int> {
-  (start, end) = @span([station])
+  (start, end) = @period(station)
   @whole_chains(station).map(chain => {
     tracked = chain.filter(link => link.satellite is not none)
     tracked.count(link => start <= link.start < end and tracked.any(last => last.end == link.start))
@@ -189,7 +195,7 @@ pub fn Model.percent(self, station: Str) -> Text {
 
 pub fn Model.antenna_percent(self, station: Str, antenna: Size) -> Text {
   tracked = @chains(station)[antenna].filter(link => link.satellite is not none)
-  (start, end) = @span([station])
+  (start, end) = @period(station)
   tenths = tracked.sum(link => link.end - link.start) * 1000 / (end - start)
   "{tenths / 10}.{tenths % 10}%"
 }
@@ -212,7 +218,7 @@ pub fn Model.links_that_track(self, pass: Row) -> List<(Size, Stretch)> {
 pub fn Model.bars(self, station: Str, shown: [Text], width: Int, antenna: Size = 0) -> Text {
   links = @chains(station)[antenna]
   tracked = links.filter(link => link.satellite is not none)
-  (start, end) = @span(shown)
+  (start, end) = @scale(shown)
   edges = List.filled_by(width + 1, column => start + (column * (end - start)).ceil_div(width))
   var bars = ""
   for column in 0..width {

@@ -41,8 +41,8 @@ pub type Plan {
       and chain.are_chains_for(whole, windows_at(@catalog, station), day)
       and are_within(windows_at(@catalog, station), day)
       and whole == chain.build(windows_at(@catalog, station), day, whole.size)
-      and are_cuts_of(chains, whole, shown_span(day, @shift))
-      and chains == cutting.cut_all(whole, shown_span(day, @shift))
+      and are_cuts_of(chains, whole, period_for(day, @shift))
+      and chains == cutting.cut_all(whole, period_for(day, @shift))
       and (@shift is not none or chains == whole)
   }
   claim every station, chains in @chains {
@@ -52,7 +52,7 @@ pub type Plan {
     @days.get(station) is some(day)
       and @whole_chains.get(station) is some(whole)
       and @summaries.get(station) is some(summaries)
-      and have_handovers_of(summaries, whole, shown_span(day, @shift))
+      and have_handovers_of(summaries, whole, period_for(day, @shift))
   }
   claim every station, _ in @chains {
     if @list.has(station) and @whole_chains.get(station) is some(whole) {
@@ -72,9 +72,9 @@ pub spec fn is_day_for(day: Span, passes: [Pass]) -> Bool {
     and (day.end == 86_400 or any pass in passes { pass.span.end == day.end })
 }
 
-spec fn have_handovers_of(summaries: [Summary], whole: [List<Link>], span: Span) -> Bool {
+spec fn have_handovers_of(summaries: [Summary], whole: [List<Link>], period: Span) -> Bool {
   summaries.size == whole.size
-    and every at, links in whole { summaries[at].handovers == handovers_in(links, span) }
+    and every at, links in whole { summaries[at].handovers == handovers_in(links, period) }
 }
 
 spec fn passes_at(catalog: Catalog, station: Id<Station>) -> [Pass] {
@@ -94,10 +94,10 @@ spec fn name_of(catalog: Catalog, pass: Pass) -> Text {
 // It's the satellite's pass, and if there's a shift, it has a length and a second in that.
 spec fn is_listed(pass: Pass, satellite: Id<Satellite>, shift: Shift?) -> Bool {
   pass.satellite == satellite
-    and if shift is some(hours) {
+    and if shift is some(given) {
       pass.span.start < pass.span.end
-        and pass.span.start < hours.span.end
-        and hours.span.start < pass.span.end
+        and pass.span.start < given.span.end
+        and given.span.start < pass.span.end
     }
 }
 
@@ -167,8 +167,8 @@ pub fn Plan.new(
         and chain.are_chains_for(whole, windows_at(catalog, done), day)
         and are_within(windows_at(catalog, done), day)
         and whole == chain.build(windows_at(catalog, done), day, whole.size)
-        and are_cuts_of(shown, whole, shown_span(day, shift))
-        and shown == cutting.cut_all(whole, shown_span(day, shift))
+        and are_cuts_of(shown, whole, period_for(day, shift))
+        and shown == cutting.cut_all(whole, period_for(day, shift))
         and (shift is not none or shown == whole)
     }
 
@@ -186,9 +186,9 @@ pub fn Plan.new(
       missed[station] = tracking.count_missed(windows, built, shift)
     }
 
-    span = shown_span(day, shift)
-    handovers = built.map(links => coverage.count_handovers(links, span))
-    shown = cutting.cut_all(built, span)
+    period = period_for(day, shift)
+    handovers = built.map(links => coverage.count_handovers(links, period))
+    shown = cutting.cut_all(built, period)
     summaries[station] =
       List.filled_by(shown.size, at => coverage.summarize(shown[at], handovers[at]))
     chains[station] = shown
@@ -216,19 +216,20 @@ pub fn Plan.day_of(self, station: Id<Station>) -> Span {
   @days.get(station) else panic("every station has a day")
 }
 
-// Returns the shift, or else midnight to midnight. Every station's chains cover at least this.
-pub fn Plan.hours(self) -> Span { shown_span(whole_day, @shift) }
+// Returns the shift, or else midnight to midnight. Every station's period has at least this.
+pub fn Plan.common_period(self) -> Span { period_for(whole_day, @shift) }
 
-// Returns the span that a station's chains and figures cover.
-pub fn Plan.span_of(self, station: Id<Station>) -> Span {
+// Returns a station's period, which its chains and figures cover. That's the shift, or else its
+// day.
+pub fn Plan.period_of(self, station: Id<Station>) -> Span {
   require @catalog.stations.has(station)
   claim result == if @shift is some(shift) { shift.span } else { @day_of(station) }
   claim never panics
 
-  shown_span(@day_of(station), @shift)
+  period_for(@day_of(station), @shift)
 }
 
-fn shown_span(day: Span, shift: Shift?) -> Span { shift?.span else day }
+fn period_for(day: Span, shift: Shift?) -> Span { shift?.span else day }
 
 pub fn Plan.has(self, antenna: Antenna) -> Bool {
   @catalog.stations.has(antenna.station) and antenna.position < @list.count_at(antenna.station)
@@ -253,7 +254,7 @@ fn Plan.chains_at(self, station: Id<Station>) -> [List<Link>] {
   claim result.size == @list.count_at(station)
   spec whole = @whole_chains_at(station)
   claim chain.are_chains_for(whole, windows_at(@catalog, station), @day_of(station))
-  claim are_cuts_of(result, whole, @span_of(station))
+  claim are_cuts_of(result, whole, @period_of(station))
   claim if @shift is none { result == whole }
   claim never panics
 
@@ -291,11 +292,11 @@ pub fn Plan.chain_of(self, antenna: Antenna) -> [Link] {
   chains[antenna.position]
 }
 
-// Returns the link of an antenna's chain that's under way at `time`, or none outside its span.
+// Returns the link of an antenna's chain that's under way at `time`, or none outside its period.
 pub fn Plan.link_at(self, antenna: Antenna, time: Second) -> read Link? {
   require @has(antenna)
   spec station = antenna.station
-  spec is_shown = @span_of(station).start <= time < @span_of(station).end
+  spec is_shown = @period_of(station).start <= time < @period_of(station).end
   claim (result is not none) == is_shown
   claim if result is some(link) {
     @chain_of(antenna).has(link) and link.span.start <= time < link.span.end
@@ -318,10 +319,10 @@ pub fn Plan.link_at(self, antenna: Antenna, time: Second) -> read Link? {
   claim never panics
 
   proof windows_are_passes(@catalog, station, time)
-  span = @span_of(antenna.station)
-  if time < span.start or time >= span.end { return none }
+  period = @period_of(antenna.station)
+  if time < period.start or time >= period.end { return none }
   links = @chain_of(antenna)
-  link = links[coverage.link_at(links, time)]
+  link = links[coverage.position_at(links, time)]
   spec whole = @whole_chains_at(station)
   proof part_is_true(
     link,
@@ -329,7 +330,7 @@ pub fn Plan.link_at(self, antenna: Antenna, time: Second) -> read Link? {
     antenna.position,
     windows_at(@catalog, station),
     @day_of(station),
-    span,
+    period,
     time,
   )
   link
@@ -342,11 +343,11 @@ proof fn part_is_true(
   position: Int,
   windows: [Window],
   day: Span,
-  span: Span,
+  period: Span,
   time: Int,
 ) {
   require chain.are_chains_for(chains, windows, day) and 0 <= position < chains.size
-  require any link in chains[position] { cutting.is_part_of(part, link, span) }
+  require any link in chains[position] { cutting.is_part_of(part, link, period) }
   require part.span.start <= time < part.span.end
   claim if part.activity is :tracking(name) { is_visible(windows, name, time) }
   claim (part.activity is not :gap) == any name: Text { is_visible(windows, name, time) }
@@ -356,14 +357,14 @@ pub fn Plan.antenna_summary(self, antenna: Antenna) -> Summary {
   require @has(antenna)
   claim is_summary_of(result, @chain_of(antenna))
   spec whole = @whole_chains_at(antenna.station)[antenna.position]
-  claim result.handovers == handovers_in(whole, @span_of(antenna.station))
+  claim result.handovers == handovers_in(whole, @period_of(antenna.station))
   claim if @shift is none {
     result.handovers == range_list(0, whole.size).count(at => is_handover(whole, at))
   }
 
   claim result.tracked_seconds >= 0 and result.idle_seconds >= 0 and result.gap_seconds >= 0
   claim result.tracked_seconds + result.idle_seconds + result.gap_seconds
-    == @span_of(antenna.station).length()
+    == @period_of(antenna.station).length()
 
   // The harm: an antenna is never 100.0% tracked if it's idle or has a gap, however briefly.
   claim (result.tracked_tenths() < 1000)
@@ -371,15 +372,15 @@ pub fn Plan.antenna_summary(self, antenna: Antenna) -> Summary {
   claim never panics
 
   summary = @summaries_at(antenna.station)[antenna.position]
-  spec span = @span_of(antenna.station)
-  proof coverage.summary_adds_up(summary, @chain_of(antenna), span.start, span.end)
+  spec period = @period_of(antenna.station)
+  proof coverage.summary_adds_up(summary, @chain_of(antenna), period.start, period.end)
   summary
 }
 
 fn Plan.summaries_at(self, station: Id<Station>) -> [Summary] {
   require @catalog.stations.has(station)
   claim are_summaries_of(result, @chains_at(station))
-  claim have_handovers_of(result, @whole_chains_at(station), @span_of(station))
+  claim have_handovers_of(result, @whole_chains_at(station), @period_of(station))
   claim never panics
 
   @summaries.get(station) else panic("every station has its summaries")
@@ -392,7 +393,7 @@ pub fn Plan.station_summary(self, station: Id<Station>) -> Summary {
   claim result.gap_seconds == first.gap_seconds
   claim result.gaps == first.gaps and result.longest_gap == first.longest_gap
   claim result.idle_seconds == 0
-    and result.tracked_seconds + result.gap_seconds == @span_of(station).length()
+    and result.tracked_seconds + result.gap_seconds == @period_of(station).length()
   claim result.handovers == @summaries_at(station).sum(summary => summary.handovers)
 
   // The harm: a station is never 100.0% tracked if it has a gap, however short.
@@ -403,8 +404,8 @@ pub fn Plan.station_summary(self, station: Id<Station>) -> Summary {
   own = @antenna_summary(Antenna { station })
 
   // The first antenna has some seconds of gap just if its chain has a gap.
-  spec span = @span_of(station)
-  proof coverage.summary_adds_up(own, @chain_of(Antenna { station }), span.start, span.end)
+  spec period = @period_of(station)
+  proof coverage.summary_adds_up(own, @chain_of(Antenna { station }), period.start, period.end)
 
   summaries = @summaries_at(station)
   spec whole = @whole_chains_at(station)
@@ -427,8 +428,10 @@ pub fn Plan.missed_at(self, station: Id<Station>) -> Size {
   // The harm: a missed pass that has a second in 00:00-24:00 isn't left out of that shift's count.
   // So by `shifts_add_up`, it's in just one count however those hours are divided.
   claim if @shift?.span == whole_day {
-    result == windows_at(@catalog, station).count(pass => {
-      is_missed(pass, @whole_chains_at(station)) and pass.span.start < 86_400 and pass.span.end > 0
+    result == windows_at(@catalog, station).count(window => {
+      is_missed(window, @whole_chains_at(station))
+        and window.span.start < 86_400
+        and window.span.end > 0
     })
   }
 
@@ -443,8 +446,9 @@ pub proof fn shifts_add_up(both: Plan, early: Plan, late: Plan, station: Id<Stat
   require identical(early.catalog, both.catalog) and identical(early.list, both.list)
   require identical(late.catalog, both.catalog) and identical(late.list, both.list)
   require both.shift is not none and early.shift is not none and late.shift is not none
-  require early.hours().start == both.hours().start and late.hours().end == both.hours().end
-  require early.hours().end == late.hours().start
+  require early.common_period().start == both.common_period().start
+    and late.common_period().end == both.common_period().end
+  require early.common_period().end == late.common_period().start
   claim early.station_summary(station).handovers + late.station_summary(station).handovers
     == both.station_summary(station).handovers
   claim if both.list.has(station) {
@@ -460,7 +464,7 @@ pub proof fn shifts_add_up(both: Plan, early: Plan, late: Plan, station: Id<Stat
     early.summaries_at(station)[at].handovers + late.summaries_at(station)[at].handovers
       == both.summaries_at(station)[at].handovers
   } by {
-    coverage.handovers_add_up(links, early.hours(), late.hours())
+    coverage.handovers_add_up(links, early.common_period(), late.common_period())
   }
 
   if early.shift is some(first) and late.shift is some(second) {
@@ -503,7 +507,7 @@ pub fn Plan.tracker_of(self, pass: Pass) -> Antenna? {
     }
   }
 
-  span = try pass.span.overlap(@span_of(pass.station))
+  span = try pass.span.overlap(@period_of(pass.station))
   window = Window { satellite: @catalog.satellites.at(pass.satellite).name, span }
   prove if @catalog.passes.has(pass) {
     tracking.goes_by_last_second(window, @chains_at(pass.station))
@@ -511,7 +515,7 @@ pub fn Plan.tracker_of(self, pass: Pass) -> Antenna? {
     tracking.last_second_tells_when_cut(
       window,
       @chains_at(pass.station),
-      @span_of(pass.station),
+      @period_of(pass.station),
       @whole_chains_at(pass.station),
       windows_at(@catalog, pass.station),
       @day_of(pass.station),
@@ -560,7 +564,7 @@ fn sort_passes(catalog: Catalog, shift: Shift?) -> Map<Id<Satellite>, List<PassI
     }
 
     edit listed = by_satellite.get_or_insert(pass.satellite, [])
-    if shift is not some(hours) or pass.span.overlap(hours.span) is not none { listed.push(id) }
+    if shift is not some(given) or pass.span.overlap(given.span) is not none { listed.push(id) }
   }
 
   for _, edit ids in by_satellite { ids.sort_by_int(id => catalog.passes[id].span.start) }

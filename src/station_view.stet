@@ -52,8 +52,8 @@ table hints(is_in_search: Bool, has_other_antennas: Bool) -> Str {
 fn chain_panel(edit app: App, plan: Plan, antenna: Antenna) {
   station = antenna.station
   links = plan.chain_of(antenna)
-  span = plan.span_of(station)
-  time = span.nearest(app.time)
+  period = plan.period_of(station)
+  time = period.nearest(app.time)
   widgets.named_panel(plan.catalog.stations.at(station).name, () => {
     summary_lines(plan.station_summary(station))
     if plan.list.has(station) {
@@ -61,10 +61,10 @@ fn chain_panel(edit app: App, plan: Plan, antenna: Antenna) {
       ui.component("antenna", () => antenna_line(plan, antenna))
     }
 
-    timeline.bars(links, span)
-    timeline.axis(span, plan.hours(), time)
+    timeline.bars(links, period)
+    timeline.axis(period, plan.common_period(), time)
 
-    current = coverage.link_at(links, time)
+    current = coverage.position_at(links, time)
     selected = ui.table_list("table", chain_columns, links.size, current, (row, column) => {
       link_cell(links[row], column)
     })

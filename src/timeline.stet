@@ -1,5 +1,5 @@
-// Draws a chain as one row of bars across the day or the shift, so that its gaps can be seen at a
-// glance.
+// Draws a chain as one row of bars, so that its gaps can be seen at a glance. The scale is the
+// span that the row stands for, which is one station's period, or takes in several.
 import extra/term_ui as ui
 import extra/tui { Frame, Style }
 import ./chain { Link }
@@ -13,19 +13,19 @@ const tracked_style = Style { color: :green }
 // The seconds between an axis's labels. None is more than twice the one before it.
 const label_steps = [15, 30, 60, 120, 180, 300, 600, 900, 1800, 3600, 7200, 10_800, 21_600]
 
-// `day` may be longer than the chain, and what the chain doesn't reach is left blank.
-pub fn bars(links: [Link], day: Span) {
-  ui.canvas(height: :fixed(1), (edit frame) => draw_bars(edit frame, links, day))
+// The scale may be longer than the chain, and what the chain doesn't reach is left blank.
+pub fn bars(links: [Link], scale: Span) {
+  ui.canvas(height: :fixed(1), (edit frame) => draw_bars(edit frame, links, scale))
 }
 
-// Labels some round times within `hours` under the bars, and points at `time`.
-pub fn axis(day: Span, hours: Span, time: Second) {
-  ui.canvas(height: :fixed(1), (edit frame) => draw_axis(edit frame, day, hours, time))
+// Labels some round times within the common period under the bars, and points at `time`.
+pub fn axis(scale: Span, common_period: Span, time: Second) {
+  ui.canvas(height: :fixed(1), (edit frame) => draw_axis(edit frame, scale, common_period, time))
 }
 
-fn draw_bars(edit frame: Frame, links: [Link], day: Span) {
+fn draw_bars(edit frame: Frame, links: [Link], scale: Span) {
   for column in 0..frame.columns {
-    whole = column_span(day, column, frame.columns)
+    whole = column_span(scale, column, frame.columns)
     start = max(whole.start, links[0].span.start)
     end = min(whole.end, links[links.size - 1].span.end)
     if start >= end { continue }
@@ -51,17 +51,17 @@ fn has_idle_time(links: [Link], span: Span) -> Bool {
 fn bar(tracked: Int, length: Int) -> Str {
   if tracked == length { return "█" }
   if tracked == 0 { return "·" }
-  partial_bars[scale(tracked, length, partial_bars.size, :floor)]
+  partial_bars[proportion(tracked, length, partial_bars.size, :floor)]
 }
 
-fn draw_axis(edit frame: Frame, day: Span, hours: Span, time: Second) {
-  pointer = column_of(day, time, frame.columns)
+fn draw_axis(edit frame: Frame, scale: Span, common_period: Span, time: Second) {
+  pointer = column_of(scale, time, frame.columns)
   frame.put(pointer, 0, "▲", Style { color: :cyan })
 
   // A label is left out if it would be cut off, or run into another or the pointer.
   var first_free = 0
-  for (mark, label) in labels(hours) {
-    column = column_of(day, mark, frame.columns)
+  for (mark, label) in labels(common_period) {
+    column = column_of(scale, mark, frame.columns)
     end = column + label.size
     if column < first_free or end > frame.columns or column <= pointer < end { continue }
     frame.put(column, 0, label, muted)
@@ -70,30 +70,30 @@ fn draw_axis(edit frame: Frame, day: Span, hours: Span, time: Second) {
 }
 
 // Returns from four to eight times, each with its text.
-fn labels(hours: Span) -> List<(Second, Text)> {
-  step = label_steps.last_where(step => step * 4 <= hours.length())
+fn labels(common_period: Span) -> List<(Second, Text)> {
+  step = label_steps.last_where(step => step * 4 <= common_period.length())
     else panic("a shift is at least a minute")
   var found = List<(Second, Text)>()
-  for mark in hours.start.round_up(step)..hours.end by step {
+  for mark in common_period.start.round_up(step)..common_period.end by step {
     found.push((mark, if step < 60 { clock_text(mark) } else { minute_text(mark) }))
   }
 
   found
 }
 
-fn column_of(day: Span, time: Second, columns: Size) -> Int {
-  scale(time - day.start, day.length(), columns, :floor)
+fn column_of(scale: Span, time: Second, columns: Size) -> Int {
+  proportion(time - scale.start, scale.length(), columns, :floor)
 }
 
 // Returns the seconds that `column_of` puts in this column. A short shift has more columns than
 // seconds, and one that gets none carries on with the second before it.
-fn column_span(day: Span, column: Size, columns: Size) -> Span {
-  start = day.start + scale(column, columns, day.length(), :ceiling)
-  end = day.start + scale(column + 1, columns, day.length(), :ceiling)
+fn column_span(scale: Span, column: Size, columns: Size) -> Span {
+  start = scale.start + proportion(column, columns, scale.length(), :ceiling)
+  end = scale.start + proportion(column + 1, columns, scale.length(), :ceiling)
   Span { start: min(start, end - 1), end }
 }
 
 // Returns the share of `size` that `part` is of `whole`.
-fn scale(part: Int, whole: Int, size: Int, rounding: Round) -> Int {
+fn proportion(part: Int, whole: Int, size: Int, rounding: Round) -> Int {
   size.mul_div(part, whole, rounding) else panic("a part is no larger than its whole")
 }

@@ -4,20 +4,20 @@ import ./keys { down, end, enter, left, tab }
 import ./plan { Antenna }
 import ./times { whole_day }
 
-fn bars_text(rows: Str, columns: Size, day: Span = whole_day) -> Text {
+fn bars_text(rows: Str, columns: Size, scale: Span = whole_day) -> Text {
   plan = plan_of(rows)
   var frame = Frame.new((columns, 1))
   draw_bars(
     edit frame,
     plan.chain_of(Antenna { station: plan.catalog.stations.by_id.id_at(0) }),
-    day,
+    scale,
   )
   frame.text().trim_end()
 }
 
-fn axis_text(day: Span, time: Second, columns: Size, hours: Span = whole_day) -> Text {
+fn axis_text(scale: Span, time: Second, columns: Size, common_period: Span = whole_day) -> Text {
   var frame = Frame.new((columns, 1))
-  draw_axis(edit frame, day, hours, time)
+  draw_axis(edit frame, scale, common_period, time)
   frame.text().trim_end()
 }
 
@@ -50,9 +50,9 @@ test "the axis labels the hours that fit, and points at the time" {
 }
 
 test "each second is drawn in the column that points at it" (time: Second, width: u8) {
-  day = Span { start: min(time, 0), end: max(time, 86_400) }
-  if time == day.end or width == 0 { return }
-  span = column_span(day, column_of(day, time, width), width)
+  scale = Span { start: min(time, 0), end: max(time, 86_400) }
+  if time == scale.end or width == 0 { return }
+  span = column_span(scale, column_of(scale, time, width), width)
   expect span.start <= time < span.end
 }
 

@@ -56,14 +56,14 @@ test "no keys, clicks or sizes lose the operator's place" (
   passes: List<(u8, Span)>,
   counts: [u8; 3],
   steps: List<Step>,
-  hours: ShiftDraw,
+  shift_draw: ShiftDraw,
 ) {
   rows = passes.map(((n, span)) => "Gé{n % 3},S{n % 4},{span.start},{span.end}")
   antennas = Set.of(passes.map(((n, _)) => n % 3))
     .keys()
     .flat_map(n => { List.filled_by(counts[n] % 9, at => "Gé{n},A{at}") })
 
-  shift = each("", Model.new([], shift: hours).shift_text())
+  shift = each("", Model.new([], shift: shift_draw).shift_text())
   var browser = Browser.new(rows.join("\n"), antennas.join("\n"), shift)
   _ = browser.render()
   for step in steps.first_items(40) {
@@ -77,9 +77,9 @@ test "no keys, clicks or sizes lose the operator's place" (
     }
 
     _ = browser.render()
-    spans = browser.plan.catalog.passes.map(pass => browser.plan.span_of(pass.station))
+    periods = browser.plan.catalog.passes.map(pass => browser.plan.period_of(pass.station))
     time = browser.app.time
-    expect time == earliest_time or spans.any(span => span.start <= time < span.end)
+    expect time == earliest_time or periods.any(period => period.start <= time < period.end)
     if browser.app.antenna is some(antenna) { expect browser.plan.has(antenna) }
   }
 }
