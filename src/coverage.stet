@@ -1,4 +1,4 @@
-// Measures a chain, and finds what it's doing at a given time.
+// Measures a chain within a period, and finds what it's doing at a given time.
 import ./chain { Link, fills }
 import ./times { Second, Span, are_in_order, is_in_any }
 
@@ -12,34 +12,37 @@ pub data Summary {
   longest_gap: Int = 0,
 }
 
-// These are all of its figures but the handovers, which a chain that's been cut can't tell.
-pub spec fn is_summary_of(summary: Summary, links: [Link]) -> Bool {
-  summary.tracked_seconds == links.sum(link => tracked_seconds_of(link))
-    and summary.idle_seconds == links.sum(link => idle_seconds_of(link))
-    and summary.gap_seconds == links.sum(link => gap_seconds_of(link))
-    and summary.gaps == links.count(link => link.activity is :gap)
-    and every link in links { gap_seconds_of(link) <= summary.longest_gap }
+pub spec fn is_summary_of(summary: Summary, links: [Link], period: Span) -> Bool {
+  summary.tracked_seconds == links.sum(link => tracked_seconds_of(link, period))
+    and summary.idle_seconds == links.sum(link => idle_seconds_of(link, period))
+    and summary.gap_seconds == links.sum(link => gap_seconds_of(link, period))
+    and summary.handovers == handovers_in(links, period)
+    and summary.gaps == links.count(link => gap_seconds_of(link, period) > 0)
+    and every link in links { gap_seconds_of(link, period) <= summary.longest_gap }
     and (summary.longest_gap == 0
-      or any link in links { gap_seconds_of(link) == summary.longest_gap })
+      or any link in links { gap_seconds_of(link, period) == summary.longest_gap })
 }
 
-pub spec fn are_summaries_of(summaries: [Summary], chains: [List<Link>]) -> Bool {
+pub spec fn are_summaries_of(summaries: [Summary], chains: [List<Link>], period: Span) -> Bool {
   summaries.size == chains.size
-    and every at, links in chains { is_summary_of(summaries[at], links) }
+    and every at, links in chains { is_summary_of(summaries[at], links, period) }
 }
 
-spec fn seconds_of(link: Link) -> Int { link.span.end - link.span.start }
-
-spec fn tracked_seconds_of(link: Link) -> Int {
-  if link.activity is :tracking(_) { seconds_of(link) } else { 0 }
+// How many of the link's seconds are in the period.
+pub spec fn seconds_of(link: Link, period: Span) -> Int {
+  max(min(link.span.end, period.end) - max(link.span.start, period.start), 0)
 }
 
-spec fn idle_seconds_of(link: Link) -> Int {
-  if link.activity is :idle { seconds_of(link) } else { 0 }
+spec fn tracked_seconds_of(link: Link, period: Span) -> Int {
+  if link.activity is :tracking(_) { seconds_of(link, period) } else { 0 }
 }
 
-spec fn gap_seconds_of(link: Link) -> Int {
-  if link.activity is :gap { seconds_of(link) } else { 0 }
+spec fn idle_seconds_of(link: Link, period: Span) -> Int {
+  if link.activity is :idle { seconds_of(link, period) } else { 0 }
+}
+
+spec fn gap_seconds_of(link: Link, period: Span) -> Int {
+  if link.activity is :gap { seconds_of(link, period) } else { 0 }
 }
 
 pub spec fn is_handover(links: [Link], at: Int) -> Bool {
@@ -55,6 +58,13 @@ pub spec fn handovers_in(links: [Link], period: Span) -> Int {
   })
 }
 
+pub proof fn day_has_every_handover(links: [Link], day: Span) {
+  require fills(links, day.start, day.end)
+  claim handovers_in(links, day) == range_list(0, links.size).count(at => is_handover(links, at))
+
+  filled_is_ordered(links, day)
+}
+
 pub proof fn handovers_add_up(links: [Link], early: Span, late: Span) {
   require early.end == late.start
   claim handovers_in(links, early) + handovers_in(links, late)
@@ -62,32 +72,23 @@ pub proof fn handovers_add_up(links: [Link], early: Span, late: Span) {
 }
 
 // This needs the whole chain, since the link before a handover may be outside the period.
-pub fn count_handovers(links: [Link], period: Span) -> Size {
-  claim result == handovers_in(links, period)
+pub fn summarize(links: [Link], period: Span) -> Summary {
+  claim is_summary_of(result, links, period)
 
-  var count: Size = 0
+  var summary = Summary {}
   for at, link in links {
+    invariant every done in links[..at] { gap_seconds_of(done, period) <= summary.longest_gap }
+    invariant summary.longest_gap == 0
+      or any done in links[..at] { gap_seconds_of(done, period) == summary.longest_gap }
+
     if at > 0
         and links[at - 1].activity is :tracking(_)
         and link.activity is :tracking(_)
         and period.start <= link.span.start < period.end {
-      count += 1
+      summary.handovers += 1
     }
-  }
 
-  count
-}
-
-pub fn summarize(links: [Link], handovers: Size) -> Summary {
-  claim is_summary_of(result, links) and result.handovers == handovers
-
-  var summary = Summary { handovers }
-  for at, link in links {
-    invariant every done in links[..at] { gap_seconds_of(done) <= summary.longest_gap }
-    invariant summary.longest_gap == 0
-      or any done in links[..at] { gap_seconds_of(done) == summary.longest_gap }
-
-    length = link.span.length()
+    length = link.span.overlap(period)?.length() else continue
     match link.activity {
       :tracking(_) => summary.tracked_seconds += length
       :idle => summary.idle_seconds += length
@@ -102,47 +103,47 @@ pub fn summarize(links: [Link], handovers: Size) -> Summary {
   summary
 }
 
-// Each of a chain's seconds is counted once, and a chain with a gap has some seconds of gap.
-pub proof fn summary_adds_up(summary: Summary, links: [Link], start: Int, end: Int) {
-  require fills(links, start, end) and is_summary_of(summary, links)
+// Each second of the period is counted once, and a period with a gap has some seconds of gap.
+pub proof fn summary_adds_up(summary: Summary, links: [Link], day: Span, period: Span) {
+  require fills(links, day.start, day.end) and day.start <= period.start and period.end <= day.end
+  require is_summary_of(summary, links, period)
   claim summary.tracked_seconds >= 0 and summary.idle_seconds >= 0 and summary.gap_seconds >= 0
-  claim summary.tracked_seconds + summary.idle_seconds + summary.gap_seconds == end - start
-  claim (summary.idle_seconds == 0) == every link in links { link.activity is not :idle }
-  claim (summary.gap_seconds == 0) == every link in links { link.activity is not :gap }
+  claim summary.tracked_seconds + summary.idle_seconds + summary.gap_seconds == period.length()
+  claim (summary.idle_seconds > 0)
+    == any link in links { link.activity is :idle and seconds_of(link, period) > 0 }
+  claim (summary.gap_seconds > 0)
+    == any link in links { link.activity is :gap and seconds_of(link, period) > 0 }
 
-  seconds_add_up(links, start, end)
-  idle_links_count(links)
-  gap_links_count(links)
+  seconds_add_up(links, day, period)
+  idle_links_count(links, period)
+  gap_links_count(links, period)
 }
 
-proof fn seconds_add_up(links: [Link], start: Int, end: Int) {
-  require fills(links, start, end)
-  claim links.sum(link => tracked_seconds_of(link)) >= 0
-  claim links.sum(link => tracked_seconds_of(link))
-      + links.sum(link => idle_seconds_of(link))
-      + links.sum(link => gap_seconds_of(link))
-    == end - start
+proof fn seconds_add_up(links: [Link], day: Span, period: Span) {
+  require fills(links, day.start, day.end) and day.start <= period.start and period.end <= day.end
+  claim links.sum(link => tracked_seconds_of(link, period)) >= 0
+  claim links.sum(link => tracked_seconds_of(link, period))
+      + links.sum(link => idle_seconds_of(link, period))
+      + links.sum(link => gap_seconds_of(link, period))
+    == period.length()
 
   prove every count in 1..=links.size {
-    links[..count].sum(link => seconds_of(link)) == links[count - 1].span.end - start
+    links[..count].sum(link => seconds_of(link, period))
+      == max(min(links[count - 1].span.end, period.end) - period.start, 0)
   }
 }
 
-proof fn idle_links_count(links: [Link]) {
-  require every link in links { link.span.start < link.span.end }
-
-  spec total = links.sum(link => idle_seconds_of(link))
-  claim total >= 0 and (total == 0) == every link in links { link.activity is not :idle }
+proof fn idle_links_count(links: [Link], period: Span) {
+  spec total = links.sum(link => idle_seconds_of(link, period))
+  claim total >= 0 and (total > 0) == any link in links { idle_seconds_of(link, period) > 0 }
 }
 
-proof fn gap_links_count(links: [Link]) {
-  require every link in links { link.span.start < link.span.end }
-
-  spec total = links.sum(link => gap_seconds_of(link))
-  claim total >= 0 and (total == 0) == every link in links { link.activity is not :gap }
+proof fn gap_links_count(links: [Link], period: Span) {
+  spec total = links.sum(link => gap_seconds_of(link, period))
+  claim total >= 0 and (total > 0) == any link in links { gap_seconds_of(link, period) > 0 }
 }
 
-// The share of the chain that's tracked, in tenths of a percent. It's rounded down, so that 100.0%
+// The share of the period that's tracked, in tenths of a percent. It's rounded down, so that 100.0%
 // means that every second is.
 pub fn Summary.tracked_tenths(self) -> Int {
   require @tracked_seconds >= 0 and @idle_seconds >= 0 and @gap_seconds >= 0

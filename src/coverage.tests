@@ -5,7 +5,7 @@ fn sample() -> List<Link> {
   [link("A", 0, 10), gap(10, 40), link("B", 40, 50), link("A", 50, 95), gap(95, 100)]
 }
 
-fn summary_of(links: [Link]) -> Summary { summarize(links, count_handovers(links, whole_day)) }
+fn summary_of(links: [Link]) -> Summary { summarize(links, whole_day) }
 
 test "a summary counts handovers and gaps apart" {
   summary = summary_of(sample())
@@ -21,9 +21,14 @@ test "idle time isn't tracked or a gap, and going into or out of it isn't a hand
   expect summary.percent_text() == "20.0%"
 }
 
-test "a handover is in the span that has the new link's first second" {
-  (span, count) = each(((0, 50), 0), ((0, 51), 1), ((50, 51), 1), ((51, 100), 0), ((40, 50), 0))
-  expect count_handovers(sample(), Span { start: span.0, end: span.1 }) == count
+test "a summary counts only the seconds, and the gaps, that are in its period" {
+  expect summarize(sample(), Span { start: 30, end: 95 })
+    == Summary { tracked_seconds: 55, gap_seconds: 10, handovers: 1, gaps: 1, longest_gap: 10 }
+}
+
+test "a handover is in the period that has the new link's first second" {
+  (period, count) = each(((0, 50), 0), ((0, 51), 1), ((50, 51), 1), ((51, 100), 0), ((40, 50), 0))
+  expect summarize(sample(), Span { start: period.0, end: period.1 }).handovers == count
 }
 
 test "a day with a gap of one second isn't 100%" {

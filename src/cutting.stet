@@ -1,6 +1,6 @@
 // Cuts a station's chains down to its period, which is the part of its day that's shown.
 import ./chain { Link, fills, tracks_at }
-import ./coverage
+import ./coverage { Summary }
 import ./times { Second, Span }
 
 // The part is all of the link that's in the period.
@@ -75,4 +75,28 @@ pub proof fn cut_keeps_tracking(
 
   coverage.filled_is_ordered(links, day)
   prove any part in parts { part.span.start <= second < part.span.end }
+}
+
+// A cut has a gap, or an idle link, just if the figures for its period count some seconds of one.
+pub proof fn cut_agrees_with_summary(
+  parts: [Link],
+  summary: Summary,
+  links: [Link],
+  day: Span,
+  period: Span,
+) {
+  require can_cut(links, day, period) and is_cut_of(parts, links, period)
+  require coverage.is_summary_of(summary, links, period)
+  claim (summary.idle_seconds > 0) == any part in parts { part.activity is :idle }
+  claim (summary.gap_seconds > 0) == any part in parts { part.activity is :gap }
+
+  coverage.summary_adds_up(summary, links, day, period)
+  coverage.filled_is_ordered(links, day)
+  prove every link in links {
+    if coverage.seconds_of(link, period) > 0 {
+      any part in parts {
+        part.span.start <= max(link.span.start, period.start) < part.span.end
+      }
+    }
+  }
 }

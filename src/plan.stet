@@ -4,7 +4,7 @@ import idmap { Id }
 import ./antenna_list { AntennaList }
 import ./catalog { Catalog, Pass, PassId, Satellite, Station }
 import ./chain { Link }
-import ./coverage { Summary, are_summaries_of, handovers_in, is_handover, is_summary_of }
+import ./coverage { Summary, are_summaries_of, is_handover, is_summary_of }
 import ./cutting { are_cuts_of }
 import ./lone_antenna
 import ./shift { Shift }
@@ -45,14 +45,11 @@ pub type Plan {
       and chains == cutting.cut_all(whole, period_for(day, @shift))
       and (@shift is not none or chains == whole)
   }
-  claim every station, chains in @chains {
-    @summaries.get(station) is some(summaries) and are_summaries_of(summaries, chains)
-  }
   claim every station, _ in @chains {
     @days.get(station) is some(day)
       and @whole_chains.get(station) is some(whole)
       and @summaries.get(station) is some(summaries)
-      and have_handovers_of(summaries, whole, period_for(day, @shift))
+      and are_summaries_of(summaries, whole, period_for(day, @shift))
   }
   claim every station, _ in @chains {
     if @list.has(station) and @whole_chains.get(station) is some(whole) {
@@ -70,11 +67,6 @@ pub spec fn is_day_for(day: Span, passes: [Pass]) -> Bool {
     and every pass in passes { day.start <= pass.span.start and pass.span.end <= day.end }
     and (day.start == 0 or any pass in passes { pass.span.start == day.start })
     and (day.end == 86_400 or any pass in passes { pass.span.end == day.end })
-}
-
-spec fn have_handovers_of(summaries: [Summary], whole: [List<Link>], period: Span) -> Bool {
-  summaries.size == whole.size
-    and every at, links in whole { summaries[at].handovers == handovers_in(links, period) }
 }
 
 spec fn passes_at(catalog: Catalog, station: Id<Station>) -> [Pass] {
@@ -187,11 +179,8 @@ pub fn Plan.new(
     }
 
     period = period_for(day, shift)
-    handovers = built.map(links => coverage.count_handovers(links, period))
-    shown = cutting.cut_all(built, period)
-    summaries[station] =
-      List.filled_by(shown.size, at => coverage.summarize(shown[at], handovers[at]))
-    chains[station] = shown
+    summaries[station] = built.map(links => coverage.summarize(links, period))
+    chains[station] = cutting.cut_all(built, period)
   }
 
   passes_by_rise = sort_passes(catalog, shift)
@@ -355,9 +344,8 @@ proof fn part_is_true(
 
 pub fn Plan.antenna_summary(self, antenna: Antenna) -> Summary {
   require @has(antenna)
-  claim is_summary_of(result, @chain_of(antenna))
   spec whole = @whole_chains_at(antenna.station)[antenna.position]
-  claim result.handovers == handovers_in(whole, @period_of(antenna.station))
+  claim is_summary_of(result, whole, @period_of(antenna.station))
   claim if @shift is none {
     result.handovers == range_list(0, whole.size).count(at => is_handover(whole, at))
   }
@@ -373,14 +361,21 @@ pub fn Plan.antenna_summary(self, antenna: Antenna) -> Summary {
 
   summary = @summaries_at(antenna.station)[antenna.position]
   spec period = @period_of(antenna.station)
-  proof coverage.summary_adds_up(summary, @chain_of(antenna), period.start, period.end)
+  proof coverage.summary_adds_up(summary, whole, @day_of(antenna.station), period)
+  proof cutting.cut_agrees_with_summary(
+    @chain_of(antenna),
+    summary,
+    whole,
+    @day_of(antenna.station),
+    period,
+  )
+  proof coverage.day_has_every_handover(whole, @day_of(antenna.station))
   summary
 }
 
 fn Plan.summaries_at(self, station: Id<Station>) -> [Summary] {
   require @catalog.stations.has(station)
-  claim are_summaries_of(result, @chains_at(station))
-  claim have_handovers_of(result, @whole_chains_at(station), @period_of(station))
+  claim are_summaries_of(result, @whole_chains_at(station), @period_of(station))
   claim never panics
 
   @summaries.get(station) else panic("every station has its summaries")
@@ -405,7 +400,15 @@ pub fn Plan.station_summary(self, station: Id<Station>) -> Summary {
 
   // The first antenna has some seconds of gap just if its chain has a gap.
   spec period = @period_of(station)
-  proof coverage.summary_adds_up(own, @chain_of(Antenna { station }), period.start, period.end)
+  spec links = @whole_chains_at(station)[0]
+  proof coverage.summary_adds_up(own, links, @day_of(station), period)
+  proof cutting.cut_agrees_with_summary(
+    @chain_of(Antenna { station }),
+    own,
+    links,
+    @day_of(station),
+    period,
+  )
 
   summaries = @summaries_at(station)
   spec whole = @whole_chains_at(station)
