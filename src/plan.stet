@@ -175,7 +175,7 @@ pub fn Plan.new(
     spec whole_chains = whole_chains.with_entry(station, built)
 
     if list.has(station) {
-      missed[station] = tracking.count_missed(windows, built, shift)
+      missed[station] = tracking.count_missed(windows, built, day, shift)
     }
 
     period = period_for(day, shift)
@@ -510,22 +510,8 @@ pub fn Plan.tracker_of(self, pass: Pass) -> Antenna? {
     }
   }
 
-  span = try pass.span.overlap(@period_of(pass.station))
-  window = Window { satellite: @catalog.satellites.at(pass.satellite).name, span }
-  prove if @catalog.passes.has(pass) {
-    tracking.goes_by_last_second(window, @chains_at(pass.station))
-  } by {
-    tracking.last_second_tells_when_cut(
-      window,
-      @chains_at(pass.station),
-      @period_of(pass.station),
-      @whole_chains_at(pass.station),
-      windows_at(@catalog, pass.station),
-      @day_of(pass.station),
-    )
-  }
-
-  position = try tracking.tracker_of(window, @chains_at(pass.station))
+  window = Window { satellite: @catalog.satellites.at(pass.satellite).name, span: pass.span }
+  position = try tracking.tracker_of(window, @chains_at(pass.station), @period_of(pass.station))
   Antenna { station: pass.station, position }
 }
 

@@ -37,50 +37,38 @@ pub proof fn missed_add_up(windows: [Window], chains: [List<Link>], early: Shift
     == missed_in(windows, chains, Shift { span: early.span.stretched_to(late.span) })
 }
 
-// The window may be a part of one of the windows.
-spec fn is_planned(window: Window, chains: [List<Link>], windows: [Window], day: Span) -> Bool {
-  are_chains_for(chains, windows, day)
-    and visibility.stays_visible(windows, window.satellite, window.span.start, window.span.end)
-    and day.start <= window.span.start
-    and window.span.end <= day.end
+// The chains were planned from these windows as `whole`, and then cut to the period.
+spec fn are_planned(
+  chains: [List<Link>],
+  period: Span,
+  whole: [List<Link>],
+  windows: [Window],
+  day: Span,
+) -> Bool {
+  are_chains_for(whole, windows, day)
+    and are_cuts_of(chains, whole, period)
+    and day.start <= period.start
+    and period.end <= day.end
 }
 
-// An antenna tracks some of the window just if it has the last second, which at most one does.
-pub spec fn goes_by_last_second(window: Window, chains: [List<Link>]) -> Bool {
-  last = window.span.end - 1
-  every links in chains {
-    tracks_some_of(links, window)
-      == (window.span.start <= last and tracks_at(links, window.satellite, last))
-  }
-    and every a in 0..chains.size, b in a + 1..chains.size {
-      not (tracks_at(chains[a], window.satellite, last)
-        and tracks_at(chains[b], window.satellite, last))
-    }
-}
-
-// Returns the position of the only antenna that tracks any of the window.
-pub fn tracker_of(window: Window, chains: [List<Link>]) -> Size? {
+// Returns the position of the only antenna that tracks any of the window. The chains cover the
+// period, which may be all of their day.
+pub fn tracker_of(window: Window, chains: [List<Link>], period: Span) -> Size? {
   claim if result is some(antenna) { antenna < chains.size }
-  claim every windows: List<Window>, day: Span {
-    if is_planned(window, chains, windows, day) {
+  claim every whole: List<List<Link>>, windows: List<Window>, day: Span {
+    if are_planned(chains, period, whole, windows, day) and is_in_view(window, windows) {
       every antenna, links in chains { (result == antenna) == tracks_some_of(links, window) }
     }
   } by {
-    last_second_tells(window, chains, windows, day)
+    cut_keeps_last_second(window, chains, period, whole, windows, day)
   }
 
-  // It's also right for chains that have been cut, if the window has been cut with them.
-  claim every period: Span {
-    if goes_by_last_second(window, chains)
-        and period.start <= window.span.start
-        and window.span.end <= period.end
-        and every links in chains { chain.fills(links, period.start, period.end) } {
-      every antenna, links in chains { (result == antenna) == tracks_some_of(links, window) }
-    }
-  }
+  part = try window.span.overlap(period)
+  chains.find_where(links => is_tracking(links, window.satellite, part.end - 1))
+}
 
-  if window.span.length() == 0 { return none }
-  chains.find_where(links => is_tracking(links, window.satellite, window.span.end - 1))
+spec fn is_in_view(window: Window, windows: [Window]) -> Bool {
+  visibility.stays_visible(windows, window.satellite, window.span.start, window.span.end)
 }
 
 fn is_tracking(links: [Link], satellite: Text, second: Second) -> Bool {
@@ -95,58 +83,77 @@ fn is_tracking(links: [Link], satellite: Text, second: Second) -> Bool {
   links[coverage.position_at(links, second)].tracks(satellite)
 }
 
+// An antenna tracks some of the window just if it has the last second, which at most one does.
+spec fn goes_by_last_second(window: Window, chains: [List<Link>]) -> Bool {
+  last = window.span.end - 1
+  every links in chains {
+    tracks_some_of(links, window) == tracks_at(links, window.satellite, last)
+  }
+    and every a in 0..chains.size, b in a + 1..chains.size {
+      not (tracks_at(chains[a], window.satellite, last)
+        and tracks_at(chains[b], window.satellite, last))
+    }
+}
+
 // An antenna keeps a satellite until that sets. So if it tracks any of a window, it has the last
 // second, which no other antenna does.
-proof fn last_second_tells(window: Window, chains: [List<Link>], windows: [Window], day: Span) {
-  require is_planned(window, chains, windows, day)
-  claim goes_by_last_second(window, chains)
+proof fn last_second_tells(window: Window, whole: [List<Link>], windows: [Window], day: Span) {
+  require are_chains_for(whole, windows, day) and is_in_view(window, windows)
+  require day.start <= window.span.start < window.span.end <= day.end
+  claim goes_by_last_second(window, whole)
 
-  prove every antenna, links in chains {
+  prove every antenna, links in whole {
     every link in links {
       if link.tracks(window.satellite) { not covers(window, link.span.end) }
     }
   } by {
-    prove chain.follows_rules(link, chains, antenna, windows)
+    prove chain.follows_rules(link, whole, antenna, windows)
   }
 }
 
-pub proof fn last_second_tells_when_cut(
+// The same goes for the chains and the window once they're cut to the period.
+proof fn cut_keeps_last_second(
   window: Window,
-  cuts: [List<Link>],
-  period: Span,
   chains: [List<Link>],
+  period: Span,
+  whole: [List<Link>],
   windows: [Window],
   day: Span,
 ) {
-  require is_planned(window, chains, windows, day) and are_cuts_of(cuts, chains, period)
-  require day.start <= period.start <= window.span.start < window.span.end <= period.end <= day.end
-  claim goes_by_last_second(window, cuts)
+  require are_planned(chains, period, whole, windows, day) and is_in_view(window, windows)
+  claim if window.span.overlap(period) is some(span) {
+    goes_by_last_second(Window { ..window, span }, chains)
+  }
 
-  last = window.span.end - 1
-  last_second_tells(window, chains, windows, day)
-  prove every at, parts in cuts {
-    tracks_at(parts, window.satellite, last) == tracks_at(chains[at], window.satellite, last)
+  span = window.span.overlap(period) else return
+  part = Window { ..window, span }
+  last = span.end - 1
+  last_second_tells(part, whole, windows, day)
+  prove every at, links in chains {
+    tracks_at(links, part.satellite, last) == tracks_at(whole[at], part.satellite, last)
   } by {
-    cutting.cut_keeps_tracking(parts, chains[at], day, period, last)
+    cutting.cut_keeps_tracking(links, whole[at], day, period, last)
   }
 
-  prove every at, parts in cuts {
-    if tracks_some_of(parts, window) { tracks_some_of(chains[at], window) }
+  prove every at, links in chains {
+    if tracks_some_of(links, part) { tracks_some_of(whole[at], part) }
   }
 }
 
-pub fn count_missed(windows: [Window], chains: [List<Link>], shift: Shift?) -> Size {
-  claim every day: Span {
-    if are_chains_for(chains, windows, day) and visibility.are_within(windows, day) {
-      result == missed_in(windows, chains, shift)
-    }
-  }
+// This needs the whole chains, since a pass may be tracked outside the shift.
+pub fn count_missed(windows: [Window], whole: [List<Link>], day: Span, shift: Shift?) -> Size {
+  proved require are_chains_for(whole, windows, day) and visibility.are_within(windows, day)
+  claim result == missed_in(windows, whole, shift)
 
-  windows.count(window => can_count(window.span, shift) and tracker_of(window, chains) is none)
+  proof cutting.chains_are_own_cuts(whole, day)
+  windows.count(
+    window => counts_if_missed(window.span, shift) and tracker_of(window, whole, day) is none
+  )
 }
 
-// No shift goes beyond either midnight, so it's the part between them that has to end in the shift.
-fn can_count(span: Span, shift: Shift?) -> Bool {
+// Returns whether a pass that no antenna tracks is one of the missed passes that are shown. No
+// shift goes beyond either midnight, so it's the part between them that has to end in the shift.
+fn counts_if_missed(span: Span, shift: Shift?) -> Bool {
   period = shift?.span else return span.length() > 0
   span.overlap(whole_day) is some(part) and period.start < part.end <= period.end
 }
