@@ -1,5 +1,7 @@
 // The day's plan: a catalog, and the chain of each antenna at each of its stations. With a
 // shift, the whole day is still planned, but only the shift's part of it is kept.
+part two_plans
+
 import idmap { Id }
 import ./antenna_list { AntennaList }
 import ./catalog { Catalog, Pass, PassId, Satellite, Station }
@@ -7,7 +9,9 @@ import ./chain { Link }
 import ./coverage { Summary, are_summaries_of, is_handover, is_summary_of }
 import ./cutting { are_cuts_of }
 import ./lone_antenna
+import ./satellite_passes { are_by_rise, are_passes_of, sort_passes }
 import ./shift { Shift }
+import ./station_day { day_for, is_day_for }
 import ./times { Second, Span, are_in_order, is_in_any, whole_day }
 import ./tracking { is_missed, missed_in, tracks_some_of }
 import ./visibility { Window, are_within, is_visible }
@@ -33,7 +37,7 @@ pub type Plan {
     @chains.has(pass.station) and @passes_by_rise.has(pass.satellite)
   }
   // Each day and chain is the right one for all of its station's passes, and for no others.
-  claim every station, day in @days { is_day_for(day, passes_at(@catalog, station)) }
+  claim every station, day in @days { is_day_for(day, windows_at(@catalog, station)) }
   claim every station, chains in @chains {
     @days.get(station) is some(day)
       and @whole_chains.get(station) is some(whole)
@@ -60,15 +64,6 @@ pub type Plan {
     are_passes_of(ids, @catalog.passes, satellite, @shift) and are_by_rise(ids, @catalog.passes)
   }
 
-// The day is a whole one that has every pass within it, and is no longer than that takes.
-pub spec fn is_day_for(day: Span, passes: [Pass]) -> Bool {
-  day.start <= 0
-    and day.end >= 86_400
-    and every pass in passes { day.start <= pass.span.start and pass.span.end <= day.end }
-    and (day.start == 0 or any pass in passes { pass.span.start == day.start })
-    and (day.end == 86_400 or any pass in passes { pass.span.end == day.end })
-}
-
 spec fn passes_at(catalog: Catalog, station: Id<Station>) -> [Pass] {
   catalog.passes.filter(pass => pass.station == station)
 }
@@ -81,42 +76,6 @@ spec fn windows_at(catalog: Catalog, station: Id<Station>) -> [Window] {
 
 spec fn name_of(catalog: Catalog, pass: Pass) -> Text {
   catalog.satellites.get(pass.satellite)?.name else ""
-}
-
-// It's the satellite's pass, and if there's a shift, it has a length and a second in that.
-spec fn is_listed(pass: Pass, satellite: Id<Satellite>, shift: Shift?) -> Bool {
-  pass.satellite == satellite
-    and if shift is some(given) {
-      pass.span.start < pass.span.end
-        and pass.span.start < given.span.end
-        and given.span.start < pass.span.end
-    }
-}
-
-// The list has each of those passes once, and no others.
-spec fn are_passes_of(
-  ids: [PassId],
-  passes: [Pass],
-  satellite: Id<Satellite>,
-  shift: Shift?,
-) -> Bool {
-  every id in ids {
-    passes.get(Int(id)) is some(pass) and is_listed(pass, satellite, shift)
-  }
-    and every at, pass in passes {
-      if is_listed(pass, satellite, shift) {
-        any id in ids { Int(id) == at }
-      }
-    }
-    and every i in 0..ids.size, j in i + 1..ids.size { ids[i] != ids[j] }
-}
-
-spec fn are_by_rise(ids: [PassId], passes: [Pass]) -> Bool {
-  every i in 0..ids.size, j in i..ids.size {
-    passes.get(Int(ids[i])) is some(earlier)
-      and passes.get(Int(ids[j])) is some(later)
-      and earlier.span.start <= later.span.start
-  }
 }
 
 spec fn is_under_way(pass: Pass, station: Id<Station>, second: Int) -> Bool {
@@ -168,7 +127,7 @@ pub fn Plan.new(
       Window { satellite: catalog.satellites.at(pass.satellite).name, span: pass.span }
     })
 
-    day = day_for(passes)
+    day = day_for(windows)
     built = chain.build(windows, day, list.count_at(station))
     prove windows == windows_at(catalog, station)
     days[station] = day
@@ -199,7 +158,7 @@ pub fn Plan.new(
 
 pub fn Plan.day_of(self, station: Id<Station>) -> Span {
   require @catalog.stations.has(station)
-  claim is_day_for(result, passes_at(@catalog, station))
+  claim is_day_for(result, windows_at(@catalog, station))
   claim never panics
 
   @days.get(station) else panic("every station has a day")
@@ -443,51 +402,6 @@ pub fn Plan.missed_at(self, station: Id<Station>) -> Size {
   @missed.get(station) else panic("every listed station has a count")
 }
 
-// The harm: nothing is lost or counted twice when a shift is divided in two, and so in any number.
-pub proof fn shifts_add_up(both: Plan, early: Plan, late: Plan, station: Id<Station>) {
-  require both.catalog.stations.has(station)
-  require identical(early.catalog, both.catalog) and identical(early.list, both.list)
-  require identical(late.catalog, both.catalog) and identical(late.list, both.list)
-  require both.shift is not none and early.shift is not none and late.shift is not none
-  require early.common_period().start == both.common_period().start
-    and late.common_period().end == both.common_period().end
-  require early.common_period().end == late.common_period().start
-  claim early.station_summary(station).handovers + late.station_summary(station).handovers
-    == both.station_summary(station).handovers
-  claim if both.list.has(station) {
-    early.missed_at(station) + late.missed_at(station) == both.missed_at(station)
-  }
-
-  prove early.day_of(station) == both.day_of(station)
-  prove late.day_of(station) == both.day_of(station)
-
-  spec whole = both.whole_chains_at(station)
-  prove early.whole_chains_at(station) == whole and late.whole_chains_at(station) == whole
-  prove every at, links in whole {
-    early.summaries_at(station)[at].handovers + late.summaries_at(station)[at].handovers
-      == both.summaries_at(station)[at].handovers
-  } by {
-    coverage.handovers_add_up(links, early.common_period(), late.common_period())
-  }
-
-  if early.shift is some(first) and late.shift is some(second) {
-    tracking.missed_add_up(windows_at(both.catalog, station), whole, first, second)
-  }
-}
-
-// The harm: whatever other stations' passes and antennas two plans have, a station that sees the
-// same with as many antennas and the same shift in both has the same chains and figures in both.
-pub proof fn other_stations_change_nothing(a: Plan, in_a: Id<Station>, b: Plan, in_b: Id<Station>) {
-  require a.catalog.stations.has(in_a) and b.catalog.stations.has(in_b)
-  require windows_at(a.catalog, in_a) == windows_at(b.catalog, in_b)
-  require a.list.count_at(in_a) == b.list.count_at(in_b) and a.shift == b.shift
-  claim a.chains_at(in_a) == b.chains_at(in_b) and a.summaries_at(in_a) == b.summaries_at(in_b)
-  claim a.station_summary(in_a) == b.station_summary(in_b)
-  claim if a.list.has(in_a) and b.list.has(in_b) { a.missed_at(in_a) == b.missed_at(in_b) }
-
-  prove a.day_of(in_a) == b.day_of(in_b)
-}
-
 // Returns a satellite's passes over every station, in the order in which they rise. With a shift,
 // it returns those that have a second in it.
 pub fn Plan.passes_of(self, satellite: Id<Satellite>) -> [PassId] {
@@ -537,34 +451,4 @@ pub fn Plan.tracked_parts(self, pass: Pass, antenna: Antenna) -> List<Span> {
 
   name = @catalog.satellites.at(pass.satellite).name
   coverage.parts_within(@chain_of(antenna), pass.span, link => link.tracks(name))
-}
-
-fn sort_passes(catalog: Catalog, shift: Shift?) -> Map<Id<Satellite>, List<PassId>> {
-  claim every pass in catalog.passes { result.has(pass.satellite) }
-  claim every satellite, ids in result {
-    are_passes_of(ids, catalog.passes, satellite, shift) and are_by_rise(ids, catalog.passes)
-  }
-
-  var by_satellite = Map<Id<Satellite>, List<PassId>>()
-  for id: PassId, pass in catalog.passes {
-    invariant every earlier in catalog.passes[..Int(id)] { by_satellite.has(earlier.satellite) }
-    invariant every satellite, ids in by_satellite {
-      are_passes_of(ids, catalog.passes[..Int(id)], satellite, shift)
-    }
-
-    edit listed = by_satellite.get_or_insert(pass.satellite, [])
-    if shift is not some(given) or pass.span.overlap(given.span) is not none { listed.push(id) }
-  }
-
-  for _, edit ids in by_satellite { ids.sort_by_int(id => catalog.passes[id].span.start) }
-  by_satellite
-}
-
-// Returns midnight to midnight, stretched to take in any pass that crosses either.
-fn day_for(passes: [Pass]) -> Span {
-  claim is_day_for(result, passes)
-
-  var day = whole_day
-  for pass in passes { day = day.stretched_to(pass.span) }
-  day
 }
