@@ -75,6 +75,6 @@ pub fn App.open_pass(edit self, plan: Plan, pass: Pass) {
   @open_antenna(antenna)
 
   // A pass can rise before the shift, or just as the day ends if it has no length.
-  rise = plan.period_of(pass.station).nearest(pass.span.start)
+  rise = plan.at(pass.station).period().nearest(pass.span.start)
   @time = plan.tracked_parts(pass, antenna).first()?.start else rise
 }

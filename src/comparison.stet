@@ -103,13 +103,13 @@ pub fn Comparison.selected(self) -> Antenna? { @antennas.get(@row) }
 // Returns the span that the timelines share, which takes in each station's chain.
 pub fn Comparison.scale(self, plan: Plan) -> Span {
   claim every station in @stations {
-    result.start <= plan.period_of(station).start and plan.period_of(station).end <= result.end
+    result.start <= plan.at(station).period().start and plan.at(station).period().end <= result.end
   }
 
   claim if plan.shift is some(shift) { result == shift.span }
 
   var scale = plan.common_period()
-  for station in @stations { scale = scale.stretched_to(plan.period_of(station)) }
+  for station in @stations { scale = scale.stretched_to(plan.at(station).period()) }
   scale
 }
 

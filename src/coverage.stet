@@ -65,6 +65,13 @@ pub proof fn day_has_every_handover(links: [Link], day: Span) {
   filled_is_ordered(links, day)
 }
 
+pub proof fn handovers_are_few(links: [Link], day: Span, period: Span) {
+  require fills(links, day.start, day.end)
+  claim 0 <= handovers_in(links, period) <= day.length()
+
+  prove every at, link in links { day.start + at < link.span.end }
+}
+
 pub proof fn handovers_add_up(links: [Link], early: Span, late: Span) {
   require early.end == late.start
   claim handovers_in(links, early) + handovers_in(links, late)

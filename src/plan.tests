@@ -1,12 +1,14 @@
 import ./helpers { busy_rows, links_text, plan_of, two_antennas }
 
-fn Plan.station(self, name: Text) -> Id<Station> {
-  @catalog.stations.find(name) else panic("there's no such station")
+fn Plan.station(self, name: Text) -> read StationPlan {
+  from self
+
+  @at(@catalog.stations.find(name) else panic("there's no such station"))
 }
 
 // Has a line for each antenna.
 fn Plan.chain_text(self, name: Text) -> Text {
-  @chains_at(@station(name)).map(links => links_text(links)).join("\n")
+  @station(name).chains.map(links => links_text(links)).join("\n")
 }
 
 test "a station's chain is made of its own passes" {
@@ -28,7 +30,7 @@ test "a station that sees nothing still has a day" {
 test "the furthest times can be planned" {
   plan = plan_of("Kiruna,AQUA,-86400,172800\n")
   expect plan.chain_text("Kiruna") == "AQUA -86400-172800"
-  expect plan.day_of(plan.catalog.passes[0].station).length() == 259_200
+  expect plan.station("Kiruna").day.length() == 259_200
 }
 
 test "a listed station has a chain for each antenna, and another still has one" {
@@ -44,7 +46,7 @@ test "a listed station has a chain for each antenna, and another still has one" 
 test "antennas change a station's handovers, but not its share or its gaps" {
   (list, handovers) = each(("", 1), (two_antennas, 2), (two_antennas + "\nKiruna,KI-3", 1))
   plan = plan_of(busy_rows, list)
-  expect plan.station_summary(plan.station("Kiruna")) == Summary {
+  expect plan.station("Kiruna").summary() == Summary {
     tracked_seconds: 1800,
     gap_seconds: 84_600,
     handovers,
@@ -68,12 +70,12 @@ test "more antennas miss fewer passes" {
     (two_antennas + "\nKiruna,KI-3", "012210", 0),
   )
   plan = plan_of(busy_rows, list)
-  expect plan.trackers_text() == trackers and plan.missed_at(plan.station("Kiruna")) == missed
+  expect plan.trackers_text() == trackers and plan.station("Kiruna").missed == missed
 }
 
 test "each row with a length is missed unless one of its own seconds is tracked" {
   // The antenna takes AQUA at 60, as two of its passes set and with one second of another left.
   rows = ["TERRA,0,60", "AQUA,30,60", "AQUA,30,60", "AQUA,40,61", "AQUA,60,90", "AQUA,70,70"]
   plan = plan_of(rows.map(row => "Troll,{row}").join("\n"), "Troll,West")
-  expect plan.trackers_text() == "0--00-" and plan.missed_at(plan.station("Troll")) == 2
+  expect plan.trackers_text() == "0--00-" and plan.station("Troll").missed == 2
 }

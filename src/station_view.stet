@@ -24,7 +24,7 @@ pub fn show(edit app: App, plan: Plan) {
   ui.row(() => {
     is_entered = widgets.search_panel("Stations", edit app.stations, station => {
       if app.comparison.stations.has(station) { ui.label("●", style: Style { color: :cyan }) }
-      ui.label(plan.station_summary(station).percent_text(), style: muted)
+      ui.label(plan.at(station).summary().percent_text(), style: muted)
     })
 
     app.follow_station()
@@ -52,12 +52,13 @@ table hints(is_in_search: Bool, has_other_antennas: Bool) -> Str {
 fn chain_panel(edit app: App, plan: Plan, antenna: Antenna) {
   station = antenna.station
   links = plan.chain_of(antenna)
-  period = plan.period_of(station)
+  planned = plan.at(station)
+  period = planned.period()
   time = period.nearest(app.time)
   widgets.named_panel(plan.catalog.stations.at(station).name, () => {
-    summary_lines(plan.station_summary(station))
-    if plan.list.has(station) {
-      ui.label("{plan.missed_at(station).with_noun("pass", "passes")} missed")
+    summary_lines(planned.summary())
+    if planned.missed is some(missed) {  // Only a listed station has these lines.
+      ui.label("{missed.with_noun("pass", "passes")} missed")
       ui.component("antenna", () => antenna_line(plan, antenna))
     }
 

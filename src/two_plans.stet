@@ -8,29 +8,47 @@ pub proof fn shifts_add_up(both: Plan, early: Plan, late: Plan, station: Id<Stat
   require identical(late.catalog, both.catalog) and identical(late.list, both.list)
   require both.shift is not none and early.shift is not none and late.shift is not none
   require early.common_period().start == both.common_period().start
-    and late.common_period().end == both.common_period().end
   require early.common_period().end == late.common_period().start
-  claim early.station_summary(station).handovers + late.station_summary(station).handovers
-    == both.station_summary(station).handovers
+  require late.common_period().end == both.common_period().end
+  claim early.at(station).summary().handovers + late.at(station).summary().handovers
+    == both.at(station).summary().handovers
   claim if both.list.has(station) {
-    early.missed_at(station) + late.missed_at(station) == both.missed_at(station)
+    early.at(station).missed is some(first)
+      and late.at(station).missed is some(second)
+      and both.at(station).missed == first + second
   }
 
-  prove early.day_of(station) == both.day_of(station)
-  prove late.day_of(station) == both.day_of(station)
+  figures_add_up(both.at(station), early.at(station), late.at(station))
+}
 
-  spec whole = both.whole_chains_at(station)
-  prove early.whole_chains_at(station) == whole and late.whole_chains_at(station) == whole
-  prove every at, links in whole {
-    early.summaries_at(station)[at].handovers + late.summaries_at(station)[at].handovers
-      == both.summaries_at(station)[at].handovers
+proof fn figures_add_up(both: StationPlan, early: StationPlan, late: StationPlan) {
+  require are_planned_alike(early, both) and are_planned_alike(late, both)
+  require both.shift is not none and early.shift is not none and late.shift is not none
+  require early.period().start == both.period().start and late.period().end == both.period().end
+  require early.period().end == late.period().start
+  claim early.summary().handovers + late.summary().handovers == both.summary().handovers
+  claim if early.missed is some(first) and late.missed is some(second) {
+    both.missed == first + second
+  }
+
+  prove early.day == both.day and late.day == both.day
+  prove early.whole_chains == both.whole_chains and late.whole_chains == both.whole_chains
+  prove every at, links in both.whole_chains {
+    early.summaries[at].handovers + late.summaries[at].handovers == both.summaries[at].handovers
   } by {
-    coverage.handovers_add_up(links, early.common_period(), late.common_period())
+    coverage.handovers_add_up(links, early.period(), late.period())
   }
 
   if early.shift is some(first) and late.shift is some(second) {
-    tracking.missed_add_up(windows_at(both.catalog, station), whole, first, second)
+    tracking.missed_add_up(both.windows, both.whole_chains, first, second)
   }
+}
+
+// They're for the same windows and as many antennas, and both or neither count missed passes.
+spec fn are_planned_alike(a: StationPlan, b: StationPlan) -> Bool {
+  a.windows == b.windows
+    and a.chains.size == b.chains.size
+    and (a.missed is none) == (b.missed is none)
 }
 
 // The harm: whatever other stations' passes and antennas two plans have, a station that sees the
@@ -39,9 +57,9 @@ pub proof fn other_stations_change_nothing(a: Plan, in_a: Id<Station>, b: Plan, 
   require a.catalog.stations.has(in_a) and b.catalog.stations.has(in_b)
   require windows_at(a.catalog, in_a) == windows_at(b.catalog, in_b)
   require a.list.count_at(in_a) == b.list.count_at(in_b) and a.shift == b.shift
-  claim a.chains_at(in_a) == b.chains_at(in_b) and a.summaries_at(in_a) == b.summaries_at(in_b)
-  claim a.station_summary(in_a) == b.station_summary(in_b)
-  claim if a.list.has(in_a) and b.list.has(in_b) { a.missed_at(in_a) == b.missed_at(in_b) }
+  claim a.at(in_a).chains == b.at(in_b).chains and a.at(in_a).summaries == b.at(in_b).summaries
+  claim a.at(in_a).summary() == b.at(in_b).summary()
+  claim if a.list.has(in_a) and b.list.has(in_b) { a.at(in_a).missed == b.at(in_b).missed }
 
-  prove a.day_of(in_a) == b.day_of(in_b)
+  prove a.at(in_a).day == b.at(in_b).day
 }

@@ -77,7 +77,7 @@ test "no keys, clicks or sizes lose the operator's place" (
     }
 
     _ = browser.render()
-    periods = browser.plan.catalog.passes.map(pass => browser.plan.period_of(pass.station))
+    periods = browser.plan.catalog.passes.map(pass => browser.plan.at(pass.station).period())
     time = browser.app.time
     expect time == earliest_time or periods.any(period => period.start <= time < period.end)
     if browser.app.antenna is some(antenna) { expect browser.plan.has(antenna) }
