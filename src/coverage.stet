@@ -61,8 +61,6 @@ pub spec fn handovers_in(links: [Link], period: Span) -> Int {
 pub proof fn day_has_every_handover(links: [Link], day: Span) {
   require fills(links, day.start, day.end)
   claim handovers_in(links, day) == range_list(0, links.size).count(at => is_handover(links, at))
-
-  filled_is_ordered(links, day)
 }
 
 pub proof fn handovers_are_few(links: [Link], day: Span, period: Span) {

@@ -62,10 +62,6 @@ fn cut(edit links: List<Link>, period: Span) {
 pub proof fn chains_are_own_cuts(chains: [List<Link>], day: Span) {
   require every links in chains { fills(links, day.start, day.end) }
   claim are_cuts_of(chains, chains, day)
-
-  prove every links in chains { is_cut_of(links, links, day) } by {
-    coverage.filled_is_ordered(links, day)
-  }
 }
 
 // The harm: a cut doesn't change what the antenna is tracking in any second that's left.

@@ -31,8 +31,6 @@ proof fn figures_add_up(both: StationPlan, early: StationPlan, late: StationPlan
     both.missed == first + second
   }
 
-  prove early.day == both.day and late.day == both.day
-  prove early.whole_chains == both.whole_chains and late.whole_chains == both.whole_chains
   prove every at, links in both.whole_chains {
     early.summaries[at].handovers + late.summaries[at].handovers == both.summaries[at].handovers
   } by {
