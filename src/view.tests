@@ -2,7 +2,11 @@ import ./browser { Browser }
 import ./helpers { busy_rows, early_shift, plan_of, sample_rows, shift_rows, two_antennas }
 import ./keys { backspace, ctrl_n, ctrl_q, delete, down, end, enter, escape, left, right, tab }
 import ./model { Model, ShiftDraw }
+import ./pass_file
 import ./times { Span, earliest_time }
+
+const readme: [u8] = embed "../README.md"
+const example_passes: [u8] = embed "../examples/passes.csv"
 
 type Step = press(u8) | listed_event(u8) | resize(u8, u8)
 
@@ -21,6 +25,12 @@ const some_keys = [
   backspace,
   ctrl_n,
 ]
+
+test "the README's example is what the screen shows" {
+  var browser = Browser.open(Plan.new(pass_file.parse(example_passes)))
+  shown = browser.press(["kir"]).lines().first_items(11).map(line => "    {line.trim_end()}\n")
+  expect readme.contains("\n\n{shown.join("")}\n")
+}
 
 test "q is typed like any letter, and Ctrl-Q quits" {
   var browser = Browser.new()
