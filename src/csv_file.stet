@@ -1,6 +1,5 @@
 // Reads a CSV file that has a header, and one line for each row. Both of the program's files follow
 // these rules for lines, headings and names.
-import arrays
 import csv
 import unicode
 
@@ -98,7 +97,9 @@ fn read_line(edit reader: csv.LineReader, line: Str) -> Bool {
 // csv.named_reader would refuse any heading that's repeated, even for columns that are ignored.
 fn read_header<n>(row: [Text], headings: [Str; n]) -> Header<n> {
   found = row.map(cell => unicode.trim(cell).lower_ascii())
-  Header { columns: arrays.map(headings, heading => find_column(found, heading)), width: row.size }
+  var columns = [Column { heading: "", position: 0 }; n]
+  for at, heading in headings { columns[at] = find_column(found, heading) }
+  Header { columns, width: row.size }
 }
 
 fn find_column(found: [Text], heading: Str) -> Column {
